@@ -1,0 +1,21 @@
+# The protocol
+
+A player connects over TCP. It sends lines of text, and the server sends binary packets.
+
+## Commands
+| Line | Meaning | Answer |
+|-|-|-|
+| `open RATE MEMORY` | The first line. RATE is the link's bytes a second, and MEMORY the bytes that the player has for frames. | `opened` |
+
+## Packets
+A packet is a letter for its kind (1 byte), the length of its body (2 bytes), the body, and the CRC-32 of all three (4 bytes, as in gzip). Numbers are big-endian, and each in a body takes 4 bytes.
+
+| Kind | Name | Body | Meaning |
+|-|-|-|-|
+| `O` | opened | frame count, frames a second | The video is open. Its frames are numbered from 0. |
+| `R` | refused | reason | See below. |
+
+| Reason | Meaning | The connection |
+|-|-|-|
+| 1 | The line isn't a command, or is over 256 bytes. | closes |
+| 2 | The server is full. | closes |

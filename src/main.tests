@@ -1,0 +1,23 @@
+// These tests run the real main on a simulated network and clock.
+import server/scenarios { write_bytes }
+import ./wire { Message }
+
+with scenarios
+
+fn with_server(scenario: fn()) {
+  scenarios.run(main, settings: ["--listen", "127.0.0.1:8090", "--minutes", "2"], scenario)
+}
+
+test "a player that opens the video is told its length" {
+  with_server(() => {
+    expect write_bytes("ann", "open 8000 200000\n", 1s).bytes() == Message.opened(2881).encode()
+  })
+}
+
+test "a bad or overlong first line is refused, and closes the connection" {
+  with_server(() => {
+    reply = write_bytes("ann", "{each("hello", "open 0 200000", "x".repeat(300))}\n", 1s)
+    expect reply.bytes() == Message.refused(:bad_command).encode()
+    expect reply.is_closed()
+  })
+}

@@ -1,0 +1,33 @@
+// Handles one connection.
+import net
+import tasks
+import server/listener
+import ./command { max_line_size }
+import ./video { Video }
+import ./wire { Message, Refusal }
+
+pub const options: listener.Options = listener.Options {
+  shutdown_timeout: 4s,
+  limits: tasks.Limits { cpu: :per_slice(10s), memory: 4 << 20 },
+  files_per_connection: 0,
+}
+
+pub fn handle_connection(edit connection: listener.Connection, video: Video) {
+  connection.mark_idle()
+  line = connection.read_line(max_line_size)
+
+  // A bad line closes the connection, since the client may be speaking some other protocol.
+  if command.parse_open(line) is none { return connection.send(refusal(:bad_command)) }
+  connection.send(Message.opened(video.frame_count()).encode())
+}
+
+fn refusal(reason: Refusal) -> List<u8> { Message.refused(reason).encode() }
+
+// The listener calls this whenever a connection ends, unless handle_connection returned normally.
+pub fn send_goodbye(socket: net.Conn, reason: listener.EndReason) {
+  match reason {
+    :full => _ = Net.write(socket, refusal(:full))
+    :too_long => _ = Net.write(socket, refusal(:bad_command))
+    :draining | :idle | :stopped(_) | :closed | :aborted => {}
+  }
+}

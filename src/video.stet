@@ -1,0 +1,45 @@
+// The made-up recording: a table of frame sizes, which a seed repeats.
+import random
+
+pub const frames_per_second = 24
+pub const key_interval = 48    // Every 48th frame is a key frame, which needs no other.
+pub const anchor_interval = 4  // Every 4th is an anchor, which the frames around it are built from.
+
+pub const max_minutes = 24 * 60
+pub const max_frame = max_minutes * 60 * frames_per_second
+pub const min_frame_size = 250
+pub const max_frame_size = 30_000
+
+pub type Minutes = Int where 1 <= it <= max_minutes
+pub type Frame = Int where 0 <= it <= max_frame
+pub type FrameSize = u16 where min_frame_size <= it <= max_frame_size
+
+// A video ends on a key frame, so no frame depends on one that's past the end.
+pub type Video { sizes: List<FrameSize> }
+  where sizes.size % key_interval == 1 and sizes.size <= max_frame + 1
+
+// Makes up a match. The board is still until a shot scatters the coins, and the frames are larger
+// until they come to rest.
+pub fn make_up(minutes: Minutes, seed: Int) -> Video {
+  var rng = random.new(seed), sizes = List<FrameSize>(), motion = 0
+  for frame in 0..=minutes * 60 * frames_per_second {
+    is_shot = rng.below(20 * frames_per_second) == 0
+    motion = if is_shot { rng.between(40, 100) } else { max(motion - 1, 0) }
+    (still, moving) = usual_sizes(frame)
+    usual = still + (moving - still) * motion / 100
+    sizes.push(u16(rng.between(usual, usual * 5 / 4)))
+  }
+
+  Video { sizes }
+}
+
+// Returns the frame's size in bytes for a still board, and just after the hardest shot.
+fn usual_sizes(frame: Frame) -> (Int, Int) {
+  if frame % key_interval == 0 { return (14_000, max_frame_size * 4 / 5) }
+  if frame % anchor_interval == 0 { return (1_500, 6_000) }
+  if frame % 2 == 0 { (500, 2_000) } else { (min_frame_size, 1_000) }
+}
+
+pub fn Video.frame_count(self) -> Int { @sizes.size }
+
+pub fn Video.size_of(self, frame: Frame) -> Int { @sizes[frame] }

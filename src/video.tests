@@ -1,0 +1,10 @@
+test "a seed repeats its video, and another seed makes another" {
+  expect make_up(1, 7) == make_up(1, 7)
+  expect make_up(1, 7) != make_up(1, 8)
+}
+
+test "a key frame is larger than the frames that follow it" (seed: Int) {
+  video = make_up(1, seed)
+  expect video.frame_count() == 1441
+  for frame in 1..key_interval { expect video.size_of(frame) < video.size_of(0) }
+}
