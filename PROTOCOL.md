@@ -13,9 +13,10 @@ A packet is a letter for its kind (1 byte), the length of its body (2 bytes), th
 | Kind | Name | Body | Meaning |
 |-|-|-|-|
 | `O` | opened | frame count, frames a second | The video is open. Its frames are numbered from 0. |
-| `R` | refused | reason | See below. |
+| `R` | refused | reason, limit | See below. The limit is 0 unless the reason says otherwise. |
 
 | Reason | Meaning | The connection |
 |-|-|-|
 | 1 | The line isn't a command, or is over 256 bytes. | closes |
 | 2 | The server is full. | closes |
+| 3 | MEMORY is too small to show every frame. The limit is the least that will do. | closes |

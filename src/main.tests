@@ -17,7 +17,17 @@ test "a player that opens the video is told its length" {
 test "a bad or overlong first line is refused, and closes the connection" {
   with_server(() => {
     reply = write_bytes("ann", "{each("hello", "open 0 200000", "x".repeat(300))}\n", 1s)
-    expect reply.bytes() == Message.refused(:bad_command).encode()
+    expect reply.bytes() == Message.refused(:bad_command, 0).encode()
     expect reply.is_closed()
+  })
+}
+
+test "a player that's too small for some frame is told how much memory it needs" {
+  with_server(() => {
+    needed = video.make_up(2, 1).min_memory
+    reply = write_bytes("ann", "open 8000 {needed - 1}\n", 1s)
+    expect reply.bytes() == Message.refused(:too_little_memory, needed).encode()
+    expect reply.is_closed()
+    expect write_bytes("bob", "open 8000 {needed}\n", 1s).bytes().starts_with("O")
   })
 }

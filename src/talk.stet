@@ -17,11 +17,15 @@ pub fn handle_connection(edit connection: listener.Connection, video: Video) {
   line = connection.read_line(max_line_size)
 
   // A bad line closes the connection, since the client may be speaking some other protocol.
-  if command.parse_open(line) is none { return connection.send(refusal(:bad_command)) }
+  open = command.parse_open(line) else return connection.send(refusal(:bad_command))
+  if open.memory < video.min_memory {
+    return connection.send(refusal(:too_little_memory, video.min_memory))
+  }
+
   connection.send(Message.opened(video.frame_count()).encode())
 }
 
-fn refusal(reason: Refusal) -> List<u8> { Message.refused(reason).encode() }
+fn refusal(reason: Refusal, limit: Int = 0) -> List<u8> { Message.refused(reason, limit).encode() }
 
 // The listener calls this whenever a connection ends, unless handle_connection returned normally.
 pub fn send_goodbye(socket: net.Conn, reason: listener.EndReason) {

@@ -1,22 +1,29 @@
 // The made-up recording: a table of frame sizes, which a seed repeats.
 import random
+import ./frames {
+  Frame, anchor_interval, frames_per_second, key_interval, max_frame, max_minutes, needs,
+}
 
-pub const frames_per_second = 24
-pub const key_interval = 48    // Every 48th frame is a key frame, which needs no other.
-pub const anchor_interval = 4  // Every 4th is an anchor, which the frames around it are built from.
-
-pub const max_minutes = 24 * 60
-pub const max_frame = max_minutes * 60 * frames_per_second
 pub const min_frame_size = 250
 pub const max_frame_size = 30_000
 
 pub type Minutes = Int where 1 <= it <= max_minutes
-pub type Frame = Int where 0 <= it <= max_frame
 pub type FrameSize = u16 where min_frame_size <= it <= max_frame_size
 
 // A video ends on a key frame, so no frame depends on one that's past the end.
-pub type Video { sizes: List<FrameSize> }
-  where sizes.size % key_interval == 1 and sizes.size <= max_frame + 1
+pub type Video {
+  sizes: List<FrameSize>,
+  pub readonly min_memory: Int,  // the least with which a player can show every frame
+} where sizes.size % key_interval == 1 and sizes.size <= max_frame + 1
+
+pub fn Video.new(take sizes: List<FrameSize>) -> Video {
+  var min_memory = 0
+  for frame in 0..sizes.size {
+    min_memory = max(min_memory, needs(frame).sum(needed => Int(sizes[needed])))
+  }
+
+  Video { sizes, min_memory }
+}
 
 // Makes up a match. The board is still until a shot scatters the coins, and the frames are larger
 // until they come to rest.
@@ -30,7 +37,7 @@ pub fn make_up(minutes: Minutes, seed: Int) -> Video {
     sizes.push(u16(rng.between(usual, usual * 5 / 4)))
   }
 
-  Video { sizes }
+  Video(sizes)
 }
 
 // Returns the frame's size in bytes for a still board, and just after the hardest shot.

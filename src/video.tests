@@ -8,3 +8,9 @@ test "a key frame is larger than the frames that follow it" (seed: Int) {
   expect video.frame_count() == 1441
   for frame in 1..key_interval { expect video.size_of(frame) < video.size_of(0) }
 }
+
+test "the least memory is what the hungriest frame needs" {
+  var sizes = List<FrameSize>.filled(49, 1000)
+  sizes[45] = 3000
+  expect Video(sizes).min_memory == 14 * 1000 + 3000
+}

@@ -1,18 +1,19 @@
 // The messages that the server sends, and their bytes. PROTOCOL.md describes them.
 import crc
-import ./video { frames_per_second }
+import ./frames { frames_per_second }
 
-pub table Refusal | code: u8 {
-  bad_command     | 1
-  full            | 2
+pub table Refusal   | code: u8 {
+  bad_command       | 1
+  full              | 2
+  too_little_memory | 3
 }
 
-pub type Message = opened(frame_count: Int) | refused(reason: Refusal)
+pub type Message = opened(frame_count: Int) | refused(reason: Refusal, limit: Int)
 
 pub fn Message.encode(self) -> List<u8> {
   match self {
     :opened(frame_count) => packet('O', [frame_count, frames_per_second])
-    :refused(reason) => packet('R', [Int(reason.code)])
+    :refused(reason, limit) => packet('R', [Int(reason.code), limit])
   }
 }
 

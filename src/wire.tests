@@ -2,5 +2,6 @@ import codec
 
 // These bytes were worked out with zlib.
 test "a packet is a kind, a length, a body and a CRC-32" {
-  expect codec.hex(Message.refused(:bad_command).encode()) == "52000400000001aba1b1b6"
+  expect codec.hex(Message.refused(:too_little_memory, 70_000).encode())
+    == "5200080000000300011170b53335da"
 }
