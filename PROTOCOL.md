@@ -14,6 +14,10 @@ A packet is a letter for its kind (1 byte), the length of its body (2 bytes), th
 |-|-|-|-|
 | `O` | opened | frame count, frames a second | The video is open. Its frames are numbered from 0. |
 | `R` | refused | reason, limit | See below. The limit is 0 unless the reason says otherwise. |
+| `K` | keep | frame, size, up to two references | Set aside `size` bytes for this frame, which is built from the frames that follow. |
+| `P` | piece | frame, offset, and then bytes | The next bytes of a kept frame. Pieces of different frames may alternate. |
+| `S` | show | frame | Show this frame now. It's whole and in memory, and so are its references, and theirs. |
+| `D` | drop | frame | Forget this frame, which may not be whole yet, and free its bytes. |
 
 | Reason | Meaning | The connection |
 |-|-|-|

@@ -1,6 +1,6 @@
 // The messages that the server sends, and their bytes. PROTOCOL.md describes them.
 import crc
-import ./frames { frames_per_second }
+import ./frames { Frame, frames_per_second, references }
 
 pub table Refusal   | code: u8 {
   bad_command       | 1
@@ -8,19 +8,32 @@ pub table Refusal   | code: u8 {
   too_little_memory | 3
 }
 
-pub type Message = opened(frame_count: Int) | refused(reason: Refusal, limit: Int)
+pub type Message =
+  // Answers to commands.
+  | opened(frame_count: Int)
+  | refused(reason: Refusal, limit: Int)
+  // Instructions about frames.
+  | keep(frame: Frame, size: Int)
+  | piece(frame: Frame, offset: Int, bytes: List<u8>)
+  | show(frame: Frame)
+  | drop(frame: Frame)
 
 pub fn Message.encode(self) -> List<u8> {
   match self {
     :opened(frame_count) => packet('O', [frame_count, frames_per_second])
     :refused(reason, limit) => packet('R', [Int(reason.code), limit])
+    :keep(frame, size) => packet('K', [frame, size] + references(frame))
+    :piece(frame, offset, bytes) => packet('P', [frame, offset], bytes)
+    :show(frame) => packet('S', [frame])
+    :drop(frame) => packet('D', [frame])
   }
 }
 
-fn packet(kind: u8, numbers: [Int]) -> List<u8> {
+fn packet(kind: u8, numbers: [Int], rest: [u8] = []) -> List<u8> {
   var bytes: List<u8> = [kind]
-  bytes.put_be16(u16(4 * numbers.size))
+  bytes.put_be16(u16(4 * numbers.size + rest.size))
   for number in numbers { bytes.put_be32(u32(number)) }
+  bytes.extend(rest)
   bytes.put_be32(crc.crc32(0, bytes))
   bytes
 }

@@ -5,3 +5,10 @@ test "a packet is a kind, a length, a body and a CRC-32" {
   expect codec.hex(Message.refused(:too_little_memory, 70_000).encode())
     == "5200080000000300011170b53335da"
 }
+
+fn hex(message: Message) -> Text { codec.hex(message.encode()) }
+
+expect hex(:keep(6, 500)) == "4b001000000006000001f4000000040000000855c02f91"
+expect hex(:piece(6, 128, [1, 2, 3])) == "50000b000000060000008001020306e9f0e7"
+expect hex(:show(6)) == "5300040000000693b22fa1"
+expect hex(:drop(6)) == "4400040000000631cb8de1"
