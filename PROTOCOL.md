@@ -12,7 +12,7 @@ A packet is a letter for its kind (1 byte), the length of its body (2 bytes), th
 
 | Kind | Name | Body | Meaning |
 |-|-|-|-|
-| `O` | opened | frame count, frames a second | The video is open. Its frames are numbered from 0. |
+| `O` | opened | frame count, frames a second, rate, memory | The video is open. Its frames are numbered from 0. The rate and memory are what the server will use: what was stated, up to 4,000,000 bytes a second and 2 MiB. |
 | `R` | refused | reason, limit | See below. The limit is 0 unless the reason says otherwise. |
 | `K` | keep | frame, size, up to two references | Set aside `size` bytes for this frame, which is built from the frames that follow. |
 | `P` | piece | frame, offset, and then bytes | The next bytes of a kept frame. Pieces of different frames may alternate. |

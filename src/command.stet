@@ -2,15 +2,27 @@
 
 pub const max_line_size = 256
 
-pub type Rate = Int where it >= 1  // in bytes a second
+// A player's first line, which states its link rate in bytes a second, and its memory in bytes.
+pub data Open { rate: Int, memory: Int } where rate >= 1
 
-// A player's first line, which states its link rate and its memory in bytes.
-pub data Open { rate: Rate, memory: Int }
+pub type Command = seek(frame: Int)
 
 pub fn parse_open(line: [u8]) -> Open? {
   ["open", rate, memory] = (try line.utf8()).words().list() else return none
-  Open { rate: try Rate.of(try rate.parse_digits(10)), memory: try memory.parse_digits(10) }
+  bytes_per_second = try rate.parse_digits(10)
+  if bytes_per_second == 0 { return none }
+  Open { rate: bytes_per_second, memory: try memory.parse_digits(10) }
+}
+
+pub fn parse(line: [u8]) -> Command? {
+  match (try line.utf8()).words().list() {
+    ["seek", frame] => :seek(try frame.parse_digits(10))
+    else => none
+  }
 }
 
 expect parse_open("open 8000 200000") == Open { rate: 8000, memory: 200_000 }
 expect parse_open(each("", "open 8000", "open 0 200000", "open 8000 -1", "open a b")) is none
+
+expect parse("seek 12") == :seek(12)
+expect parse(each("seek", "seek -1", "seek 1 2", "open 8000 200000")) is none

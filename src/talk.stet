@@ -3,8 +3,10 @@ import net
 import tasks
 import server/listener
 import ./command { max_line_size }
+import ./link
+import ./session
 import ./video { Video }
-import ./wire { Message, Refusal }
+import ./wire { Answer, Refusal }
 
 pub const options: listener.Options = listener.Options {
   shutdown_timeout: 4s,
@@ -22,10 +24,16 @@ pub fn handle_connection(edit connection: listener.Connection, video: Video) {
     return connection.send(refusal(:too_little_memory, video.min_memory))
   }
 
-  connection.send(Message.opened(video.frame_count()).encode())
+  connection.send(
+    Answer.opened(
+      video.frame_count(),
+      min(open.rate, link.max_rate),
+      min(open.memory, session.max_memory),
+    ).encode()
+  )
 }
 
-fn refusal(reason: Refusal, limit: Int = 0) -> List<u8> { Message.refused(reason, limit).encode() }
+fn refusal(reason: Refusal, limit: Int = 0) -> List<u8> { Answer.refused(reason, limit).encode() }
 
 // The listener calls this whenever a connection ends, unless handle_connection returned normally.
 pub fn send_goodbye(socket: net.Conn, reason: listener.EndReason) {

@@ -12,17 +12,18 @@ pub type FrameSize = u16 where min_frame_size <= it <= max_frame_size
 
 // A video ends on a key frame, so no frame depends on one that's past the end.
 pub type Video {
+  seed: Int,
   sizes: List<FrameSize>,
   pub readonly min_memory: Int,  // the least with which a player can show every frame
 } where sizes.size % key_interval == 1 and sizes.size <= max_frame + 1
 
-pub fn Video.new(take sizes: List<FrameSize>) -> Video {
+pub fn Video.new(take sizes: List<FrameSize>, seed: Int = 0) -> Video {
   var min_memory = 0
   for frame in 0..sizes.size {
     min_memory = max(min_memory, needs(frame).sum(needed => Int(sizes[needed])))
   }
 
-  Video { sizes, min_memory }
+  Video { seed, sizes, min_memory }
 }
 
 // Makes up a match. The board is still until a shot scatters the coins, and the frames are larger
@@ -37,7 +38,7 @@ pub fn make_up(minutes: Minutes, seed: Int) -> Video {
     sizes.push(u16(rng.between(usual, usual * 5 / 4)))
   }
 
-  Video(sizes)
+  Video(sizes, seed)
 }
 
 // Returns the frame's size in bytes for a still board, and just after the hardest shot.
@@ -50,3 +51,22 @@ fn usual_sizes(frame: Frame) -> (Int, Int) {
 pub fn Video.frame_count(self) -> Int { @sizes.size }
 
 pub fn Video.size_of(self, frame: Frame) -> Int { @sizes[frame] }
+
+pub fn Video.has(self, frame: Int) -> Bool { 0 <= frame < @sizes.size }
+
+const block_size = 256
+
+// Returns part of a frame, which is noise. Each block has its own generator, so that a piece can be
+// made without the ones before it.
+pub fn Video.bytes_of(self, frame: Frame, offset: Size, size: Size) -> List<u8> {
+  claim result.size == size
+
+  var blocks = List<u8>()
+  for block in offset / block_size..(offset + size).ceil_div(block_size) {
+    var rng = random.stream(@seed, frame * max_frame_size + block)
+    blocks.append(rng.bytes(block_size))
+  }
+
+  start = offset % block_size
+  blocks[start..start + size]
+}

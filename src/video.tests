@@ -14,3 +14,11 @@ test "the least memory is what the hungriest frame needs" {
   sizes[45] = 3000
   expect Video(sizes).min_memory == 14 * 1000 + 3000
 }
+
+test "a frame's bytes don't depend on how it's cut, and aren't another frame's" (cut: u8) {
+  video = make_up(1, 1)
+  whole = video.bytes_of(48, 0, 1000)
+  expect video.bytes_of(48, 0, 3 * Int(cut)) + video.bytes_of(48, 3 * Int(cut), 1000 - 3 * Int(cut))
+    == whole
+  expect video.bytes_of(96, 0, 1000) != whole
+}

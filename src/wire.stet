@@ -6,26 +6,44 @@ pub table Refusal   | code: u8 {
   bad_command       | 1
   full              | 2
   too_little_memory | 3
+  no_such_frame     | 4
 }
 
-pub type Message =
-  // Answers to commands.
-  | opened(frame_count: Int)
+pub type Answer =
+  | opened(frame_count: Int, rate: Int, memory: Int)
   | refused(reason: Refusal, limit: Int)
-  // Instructions about frames.
+  | seeking(frame: Frame)
+
+pub type Message =
+  | answer(Answer)
   | keep(frame: Frame, size: Int)
   | piece(frame: Frame, offset: Int, bytes: List<u8>)
   | show(frame: Frame)
   | drop(frame: Frame)
 
+const envelope_size = 7  // the kind, the length and the checksum
+pub const piece_overhead = envelope_size + 8
+
 pub fn Message.encode(self) -> List<u8> {
   match self {
-    :opened(frame_count) => packet('O', [frame_count, frames_per_second])
-    :refused(reason, limit) => packet('R', [Int(reason.code), limit])
+    :answer(answer) => answer.encode()
     :keep(frame, size) => packet('K', [frame, size] + references(frame))
     :piece(frame, offset, bytes) => packet('P', [frame, offset], bytes)
     :show(frame) => packet('S', [frame])
     :drop(frame) => packet('D', [frame])
+  }
+}
+
+pub fn Message.size(self) -> u16 {
+  u16(if self is :piece(_, _, bytes) { piece_overhead + bytes.size } else { @encode().size })
+}
+
+pub fn Answer.encode(self) -> List<u8> {
+  match self {
+    :opened(frame_count, rate, memory) =>
+      packet('O', [frame_count, frames_per_second, rate, memory])
+    :refused(reason, limit) => packet('R', [Int(reason.code), limit])
+    :seeking(frame) => packet('G', [frame])
   }
 }
 

@@ -3,7 +3,11 @@
 import crc
 
 // What a viewer would notice.
-pub type Event = opened(frame_count: Int) | refused(reason: Int, limit: Int) | shown(frame: Int)
+pub type Event =
+  | opened(frame_count: Int)
+  | refused(reason: Int, limit: Int)
+  | seeking(frame: Int)
+  | shown(frame: Int)
 
 pub type Violation =
   | damaged_packet
@@ -50,7 +54,8 @@ fn Player.obey(edit self, kind: u8, body: [u8]) -> Event? fails Violation {
   numbers =
     List.filled_by(number_count, i => Int(body.be32(4 * i) else fail Violation.unknown_packet))
   match (kind, numbers[..]) {
-    ('O', [frame_count, _]) => return :opened(frame_count)
+    ('O', [frame_count, _, _, _]) => return :opened(frame_count)
+    ('G', [frame]) => return :seeking(frame)
     ('R', [reason, limit]) => return :refused(reason, limit)
     ('K', [frame, size, ..]) => @keep(frame, Kept { size, references: numbers[2..] })
     ('P', [frame, offset]) => @add_piece(frame, offset, body[8..])

@@ -1,0 +1,72 @@
+// Connects a session to the strict player, on a clock that jumps to each message. It fails if the
+// player can't obey a message, if a frame's bytes are wrong, or if the link is overrun.
+import ./command
+import ./session { Session }
+import ./video { Video }
+import ./watch/player { Event, Player }
+
+pub data Seen { at: Duration, event: Event }
+
+pub type Rig {
+  video: Video,
+  rate: Int,
+  pub session: Session,
+  pub player: Player,
+  pub now: Duration = 0s,
+  crossed_at: Duration = 0s,  // when a link of the stated rate would be empty
+  pub seen: List<Seen> = [],  // since the last command
+}
+
+// Opens the video, and waits for its first frame.
+pub fn Rig.new(video: Video, rate: Int, memory: Size) -> Rig {
+  var rig = Rig { video, rate, session: Session(video, rate, memory), player: Player(memory) }
+  rig.run_until_ready()
+  rig
+}
+
+// Sends a command, and waits until the session can take another.
+pub fn Rig.say(edit self, line: Str) {
+  @seen.clear()
+  @session.obey(@video, command.parse(line) else panic("not a command: {line}"), @now)
+  @run_until_ready()
+}
+
+fn Rig.run_until_ready(edit self) {
+  while not @session.is_ready() {
+    if not @advance(forever) { panic("the session is stuck") }
+  }
+}
+
+pub fn Rig.run_for(edit self, time: Duration) {
+  end = @now + time
+  while @advance(end) {}
+  @now = end
+}
+
+// Returns false if nothing more happens by `end`.
+fn Rig.advance(edit self, end: Duration) -> Bool {
+  match @session.next(@video, @now) {
+    :idle => return false
+    :wait_until(time) if time > end => return false
+    :wait_until(time) => {
+      expect time > @now
+      @now = time
+    }
+    :send(message) => @deliver(message.encode())
+  }
+
+  true
+}
+
+fn Rig.deliver(edit self, packet: [u8]) {
+  expect @now >= @crossed_at
+  @crossed_at = @now + (packet.size * 1_000_000).ceil_div(@rate) * 1us
+  for event in @player.receive(packet) {
+    @seen.push(Seen { at: @now, event })
+    if event is :shown(frame) {
+      expect @player.bytes_of(frame) == @video.bytes_of(frame, 0, @video.size_of(frame))
+    }
+  }
+}
+
+pub fn Rig.events(self) -> List<Event> { @seen.map(seen => seen.event) }
