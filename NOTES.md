@@ -14,3 +14,6 @@
 6. If a piece is damaged, I can tell.
 
 ## Other rules
+- A connection is closed after an hour with nothing to send and no command, or a minute without its first line or the rest of a line.
+- A frame stays in the player's memory until its room is wanted, so going back over a shot costs little.
+- If a player stops reading, its schedule is put back. The server catches up on 50 ms at most.

@@ -5,7 +5,10 @@ A player connects over TCP. It sends lines of text, and the server sends binary 
 ## Commands
 | Line | Meaning | Answer |
 |-|-|-|
-| `open RATE MEMORY` | The first line. RATE is the link's bytes a second, and MEMORY the bytes that the player has for frames. | `opened` |
+| `open RATE MEMORY` | The first line. RATE is the link's bytes a second, and MEMORY the bytes that the player has for frames. | `opened`, and frame 0 is shown |
+| `seek FRAME` | Go to a frame, and pause there. | `seeking`, and the frame is shown |
+
+Commands are obeyed in order, and each gets one answer, which may be `refused`. One that goes to a frame holds back those behind it until that frame is shown. A player that closes its sending side has left.
 
 ## Packets
 A packet is a letter for its kind (1 byte), the length of its body (2 bytes), the body, and the CRC-32 of all three (4 bytes, as in gzip). Numbers are big-endian, and each in a body takes 4 bytes.
@@ -14,6 +17,7 @@ A packet is a letter for its kind (1 byte), the length of its body (2 bytes), th
 |-|-|-|-|
 | `O` | opened | frame count, frames a second, rate, memory | The video is open. Its frames are numbered from 0. The rate and memory are what the server will use: what was stated, up to 4,000,000 bytes a second and 2 MiB. |
 | `R` | refused | reason, limit | See below. The limit is 0 unless the reason says otherwise. |
+| `G` | seeking | frame | This is the next frame that will be shown. |
 | `K` | keep | frame, size, up to two references | Set aside `size` bytes for this frame, which is built from the frames that follow. |
 | `P` | piece | frame, offset, and then bytes | The next bytes of a kept frame. Pieces of different frames may alternate. |
 | `S` | show | frame | Show this frame now. It's whole and in memory, and so are its references, and theirs. |
@@ -24,3 +28,4 @@ A packet is a letter for its kind (1 byte), the length of its body (2 bytes), th
 | 1 | The line isn't a command, or is over 256 bytes. | closes |
 | 2 | The server is full. | closes |
 | 3 | MEMORY is too small to show every frame. The limit is the least that will do. | closes |
+| 4 | There is no such frame. The limit is the last frame. | stays as it was |

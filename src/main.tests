@@ -1,5 +1,7 @@
 // These tests run the real main on a simulated network and clock.
-import server/scenarios { write_bytes }
+import tasks
+import server/scenarios { checkpoint, send_sigterm, wait, write_bytes, write_bytes_until }
+import ./watch/player { Event, Player }
 import ./wire { Answer }
 
 with scenarios
@@ -8,10 +10,27 @@ fn with_server(scenario: fn()) {
   scenarios.run(main, settings: ["--listen", "127.0.0.1:8090", "--minutes", "2"], scenario)
 }
 
+// A strict player on a connection of its own.
+type Viewer { name: Text, player: Player, is_closed: Bool = false }
+
+// Connects, and waits for the first frame.
+fn Viewer.new(name: Str, rate: Int = 40_000, memory: Int = 200_000) -> Viewer {
+  var viewer = Viewer { name, player: Player(memory) }
+  expect viewer.say("open {rate} {memory}\n", 3s) == [:opened(2881), :shown(0)]
+  viewer
+}
+
+// Sends text, and returns what happens in the time that follows.
+fn Viewer.say(edit self, text: Str, time: Duration) -> List<Event> {
+  reply = write_bytes_until(@name, text, time, _ => false)
+  @is_closed = reply.is_closed()
+  @player.receive(reply.bytes())
+}
+
 test "a player that opens the video is told its length" {
   with_server(() => {
-    expect write_bytes("ann", "open 8000 200000\n", 1s).bytes()
-      == Answer.opened(2881, 8000, 200_000).encode()
+    reply = write_bytes("ann", "open 8000 200000\n", 1s)
+    expect reply.bytes().starts_with(Answer.opened(2881, 8000, 200_000).encode())
   })
 }
 
@@ -29,6 +48,58 @@ test "a player that's too small for some frame is told how much memory it needs"
     reply = write_bytes("ann", "open 8000 {needed - 1}\n", 1s)
     expect reply.bytes() == Answer.refused(:too_little_memory, needed).encode()
     expect reply.is_closed()
-    expect write_bytes("bob", "open 8000 {needed}\n", 1s).bytes().starts_with("O")
+    _ = Viewer("bob", memory: needed)
+    _ = Viewer("cy", memory: Int.max_value())
+  })
+}
+
+test "a later line that's bad or overlong closes the connection too" {
+  with_server(() => {
+    var ann = Viewer("ann")
+    expect ann.say(each("seek x\n", "open 8000 200000\n", "x".repeat(300)), 1s) == [:refused(1, 0)]
+    expect ann.is_closed
+  })
+}
+
+test "commands that are sent together are obeyed in turn, and one may arrive in parts" {
+  with_server(() => {
+    var ann = Viewer("ann")
+    expect ann.say("seek 1001\r\nseek 9999\nseek 48\nse", 5s)
+      == [:seeking(1001), :shown(1001), :refused(4, 2880), :seeking(48), :shown(48)]
+    expect ann.say("ek 0\n", 1s) == [:seeking(0), :shown(0)]
+  })
+}
+
+test "the link is kept full, and never overrun" {
+  with_server(() => {
+    var ann = Viewer("ann", rate: 8000)
+    before = ann.player.bytes_received
+    start = checkpoint().at
+    expect ann.say("seek 1007\n", 3s) == [:seeking(1007)]
+    listened_ms = checkpoint().at - start - 50  // A scene settles for 50 ms after it reads.
+    room = listened_ms * 8000 / 1000
+    piece = 175
+    expect room - piece <= ann.player.bytes_received - before <= room + piece
+  })
+}
+
+test "a paused player is kept for an hour" {
+  with_server(() => {
+    var ann = Viewer("ann")
+    wait(59m)
+    expect ann.say("", 1s).is_empty() and not ann.is_closed
+    wait(2m)
+    expect ann.say("", 1s).is_empty() and ann.is_closed
+  })
+}
+
+test "a shutdown doesn't wait for a player that's paused or loading" {
+  with_server(() => {
+    _ = Viewer("ann")
+    _ = write_bytes("bob", "open 1 200000\n", 1s)
+    since = checkpoint()
+    send_sigterm()
+    expect since.exit_codes() == [0]
+    expect checkpoint().at - since.at < 1000
   })
 }

@@ -33,7 +33,7 @@ pub type Session {
 pub type Next = send(Message) | wait_until(Duration) | idle
 
 // Starts by showing the first frame.
-pub fn Session.new(video: Video, stated_rate: Int, stated_memory: Size) -> Session {
+pub fn Session.new(video: Video, stated_rate: Int, stated_memory: Int) -> Session {
   require stated_rate >= 1 and stated_memory >= video.min_memory
   claim result.memory.capacity <= stated_memory and result.memory.slots.is_empty()
 

@@ -1,20 +1,30 @@
-// Handles one connection.
+// Handles one connection: it gives the player's commands to its session, and sends the session's
+// messages as they come due.
 import net
 import tasks
-import server/listener
+import server/listener { Connection, EndReason }
 import ./command { max_line_size }
-import ./link
-import ./session
+import ./session { Session }
 import ./video { Video }
 import ./wire { Answer, Refusal }
+
+// How long a player may stay paused and silent. A club may talk over one frame for a good while.
+const pause_timeout = 1h
+
+// On a fast link, packets go out in batches rather than with a wakeup for each.
+const min_wait = 1ms
+
+// Sessions share nothing that changes, so only input or the clock ends a wait.
+const never_woken = tasks.Notify.new()
 
 pub const options: listener.Options = listener.Options {
   shutdown_timeout: 4s,
   limits: tasks.Limits { cpu: :per_slice(10s), memory: 4 << 20 },
   files_per_connection: 0,
+  memory_per_connection: 512 << 10,
 }
 
-pub fn handle_connection(edit connection: listener.Connection, video: Video) {
+pub fn handle_connection(edit connection: Connection, video: Video) fails EndReason {
   connection.mark_idle()
   line = connection.read_line(max_line_size)
 
@@ -24,19 +34,65 @@ pub fn handle_connection(edit connection: listener.Connection, video: Video) {
     return connection.send(refusal(:too_little_memory, video.min_memory))
   }
 
-  connection.send(
-    Answer.opened(
-      video.frame_count(),
-      min(open.rate, link.max_rate),
-      min(open.memory, session.max_memory),
-    ).encode()
-  )
+  var playback = Session(video, open.rate, open.memory)
+  start = Clock.monotonic()
+  loop {
+    wake_at = send_due(edit connection, edit playback, video, Clock.monotonic() - start)
+    connection.mark_idle()  // A shutdown may come between any two packets.
+    if listener.is_draining() { fail :draining }
+
+    wait = wake_at.map(time => max(start + time - Clock.monotonic(), min_wait))
+    if not playback.is_ready() {
+      leave_input(edit connection, wait else panic("a session always works on its command"))
+    } else if next_line(edit connection, wait) is some(next) {
+      request = command.parse(next) else return connection.send(refusal(:bad_command))
+      playback.obey(video, request, Clock.monotonic() - start)
+    }
+  }
+}
+
+// Returns when there will be more to send, or none if that takes another command.
+fn send_due(
+  edit connection: Connection,
+  edit playback: Session,
+  video: Video,
+  now: Duration,
+) -> Duration? fails EndReason {
+  var packets = List<u8>(), next = playback.next(video, now)
+  while next is :send(message) {
+    packets.append(message.encode())
+    next = playback.next(video, now)
+  }
+
+  connection.send(packets)
+  connection.flush()
+  if next is :wait_until(time) { time } else { none }
+}
+
+// Waits without reading any commands, so that those that follow a seek keep their turn.
+fn leave_input(edit connection: Connection, wait: Duration) fails EndReason {
+  // A shutdown doesn't end this wait, so it's kept short.
+  if connection.wait_for(never_woken, min(wait, 250ms), () => false) is :peer_closed {
+    fail :closed
+  }
+}
+
+// Returns none if `wait` passes first, or if only part of a line has arrived.
+fn next_line(edit connection: Connection, wait: Duration?) -> List<u8>? fails EndReason {
+  event = connection.wait_for_more_input_or(never_woken, wait else pause_timeout, () => false)
+  if event is :timed_out and wait is none { fail :idle }
+  if event is not :input { return none }
+
+  // With a line's end or too many bytes in the buffer, read_line answers at once.
+  input = connection.buffered()
+  if not input.has('\n') and input.size < max_line_size + 2 { return none }
+  connection.read_line(max_line_size)
 }
 
 fn refusal(reason: Refusal, limit: Int = 0) -> List<u8> { Answer.refused(reason, limit).encode() }
 
 // The listener calls this whenever a connection ends, unless handle_connection returned normally.
-pub fn send_goodbye(socket: net.Conn, reason: listener.EndReason) {
+pub fn send_goodbye(socket: net.Conn, reason: EndReason) {
   match reason {
     :full => _ = Net.write(socket, refusal(:full))
     :too_long => _ = Net.write(socket, refusal(:bad_command))

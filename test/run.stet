@@ -2,7 +2,7 @@
 import exec
 import net
 import settings
-import /src/wire { Answer }
+import /src/watch/player { Event, Player }
 
 fn main() {
   program = Env.get("PROGRAM") else panic("PROGRAM isn't set")
@@ -14,9 +14,11 @@ fn main() {
 
   client = net.connect("127.0.0.1", port)
   client.add("open 8000 200000\n".bytes)
-  if client.next() != Answer.opened(259_201, 8000, 200_000).encode() {
-    panic("the video didn't open")
+  var player = Player(200_000), events = List<Event>()
+  while events.size < 2 {
+    events.append(player.receive(client.next() else panic("it hung up")))
   }
 
+  if events != [:opened(259_201), :shown(0)] { panic("the video didn't open") }
   if exec.stop(server, :term, 10s) is not :exited(0) { panic("the server didn't stop cleanly") }
 }
