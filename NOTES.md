@@ -17,3 +17,5 @@
 - A connection is closed after an hour with nothing to send and no command, or a minute without its first line or the rest of a line.
 - A frame stays in the player's memory until its room is wanted, so going back over a shot costs little.
 - If a player stops reading, its schedule is put back. The server catches up on 50 ms at most.
+- After a step, up to 48 more frames in that direction are loaded, but not shown.
+- No frame is shown within 1/24 s of a step's or a seek's, so quick steps are each seen.

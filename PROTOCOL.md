@@ -7,6 +7,7 @@ A player connects over TCP. It sends lines of text, and the server sends binary 
 |-|-|-|
 | `open RATE MEMORY` | The first line. RATE is the link's bytes a second, and MEMORY the bytes that the player has for frames. | `opened`, and frame 0 is shown |
 | `seek FRAME` | Go to a frame, and pause there. | `seeking`, and the frame is shown |
+| `step forward`, `step back` | Go to the frame next to the one that was shown last. | `seeking`, and the frame is shown |
 
 Commands are obeyed in order, and each gets one answer, which may be `refused`. One that goes to a frame holds back those behind it until that frame is shown. A player that closes its sending side has left.
 

@@ -5,7 +5,12 @@ pub const max_line_size = 256
 // A player's first line, which states its link rate in bytes a second, and its memory in bytes.
 pub data Open { rate: Int, memory: Int } where rate >= 1
 
-pub type Command = seek(frame: Int)
+pub table Direction | sign: Int {
+  forward           | 1
+  back              | -1
+}
+
+pub type Command = seek(frame: Int) | step(Direction)
 
 pub fn parse_open(line: [u8]) -> Open? {
   ["open", rate, memory] = (try line.utf8()).words().list() else return none
@@ -17,6 +22,7 @@ pub fn parse_open(line: [u8]) -> Open? {
 pub fn parse(line: [u8]) -> Command? {
   match (try line.utf8()).words().list() {
     ["seek", frame] => :seek(try frame.parse_digits(10))
+    ["step", direction] => :step(try Direction.from_name(direction))
     else => none
   }
 }
@@ -25,4 +31,5 @@ expect parse_open("open 8000 200000") == Open { rate: 8000, memory: 200_000 }
 expect parse_open(each("", "open 8000", "open 0 200000", "open 8000 -1", "open a b")) is none
 
 expect parse("seek 12") == :seek(12)
-expect parse(each("seek", "seek -1", "seek 1 2", "open 8000 200000")) is none
+expect parse("step back") == :step(:back)
+expect parse(each("step", "step up", "seek", "seek -1", "seek 1 2", "open 8000 200000")) is none

@@ -70,6 +70,15 @@ test "commands that are sent together are obeyed in turn, and one may arrive in 
   })
 }
 
+test "steps that are sent faster than the link can serve them are each shown" {
+  with_server(() => {
+    var ann = Viewer("ann", rate: 8000)
+    events = ann.say("seek 50\n" + "step back\n".repeat(5) + "step forward\n", 30s)
+    expect events
+      == [50, 49, 48, 47, 46, 45, 46].flat_map(frame => [Event.seeking(frame), :shown(frame)])
+  })
+}
+
 test "the link is kept full, and never overrun" {
   with_server(() => {
     var ann = Viewer("ann", rate: 8000)

@@ -1,9 +1,9 @@
 // What one player is sent, and when. It never waits or reads the clock: the connection passes in
 // the time since the session began.
 import ./command { Command }
-import ./frames { Frame, frames_per_second }
+import ./course { Course }
+import ./frames { Frame, frames_per_second, key_interval }
 import ./link { Link, Rate }
-import ./loader
 import ./memory { Memory }
 import ./video { Video }
 import ./wire { Answer, Message }
@@ -19,13 +19,25 @@ pub const refresh = 1s / frames_per_second
 // reading, the schedule is put back instead, so that the link doesn't get a burst.
 pub const max_lag = 50ms
 
-type Mode = paused | seeking(target: Frame)
+type Mode =
+  | paused
+  | seeking   // The course's next frame is shown as soon as it's loaded.
+  | stepping  // The same, but another step in this direction is likely to follow.
+  | between_steps
+
+// How many of the course's frames may be loaded before they're shown.
+table load_limit(mode: Mode) -> Int {
+  :paused                     => 0
+  :seeking                    => 1
+  :stepping or :between_steps => key_interval
+}
 
 pub type Session {
   link: Link,
   pub readonly memory: Memory,
   pub readonly position: Frame = 0,  // the frame that was shown last
   shown_at: Duration = -refresh,
+  course: Course = Course { next: 0, stride: 1 },
   mode: Mode,
   answer: Answer?,  // the answer to the last command, until it's sent
 }
@@ -42,30 +54,47 @@ pub fn Session.new(video: Video, stated_rate: Int, stated_memory: Int) -> Sessio
   Session {
     link: Link(rate),
     memory: Memory(capacity),
-    mode: :seeking(0),
+    mode: :seeking,
     answer: :opened(video.frame_count(), rate, capacity),
   }
 }
 
+// The frame that a step or a seek has yet to show.
+pub fn Session.awaited(self) -> Int? {
+  if @mode is :seeking | :stepping { @course.next } else { none }
+}
+
 // A command has to wait until the one before it is answered, and its frame is shown.
-pub fn Session.is_ready(self) -> Bool { @answer is none and @mode is not :seeking(_) }
+pub fn Session.is_ready(self) -> Bool { @answer is none and @awaited() is none }
 
 pub fn Session.obey(edit self, video: Video, command: Command, now: Duration) {
   require @is_ready()
 
   @link.idle_until(now)
   match command {
-    :seek(target) if video.has(target) => {
-      @mode = :seeking(target)
-      @answer = :seeking(target)
+    :seek(target) => @go_to(video, Course { next: target, stride: 1 }, :seeking)
+    :step(direction) => {
+      stride = direction.sign
+      @go_to(video, Course { next: @position + stride, stride }, :stepping)
     }
-    :seek(_) => @answer = :refused(:no_such_frame, video.frame_count() - 1)
   }
+}
+
+fn Session.go_to(edit self, video: Video, course: Course, mode: Mode) {
+  if not video.has(course.next) {
+    @answer = :refused(:no_such_frame, video.frame_count() - 1)
+    return
+  }
+
+  @course = course
+  @mode = mode
+  @answer = :seeking(course.next)
 }
 
 // Returns the next message if it's due, and from then on counts it as sent.
 pub fn Session.next(edit self, video: Video, now: Duration) -> Next {
   if @link.free_at > now { return :wait_until(@link.free_at) }
+  @course.look_ahead(@memory, video, load_limit(@mode))
   (due, message) = @choose(video) else return :idle
   if due > now { return :wait_until(due) }
 
@@ -75,24 +104,45 @@ pub fn Session.next(edit self, video: Video, now: Duration) -> Next {
   @memory.record(message)
   match message {
     :answer(_) => @answer = none
-    :show(frame) => {
-      @position = frame
-      @shown_at = sent_at
-      @mode = :paused
-    }
+    :show(frame) => @note_shown(frame, sent_at)
     :keep(..) | :piece(..) | :drop(_) => {}
   }
 
   :send(message)
 }
 
-// Returns the next message, and the time to send it.
+// Returns the next message, and the time to send it. A show that's due goes first, and until then
+// the link is used for loading.
 fn Session.choose(self, video: Video) -> (Duration, Message)? {
-  if @answer is some(answer) { return (@link.free_at, :answer(answer)) }
-  :seeking(target) = @mode else return none
-  if @memory.can_show(target) {
-    return (max(@link.free_at, @shown_at + refresh), :show(target))
-  }
+  free_at = @link.free_at
+  if @answer is some(answer) { return (free_at, :answer(answer)) }
 
-  (@link.free_at, try loader.next_load(target, @memory, video, @link.piece_size()))
+  show_at = if @is_next_loaded(video) { @show_time() } else { none }
+  if show_at is some(time) and time <= free_at { return (free_at, :show(@course.next)) }
+  if @next_load(video) is some(load) { return (free_at, load) }
+  (try show_at, :show(@course.next))
+}
+
+fn Session.is_next_loaded(self, video: Video) -> Bool {
+  video.has(@course.next) and @memory.can_show(@course.next)
+}
+
+fn Session.next_load(self, video: Video) -> Message? {
+  if @course.loaded >= load_limit(@mode) { return none }
+  @course.next_load(@memory, video, @link.piece_size())
+}
+
+// The earliest that the course's next frame may be shown, or none if nobody has asked for it.
+fn Session.show_time(self) -> Duration? {
+  match @mode {
+    :paused | :between_steps => none
+    :seeking | :stepping => @shown_at + refresh
+  }
+}
+
+fn Session.note_shown(edit self, frame: Frame, time: Duration) {
+  @position = frame
+  @shown_at = time
+  @course.advance()
+  @mode = if @mode is :stepping { :between_steps } else { :paused }
 }

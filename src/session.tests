@@ -46,3 +46,42 @@ test "a stall isn't made up for with a burst" {
   expect session.next(minute, 10s) is :send(_)
   expect session.next(minute, 10s) is :wait_until(_)
 }
+
+test "stepping visits every frame once, in either direction, with the least memory" {
+  (word, start, sign) = each(("forward", 0, 1), ("back", 1440, -1))
+  var rig = Rig(minute, 100_000, minute.min_memory)
+  rig.say("seek {start}")
+  for count in 1..=1440 {
+    rig.say("step {word}")
+    frame = start + count * sign
+    expect rig.events() == [:seeking(frame), :shown(frame)]
+  }
+
+  rig.say("step {word}")
+  rig.run_for(1m)
+  expect rig.events() == [:refused(4, 1440)]
+}
+
+test "a step waits for as long as the link takes, and can turn around" {
+  var rig = Rig(minute, 1, minute.min_memory)
+  rig.say("seek 48")
+  rig.say("step back")
+  expect rig.events() == [:seeking(47), :shown(47)]
+  expect rig.seen[1].at - rig.seen[0].at > 4h
+  rig.say("step forward")
+  expect rig.events() == [:seeking(48), :shown(48)]
+}
+
+test "while the viewer looks at a frame, the next steps are loaded but not shown" {
+  var rig = Rig(minute, 8000, plenty)
+  rig.say("seek 490")
+  rig.say("step back")
+  rig.run_for(1m)
+  expect rig.events() == [:seeking(489), :shown(489)]
+
+  // These cross a key frame, and each is on the screen for one refresh.
+  rig.say("step back")
+  start = rig.now
+  for _ in 0..24 { rig.say("step back") }
+  expect 24 * refresh <= rig.now - start <= 24 * (refresh + 25ms)
+}

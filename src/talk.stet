@@ -69,7 +69,7 @@ fn send_due(
   if next is :wait_until(time) { time } else { none }
 }
 
-// Waits without reading any commands, so that those that follow a seek keep their turn.
+// Waits without reading any commands, so that those that follow a step keep their turn.
 fn leave_input(edit connection: Connection, wait: Duration) fails EndReason {
   // A shutdown doesn't end this wait, so it's kept short.
   if connection.wait_for(never_woken, min(wait, 250ms), () => false) is :peer_closed {

@@ -1,0 +1,66 @@
+// Decides which frame to send next, and which to drop to make room for it.
+import ./frames { Frame, needs, users }
+import ./memory { Memory }
+import ./video { Video }
+import ./wire { Message }
+
+pub type Stride = Int where it != 0  // in frames, and negative to go backward
+
+// The frames that are to be shown: `next`, and then one every `stride` until the video ends.
+pub data Course {
+  next: Int,
+  stride: Stride,
+  loaded: Size = 0,  // how many of them, from the front, have all that they need
+}
+
+pub fn Course.frame_at(self, index: Int) -> Int { @next + index * @stride }
+
+// Counts the frames that have become ready to show, up to `limit`.
+pub fn Course.look_ahead(edit self, memory: Memory, video: Video, limit: Int) {
+  claim @next == old @next and @stride == old @stride
+
+  while @loaded < limit and video.has(@frame_at(@loaded)) and memory.can_show(@frame_at(@loaded)) {
+    @loaded += 1
+  }
+}
+
+// Moves on from a frame that has been shown.
+pub fn Course.advance(edit self) {
+  @next += @stride
+  @loaded -= 1
+}
+
+// Whether `frame` is needed by one of the loaded frames that are waiting to be shown.
+fn Course.is_waiting_on(self, frame: Frame) -> Bool {
+  (first, last) = users(frame)
+  (near, far) = if @stride > 0 {
+    (first - @next, last - @next)
+  } else {
+    (@next - last, @next - first)
+  }
+
+  index = max(near.ceil_div(@stride.abs()), 0)
+  index < @loaded and index * @stride.abs() <= far
+}
+
+// Returns the next instruction toward the first frame that isn't loaded. It's none if there's no
+// such frame, or no room until another has been shown.
+pub fn Course.next_load(self, memory: Memory, video: Video, piece_size: Size) -> Message? {
+  claim if result is some(message) { memory.allows(message) and message is not :show(_) }
+
+  target = @frame_at(@loaded)
+  if not video.has(target) { return none }
+  needed = needs(target)
+  missing = try needed.find_where(frame => not memory.has_whole(frame))
+  frame = needed[missing]
+  if memory.slots.get(frame) is some(slot) {
+    size = min(piece_size, slot.size - slot.sent)
+    return :piece(frame, slot.sent, video.bytes_of(frame, slot.sent, size))
+  }
+
+  if memory.has_room_for(video.size_of(frame)) { return :keep(frame, video.size_of(frame)) }
+
+  // Frames stay until their room is wanted, since a viewer often goes back over the same shot.
+  spare = memory.slots.keys().filter(held => not @is_waiting_on(held) and not needed.has(held))
+  :drop(try spare.max_by(held => (held - @next).abs()))
+}
