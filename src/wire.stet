@@ -23,6 +23,9 @@ pub type Message =
 
 const envelope_size = 7  // the kind, the length and the checksum
 pub const piece_overhead = envelope_size + 8
+pub const max_keep_size = envelope_size + 16
+pub const show_size = envelope_size + 4
+pub const drop_size = envelope_size + 4
 
 pub fn Message.encode(self) -> List<u8> {
   match self {

@@ -1,0 +1,106 @@
+// Chooses the frames for a `play`: the closest even spacing that the link and the memory can keep
+// up with, all the way to the end of the video.
+import ./course { Course }
+import ./frames { Frame, frames_per_second, is_needed_by, key_interval, needs }
+import ./link { Link }
+import ./video { Video, min_frame_size }
+import ./wire { drop_size, max_keep_size, piece_overhead, show_size }
+
+// A multiple of the normal speed, which is negative to go backward.
+pub type Speed = Decimal(3) where it != 0 and -1_000_000 <= it <= 1_000_000
+
+// Once its first frame is loaded, a run may go on loading for this long before it starts.
+pub const max_buffering = 3s
+
+pub data Plan {
+  course: Course,
+  interval: Duration,  // the time from one show to the next
+  head_start: Int,     // how many frames to load before the first show, if memory allows
+}
+
+// What a plan has to fit.
+pub data Budget { link: Link, memory: Int }
+
+pub fn plan(video: Video, budget: Budget, position: Frame, speed: Speed) -> Plan {
+  require budget.memory >= video.min_memory
+
+  // With a shorter stride, there would be more frames than a player can display.
+  var stride = speed.units.abs().ceil_div(1000)
+  loop {
+    if fits_key_frames(stride) {
+      course = course_after(position, stride * speed.units.sign())
+      interval = stride * 1000 * 1s / (frames_per_second * speed.units.abs())
+      if head_start_for(video, budget, course, interval) is some(head_start) {
+        return Plan { course, interval, head_start }
+      }
+    }
+
+    stride += 1
+  }
+}
+
+// The multiples of such a stride land on the frames that depend on the fewest others.
+fn fits_key_frames(stride: Int) -> Bool { key_interval % stride == 0 or stride % key_interval == 0 }
+
+// Returns the multiples of `stride` that lie beyond `position` in its direction.
+fn course_after(position: Frame, stride: Int) -> Course {
+  Course { next: (position.floor_div(stride) + 1) * stride, stride }
+}
+
+// Rehearses the course from an empty memory, loading each frame as soon as there's room for it, as
+// a session does. Returns the least head start with which no show is late, or none if there's none.
+//
+// Times here leave out what the shows themselves take of the link, so show n is due at n * `slot`.
+fn head_start_for(video: Video, budget: Budget, course: Course, interval: Duration) -> Int? {
+  if not video.has(course.frame_at(1)) { return 1 }  // One frame can't be unevenly spaced.
+  slot = interval - budget.link.time_for(show_size)
+  if slot < 0s { return none }
+
+  var used = 0, shown = 0, index = 0
+  var work = 0s                     // the link's time for all that's been loaded
+  var lead = 0s                     // how much of that work has to come before the first show
+  var loaded_at = -forever          // when it's done, if the link has had to wait for memory
+  var buffering = List<Duration>()  // the work for each head start that's short enough
+  while video.has(course.frame_at(index)) {
+    for frame in needs(course.frame_at(index)) {
+      if index > 0 and is_needed_by(frame, course.frame_at(index - 1)) { continue }
+      size = video.size_of(frame)
+      while used + size > budget.memory {
+        used -= freed_by_show(video, course, shown)
+        loaded_at = max(loaded_at, shown * slot)
+        shown += 1
+      }
+
+      time = load_time(budget.link, size)
+      used += size
+      work += time
+      loaded_at += time
+    }
+
+    max_lead = (buffering.first() else work) + max_buffering
+    if work <= max_lead { buffering.push(work) }
+    lead = max(lead, work - index * slot)
+    if loaded_at > index * slot or lead > max_lead { return none }
+    index += 1
+  }
+
+  (try buffering.find_where(done => done >= lead)) + 1
+}
+
+// Returns the bytes that the course no longer needs once it has shown its frame at `index`.
+fn freed_by_show(video: Video, course: Course, index: Int) -> Int {
+  following = course.frame_at(index + 1)
+  needs(course.frame_at(index))
+    .sum(frame => if is_needed_by(frame, following) { 0 } else { video.size_of(frame) })
+}
+
+// The longest that the link can take over a frame: its keep, its pieces, and enough drops of the
+// smallest frames to make room for it.
+fn load_time(link: Link, size: Int) -> Duration {
+  piece_size = link.piece_size()
+  rest = size % piece_size
+  whole_pieces = size / piece_size * link.time_for(u16(piece_overhead + piece_size))
+  last_piece = if rest == 0 { 0s } else { link.time_for(u16(piece_overhead + rest)) }
+  drops = size.ceil_div(min_frame_size) * link.time_for(drop_size)
+  link.time_for(max_keep_size) + whole_pieces + last_piece + drops
+}

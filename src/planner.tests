@@ -1,0 +1,57 @@
+import ./video { FrameSize }
+
+// Ten minutes of 10,000-byte key frames, and other frames of 1,000 bytes.
+const steady =
+  Video(List.filled_by(14_401, frame => FrameSize(if frame % 48 == 0 { 10_000 } else { 1000 })))
+
+const plenty = 1_000_000
+
+fn plan_for(rate: Int, memory: Int, speed: Speed, position: Frame = 7200) -> Plan {
+  plan(steady, Budget { link: Link(rate), memory }, position, speed)
+}
+
+fn stride_for(rate: Int, memory: Int, speed: Speed) -> Int {
+  plan_for(rate, memory, speed).course.stride
+}
+
+test "a fast link gets as many frames as a player can display" {
+  speeds: List<Speed> = [0.001, 1, 1.5, 5, -8, 48, 49, -1000]
+  expect speeds.map(speed => stride_for(4_000_000, plenty, speed))
+    == [1, 1, 2, 6, -8, 48, 96, -1008]
+}
+
+// In two seconds there are 57,000 bytes of frames, 33,000 of even ones, and 21,000 of anchors.
+test "a thinner link gets fewer frames, down to key frames that are far apart" {
+  strides = [34_000, 28_000, 20_000, 16_000, 13_000, 6000, 3000, 1000].map(
+    rate => stride_for(rate, plenty, 1)
+  )
+  expect strides == [1, 2, 2, 4, 4, 48, 96, 288]
+}
+
+test "a busy stretch on the way widens the stride, unless it can be loaded ahead" {
+  busy = Video(
+    List.filled_by(14_401, frame => FrameSize(if 9000 <= frame < 9240 { 3000 } else { 1000 }))
+  )
+  budget = Budget { link: Link(34_000), memory: 100_000 }
+  expect plan(busy, budget, 0, 1).course.stride > 1
+  expect plan(busy, budget, 9300, 1).course.stride == 1
+  expect plan(busy, Budget { ..budget, memory: plenty }, 0, 1).course.stride == 1
+}
+
+test "the interval keeps the speed" {
+  expect plan_for(4_000_000, plenty, 0.25).interval == 166_666us
+  expect plan_for(3000, plenty, -1).interval == 4s
+}
+
+test "a run starts at the first multiple of its stride that's beyond the position" {
+  starts = [95, 96, 97].map(
+    position => (course_after(position, 48).next, course_after(position, -48).next)
+  )
+  expect starts == [(96, 48), (144, 48), (144, 96)]
+}
+
+test "there's a plan for the most extreme requests" {
+  speed: Speed = each(0.001, -0.001, 1_000_000, -1_000_000)
+  chosen = plan_for(each(1, 4_000_000), steady.min_memory, speed, each(0, 1, 14_399, 14_400))
+  expect chosen.course.stride.sign() == speed.units.sign() and chosen.head_start >= 1
+}
