@@ -8,6 +8,8 @@ A player connects over TCP. It sends lines of text, and the server sends binary 
 | `open RATE MEMORY` | The first line. RATE is the link's bytes a second, and MEMORY the bytes that the player has for frames. | `opened`, and frame 0 is shown |
 | `seek FRAME` | Go to a frame, and pause there. | `seeking`, and the frame is shown |
 | `step forward`, `step back` | Go to the frame next to the one that was shown last. | `seeking`, and the frame is shown |
+| `play SPEED` | Play from the frame that was shown last. SPEED is a multiple of the normal speed, from 0.001 to 1000000 with up to three places, and negative to go backward. | `playing`, then shows, and then `ended` |
+| `pause` | Stop showing and loading. | `paused` |
 
 Commands are obeyed in order, and each gets one answer, which may be `refused`. One that goes to a frame holds back those behind it until that frame is shown. A player that closes its sending side has left.
 
@@ -19,6 +21,9 @@ A packet is a letter for its kind (1 byte), the length of its body (2 bytes), th
 | `O` | opened | frame count, frames a second, rate, memory | The video is open. Its frames are numbered from 0. The rate and memory are what the server will use: what was stated, up to 4,000,000 bytes a second and 2 MiB. |
 | `R` | refused | reason, limit | See below. The limit is 0 unless the reason says otherwise. |
 | `G` | seeking | frame | This is the next frame that will be shown. |
+| `Y` | playing | stride | The multiples of `stride` will be shown, one every stride / (24 × SPEED) seconds. |
+| `Z` | paused | frame | Nothing is shown after this frame. |
+| `E` | ended | frame | The play has run out of video, and is paused at this frame. |
 | `K` | keep | frame, size, up to two references | Set aside `size` bytes for this frame, which is built from the frames that follow. |
 | `P` | piece | frame, offset, and then bytes | The next bytes of a kept frame. Pieces of different frames may alternate. |
 | `S` | show | frame | Show this frame now. It's whole and in memory, and so are its references, and theirs. |

@@ -79,6 +79,20 @@ test "steps that are sent faster than the link can serve them are each shown" {
   })
 }
 
+test "a member races ahead to a shot, and steps back through it" {
+  with_server(() => {
+    var ann = Viewer("ann", rate: 80_000)
+    racing = ann.say("play 10\n", 6s) + ann.say("pause\n", 1s)
+    [:playing(stride), ..] = racing else panic("play wasn't answered")
+    :paused(shot) = racing[racing.size - 1] else panic("pause wasn't answered")
+    expect 3 * 240 <= shot <= 6 * 240  // It has 240 frames a second, after up to 3 s of buffering.
+    expect racing[1..racing.size - 1]
+      == List.filled_by(shot / stride, i => Event.shown((i + 1) * stride))
+    expect ann.say("step back\nstep back\n", 3s)
+      == [:seeking(shot - 1), :shown(shot - 1), :seeking(shot - 2), :shown(shot - 2)]
+  })
+}
+
 test "the link is kept full, and never overrun" {
   with_server(() => {
     var ann = Viewer("ann", rate: 8000)

@@ -40,7 +40,7 @@ pub spec fn Memory.allows(self, message: Message) -> Bool {
     }
     :show(frame) => @can_show(frame)
     :drop(frame) => @slots.has(frame)
-    :answer(_) => true
+    :answer(_) | :ended(_) => true
   }
 }
 
@@ -57,6 +57,6 @@ pub fn Memory.record(edit self, message: Message) {
       @used -= @slots[frame].size
       @slots.swap_remove(frame)
     }
-    :show(_) | :answer(_) => {}
+    :show(_) | :answer(_) | :ended(_) => {}
   }
 }

@@ -6,8 +6,10 @@ import ./link { Link }
 import ./video { Video, min_frame_size }
 import ./wire { drop_size, max_keep_size, piece_overhead, show_size }
 
+pub type Thousandths = Decimal(3)
+
 // A multiple of the normal speed, which is negative to go backward.
-pub type Speed = Decimal(3) where it != 0 and -1_000_000 <= it <= 1_000_000
+pub type Speed = Thousandths where it != 0 and -1_000_000 <= it <= 1_000_000
 
 // Once its first frame is loaded, a run may go on loading for this long before it starts.
 pub const max_buffering = 3s

@@ -1,7 +1,8 @@
 // Connects a session to the strict player, on a clock that jumps to each message. It fails if the
 // player can't obey a message, if a frame's bytes are wrong, or if the link is overrun.
 import ./command
-import ./session { Session }
+import ./planner
+import ./session { Order, Session }
 import ./video { Video }
 import ./watch/player { Event, Player }
 
@@ -27,7 +28,14 @@ pub fn Rig.new(video: Video, rate: Int, memory: Size) -> Rig {
 // Sends a command, and waits until the session can take another.
 pub fn Rig.say(edit self, line: Str) {
   @seen.clear()
-  @session.obey(@video, command.parse(line) else panic("not a command: {line}"), @now)
+  order: Order = match command.parse(line) else panic("not a command: {line}") {
+    :seek(frame) => :seek(frame)
+    :step(direction) => :step(direction)
+    :pause => :pause
+    :play(speed) => :play(planner.plan(@video, @session.budget(), @session.position, speed))
+  }
+
+  @session.obey(@video, order, @now)
   @run_until_ready()
 }
 
@@ -70,3 +78,13 @@ fn Rig.deliver(edit self, packet: [u8]) {
 }
 
 pub fn Rig.events(self) -> List<Event> { @seen.map(seen => seen.event) }
+
+// Runs until nothing more will happen.
+pub fn Rig.finish(edit self) {
+  while @advance(forever) {}
+}
+
+// The frames shown since the last command, with their times.
+pub fn Rig.shows(self) -> List<(Int, Duration)> {
+  @seen.filter_map(seen => if seen.event is :shown(frame) { (frame, seen.at) } else { none })
+}

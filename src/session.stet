@@ -1,10 +1,11 @@
 // What one player is sent, and when. It never waits or reads the clock: the connection passes in
 // the time since the session began.
-import ./command { Command }
+import ./command { Direction }
 import ./course { Course }
 import ./frames { Frame, frames_per_second, key_interval }
 import ./link { Link, Rate }
 import ./memory { Memory }
+import ./planner { Budget, Plan }
 import ./video { Video }
 import ./wire { Answer, Message }
 
@@ -24,12 +25,15 @@ type Mode =
   | seeking   // The course's next frame is shown as soon as it's loaded.
   | stepping  // The same, but another step in this direction is likely to follow.
   | between_steps
+  | buffering(head_start: Int, interval: Duration)  // A play has yet to show its first frame.
+  | playing(due: Duration, interval: Duration)
 
 // How many of the course's frames may be loaded before they're shown.
 table load_limit(mode: Mode) -> Int {
-  :paused                     => 0
-  :seeking                    => 1
-  :stepping or :between_steps => key_interval
+  :paused                        => 0
+  :seeking                       => 1
+  :stepping or :between_steps    => key_interval
+  :buffering(..) or :playing(..) => Int.max_value()
 }
 
 pub type Session {
@@ -67,15 +71,29 @@ pub fn Session.awaited(self) -> Int? {
 // A command has to wait until the one before it is answered, and its frame is shown.
 pub fn Session.is_ready(self) -> Bool { @answer is none and @awaited() is none }
 
-pub fn Session.obey(edit self, video: Video, command: Command, now: Duration) {
+// A command that's ready to obey. A plan can take a while to make, so the caller makes it.
+pub type Order = seek(frame: Int) | step(Direction) | play(Plan) | pause
+
+pub fn Session.budget(self) -> Budget { Budget { link: @link, memory: @memory.capacity } }
+
+pub fn Session.obey(edit self, video: Video, order: Order, now: Duration) {
   require @is_ready()
 
   @link.idle_until(now)
-  match command {
+  match order {
     :seek(target) => @go_to(video, Course { next: target, stride: 1 }, :seeking)
     :step(direction) => {
       stride = direction.sign
       @go_to(video, Course { next: @position + stride, stride }, :stepping)
+    }
+    :play(plan) => {
+      @course = plan.course
+      @mode = :buffering(plan.head_start, plan.interval)
+      @answer = :playing(plan.course.stride.abs())
+    }
+    :pause => {
+      @mode = :paused
+      @answer = :paused(@position)
     }
   }
 }
@@ -99,12 +117,17 @@ pub fn Session.next(edit self, video: Video, now: Duration) -> Next {
   if due > now { return :wait_until(due) }
 
   sent_at = if now - due > max_lag { now } else { due }
+  if @mode is :playing(show_due, interval) {
+    @mode = :playing(show_due + (sent_at - due), interval)
+  }
+
   @link.idle_until(sent_at)
   @link.carry(message.size())
   @memory.record(message)
   match message {
     :answer(_) => @answer = none
     :show(frame) => @note_shown(frame, sent_at)
+    :ended(_) => @mode = :paused
     :keep(..) | :piece(..) | :drop(_) => {}
   }
 
@@ -116,11 +139,15 @@ pub fn Session.next(edit self, video: Video, now: Duration) -> Next {
 fn Session.choose(self, video: Video) -> (Duration, Message)? {
   free_at = @link.free_at
   if @answer is some(answer) { return (free_at, :answer(answer)) }
+  if @mode is :buffering(..) | :playing(..) and not video.has(@course.next) {
+    return (free_at, :ended(@position))
+  }
 
   show_at = if @is_next_loaded(video) { @show_time() } else { none }
-  if show_at is some(time) and time <= free_at { return (free_at, :show(@course.next)) }
-  if @next_load(video) is some(load) { return (free_at, load) }
-  (try show_at, :show(@course.next))
+  is_buffering = @mode is :buffering(head_start, _) and @course.loaded < head_start
+  is_show_due = show_at is some(time) and time <= free_at and not is_buffering
+  if not is_show_due and @next_load(video) is some(load) { return (free_at, load) }
+  (max(try show_at, free_at), :show(@course.next))
 }
 
 fn Session.is_next_loaded(self, video: Video) -> Bool {
@@ -136,7 +163,8 @@ fn Session.next_load(self, video: Video) -> Message? {
 fn Session.show_time(self) -> Duration? {
   match @mode {
     :paused | :between_steps => none
-    :seeking | :stepping => @shown_at + refresh
+    :seeking | :stepping | :buffering(..) => @shown_at + refresh
+    :playing(due, _) => due
   }
 }
 
@@ -144,5 +172,11 @@ fn Session.note_shown(edit self, frame: Frame, time: Duration) {
   @position = frame
   @shown_at = time
   @course.advance()
-  @mode = if @mode is :stepping { :between_steps } else { :paused }
+  @mode = match @mode {
+    :paused | :seeking => :paused
+    :stepping | :between_steps => :between_steps
+    :buffering(_, interval) => :playing(time + interval, interval)
+    // A show may have waited for a piece to cross, and that mustn't delay the ones after it.
+    :playing(due, interval) => :playing(due + interval, interval)
+  }
 }

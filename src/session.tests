@@ -1,3 +1,4 @@
+import ./planner { Speed }
 import ./rig { Rig }
 
 const minute = video.make_up(1, 1)
@@ -84,4 +85,68 @@ test "while the viewer looks at a frame, the next steps are loaded but not shown
   start = rig.now
   for _ in 0..24 { rig.say("step back") }
   expect 24 * refresh <= rig.now - start <= 24 * (refresh + 25ms)
+}
+
+// Plays to the end. The frames have to be evenly spaced, and each on time but for one piece.
+fn Rig.expect_smooth_play(edit self, video: Video, rate: Int, speed: Speed) {
+  start = @session.position
+  @say("play {speed}")
+  @finish()
+  :playing(spacing) = @events()[0] else panic("play wasn't answered")
+  stride = spacing * speed.units.sign()
+  shows = @shows()
+  last = shows.last()?.0 else start
+  expect @events().last() == :ended(last) and not video.has(last + stride)
+
+  (first, first_at) = shows.first() else return
+  expect 0 < (first - start) * stride.sign() <= spacing
+  piece_time = (Link(rate).piece_size() + 15) * 1s / rate + 1us
+  for count, (frame, at) in shows {
+    expect frame == first + count * stride
+    due = first_at + count * spacing * 1000 * 1s / (24 * speed.units.abs())
+    expect due - count * 1us <= at <= due + piece_time  // An interval is rounded down to 1us.
+  }
+}
+
+test "playing is smooth on any link, in either direction" {
+  rate = each(2000, 12_000, 30_000, 60_000)
+  speed: Speed = each(0.5, -1, 4, -30)
+  var rig = Rig(minute, rate, each(minute.min_memory, plenty))
+  rig.say("seek 701")
+  rig.expect_smooth_play(minute, rate, speed)
+  expect rig.shows().size >= 1
+}
+
+test "a pause stops the shows and the loading, and playing goes on from there" {
+  var rig = Rig(minute, 100_000, plenty)
+  rig.say("play 1")
+  rig.run_for(5s)
+  (last, _) = rig.shows().last() else panic("nothing was shown")
+  rig.say("pause")
+  received = rig.player.bytes_received
+  rig.run_for(1m)
+  expect rig.events() == [:paused(last)] and rig.player.bytes_received == received
+
+  // It's loaded already, so there's no buffering.
+  rig.say("play 1")
+  rig.run_for(1ms)
+  expect rig.events() == [:playing(1), :shown(last + 1)]
+}
+
+test "playing with nothing left in that direction ends at once" {
+  var rig = Rig(minute, 8000, plenty)
+  rig.say("play -1")
+  rig.finish()
+  expect rig.events() == [:playing(1), :ended(0)]
+}
+
+test "a stall puts the schedule back, and no frame is skipped or rushed" {
+  var rig = Rig(minute, 100_000, 200_000)
+  rig.say("play 1")
+  rig.run_for(5s)
+  before = rig.shows().size
+  rig.now += 10s
+  rig.run_for(1s)
+  expect 23 <= rig.shows().size - before <= 25
+  expect rig.shows().map(((frame, _)) => frame) == List.filled_by(rig.shows().size, i => i + 1)
 }

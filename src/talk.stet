@@ -1,10 +1,12 @@
 // Handles one connection: it gives the player's commands to its session, and sends the session's
 // messages as they come due.
+import cores
 import net
 import tasks
 import server/listener { Connection, EndReason }
-import ./command { max_line_size }
-import ./session { Session }
+import ./command { Command, max_line_size }
+import ./planner
+import ./session { Order, Session }
 import ./video { Video }
 import ./wire { Answer, Refusal }
 
@@ -46,7 +48,24 @@ pub fn handle_connection(edit connection: Connection, video: Video) fails EndRea
       leave_input(edit connection, wait else panic("a session always works on its command"))
     } else if next_line(edit connection, wait) is some(next) {
       request = command.parse(next) else return connection.send(refusal(:bad_command))
-      playback.obey(video, request, Clock.monotonic() - start)
+      order = prepare(request, playback, video)
+      playback.obey(video, order, Clock.monotonic() - start)
+    }
+  }
+}
+
+// Planning looks at the rest of the video, so it's done on another thread, where it can't make
+// other players' frames late.
+fn prepare(request: Command, playback: Session, video: Video) -> Order fails EndReason {
+  match request {
+    :seek(frame) => :seek(frame)
+    :step(direction) => :step(direction)
+    :pause => :pause
+    :play(speed) => {
+      budget = playback.budget()
+      position = playback.position
+      plan = cores.compute(() => planner.plan(video, budget, position, speed))
+      :play(plan else fail :draining)  // Only a shutdown cancels it.
     }
   }
 }

@@ -13,6 +13,8 @@ pub type Answer =
   | opened(frame_count: Int, rate: Int, memory: Int)
   | refused(reason: Refusal, limit: Int)
   | seeking(frame: Frame)
+  | playing(stride: Int)
+  | paused(frame: Frame)
 
 pub type Message =
   | answer(Answer)
@@ -20,6 +22,7 @@ pub type Message =
   | piece(frame: Frame, offset: Int, bytes: List<u8>)
   | show(frame: Frame)
   | drop(frame: Frame)
+  | ended(frame: Frame)
 
 const envelope_size = 7  // the kind, the length and the checksum
 pub const piece_overhead = envelope_size + 8
@@ -34,6 +37,7 @@ pub fn Message.encode(self) -> List<u8> {
     :piece(frame, offset, bytes) => packet('P', [frame, offset], bytes)
     :show(frame) => packet('S', [frame])
     :drop(frame) => packet('D', [frame])
+    :ended(frame) => packet('E', [frame])
   }
 }
 
@@ -47,6 +51,8 @@ pub fn Answer.encode(self) -> List<u8> {
       packet('O', [frame_count, frames_per_second, rate, memory])
     :refused(reason, limit) => packet('R', [Int(reason.code), limit])
     :seeking(frame) => packet('G', [frame])
+    :playing(stride) => packet('Y', [stride])
+    :paused(frame) => packet('Z', [frame])
   }
 }
 

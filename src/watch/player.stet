@@ -7,7 +7,10 @@ pub type Event =
   | opened(frame_count: Int)
   | refused(reason: Int, limit: Int)
   | seeking(frame: Int)
+  | playing(stride: Int)
+  | paused(frame: Int)
   | shown(frame: Int)
+  | ended(frame: Int)
 
 pub type Violation =
   | damaged_packet
@@ -57,6 +60,9 @@ fn Player.obey(edit self, kind: u8, body: [u8]) -> Event? fails Violation {
     ('O', [frame_count, _, _, _]) => return :opened(frame_count)
     ('G', [frame]) => return :seeking(frame)
     ('R', [reason, limit]) => return :refused(reason, limit)
+    ('Y', [stride]) => return :playing(stride)
+    ('Z', [frame]) => return :paused(frame)
+    ('E', [frame]) => return :ended(frame)
     ('K', [frame, size, ..]) => @keep(frame, Kept { size, references: numbers[2..] })
     ('P', [frame, offset]) => @add_piece(frame, offset, body[8..])
     ('D', [frame]) => @used -= (@frames.swap_remove(frame) else fail :not_kept(frame)).size
