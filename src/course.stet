@@ -61,6 +61,9 @@ pub fn Course.next_load(self, memory: Memory, video: Video, piece_size: Size) ->
   if memory.has_room_for(video.size_of(frame)) { return :keep(frame, video.size_of(frame)) }
 
   // Frames stay until their room is wanted, since a viewer often goes back over the same shot.
-  spare = memory.slots.keys().filter(held => not @is_waiting_on(held) and not needed.has(held))
-  :drop(try spare.max_by(held => (held - @next).abs()))
+  // As a last resort, one that the target needs later makes way. A plan counts on that, as it
+  // allows time to send that frame, but no room for it yet.
+  spare =
+    memory.slots.keys().filter(held => not @is_waiting_on(held) and not needed[..missing].has(held))
+  :drop(try spare.max_by(held => (not needed.has(held), (held - @next).abs())))
 }

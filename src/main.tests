@@ -106,6 +106,32 @@ test "the link is kept full, and never overrun" {
   })
 }
 
+test "members who play at the same time each get their own frames" {
+  with_server(() => {
+    var viewers = List.filled_by(3, i => Viewer("member-{i}", rate: 4_000_000))
+    simulate(only: [], () => tasks.each(edit viewers, (i, viewer) => {
+      stride = 480 * (i + 1)
+      shows = List.filled_by(2880 / stride, n => Event.shown((n + 1) * stride))
+      expect viewer.say("play {stride}\n", 10s)
+        == [Event.playing(stride)] + shows + [Event.ended(2880)]
+    }))
+  })
+}
+
+test "a member who stops reading holds up nobody, and misses no frame" {
+  with_server(() => {
+    var ann = Viewer("ann", rate: 100_000)
+    var events = ann.say("play 1\n", 1s)
+    wait(20s)
+    var bob = Viewer("bob")
+    expect bob.say("step forward\n", 1s) == [:seeking(1), :shown(1)]
+
+    events += ann.say("", 2s)
+    expect 2 * 24 < events.size < 7 * 24  // It went on for as long as the socket had room.
+    expect events[1..] == List.filled_by(events.size - 1, i => Event.shown(i + 1))
+  })
+}
+
 test "a paused player is kept for an hour" {
   with_server(() => {
     var ann = Viewer("ann")

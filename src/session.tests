@@ -1,5 +1,7 @@
+import random
 import ./planner { Speed }
 import ./rig { Rig }
+import ./video { FrameSize }
 
 const minute = video.make_up(1, 1)
 const plenty = 1_000_000
@@ -149,4 +151,57 @@ test "a stall puts the schedule back, and no frame is skipped or rushed" {
   rig.run_for(1s)
   expect 23 <= rig.shows().size - before <= 25
   expect rig.shows().map(((frame, _)) => frame) == List.filled_by(rig.shows().size, i => i + 1)
+}
+
+// Twenty seconds in which any frame may be tiny or huge, as no real match has.
+fn wild_video(edit rng: random.Rng) -> Video {
+  huge_share = rng.below(30)
+  Video(
+    List.filled_by(
+      481,
+      _ => FrameSize(rng.between(250, if rng.below(100) < huge_share { 30_000 } else { 600 })),
+    )
+  )
+}
+
+// Returns a rate at which a stride is just barely affordable, where a slip in a plan would show.
+fn tight_rate(video: Video, memory: Int, position: Frame, speed: Speed, take high: Int) -> Int {
+  stride = planner.plan(video, Budget { link: Link(high), memory }, position, speed).course.stride
+  var low = 1
+  while low < high {
+    middle = (low + high) / 2
+    chosen = planner.plan(video, Budget { link: Link(middle), memory }, position, speed)
+    if chosen.course.stride.abs() <= stride.abs() { high = middle } else { low = middle + 1 }
+  }
+
+  high
+}
+
+fn try_wild_session(seed: Int) {
+  var rng = random.new(seed)
+  wild = wild_video(edit rng)
+  memory = wild.min_memory + rng.below(3) * rng.below(30_000)
+  speeds: List<Speed> = [0.3, 1, 1.7, 4, 13, 60, -0.3, -1, -1.7, -4, -13, -60]
+  speed = speeds[rng.below(speeds.size)]
+  start = rng.below(481)
+  rate = tight_rate(wild, memory, start, speed, 1 << rng.between(10, 21))
+
+  // These leave frames in memory, some of them half sent, which the plan doesn't know about.
+  var rig = Rig(wild, rate, memory)
+  for _ in 0..rng.below(6) {
+    rig.say("seek {(start + rng.between(-100, 100)).floor_mod(481)}")
+    rig.say(["step back", "step forward", "play 1", "play -2"][rng.below(4)])
+    rig.run_for(rng.below(60_000) * 1s / rate)
+  }
+
+  rig.say("seek {start}")
+  rig.expect_smooth_play(wild, rate, speed)
+}
+
+test "playing is smooth after any history, on the thinnest link that the plan accepts" (seed: Int) {
+  try_wild_session(seed)
+}
+
+test "a frame left over from earlier doesn't hold up one that's needed sooner" {
+  try_wild_session(4599)
 }
