@@ -1,0 +1,69 @@
+// watch --server HOST:PORT [--rate N] [--memory N]
+//
+// A player for trying the server. It sends the commands on its standard input, checks every packet,
+// and prints what a viewer would see. It stops when its input ends.
+
+import cli
+import io
+import net
+import settings
+import tasks
+import ./player { Event, Player }
+
+data Options is cli.Cli {
+  server: settings.Peer,  // where the server listens
+  rate: Int = 16_000,     // the link's bytes a second
+  memory: Int = 500_000,  // the bytes that there are for frames
+}
+
+data ServerHungUp {}
+
+ServerHungUp is Shown {
+  fn text(self) -> LogLine { "the server closed the connection" }
+}
+
+fn main() {
+  Options { server, rate, memory } = cli.read<Options>("watch")
+  socket = net.connect(server.host, server.port)
+  socket.add("open {rate} {memory}\n")
+  tasks.cancel_when(() => watch(socket, memory), () => send_commands(socket))
+}
+
+fn send_commands(socket: net.Conn) {
+  io.each_stdin_line(line => socket.add(concat([line, "\n"]))) catch e {
+    if not tasks.is_canceled() { Log.line("can't send a command: {e}") }
+  }
+}
+
+fn watch(socket: net.Conn, memory: Int) {
+  var viewer = Player(memory)
+  start = Clock.monotonic()
+  loop {
+    bytes = socket.next() catch e {
+      if tasks.is_canceled() { return }
+      fail e
+    }
+
+    for event in viewer.receive(bytes else fail ServerHungUp {}) {
+      seconds = (Clock.monotonic() - start).float_seconds().to_fixed(2)
+      totals = "{viewer.bytes_received} bytes received, {viewer.used} in memory"
+      Console.print("{seconds.pad_start(7)}s  {describe(event).pad_end(32)}  {totals}")
+    }
+  }
+}
+
+fn describe(event: Event) -> Text {
+  match event {
+    :opened(frame_count) => "opened {frame_count} frames"
+    :seeking(frame) => "going to frame {frame}"
+    :playing(stride) => "playing 1 frame in {stride}"
+    :shown(frame) => "  frame {frame}"
+    :paused(frame) => "paused at frame {frame}"
+    :ended(frame) => "ended at frame {frame}"
+    :refused(1, _) => "that's not a command"
+    :refused(2, _) => "the server is full"
+    :refused(3, needed) => "{needed} bytes of memory needed"
+    :refused(4, last) => "frames go from 0 to {last}"
+    :refused(reason, _) => "refused for reason {reason}"
+  }
+}

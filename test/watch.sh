@@ -1,0 +1,26 @@
+#!/bin/sh
+# Runs the built player against the built server.
+set -e
+
+"$PROGRAM" --listen "127.0.0.1:$PORT" --minutes 1 > server.txt &
+server=$!
+trap 'kill $server' EXIT
+
+# Waits up to 20 seconds for a file to hold some text.
+wait_for() {
+  for _ in $(seq 200); do
+    if grep -qs "$2" "$1"; then return 0; fi
+    sleep 0.1
+  done
+  echo "$1 never said: $2" >&2
+  return 1
+}
+
+wait_for server.txt listening
+{
+  printf 'seek 49\nstep back\nstep back\nplay -12\n'
+  wait_for seen.txt ended
+} | "$BIN/watch" --server "127.0.0.1:$PORT" --rate 1000000 > seen.txt
+
+frames=$(awk '$2 == "frame" { printf "%s ", $3 }' seen.txt)
+test "$frames" = "0 49 48 47 36 24 12 0 "
