@@ -46,7 +46,11 @@ fn Course.is_waiting_on(self, frame: Frame) -> Bool {
 // Returns the next instruction toward the first frame that isn't loaded. It's none if there's no
 // such frame, or no room until another has been shown.
 pub fn Course.next_load(self, memory: Memory, video: Video, piece_size: Size) -> Message? {
-  claim if result is some(message) { memory.allows(message) and message is not :show(_) }
+  claim if result is some(message) {
+    memory.allows(message) and message is :keep(..) | :piece(..) | :drop(_)
+  }
+
+  claim if result is some(:keep(frame, size)) { size == video.size_of(frame) }
 
   target = @frame_at(@loaded)
   if not video.has(target) { return none }

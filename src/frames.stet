@@ -24,6 +24,8 @@ pub fn references(frame: Frame) -> List<Frame> {
 // Returns all that a player has to hold to show `frame`, in the order that it decodes them. The
 // last is `frame` itself.
 pub fn needs(frame: Frame) -> List<Frame> {
+  claim every other: Frame { result.has(other) == is_needed_by(other, frame) }
+
   key = frame - frame % key_interval
   anchor = frame - frame % anchor_interval
   var needed = List<Frame>()

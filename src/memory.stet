@@ -1,6 +1,6 @@
 // The server's account of what's in one player's memory. Every message that a session sends is
 // recorded here, and it can only record those that are safe.
-import ./frames { Frame, anchor_interval, needs, references }
+import ./frames { Frame, anchor_interval, is_needed_by, needs, references }
 import ./wire { Message }
 
 // The room that's set aside for a frame, and how much of that has been sent.
@@ -26,7 +26,37 @@ pub fn Memory.has_whole(self, frame: Frame) -> Bool {
 }
 
 pub fn Memory.can_show(self, frame: Frame) -> Bool {
+  claim if result { @can_decode(frame) } by { needs_are_enough(self, frame, frame) }
+
   needs(frame).all(needed => @has_whole(needed))
+}
+
+// Whether every byte of `frame` is there, and the same goes for all that it's built from.
+pub spec fn Memory.can_decode(self, frame: Frame) -> Bool {
+  decreases decoding_rank(frame)
+
+  @slots.get(frame) is some(slot)
+    and slot.sent == slot.size
+    and every earlier in references(frame) { @can_decode(earlier) }
+}
+
+// A frame ranks above its references, even those that are shown after it.
+spec fn decoding_rank(frame: Frame) -> Int {
+  if frame % anchor_interval == 0 { frame } else if frame % 2 == 0 { frame + 3 } else { frame + 5 }
+}
+
+proof fn needs_are_enough(memory: Memory, shown: Frame, frame: Frame) {
+  require is_needed_by(frame, shown)
+  require every other: Frame {
+    if is_needed_by(other, shown) { memory.has_whole(other) }
+  }
+
+  claim memory.can_decode(frame)
+  decreases decoding_rank(frame)
+
+  prove every earlier in references(frame) { memory.can_decode(earlier) } by {
+    needs_are_enough(memory, shown, earlier)
+  }
 }
 
 // Whether the player could obey `message`.
@@ -38,14 +68,32 @@ pub spec fn Memory.allows(self, message: Message) -> Bool {
     :piece(frame, offset, bytes) => {
       @slots.get(frame) is some(slot) and offset == slot.sent and offset + bytes.size <= slot.size
     }
-    :show(frame) => @can_show(frame)
+    :show(frame) => @can_decode(frame)
     :drop(frame) => @slots.has(frame)
     :answer(_) | :ended(_) => true
   }
 }
 
+// Whether this is what the player holds once it has obeyed `message`, if it held `before`.
+pub spec fn Memory.follows(self, before: Memory, message: Message) -> Bool {
+  @capacity == before.capacity and every other: Frame {
+    match message {
+      :keep(frame, size) if frame == other => @slots.get(frame) == Slot { size, sent: 0 }
+      :piece(frame, offset, bytes) if frame == other => {
+        @slots.get(frame) is some(slot)
+          and before.slots.get(frame) is some(was)
+          and slot.size == was.size
+          and slot.sent == offset + bytes.size
+      }
+      :drop(frame) if frame == other => not @slots.has(frame)
+      else => @slots.get(other) == before.slots.get(other)
+    }
+  }
+}
+
 pub fn Memory.record(edit self, message: Message) {
   proved require @allows(message)
+  claim @follows(old self, message)
 
   match message {
     :keep(frame, size) => {

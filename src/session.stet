@@ -78,6 +78,7 @@ pub fn Session.budget(self) -> Budget { Budget { link: @link, memory: @memory.ca
 
 pub fn Session.obey(edit self, video: Video, order: Order, now: Duration) {
   require @is_ready()
+  claim identical(@memory, old @memory) and @position == old @position
 
   @link.idle_until(now)
   match order {
@@ -111,6 +112,16 @@ fn Session.go_to(edit self, video: Video, course: Course, mode: Mode) {
 
 // Returns the next message if it's due, and from then on counts it as sent.
 pub fn Session.next(edit self, video: Video, now: Duration) -> Next {
+  // The player can obey every message, and the account of its memory follows just those that are
+  // sent. So no frame is shown before all that it depends on, and the memory is never exceeded.
+  claim if result is :send(message) {
+    (old @memory).allows(message) and @memory.follows(old @memory, message)
+  } else {
+    identical(@memory, old @memory)
+  }
+
+  claim if result is :send(:keep(frame, size)) { size == video.size_of(frame) }
+
   if @link.free_at > now { return :wait_until(@link.free_at) }
   @course.look_ahead(@memory, video, load_limit(@mode))
   (due, message) = @choose(video) else return :idle
