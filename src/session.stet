@@ -52,6 +52,7 @@ pub type Next = send(Message) | wait_until(Duration) | idle
 pub fn Session.new(video: Video, stated_rate: Int, stated_memory: Int) -> Session {
   require stated_rate >= 1 and stated_memory >= video.min_memory
   claim result.memory.capacity <= stated_memory and result.memory.slots.is_empty()
+  claim result.link.rate <= stated_rate
 
   rate: Rate = min(stated_rate, link.max_rate)
   capacity = min(stated_memory, max_memory)
@@ -68,6 +69,9 @@ pub fn Session.awaited(self) -> Int? {
   if @mode is :seeking | :stepping { @course.next } else { none }
 }
 
+// Whether the picture stays as it is until the next command.
+pub spec fn Session.is_still(self) -> Bool { @mode is :paused | :between_steps }
+
 // A command has to wait until the one before it is answered, and its frame is shown.
 pub fn Session.is_ready(self) -> Bool { @answer is none and @awaited() is none }
 
@@ -79,6 +83,13 @@ pub fn Session.budget(self) -> Budget { Budget { link: @link, memory: @memory.ca
 pub fn Session.obey(edit self, video: Video, order: Order, now: Duration) {
   require @is_ready()
   claim identical(@memory, old @memory) and @position == old @position
+  claim @link.rate == old @link.rate and @link.free_at >= old @link.free_at
+
+  // A step is to the very next frame, and is only refused at an end of the video.
+  claim if order is :step(direction) {
+    target = if direction is :forward { @position + 1 } else { @position - 1 }
+    @awaited() == if 0 <= target < video.frame_count() { target } else { none }
+  }
 
   @link.idle_until(now)
   match order {
@@ -121,6 +132,35 @@ pub fn Session.next(edit self, video: Video, now: Duration) -> Next {
   }
 
   claim if result is :send(:keep(frame, size)) { size == video.size_of(frame) }
+
+  // The frame that a step is waiting for is never given up, and no other is shown in its place.
+  // Once it's shown, nothing else is until the next command.
+  claim if old @awaited() is some(target) {
+    if result is :send(:show(frame)) {
+      frame == target and @is_still()
+    } else {
+      @awaited() == target
+    }
+  }
+
+  claim if old @is_still() { result is not :send(:show(_)) and @is_still() }
+
+  // From one command to the next, the frames that are shown are one stride apart.
+  claim @course.stride == old @course.stride
+  claim if result is :send(:show(frame)) {
+    frame == old @course.next and @position == frame and @course.next == frame + @course.stride
+  } else {
+    @position == old @position and @course.next == old @course.next
+  }
+
+  // A message waits until the link is free, and then takes it for as long as its bytes need.
+  claim @link.rate == old @link.rate
+  claim if result is :send(message) {
+    started = max(old @link.free_at, now - max_lag)
+    started <= now and @link.free_at >= started + @link.time_for(message.size())
+  } else {
+    @link.free_at == old @link.free_at
+  }
 
   if @link.free_at > now { return :wait_until(@link.free_at) }
   @course.look_ahead(@memory, video, load_limit(@mode))

@@ -205,3 +205,17 @@ test "playing is smooth after any history, on the thinnest link that the plan ac
 test "a frame left over from earlier doesn't hold up one that's needed sooner" {
   try_wild_session(4599)
 }
+
+test "stepping never sticks in a wild video, with the least memory" (seed: Int) {
+  var rng = random.new(seed)
+  wild = wild_video(edit rng)
+  var rig = Rig(wild, 1 << rng.between(10, 21), wild.min_memory)
+  (word, sign) = if rng.chance(0.5) { ("forward", 1) } else { ("back", -1) }
+  start = 240 + rng.between(-48, 48)
+  rig.say("seek {start}")
+  for count in 1..=key_interval + 1 {
+    rig.say("step {word}")
+    rig.run_for(rng.below(3) * 100ms)
+    expect rig.events() == [:seeking(start + count * sign), :shown(start + count * sign)]
+  }
+}

@@ -41,9 +41,7 @@ pub fn Message.encode(self) -> List<u8> {
   }
 }
 
-pub fn Message.size(self) -> u16 {
-  u16(if self is :piece(_, _, bytes) { piece_overhead + bytes.size } else { @encode().size })
-}
+pub fn Message.size(self) -> u16 { u16(@encode().size) }
 
 pub fn Answer.encode(self) -> List<u8> {
   match self {

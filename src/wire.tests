@@ -13,9 +13,8 @@ expect hex(:piece(6, 128, [1, 2, 3])) == "50000b000000060000008001020306e9f0e7"
 expect hex(:show(6)) == "5300040000000693b22fa1"
 expect hex(:drop(6)) == "4400040000000631cb8de1"
 
-test "the sizes that the link and the planner count are the packets' real sizes" {
-  piece = Message.piece(6, 0, [1, 2, 3])
-  expect piece.size() == piece.encode().size
+test "the sizes that the planner counts are the packets' real sizes" {
+  expect Message.piece(6, 0, [1, 2, 3]).encode().size == piece_overhead + 3
   expect Message.keep(6, 500).encode().size == max_keep_size
   expect Message.show(6).encode().size == show_size
   expect Message.drop(6).encode().size == drop_size
