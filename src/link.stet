@@ -24,6 +24,8 @@ pub fn Link.time_for(self, bytes: u16) -> Duration {
   (Int(bytes) * 1_000_000).ceil_div(@rate) * 1us
 }
 
+pub fn Link.piece_time(self) -> Duration { @time_for(u16(piece_overhead + @piece_size())) }
+
 // Time that the link spends idle can't be saved up for a burst.
 pub fn Link.idle_until(edit self, time: Duration) { @free_at = max(@free_at, time) }
 

@@ -101,7 +101,7 @@ fn freed_by_show(video: Video, course: Course, index: Int) -> Int {
 fn load_time(link: Link, size: Int) -> Duration {
   piece_size = link.piece_size()
   rest = size % piece_size
-  whole_pieces = size / piece_size * link.time_for(u16(piece_overhead + piece_size))
+  whole_pieces = size / piece_size * link.piece_time()
   last_piece = if rest == 0 { 0s } else { link.time_for(u16(piece_overhead + rest)) }
   drops = size.ceil_div(min_frame_size) * link.time_for(drop_size)
   link.time_for(max_keep_size) + whole_pieces + last_piece + drops

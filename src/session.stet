@@ -168,10 +168,6 @@ pub fn Session.next(edit self, video: Video, now: Duration) -> Next {
   if due > now { return :wait_until(due) }
 
   sent_at = if now - due > max_lag { now } else { due }
-  if @mode is :playing(show_due, interval) {
-    @mode = :playing(show_due + (sent_at - due), interval)
-  }
-
   @link.idle_until(sent_at)
   @link.carry(message.size())
   @memory.record(message)
@@ -227,7 +223,11 @@ fn Session.note_shown(edit self, frame: Frame, time: Duration) {
     :paused | :seeking => :paused
     :stepping | :between_steps => :between_steps
     :buffering(_, interval) => :playing(time + interval, interval)
-    // A show may have waited for a piece to cross, and that mustn't delay the ones after it.
-    :playing(due, interval) => :playing(due + interval, interval)
+    // A show that only waited for a piece to cross mustn't delay the ones after it. But after a
+    // stall, they mustn't be rushed.
+    :playing(due, interval) => {
+      was_stalled = time - due > @link.piece_time() + max_lag
+      :playing((if was_stalled { time } else { due }) + interval, interval)
+    }
   }
 }

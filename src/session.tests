@@ -146,11 +146,13 @@ test "a stall puts the schedule back, and no frame is skipped or rushed" {
   var rig = Rig(minute, 100_000, 200_000)
   rig.say("play 1")
   rig.run_for(5s)
-  before = rig.shows().size
+  position = rig.session.position
   rig.now += 10s
+  if each(false, true) { rig.say("seek 9999") }  // This is refused, so the play goes on.
   rig.run_for(1s)
-  expect 23 <= rig.shows().size - before <= 25
-  expect rig.shows().map(((frame, _)) => frame) == List.filled_by(rig.shows().size, i => i + 1)
+  expect 23 <= rig.session.position - position <= 25
+  frames = rig.shows().map(((frame, _)) => frame)
+  expect frames.has(position + 1) and frames == List.filled_by(frames.size, i => frames[0] + i)
 }
 
 // Twenty seconds in which any frame may be tiny or huge, as no real match has.
