@@ -1,24 +1,68 @@
-// Checks the built server, for what a simulation can't show: real sockets, speed and memory.
+// Checks the built server, for what a simulation can't show: real sockets and real time, with the
+// longest video and many players.
 import exec
 import net
 import settings
+import tasks
 import /src/watch/player { Event, Player }
+
+const last_frame = 24 * 60 * 60 * 24
+const member_count = 50
 
 fn main() {
   program = Env.get("PROGRAM") else panic("PROGRAM isn't set")
   port = settings.port("PORT") else panic("PORT isn't set")
-  command = exec.any_program(program, ["--listen", "127.0.0.1:{port}"])
+  command = exec.any_program(program, ["--listen", "127.0.0.1:{port}", "--minutes", "1440"])
   :started(server) = exec.start(command, exec.Start { output: :pipe, error: :inherit })
     else panic("the server didn't start")
   if Exec.stream(server, :output)?.next() is none { panic("the server didn't start") }
 
-  client = net.connect("127.0.0.1", port)
-  client.add("open 8000 200000\n".bytes)
-  var player = Player(200_000), events = List<Event>()
-  while events.size < 2 {
-    events.append(player.receive(client.next() else panic("it hung up")))
+  _ = tasks.map_index(member_count, _ => review_match(port))
+  play_whole_video(port)
+  if exec.stop(server, :term, 10s) is not :exited(0) { panic("the server didn't stop cleanly") }
+}
+
+// Races to the end of the video, and steps back across a key frame.
+fn review_match(port: net.Port) {
+  var viewer = Viewer(port, rate: 200_000, memory: 200_000)
+  raced = viewer.ask("play 20000", event => event is :ended(_))
+  [:playing(stride), ..] = raced else panic("play wasn't answered")
+  shows = List.filled_by(last_frame / stride, i => Event.shown((i + 1) * stride))
+  end = last_frame - last_frame % stride
+  if shows.size < 10 or raced[1..] != shows + [Event.ended(end)] { panic("uneven frames") }
+
+  for frame in reverse end - 50..end {
+    stepped = viewer.ask("step back", event => event is :shown(_))
+    if stepped != [:seeking(frame), :shown(frame)] { panic("a step went wrong at {frame}") }
+  }
+}
+
+// This takes the longest plan, and the most memory that the server will fill.
+fn play_whole_video(port: net.Port) {
+  var viewer = Viewer(port, rate: 1 << 40, memory: 1 << 40)
+  _ = viewer.ask("seek {last_frame}", event => event is :shown(_))
+  start = Clock.monotonic()
+  played = viewer.ask("play -1", event => event == :shown(last_frame - 49))
+  if played[0] != :playing(1) { panic("frames were skipped on a fast link") }
+  if Clock.monotonic() - start < 1999ms { panic("it played too fast") }
+}
+
+type Viewer { socket: net.Conn, player: Player }
+
+fn Viewer.new(port: net.Port, rate: Int, memory: Int) -> Viewer {
+  var viewer = Viewer { socket: net.connect("127.0.0.1", port), player: Player(memory) }
+  opened = viewer.ask("open {rate} {memory}", event => event is :shown(_))
+  if opened != [:opened(last_frame + 1), :shown(0)] { panic("the video didn't open") }
+  viewer
+}
+
+// Sends a command, and returns what happens until an event passes `is_last`.
+fn Viewer.ask(edit self, line: Str, is_last: fn(Event) -> Bool) -> List<Event> {
+  @socket.add("{line}\n")
+  var events = List<Event>()
+  while not events.any(is_last) {
+    events.append(@player.receive(@socket.next() else panic("the server hung up")))
   }
 
-  if events != [:opened(259_201), :shown(0)] { panic("the video didn't open") }
-  if exec.stop(server, :term, 10s) is not :exited(0) { panic("the server didn't stop cleanly") }
+  events
 }
