@@ -21,3 +21,4 @@
 - No frame is shown within 1/24 s of a step's or a seek's, so quick steps are each seen.
 - A play's stride is the shortest that divides 48 or is a multiple of it, gives at most 24 shows a second, and is never late in a rehearsal from an empty memory. The rehearsal allows about 4% of the link for drops.
 - A play may buffer for up to 3 s after its first frame is loaded. A show may then wait for one piece to cross: about 20 ms, or 143 bytes on a very thin link.
+- A refusal that closes the connection is sent at once, without waiting for the link.
