@@ -24,7 +24,7 @@ A packet is a letter for its kind (1 byte), the length of its body (2 bytes), th
 | `Y` | playing | stride | The multiples of `stride` will be shown, one every stride / (24 × SPEED) seconds. |
 | `Z` | paused | frame | Nothing is shown after this frame. |
 | `E` | ended | frame | The play has run out of video, and is paused at this frame. |
-| `K` | keep | frame, size, up to two references | Set aside `size` bytes for this frame, which is built from the frames that follow. |
+| `K` | keep | frame, size, up to two references | Set aside `size` bytes for this frame, which is built from the frames that its references name. |
 | `P` | piece | frame, offset, and then bytes | The next bytes of a kept frame. Pieces of different frames may alternate. |
 | `S` | show | frame | Show this frame now. It's whole and in memory, and so are its references, and theirs. |
 | `D` | drop | frame | Forget this frame, which may not be whole yet, and free its bytes. |

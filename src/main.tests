@@ -132,6 +132,17 @@ test "a member who stops reading holds up nobody, and misses no frame" {
   })
 }
 
+test "a member who only watches, or waits minutes for a step, isn't taken for idle" {
+  with_server(() => {
+    var ann = Viewer("ann", rate: 8000)
+    expect ann.say("play 1\n", 3m).last() == :ended(2880)
+
+    var bob = Viewer { name: "bob", player: Player(200_000) }
+    expect bob.say("open 200 200000\nseek 48\nstep back\nstep back\n", 15m)[1..]
+      == [:shown(0), :seeking(48), :shown(48), :seeking(47), :shown(47), :seeking(46), :shown(46)]
+  })
+}
+
 test "a paused player is kept for an hour" {
   with_server(() => {
     var ann = Viewer("ann")
