@@ -15,6 +15,7 @@ pub type Rig {
   pub player: Player,
   pub now: Duration = 0s,
   crossed_at: Duration = 0s,  // when a link of the stated rate would be empty
+  catch_up: Duration = 0s,    // how much of the link's idle time the server may make up for
   pub seen: List<Seen> = [],  // since the last command
 }
 
@@ -51,6 +52,12 @@ pub fn Rig.run_for(edit self, time: Duration) {
   @now = end
 }
 
+// Lets time pass without running the session, as a busy server does. From then on, it may catch up.
+pub fn Rig.oversleep(edit self, time: Duration) {
+  @now += time
+  @catch_up = 50ms
+}
+
 // Returns false if nothing more happens by `end`.
 fn Rig.advance(edit self, end: Duration) -> Bool {
   match @session.next(@video, @now) {
@@ -68,7 +75,7 @@ fn Rig.advance(edit self, end: Duration) -> Bool {
 
 fn Rig.deliver(edit self, packet: [u8]) {
   expect @now >= @crossed_at
-  @crossed_at = @now + (packet.size * 1_000_000).ceil_div(@rate) * 1us
+  @crossed_at = max(@crossed_at, @now - @catch_up) + (packet.size * 1_000_000).ceil_div(@rate) * 1us
   for event in @player.receive(packet) {
     @seen.push(Seen { at: @now, event })
     if event is :shown(frame) {

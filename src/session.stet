@@ -83,6 +83,7 @@ pub fn Session.budget(self) -> Budget { Budget { link: @link, memory: @memory.ca
 pub fn Session.obey(edit self, video: Video, order: Order, now: Duration) {
   require @is_ready()
   claim identical(@memory, old @memory) and @position == old @position
+  claim @shown_at == old @shown_at
   claim @link.rate == old @link.rate and @link.free_at >= old @link.free_at
 
   // A step is to the very next frame, and is only refused at an end of the video.
@@ -153,6 +154,13 @@ pub fn Session.next(edit self, video: Video, now: Duration) -> Next {
     @position == old @position and @course.next == old @course.next
   }
 
+  // A step's or a seek's frame, or a play's first, leaves the one before it on the screen for a
+  // whole refresh, however late that one was.
+  claim @shown_at == if result is :send(:show(_)) { now } else { old @shown_at }
+  claim if result is :send(:show(_)) and old @mode is not :playing(..) {
+    now >= old @shown_at + refresh
+  }
+
   // A message waits until the link is free, and then takes it for as long as its bytes need.
   claim @link.rate == old @link.rate
   claim if result is :send(message) {
@@ -173,7 +181,10 @@ pub fn Session.next(edit self, video: Video, now: Duration) -> Next {
   @memory.record(message)
   match message {
     :answer(_) => @answer = none
-    :show(frame) => @note_shown(frame, sent_at)
+    :show(frame) => {
+      @shown_at = now  // If it's late, it still gets a whole refresh on the screen.
+      @note_shown(frame, sent_at)
+    }
     :ended(_) => @mode = :paused
     :keep(..) | :piece(..) | :drop(_) => {}
   }
@@ -217,7 +228,6 @@ fn Session.show_time(self) -> Duration? {
 
 fn Session.note_shown(edit self, frame: Frame, time: Duration) {
   @position = frame
-  @shown_at = time
   @course.advance()
   @mode = match @mode {
     :paused | :seeking => :paused

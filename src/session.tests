@@ -89,6 +89,25 @@ test "while the viewer looks at a frame, the next steps are loaded but not shown
   expect 24 * refresh <= rig.now - start <= 24 * (refresh + 25ms)
 }
 
+test "a step that's shown late still stays on the screen for a refresh" {
+  var rig = Rig(minute, 4_000_000, plenty)
+  rig.say("step forward")
+  rig.run_for(1s)
+  rig.say("step forward")
+
+  // The next step's frame is loaded, so it only waits for the refresh. The server oversleeps that.
+  rig.session.obey(minute, :step(:forward), rig.now)
+  rig.run_for(1ms)
+  rig.oversleep(refresh + each(45ms, 1ms, 1s))
+  late_at = rig.now
+  rig.run_for(0s)
+  expect rig.shows().last() == (3, late_at)
+
+  rig.say(each("step forward", "seek 1", "play 1"))
+  rig.run_for(1s)
+  expect rig.shows()[0].1 >= late_at + refresh
+}
+
 // Plays to the end. The frames have to be evenly spaced, and each on time but for one piece.
 fn Rig.expect_smooth_play(edit self, video: Video, rate: Int, speed: Speed) {
   start = @session.position
