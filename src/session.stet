@@ -92,6 +92,18 @@ pub fn Session.obey(edit self, video: Video, order: Order, now: Duration) {
     @awaited() == if 0 <= target < video.frame_count() { target } else { none }
   }
 
+  // A seek awaits the frame that was asked for, if there is one.
+  claim if order is :seek(target) {
+    @awaited() == if 0 <= target < video.frame_count() { target } else { none }
+  }
+
+  // A pause stops the shows and the loading.
+  claim if order is :pause { @mode is :paused }
+
+  // Just those commands that go to no frame are refused, and a play then goes on as it was.
+  claim (@answer is some(:refused(..))) == (order is :seek(_) | :step(_) and @awaited() is none)
+  claim if @answer is some(:refused(..)) { @course == old @course and @mode == old @mode }
+
   @link.idle_until(now)
   match order {
     :seek(target) => @go_to(video, Course { next: target, stride: 1 }, :seeking)
@@ -145,6 +157,21 @@ pub fn Session.next(edit self, video: Video, now: Duration) -> Next {
   }
 
   claim if old @is_still() { result is not :send(:show(_)) and @is_still() }
+
+  // After a pause, nothing but its answer is sent until the next command.
+  claim if old @mode is :paused {
+    @mode is :paused and (result is not :send(_) or result is :send(:answer(_)))
+  }
+
+  // An answer goes before anything else, once, and sending it doesn't disturb a play.
+  claim if result is :send(message) {
+    (if message is :answer(answer) { some(answer) } else { none }) == old @answer
+      and @answer is none
+  } else {
+    @answer == old @answer
+  }
+
+  claim if result is not :send(:show(_) | :ended(_)) { @mode == old @mode }
 
   // From one command to the next, the frames that are shown are one stride apart.
   claim @course.stride == old @course.stride

@@ -2,6 +2,7 @@ import random
 import ./planner { Speed }
 import ./rig { Rig }
 import ./video { FrameSize }
+import ./watch/player { Event }
 
 const minute = video.make_up(1, 1)
 const plenty = 1_000_000
@@ -152,6 +153,22 @@ test "a pause stops the shows and the loading, and playing goes on from there" {
   rig.say("play 1")
   rig.run_for(1ms)
   expect rig.events() == [:playing(1), :shown(last + 1)]
+}
+
+test "a refused command changes neither which frames a play shows, nor when" {
+  var quiet = Rig(minute, 4_000_000, plenty)
+  quiet.say("play 2")
+  quiet.run_for(each(0s, 5s))
+  var refused = copy quiet
+  quiet.seen.clear()
+  refused.say("seek 1441")
+  quiet.finish()
+  refused.finish()
+  expect refused.events() == [Event.refused(4, 1440)] + quiet.events()
+
+  // Either may have had to wait for a piece to cross.
+  expected = quiet.shows()
+  for count, (_, at) in refused.shows() { expect (at - expected[count].1).abs() < 1ms }
 }
 
 test "playing with nothing left in that direction ends at once" {
