@@ -1,10 +1,14 @@
 // Decides which frame to send next, and which to drop to make room for it.
-import ./frames { Frame, needs, users }
+import ./frames { Frame, key_interval, max_frame, needs, users }
 import ./memory { Memory }
 import ./video { Video }
 import ./wire { Message }
 
-pub type Stride = Int where it != 0  // in frames, and negative to go backward
+// This is longer than any video, so any link can afford it.
+pub const max_stride = max_frame + key_interval
+
+// A number of frames, which is negative to go backward.
+pub type Stride = Int where it != 0 and -max_stride <= it <= max_stride
 
 // The frames that are to be shown: `next`, and then one every `stride` until the video ends.
 pub data Course {

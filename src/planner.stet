@@ -1,6 +1,6 @@
 // Chooses the frames for a `play`: the closest even spacing that the link and the memory can keep
 // up with, all the way to the end of the video.
-import ./course { Course }
+import ./course { Course, max_stride }
 import ./frames { Frame, frames_per_second, is_needed_by, key_interval, needs }
 import ./link { Link }
 import ./video { Video, min_frame_size }
@@ -15,9 +15,25 @@ pub type Speed = Thousandths where it != 0 and -1_000_000 <= it <= 1_000_000
 pub const max_buffering = 3s
 
 pub data Plan {
+  speed: Speed,
   course: Course,
   interval: Duration,  // the time from one show to the next
   head_start: Int,     // how many frames to load before the first show, if memory allows
+}
+
+// Whether this plays from `position`: it shows the multiples of its stride in its speed's
+// direction, from the first that's beyond `position`.
+pub spec fn Plan.starts_after(self, position: Frame) -> Bool {
+  spacing = if @speed > 0 { Int(@course.stride) } else { -@course.stride }
+  distance = if @speed > 0 { @course.next - position } else { position - @course.next }
+  @course.loaded == 0 and 0 < distance <= spacing and @course.next % spacing == 0
+}
+
+// Whether the interval is stride / (24 × speed) seconds, rounded down to a microsecond.
+pub spec fn Plan.keeps_speed(self) -> Bool {
+  frames_in_1000s = 24 * @speed.units.abs()
+  micros = @interval.micros()
+  micros * frames_in_1000s <= @course.stride.abs() * 1_000_000_000 < (micros + 1) * frames_in_1000s
 }
 
 // What a plan has to fit.
@@ -25,15 +41,21 @@ pub data Budget { link: Link, memory: Int }
 
 pub fn plan(video: Video, budget: Budget, position: Frame, speed: Speed) -> Plan {
   require budget.memory >= video.min_memory
+  claim result.speed == speed and result.starts_after(position) and result.keeps_speed()
+
+  // A player is never asked for more frames than it can display.
+  claim result.interval >= 1s / 24
 
   // With a shorter stride, there would be more frames than a player can display.
   var stride = speed.units.abs().ceil_div(1000)
   loop {
+    invariant speed.units.abs() <= stride * 1000 and stride <= max_stride
+
     if fits_key_frames(stride) {
       course = course_after(position, stride * speed.units.sign())
       interval = stride * 1000 * 1s / (frames_per_second * speed.units.abs())
       if head_start_for(video, budget, course, interval) is some(head_start) {
-        return Plan { course, interval, head_start }
+        return Plan { speed, course, interval, head_start }
       }
     }
 
@@ -46,6 +68,13 @@ fn fits_key_frames(stride: Int) -> Bool { key_interval % stride == 0 or stride %
 
 // Returns the multiples of `stride` that lie beyond `position` in its direction.
 fn course_after(position: Frame, stride: Int) -> Course {
+  claim result.stride == stride and result.loaded == 0 and result.next % stride.abs() == 0
+  claim if stride > 0 {
+    0 < result.next - position <= stride
+  } else {
+    stride <= result.next - position < 0
+  }
+
   Course { next: (position.floor_div(stride) + 1) * stride, stride }
 }
 
@@ -54,6 +83,8 @@ fn course_after(position: Frame, stride: Int) -> Course {
 //
 // Times here leave out what the shows themselves take of the link, so show n is due at n * `slot`.
 fn head_start_for(video: Video, budget: Budget, course: Course, interval: Duration) -> Int? {
+  claim if not video.has(course.frame_at(1)) { result is not none }
+
   if not video.has(course.frame_at(1)) { return 1 }  // One frame can't be unevenly spaced.
   slot = interval - budget.link.time_for(show_size)
   if slot < 0s { return none }
