@@ -1,7 +1,8 @@
 // What one player is sent, and when. It never waits or reads the clock: the connection passes in
 // the time since the session began.
-import ./command { Direction }
+import ./command { Command, Direction }
 import ./course { Course }
+import ./expectation { Expectation }
 import ./frames { Frame, frames_per_second, key_interval }
 import ./link { Link, Rate }
 import ./memory { Memory }
@@ -43,16 +44,45 @@ pub type Session {
   shown_at: Duration = -refresh,
   course: Course = Course { next: 0, stride: 1 },
   mode: Mode,
-  answer: Answer?,  // the answer to the last command, until it's sent
+  answer: Answer?,                                // the answer to the last command, until it's sent
+  pub readonly expected: ProofOnly<Expectation>,  // what the player has been led to expect
 }
 
 pub type Next = send(Message) | wait_until(Duration) | idle
+
+// What holds of a session of `video` from one call to the next.
+pub spec fn Session.is_sound(self, video: Video) -> Bool {
+  @expected.frame_count == video.frame_count()
+    and @expected.last_shown == @position
+    and @keeps_its_word()
+}
+
+// Whether the answer that's waiting is right, and the mode and the course are what it will promise.
+spec fn Session.keeps_its_word(self) -> Bool {
+  told = if @answer is some(answer) { @expected.after(:answer(answer)) } else { @expected }
+  (if @answer is some(answer) {
+    @expected.allows(:answer(answer))
+  } else {
+    @expected.unanswered is none
+  })
+    and match @mode {
+      :paused | :between_steps => told.promise is :nothing
+      :seeking | :stepping =>
+        told.promise == :frame(@course.next) and 0 <= @course.next < told.frame_count
+      :buffering(..) | :playing(..) => {
+        told.promise == :multiples(@course.stride.abs(), @course.stride > 0)
+          and told.is_next(@course.next)
+      }
+    }
+}
 
 // Starts by showing the first frame.
 pub fn Session.new(video: Video, stated_rate: Int, stated_memory: Int) -> Session {
   require stated_rate >= 1 and stated_memory >= video.min_memory
   claim result.memory.capacity <= stated_memory and result.memory.slots.is_empty()
   claim result.link.rate <= stated_rate
+  claim result.is_sound(video)
+    and result.expected == Expectation { frame_count: video.frame_count() }
 
   rate: Rate = min(stated_rate, link.max_rate)
   capacity = min(stated_memory, max_memory)
@@ -61,6 +91,7 @@ pub fn Session.new(video: Video, stated_rate: Int, stated_memory: Int) -> Sessio
     memory: Memory(capacity),
     mode: :seeking,
     answer: :opened(video.frame_count(), rate, capacity),
+    expected: proof_only(Expectation { frame_count: video.frame_count() }),
   }
 }
 
@@ -78,10 +109,27 @@ pub fn Session.is_ready(self) -> Bool { @answer is none and @awaited() is none }
 // A command that's ready to obey. A plan can take a while to make, so the caller makes it.
 pub type Order = seek(frame: Int) | step(Direction) | play(Plan) | pause
 
+// The command that this carries out.
+pub spec fn Order.command(self) -> Command {
+  match self {
+    :seek(frame) => :seek(frame)
+    :step(direction) => :step(direction)
+    :play(plan) => :play(plan.speed)
+    :pause => :pause
+  }
+}
+
 pub fn Session.budget(self) -> Budget { Budget { link: @link, memory: @memory.capacity } }
 
 pub fn Session.obey(edit self, video: Video, order: Order, now: Duration) {
   require @is_ready()
+  proved require @is_sound(video)
+  proved require if order is :play(plan) { plan.starts_after(@position) }
+  claim @is_sound(video)
+
+  // A command never cuts in on an answer or a frame that the player is waiting for.
+  claim (old @expected).is_met() and @expected == (old @expected).after_command(order.command())
+
   claim identical(@memory, old @memory) and @position == old @position
   claim @shown_at == old @shown_at
   claim @link.rate == old @link.rate and @link.free_at >= old @link.free_at
@@ -104,6 +152,7 @@ pub fn Session.obey(edit self, video: Video, order: Order, now: Duration) {
   claim (@answer is some(:refused(..))) == (order is :seek(_) | :step(_) and @awaited() is none)
   claim if @answer is some(:refused(..)) { @course == old @course and @mode == old @mode }
 
+  @expected = proof_only(@expected.after_command(order.command()))
   @link.idle_until(now)
   match order {
     :seek(target) => @go_to(video, Course { next: target, stride: 1 }, :seeking)
@@ -136,6 +185,16 @@ fn Session.go_to(edit self, video: Video, course: Course, mode: Mode) {
 
 // Returns the next message if it's due, and from then on counts it as sent.
 pub fn Session.next(edit self, video: Video, now: Duration) -> Next {
+  proved require @is_sound(video)
+  claim @is_sound(video)
+
+  // Every answer is the right one for its command, and every show is the one that was promised.
+  claim if result is :send(message) {
+    (old @expected).allows(message) and @expected == (old @expected).after(message)
+  } else {
+    @expected == old @expected
+  }
+
   // The player can obey every message, and the account of its memory follows just those that are
   // sent. So no frame is shown before all that it depends on, and the memory is never exceeded.
   claim if result is :send(message) {
@@ -206,6 +265,7 @@ pub fn Session.next(edit self, video: Video, now: Duration) -> Next {
   @link.idle_until(sent_at)
   @link.carry(message.size())
   @memory.record(message)
+  @expected = proof_only(@expected.after(message))
   match message {
     :answer(_) => @answer = none
     :show(frame) => {

@@ -39,6 +39,8 @@ pub fn handle_connection(edit connection: Connection, video: Video) fails EndRea
   var playback = Session(video, open.rate, open.memory)
   start = Clock.monotonic()
   loop {
+    invariant playback.is_sound(video)
+
     wake_at = send_due(edit connection, edit playback, video, Clock.monotonic() - start)
     connection.mark_idle()  // A shutdown may come between any two packets.
     if listener.is_draining() { fail :draining }
@@ -57,6 +59,9 @@ pub fn handle_connection(edit connection: Connection, video: Video) fails EndRea
 // Planning looks at the rest of the video, so it's done on another thread, where it can't make
 // other players' frames late.
 fn prepare(request: Command, playback: Session, video: Video) -> Order fails EndReason {
+  claim if succeeds { result.command() == request }
+  claim if succeeds and result is :play(plan) { plan.starts_after(playback.position) }
+
   match request {
     :seek(frame) => :seek(frame)
     :step(direction) => :step(direction)
@@ -77,8 +82,13 @@ fn send_due(
   video: Video,
   now: Duration,
 ) -> Duration? fails EndReason {
+  proved require playback.is_sound(video)
+  claim playback.is_sound(video)
+
   var packets = List<u8>(), next = playback.next(video, now)
   while next is :send(message) {
+    invariant playback.is_sound(video)
+
     packets.append(message.encode())
     next = playback.next(video, now)
   }

@@ -1,0 +1,92 @@
+// What PROTOCOL.md lets a player expect next, going only by the commands that it has given and the
+// messages that it has had. This is only for proofs, and knows nothing of how a session works.
+import ./command { Command }
+import ./wire { Answer, Message }
+
+pub spec type Request = open | command(Command)
+
+// The shows that the answers so far have promised.
+pub spec type Promise = nothing | frame(Int) | multiples(stride: Int, is_forward: Bool)
+
+pub spec data Expectation {
+  frame_count: Int,
+  unanswered: Request? = :open,
+  promise: Promise = :nothing,
+  last_shown: Int = 0,
+}
+
+// Whether every command so far has been answered, and has shown any frame that it goes to.
+pub spec fn Expectation.is_met(self) -> Bool { @unanswered is none and @promise is not :frame(_) }
+
+pub spec fn Expectation.after_command(self, given: Command) -> Expectation {
+  Expectation { ..self, unanswered: :command(given) }
+}
+
+// Whether `message` may come next. It's for Memory.allows to judge the loading of frames.
+pub spec fn Expectation.allows(self, message: Message) -> Bool {
+  match message {
+    :answer(answer) => @unanswered is some(request) and @is_answer_to(request, answer)
+    :show(frame) => @unanswered is none and 0 <= frame < @frame_count and @is_next(frame)
+    :ended(frame) => {
+      @unanswered is none
+        and @promise is :multiples(..)
+        and frame == @last_shown
+        and every other in 0..@frame_count { not @is_next(other) }
+    }
+    :keep(..) | :piece(..) | :drop(_) => true
+  }
+}
+
+pub spec fn Expectation.is_answer_to(self, request: Request, answer: Answer) -> Bool {
+  match request {
+    :open => answer is :opened(count, _, _) and count == @frame_count
+    :command(:seek(frame)) => @goes_to(frame, answer)
+    :command(:step(:forward)) => @goes_to(@last_shown + 1, answer)
+    :command(:step(:back)) => @goes_to(@last_shown - 1, answer)
+    :command(:play(_)) => answer is :playing(stride) and stride > 0
+    :command(:pause) => answer is :paused(frame) and frame == @last_shown
+  }
+}
+
+spec fn Expectation.goes_to(self, target: Int, answer: Answer) -> Bool {
+  if 0 <= target < @frame_count {
+    answer is :seeking(frame) and frame == target
+  } else {
+    answer is :refused(:no_such_frame, last) and last == @frame_count - 1
+  }
+}
+
+// Whether `frame` is the one that has been promised next.
+pub spec fn Expectation.is_next(self, frame: Int) -> Bool {
+  match @promise {
+    :nothing => false
+    :frame(promised) => frame == promised
+    :multiples(stride, is_forward) => {
+      distance = if is_forward { frame - @last_shown } else { @last_shown - frame }
+      0 < distance <= stride and frame % stride == 0
+    }
+  }
+}
+
+pub spec fn Expectation.after(self, message: Message) -> Expectation {
+  match message {
+    :answer(answer) => Expectation { ..self, unanswered: none, promise: @promise_after(answer) }
+    :show(frame) => {
+      promise = if @promise is :multiples(..) { @promise } else { Promise.nothing }
+      Expectation { ..self, promise, last_shown: frame }
+    }
+    :ended(_) => Expectation { ..self, promise: :nothing }
+    :keep(..) | :piece(..) | :drop(_) => self
+  }
+}
+
+pub spec fn Expectation.promise_after(self, answer: Answer) -> Promise {
+  match answer {
+    :opened(..) => :frame(0)
+    :seeking(frame) => :frame(frame)
+    :playing(stride) =>
+      :multiples(stride, @unanswered is some(:command(:play(speed))) and speed > 0)
+    :paused(_) => :nothing
+    :refused(..) => @promise
+  }
+}
