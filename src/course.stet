@@ -54,7 +54,8 @@ pub fn Course.next_load(self, memory: Memory, video: Video, piece_size: Size) ->
     memory.allows(message) and message is :keep(..) | :piece(..) | :drop(_)
   }
 
-  claim if result is some(:keep(frame, size)) { size == video.size_of(frame) }
+  claim if result is some(:keep(frame, size)) { video.has(frame) and size == video.size_of(frame) }
+  claim if result is some(:piece(_, _, bytes)) { bytes.size <= piece_size }
 
   target = @frame_at(@loaded)
   if not video.has(target) { return none }

@@ -11,6 +11,7 @@ pub const key_interval = 48
 pub const anchor_interval = 4
 pub const max_minutes = 24 * 60
 pub const max_frame = max_minutes * 60 * frames_per_second
+pub const max_needs = 15  // the most frames that one needs, counting itself
 
 pub type Frame = Int where 0 <= it <= max_frame
 
@@ -25,6 +26,7 @@ pub fn references(frame: Frame) -> List<Frame> {
 // last is `frame` itself.
 pub fn needs(frame: Frame) -> List<Frame> {
   claim every other: Frame { result.has(other) == is_needed_by(other, frame) }
+  claim result.size <= max_needs
 
   key = frame - frame % key_interval
   anchor = frame - frame % anchor_interval

@@ -1,6 +1,7 @@
 // The server's account of what's in one player's memory. Every message that a session sends is
 // recorded here, and it can only record those that are safe.
 import ./frames { Frame, anchor_interval, is_needed_by, needs, references }
+import ./video { Video }
 import ./wire { Message }
 
 // The room that's set aside for a frame, and how much of that has been sent.
@@ -18,6 +19,11 @@ pub type Memory {
   claim @slots.values().sum(slot => slot.size) <= @capacity
 
 pub fn Memory.new(capacity: Size) -> Memory { Memory { capacity } }
+
+// Whether it holds only frames of `video`, each with room for its real size.
+pub spec fn Memory.is_of(self, video: Video) -> Bool {
+  every frame, slot in @slots { video.has(frame) and slot.size == video.size_of(frame) }
+}
 
 pub fn Memory.has_room_for(self, size: Int) -> Bool { @used + size <= @capacity }
 

@@ -4,6 +4,7 @@ import ./command { Command, Direction }
 import ./course { Course }
 import ./expectation { Expectation }
 import ./frames { Frame, frames_per_second, key_interval }
+import ./layout
 import ./link { Link, Rate }
 import ./memory { Memory }
 import ./planner { Budget, Plan }
@@ -55,6 +56,11 @@ pub spec fn Session.is_sound(self, video: Video) -> Bool {
   @expected.frame_count == video.frame_count()
     and @expected.last_shown == @position
     and @keeps_its_word()
+    and @memory.is_of(video)
+    and @memory.capacity <= max_memory
+    and if @answer is some(:opened(_, rate, memory)) {
+      rate == @link.rate and memory == @memory.capacity
+    }
 }
 
 // Whether the answer that's waiting is right, and the mode and the course are what it will promise.
@@ -205,6 +211,9 @@ pub fn Session.next(edit self, video: Video, now: Duration) -> Next {
 
   claim if result is :send(:keep(frame, size)) { size == video.size_of(frame) }
 
+  // Every message fits in a packet.
+  claim if result is :send(message) { layout.fields(message).fit() }
+
   // The frame that a step is waiting for is never given up, and no other is shown in its place.
   // Once it's shown, nothing else is until the next command.
   claim if old @awaited() is some(target) {
@@ -251,7 +260,7 @@ pub fn Session.next(edit self, video: Video, now: Duration) -> Next {
   claim @link.rate == old @link.rate
   claim if result is :send(message) {
     started = max(old @link.free_at, now - max_lag)
-    started <= now and @link.free_at >= started + @link.time_for(message.size())
+    started <= now and @link.free_at >= started + @link.time_for(u16(layout.packet(message).size))
   } else {
     @link.free_at == old @link.free_at
   }

@@ -5,6 +5,7 @@ import net
 import tasks
 import server/listener { Connection, EndReason }
 import ./command { Command, max_line_size }
+import ./layout
 import ./planner
 import ./session { Order, Session }
 import ./video { Video }
@@ -88,6 +89,7 @@ fn send_due(
   var packets = List<u8>(), next = playback.next(video, now)
   while next is :send(message) {
     invariant playback.is_sound(video)
+    invariant if next is :send(due) { layout.fields(due).fit() }
 
     packets.append(message.encode())
     next = playback.next(video, now)
@@ -118,7 +120,11 @@ fn next_line(edit connection: Connection, wait: Duration?) -> List<u8>? fails En
   connection.read_line(max_line_size)
 }
 
-fn refusal(reason: Refusal, limit: Int = 0) -> List<u8> { Answer.refused(reason, limit).encode() }
+fn refusal(reason: Refusal, limit: Int = 0) -> List<u8> {
+  proved require 0 <= limit < 1 << 32
+
+  Answer.refused(reason, limit).encode()
+}
 
 // The listener calls this whenever a connection ends, unless handle_connection returned normally.
 pub fn send_goodbye(socket: net.Conn, reason: EndReason) {

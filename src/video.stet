@@ -1,7 +1,7 @@
 // The made-up recording: a table of frame sizes, which a seed repeats.
 import random
 import ./frames {
-  Frame, anchor_interval, frames_per_second, key_interval, max_frame, max_minutes, needs,
+  Frame, anchor_interval, frames_per_second, key_interval, max_frame, max_minutes, max_needs, needs,
 }
 
 pub const min_frame_size = 250
@@ -16,6 +16,7 @@ pub type Video {
   sizes: List<FrameSize>,
   pub readonly min_memory: Int,  // the least with which a player can show every frame
 } where sizes.size % key_interval == 1 and sizes.size <= max_frame + 1
+  claim 0 <= @min_memory <= max_needs * max_frame_size
 
 pub fn Video.new(take sizes: List<FrameSize>, seed: Int = 0) -> Video {
   var min_memory = 0

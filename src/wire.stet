@@ -1,6 +1,7 @@
 // The messages that the server sends, and their bytes. PROTOCOL.md describes them.
 import crc
 import ./frames { Frame, frames_per_second, references }
+import ./layout
 
 pub table Refusal   | code: u8 {
   bad_command       | 1
@@ -31,6 +32,10 @@ pub const show_size = envelope_size + 4
 pub const drop_size = envelope_size + 4
 
 pub fn Message.encode(self) -> List<u8> {
+  proved require layout.fields(self).fit()
+  claim result == layout.packet(self)
+  claim never panics
+
   match self {
     :answer(answer) => answer.encode()
     :keep(frame, size) => packet('K', [frame, size] + references(frame))
@@ -41,9 +46,18 @@ pub fn Message.encode(self) -> List<u8> {
   }
 }
 
-pub fn Message.size(self) -> u16 { u16(@encode().size) }
+pub fn Message.size(self) -> u16 {
+  proved require layout.fields(self).fit()
+  claim result == layout.packet(self).size
+  claim never panics
+
+  u16(@encode().size)
+}
 
 pub fn Answer.encode(self) -> List<u8> {
+  proved require layout.fields(:answer(self)).fit()
+  claim result == layout.packet(:answer(self))
+
   match self {
     :opened(frame_count, rate, memory) =>
       packet('O', [frame_count, frames_per_second, rate, memory])
@@ -55,6 +69,9 @@ pub fn Answer.encode(self) -> List<u8> {
 }
 
 fn packet(kind: u8, numbers: [Int], rest: [u8] = []) -> List<u8> {
+  proved require layout.Fields { kind, numbers, rest }.fit()
+  claim result == layout.Fields { kind, numbers, rest }.bytes()
+
   var bytes: List<u8> = [kind]
   bytes.put_be16(u16(4 * numbers.size + rest.size))
   for number in numbers { bytes.put_be32(u32(number)) }
