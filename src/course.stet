@@ -55,7 +55,9 @@ pub fn Course.next_load(self, memory: Memory, video: Video, piece_size: Size) ->
   }
 
   claim if result is some(:keep(frame, size)) { video.has(frame) and size == video.size_of(frame) }
-  claim if result is some(:piece(_, _, bytes)) { bytes.size <= piece_size }
+  claim if result is some(:piece(frame, offset, bytes)) {
+    bytes.size <= piece_size and bytes == video.bytes_of(frame, offset, bytes.size)
+  }
 
   target = @frame_at(@loaded)
   if not video.has(target) { return none }

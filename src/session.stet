@@ -209,7 +209,11 @@ pub fn Session.next(edit self, video: Video, now: Duration) -> Next {
     identical(@memory, old @memory)
   }
 
+  // What's loaded is the video's own frames.
   claim if result is :send(:keep(frame, size)) { size == video.size_of(frame) }
+  claim if result is :send(:piece(frame, offset, bytes)) {
+    bytes == video.bytes_of(frame, offset, bytes.size)
+  }
 
   // Every message fits in a packet.
   claim if result is :send(message) { layout.fields(message).fit() }

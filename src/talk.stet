@@ -7,7 +7,7 @@ import server/listener { Connection, EndReason }
 import ./command { Command, max_line_size }
 import ./layout
 import ./planner
-import ./session { Order, Session }
+import ./session { Next, Order, Session }
 import ./video { Video }
 import ./wire { Answer, Refusal }
 
@@ -28,13 +28,19 @@ pub const options: listener.Options = listener.Options {
 }
 
 pub fn handle_connection(edit connection: Connection, video: Video) fails EndReason {
+  // The player is sent all of its session's messages, and nothing else but a last refusal.
+  claim never uses Session.next except [send_due]
+  claim never uses Connection.send except [send_due, refuse]
+  claim never uses Net.write except [Connection.send, Connection.flush]
+  claim before send_due(_, _, _, _) { not refuse called }
+
   connection.mark_idle()
   line = connection.read_line(max_line_size)
 
   // A bad line closes the connection, since the client may be speaking some other protocol.
-  open = command.parse_open(line) else return connection.send(refusal(:bad_command))
+  open = command.parse_open(line) else return refuse(edit connection, :bad_command)
   if open.memory < video.min_memory {
-    return connection.send(refusal(:too_little_memory, video.min_memory))
+    return refuse(edit connection, :too_little_memory, video.min_memory)
   }
 
   var playback = Session(video, open.rate, open.memory)
@@ -50,7 +56,7 @@ pub fn handle_connection(edit connection: Connection, video: Video) fails EndRea
     if not playback.is_ready() {
       leave_input(edit connection, wait else panic("a session always works on its command"))
     } else if next_line(edit connection, wait) is some(next) {
-      request = command.parse(next) else return connection.send(refusal(:bad_command))
+      request = command.parse(next) else return refuse(edit connection, :bad_command)
       order = prepare(request, playback, video)
       playback.obey(video, order, Clock.monotonic() - start)
     }
@@ -86,8 +92,22 @@ fn send_due(
   proved require playback.is_sound(video)
   claim playback.is_sound(video)
 
+  // It sends the packets of just the messages that the session has counted as sent, in order.
+  claim before Connection.send(_, bytes) {
+    bytes == Session.next.calls.flat_map(call => packet_for(call.result))
+  }
+
+  claim Connection.send.calls.size <= 1
+  claim before Session.next(_, _, _) { not Connection.send called }
+  claim if succeeds { Connection.send returned _ }
+  claim if succeeds {
+    after Connection.send(_, _) returned _ { Connection.flush returned _ }
+  }
+
   var packets = List<u8>(), next = playback.next(video, now)
   while next is :send(message) {
+    invariant packets + packet_for(next)
+      == Session.next.calls.flat_map(call => packet_for(call.result))
     invariant playback.is_sound(video)
     invariant if next is :send(due) { layout.fields(due).fit() }
 
@@ -98,6 +118,10 @@ fn send_due(
   connection.send(packets)
   connection.flush()
   if next is :wait_until(time) { time } else { none }
+}
+
+spec fn packet_for(next: Next?) -> List<u8> {
+  if next is some(:send(message)) { layout.packet(message) } else { [] }
 }
 
 // Waits without reading any commands, so that those that follow a step keep their turn.
@@ -120,17 +144,20 @@ fn next_line(edit connection: Connection, wait: Duration?) -> List<u8>? fails En
   connection.read_line(max_line_size)
 }
 
-fn refusal(reason: Refusal, limit: Int = 0) -> List<u8> {
+fn refuse(edit connection: Connection, reason: Refusal, limit: Int = 0) fails EndReason {
   proved require 0 <= limit < 1 << 32
+  claim before Connection.send(_, bytes) {
+    bytes == layout.packet(:answer(:refused(reason, limit)))
+  }
 
-  Answer.refused(reason, limit).encode()
+  connection.send(Answer.refused(reason, limit).encode())
 }
 
 // The listener calls this whenever a connection ends, unless handle_connection returned normally.
 pub fn send_goodbye(socket: net.Conn, reason: EndReason) {
   match reason {
-    :full => _ = Net.write(socket, refusal(:full))
-    :too_long => _ = Net.write(socket, refusal(:bad_command))
+    :full => _ = Net.write(socket, Answer.refused(:full, 0).encode())
+    :too_long => _ = Net.write(socket, Answer.refused(:bad_command, 0).encode())
     :draining | :idle | :stopped(_) | :closed | :aborted => {}
   }
 }
