@@ -13,7 +13,36 @@ pub table Direction | sign: Int {
 
 pub type Command = seek(frame: Int) | step(Direction) | play(Speed) | pause
 
+// Whether `line` is `open RATE MEMORY`, with these numbers.
+pub spec fn states(line: [u8], rate: Int, memory: Int) -> Bool {
+  line.word_list() is [word, first, second]
+    and word == "open"
+    and first.parse_digits(10) == rate
+    and second.parse_digits(10) == memory
+}
+
+// Whether `line` is PROTOCOL.md's wording of `given`.
+pub spec fn spells(line: [u8], given: Command) -> Bool {
+  words = line.word_list()
+  match given {
+    :seek(frame) => words is [word, number] and word == "seek" and number.parse_digits(10) == frame
+    :step(:forward) => words is [word, way] and word == "step" and way == "forward"
+    :step(:back) => words is [word, way] and word == "step" and way == "back"
+    :play(speed) => words is [word, number] and word == "play" and is_speed(number, speed)
+    :pause => words is [word] and word == "pause"
+  }
+}
+
+spec fn is_speed(word: [u8], speed: Speed) -> Bool {
+  word.size <= 1 << 48 and word.utf8() is some(text) and Thousandths.read(text) == speed
+}
+
 pub fn parse_open(line: [u8]) -> Open? {
+  claim if result is some(open) { states(line, open.rate, open.memory) }
+  claim every open: Open {
+    if line.is_ascii() and states(line, open.rate, open.memory) { result == open }
+  }
+
   ["open", rate, memory] = (try line.utf8()).words().list() else return none
   bytes_per_second = try rate.parse_digits(10)
   if bytes_per_second == 0 { return none }
@@ -21,6 +50,11 @@ pub fn parse_open(line: [u8]) -> Open? {
 }
 
 pub fn parse(line: [u8]) -> Command? {
+  claim if result is some(given) { spells(line, given) }
+  claim every given: Command {
+    if line.is_ascii() and spells(line, given) { result == given }
+  }
+
   match (try line.utf8()).words().list() {
     ["seek", frame] => :seek(try frame.parse_digits(10))
     ["step", direction] => :step(try Direction.from_name(direction))

@@ -39,7 +39,7 @@ table load_limit(mode: Mode) -> Int {
 }
 
 pub type Session {
-  link: Link,
+  pub readonly link: Link,
   pub readonly memory: Memory,
   pub readonly position: Frame = 0,  // the frame that was shown last
   shown_at: Duration = -refresh,
@@ -85,8 +85,8 @@ spec fn Session.keeps_its_word(self) -> Bool {
 // Starts by showing the first frame.
 pub fn Session.new(video: Video, stated_rate: Int, stated_memory: Int) -> Session {
   require stated_rate >= 1 and stated_memory >= video.min_memory
-  claim result.memory.capacity <= stated_memory and result.memory.slots.is_empty()
-  claim result.link.rate <= stated_rate
+  claim result.memory.capacity == min(stated_memory, 2 << 20) and result.memory.slots.is_empty()
+  claim result.link.rate == min(stated_rate, 4_000_000)
   claim result.is_sound(video)
     and result.expected == Expectation { frame_count: video.frame_count() }
 
@@ -251,6 +251,11 @@ pub fn Session.next(edit self, video: Video, now: Duration) -> Next {
     frame == old @course.next and @position == frame and @course.next == frame + @course.stride
   } else {
     @position == old @position and @course.next == old @course.next
+  }
+
+  // `opened` gives the rate and the memory that the session keeps to.
+  claim if result is :send(:answer(:opened(_, rate, memory))) {
+    rate == @link.rate and memory == @memory.capacity
   }
 
   // A step's or a seek's frame, or a play's first, leaves the one before it on the screen for a

@@ -34,6 +34,28 @@ pub fn handle_connection(edit connection: Connection, video: Video) fails EndRea
   claim never uses Net.write except [Connection.send, Connection.flush]
   claim before send_due(_, _, _, _) { not refuse called }
 
+  // There's one session, which keeps to the rate and the memory in the connection's first line.
+  claim Session.new.calls.size <= 1 and command.parse_open.calls.size <= 1
+  claim before command.parse_open(first) {
+    Connection.read_line.calls.size == 1 and Connection.read_line returned first
+  }
+
+  claim before send_due(_, session, _, _) {
+    any command.parse_open(first) returned some(stated) {
+      command.states(first, stated.rate, stated.memory)
+        and session.link.rate <= stated.rate
+        and session.memory.capacity <= stated.memory
+    }
+  }
+
+  // Each later line is obeyed as it's worded, once, before another is read.
+  claim before Session.obey(_, _, order, _) {
+    last next_line returned some(said) and command.spells(said, order.command())
+  }
+
+  claim before Session.obey(_, _, _, _) { Session.obey.calls.size + 1 == lines_read() }
+  claim before next_line(_, _) { Session.obey.calls.size == lines_read() }
+
   connection.mark_idle()
   line = connection.read_line(max_line_size)
 
@@ -47,6 +69,8 @@ pub fn handle_connection(edit connection: Connection, video: Video) fails EndRea
   start = Clock.monotonic()
   loop {
     invariant playback.is_sound(video)
+    invariant playback.link.rate <= open.rate and playback.memory.capacity <= open.memory
+    invariant Session.obey.calls.size == lines_read()
 
     wake_at = send_due(edit connection, edit playback, video, Clock.monotonic() - start)
     connection.mark_idle()  // A shutdown may come between any two packets.
@@ -62,6 +86,8 @@ pub fn handle_connection(edit connection: Connection, video: Video) fails EndRea
     }
   }
 }
+
+spec fn lines_read() -> Int { next_line.calls.count(call => call.result is some(some(_))) }
 
 // Planning looks at the rest of the video, so it's done on another thread, where it can't make
 // other players' frames late.
@@ -91,6 +117,8 @@ fn send_due(
 ) -> Duration? fails EndReason {
   proved require playback.is_sound(video)
   claim playback.is_sound(video)
+  claim playback.link.rate == old playback.link.rate
+    and playback.memory.capacity == old playback.memory.capacity
 
   // It sends the packets of just the messages that the session has counted as sent, in order.
   claim before Connection.send(_, bytes) {
@@ -109,6 +137,8 @@ fn send_due(
     invariant packets + packet_for(next)
       == Session.next.calls.flat_map(call => packet_for(call.result))
     invariant playback.is_sound(video)
+    invariant playback.link.rate == old playback.link.rate
+      and playback.memory.capacity == old playback.memory.capacity
     invariant if next is :send(due) { layout.fields(due).fit() }
 
     packets.append(message.encode())
@@ -134,6 +164,15 @@ fn leave_input(edit connection: Connection, wait: Duration) fails EndReason {
 
 // Returns none if `wait` passes first, or if only part of a line has arrived.
 fn next_line(edit connection: Connection, wait: Duration?) -> List<u8>? fails EndReason {
+  claim Connection.read_line.calls.size <= 1
+  claim if succeeds {
+    if result is some(line) {
+      Connection.read_line returned line
+    } else {
+      Connection.read_line never called
+    }
+  }
+
   event = connection.wait_for_more_input_or(never_woken, wait else pause_timeout, () => false)
   if event is :timed_out and wait is none { fail :idle }
   if event is not :input { return none }
