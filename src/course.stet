@@ -1,6 +1,6 @@
 // Decides which frame to send next, and which to drop to make room for it.
-import ./frames { Frame, key_interval, max_frame, needs, users }
-import ./memory { Memory }
+import ./frames { Frame, is_needed_by, key_interval, max_frame, needs, users }
+import ./memory { Memory, has_room_when_cleared }
 import ./video { Video }
 import ./wire { Message }
 
@@ -19,9 +19,22 @@ pub data Course {
 
 pub fn Course.frame_at(self, index: Int) -> Int { @next + index * @stride }
 
+// Whether the frames that are counted as loaded really are.
+pub spec fn Course.is_loaded_in(self, memory: Memory, video: Video) -> Bool {
+  every index in 0..@loaded {
+    frame = @next + index * @stride
+    0 <= frame < video.frame_count() and memory.has_all_for(frame)
+  }
+}
+
 // Counts the frames that have become ready to show, up to `limit`.
 pub fn Course.look_ahead(edit self, memory: Memory, video: Video, limit: Int) {
   claim @next == old @next and @stride == old @stride
+  claim if (old self).is_loaded_in(memory, video) { @is_loaded_in(memory, video) }
+  claim @loaded >= old @loaded
+  claim @loaded >= limit
+    or not video.has(@frame_at(@loaded))
+    or not memory.has_all_for(@frame_at(@loaded))
 
   while @loaded < limit and video.has(@frame_at(@loaded)) and memory.can_show(@frame_at(@loaded)) {
     @loaded += 1
@@ -30,12 +43,25 @@ pub fn Course.look_ahead(edit self, memory: Memory, video: Video, limit: Int) {
 
 // Moves on from a frame that has been shown.
 pub fn Course.advance(edit self) {
+  claim @next == old @next + @stride and @stride == old @stride and @loaded == old @loaded - 1
+  claim every memory: Memory {
+    every video: Video {
+      if (old self).is_loaded_in(memory, video) { @is_loaded_in(memory, video) }
+    }
+  }
+
   @next += @stride
   @loaded -= 1
 }
 
 // Whether `frame` is needed by one of the loaded frames that are waiting to be shown.
 fn Course.is_waiting_on(self, frame: Frame) -> Bool {
+  claim if @loaded == 0 { not result }
+  claim every index in 0..@loaded {
+    shown = @next + index * @stride
+    if 0 <= shown <= max_frame and is_needed_by(frame, shown) { result }
+  }
+
   (first, last) = users(frame)
   (near, far) = if @stride > 0 {
     (first - @next, last - @next)
@@ -59,6 +85,18 @@ pub fn Course.next_load(self, memory: Memory, video: Video, piece_size: Size) ->
     bytes.size <= piece_size and bytes == video.bytes_of(frame, offset, bytes.size)
   }
 
+  // There's always a way to make room for the very next frame.
+  claim if @loaded == 0
+      and video.has(@next)
+      and not memory.has_all_for(@next)
+      and memory.is_of(video)
+      and memory.capacity >= video.min_memory {
+    result is not none
+  }
+
+  // A frame is never dropped while a loaded one needs it.
+  claim if result is some(:drop(frame)) { not @is_waiting_on(frame) }
+
   target = @frame_at(@loaded)
   if not video.has(target) { return none }
   needed = needs(target)
@@ -76,5 +114,12 @@ pub fn Course.next_load(self, memory: Memory, video: Video, piece_size: Size) ->
   // allows time to send that frame, but no room for it yet.
   spare =
     memory.slots.keys().filter(held => not @is_waiting_on(held) and not needed[..missing].has(held))
+  proof if @loaded == 0
+      and spare.is_empty()
+      and memory.is_of(video)
+      and memory.capacity >= video.min_memory {
+    has_room_when_cleared(memory, video, target, missing)
+  }
+
   :drop(try spare.max_by(held => (not needed.has(held), (held - @next).abs())))
 }

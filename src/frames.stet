@@ -27,6 +27,8 @@ pub fn references(frame: Frame) -> List<Frame> {
 pub fn needs(frame: Frame) -> List<Frame> {
   claim every other: Frame { result.has(other) == is_needed_by(other, frame) }
   claim result.size <= max_needs
+  claim never panics
+  claim terminates
 
   key = frame - frame % key_interval
   anchor = frame - frame % anchor_interval

@@ -57,7 +57,8 @@ pub spec fn Session.is_sound(self, video: Video) -> Bool {
     and @expected.last_shown == @position
     and @keeps_its_word()
     and @memory.is_of(video)
-    and @memory.capacity <= max_memory
+    and video.min_memory <= @memory.capacity <= max_memory
+    and @course.is_loaded_in(@memory, video)
     and if @answer is some(:opened(_, rate, memory)) {
       rate == @link.rate and memory == @memory.capacity
     }
@@ -228,6 +229,9 @@ pub fn Session.next(edit self, video: Video, now: Duration) -> Next {
     }
   }
 
+  // It's never idle while it owes an answer or a frame, or in a play.
+  claim if result is :idle { @is_ready() and @is_still() }
+
   claim if old @is_still() { result is not :send(:show(_)) and @is_still() }
 
   // After a pause, nothing but its answer is sent until the next command.
@@ -283,6 +287,8 @@ pub fn Session.next(edit self, video: Video, now: Duration) -> Next {
   @link.idle_until(sent_at)
   @link.carry(message.size())
   @memory.record(message)
+  prove @course.is_loaded_in(@memory, video)
+  prove @memory.is_of(video)
   @expected = proof_only(@expected.after(message))
   match message {
     :answer(_) => @answer = none
@@ -294,6 +300,8 @@ pub fn Session.next(edit self, video: Video, now: Duration) -> Next {
     :keep(..) | :piece(..) | :drop(_) => {}
   }
 
+  prove @course.is_loaded_in(@memory, video)
+  prove @keeps_its_word()
   :send(message)
 }
 

@@ -120,6 +120,8 @@ fn send_due(
   claim playback.link.rate == old playback.link.rate
     and playback.memory.capacity == old playback.memory.capacity
 
+  claim if succeeds and result is none { playback.is_ready() and playback.is_still() }
+
   // It sends the packets of just the messages that the session has counted as sent, in order.
   claim before Connection.send(_, bytes) {
     bytes == Session.next.calls.flat_map(call => packet_for(call.result))
@@ -139,6 +141,7 @@ fn send_due(
     invariant playback.is_sound(video)
     invariant playback.link.rate == old playback.link.rate
       and playback.memory.capacity == old playback.memory.capacity
+    invariant if next is :idle { playback.is_ready() and playback.is_still() }
     invariant if next is :send(due) { layout.fields(due).fit() }
 
     packets.append(message.encode())

@@ -18,9 +18,18 @@ pub type Video {
 } where sizes.size % key_interval == 1 and sizes.size <= max_frame + 1
   claim 0 <= @min_memory <= max_needs * max_frame_size
 
+  // That's enough for any frame, with all that it needs.
+  claim every frame in 0..@sizes.size { total_size(@sizes, needs(frame)) <= @min_memory }
+
+spec fn total_size(sizes: [FrameSize], frames: [Frame]) -> Int {
+  frames.sum(frame => Int(sizes.get(frame) else 0))
+}
+
 pub fn Video.new(take sizes: List<FrameSize>, seed: Int = 0) -> Video {
   var min_memory = 0
   for frame in 0..sizes.size {
+    invariant every done in 0..frame { total_size(sizes, needs(done)) <= min_memory }
+
     min_memory = max(min_memory, needs(frame).sum(needed => Int(sizes[needed])))
   }
 
@@ -52,6 +61,14 @@ fn usual_sizes(frame: Frame) -> (Int, Int) {
 pub fn Video.frame_count(self) -> Int { @sizes.size }
 
 pub fn Video.size_of(self, frame: Frame) -> Int { @sizes[frame] }
+
+// The size of a frame, or 0 if there's no such frame.
+pub spec fn Video.bytes_in(self, frame: Frame) -> Int { Int(@sizes.get(frame) else 0) }
+
+pub proof fn every_frame_fits(video: Video, frame: Frame) {
+  require video.has(frame)
+  claim needs(frame).sum(needed => video.bytes_in(needed)) <= video.min_memory
+}
 
 pub fn Video.has(self, frame: Int) -> Bool { 0 <= frame < @sizes.size }
 
