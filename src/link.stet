@@ -20,6 +20,7 @@ pub fn Link.piece_size(self) -> Int { (@rate / 50).clamp(128, 1400 - piece_overh
 
 pub fn Link.time_for(self, bytes: u16) -> Duration {
   claim result.micros() * @rate >= Int(bytes) * 1_000_000
+  claim (result.micros() - 1) * @rate < Int(bytes) * 1_000_000
 
   (Int(bytes) * 1_000_000).ceil_div(@rate) * 1us
 }

@@ -118,7 +118,8 @@ pub spec fn Memory.allows(self, message: Message) -> Bool {
 
 // Whether this is what the player holds once it has obeyed `message`, if it held `before`.
 pub spec fn Memory.follows(self, before: Memory, message: Message) -> Bool {
-  @capacity == before.capacity and every other: Frame {
+  added = if message is :keep(..) { 1 } else if message is :drop(_) { -1 } else { 0 }
+  @capacity == before.capacity and @slots.size == before.slots.size + added and every other: Frame {
     match message {
       :keep(frame, size) if frame == other => @slots.get(frame) == Slot { size, sent: 0 }
       :piece(frame, offset, bytes) if frame == other => {

@@ -1,7 +1,7 @@
 // What one player is sent, and when. It never waits or reads the clock: the connection passes in
 // the time since the session began.
 import ./command { Command, Direction }
-import ./course { Course }
+import ./course { Course, loads_are_not_negative, progress_leaves_less }
 import ./expectation { Expectation }
 import ./frames { Frame, frames_per_second, key_interval }
 import ./layout
@@ -55,6 +55,7 @@ pub type Next = send(Message) | wait_until(Duration) | idle
 pub spec fn Session.is_sound(self, video: Video) -> Bool {
   @expected.frame_count == video.frame_count()
     and @expected.last_shown == @position
+    and video.has(@position)
     and @keeps_its_word()
     and @memory.is_of(video)
     and video.min_memory <= @memory.capacity <= max_memory
@@ -109,6 +110,20 @@ pub fn Session.awaited(self) -> Int? {
 
 // Whether the picture stays as it is until the next command.
 pub spec fn Session.is_still(self) -> Bool { @mode is :paused | :between_steps }
+
+// A limit on how many messages can come before the next show.
+pub spec fn Session.messages_left(self, video: Video) -> Int {
+  Int(@answer is not none) + @course.loads_left(@memory, video)
+}
+
+// From this time on, the session has nothing to wait for before its next message.
+pub spec fn Session.wakes_at(self) -> Duration {
+  match @mode {
+    :paused | :between_steps => @link.free_at
+    :seeking | :stepping | :buffering(..) => max(@link.free_at, @shown_at + refresh)
+    :playing(due, _) => max(@link.free_at, due)
+  }
+}
 
 // A command has to wait until the one before it is answered, and its frame is shown.
 pub fn Session.is_ready(self) -> Bool { @answer is none and @awaited() is none }
@@ -232,6 +247,18 @@ pub fn Session.next(edit self, video: Video, now: Duration) -> Next {
   // It's never idle while it owes an answer or a frame, or in a play.
   claim if result is :idle { @is_ready() and @is_still() }
 
+  // It only waits for the link or for a show's time, and each other message brings the show nearer.
+  claim if result is :wait_until(time) {
+    now < time <= @wakes_at() and @wakes_at() == old @wakes_at()
+  }
+
+  claim @messages_left(video) >= 0 by { loads_are_not_negative(@course, @memory, video) }
+  claim match result {
+    :send(:show(_) | :ended(_)) => true
+    :send(_) => @messages_left(video) < old @messages_left(video)
+    :wait_until(_) | :idle => @messages_left(video) <= old @messages_left(video)
+  }
+
   claim if old @is_still() { result is not :send(:show(_)) and @is_still() }
 
   // After a pause, nothing but its answer is sent until the next command.
@@ -273,7 +300,8 @@ pub fn Session.next(edit self, video: Video, now: Duration) -> Next {
   claim @link.rate == old @link.rate
   claim if result is :send(message) {
     started = max(old @link.free_at, now - max_lag)
-    started <= now and @link.free_at >= started + @link.time_for(u16(layout.packet(message).size))
+    time = @link.time_for(u16(layout.packet(message).size))
+    started <= now and started + time <= @link.free_at <= now + time
   } else {
     @link.free_at == old @link.free_at
   }
@@ -286,9 +314,14 @@ pub fn Session.next(edit self, video: Video, now: Duration) -> Next {
   sent_at = if now - due > max_lag { now } else { due }
   @link.idle_until(sent_at)
   @link.carry(message.size())
+  spec held = @memory
   @memory.record(message)
   prove @course.is_loaded_in(@memory, video)
   prove @memory.is_of(video)
+  proof if message is :keep(..) | :piece(..) | :drop(_) {
+    progress_leaves_less(@course, held, @memory, video, message)
+  }
+
   @expected = proof_only(@expected.after(message))
   match message {
     :answer(_) => @answer = none

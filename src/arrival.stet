@@ -1,0 +1,73 @@
+// Puts the claims on single calls of a session together, to prove that what a player waits for does
+// come. Nothing here is part of the server: these loops stand in for a connection that keeps
+// running, and that oversleeps each wait by `lateness`.
+import ./command { Direction }
+import ./frames { Frame }
+import ./session { Session }
+import ./video { Video }
+
+// Runs the session until it shows a frame, or returns none if its play ends instead.
+pub fn next_shown(
+  edit session: Session,
+  video: Video,
+  edit now: Duration,
+  lateness: Duration,
+) -> Frame? {
+  proved require session.is_sound(video) and not session.is_still() and lateness >= 0s
+  claim terminates
+  claim session.is_sound(video) and session.is_ready()
+
+  // A step's or a seek's frame always arrives.
+  claim if old session.awaited() is some(target) { result == target and session.position == target }
+
+  loop {
+    invariant session.is_sound(video) and not session.is_still()
+    invariant session.awaited() == old session.awaited()
+    decreases (session.messages_left(video), max(session.wakes_at().micros() - now.micros(), 0))
+
+    match session.next(video, now) {
+      :send(:show(frame)) => return frame
+      :send(:ended(_)) => return none
+      :send(_) => {}
+      :wait_until(time) => now = time + lateness
+      :idle => panic("a session always works on its command")
+    }
+  }
+}
+
+// Steps until a step is refused, and returns the frames that were shown.
+pub fn step_to_the_end(
+  take session: Session,
+  video: Video,
+  direction: Direction,
+  take now: Duration,
+  lateness: Duration,
+) -> List<Frame> {
+  proved require session.is_sound(video) and session.is_ready() and lateness >= 0s
+  claim terminates
+
+  // Single stepping visits every frame exactly once in the chosen direction.
+  spec start = old session.position
+  claim result.size == if direction is :forward { video.frame_count() - 1 - start } else { start }
+  claim every count, frame in result {
+    frame == if direction is :forward { start + 1 + count } else { start - 1 - count }
+  }
+
+  var shown = List<Frame>()
+  loop {
+    invariant session.is_sound(video) and session.is_ready()
+    invariant session.position
+      == if direction is :forward { start + shown.size } else { start - shown.size }
+    invariant every count, frame in shown {
+      frame == if direction is :forward { start + 1 + count } else { start - 1 - count }
+    }
+
+    decreases video.frame_count() - shown.size
+
+    session.obey(video, :step(direction), now)
+    if session.awaited() is none { return shown }
+    shown.push(
+      next_shown(edit session, video, edit now, lateness) else panic("a step never ends a play")
+    )
+  }
+}

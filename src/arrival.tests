@@ -1,0 +1,11 @@
+// The proofs are about these loops, so this shows that their conditions can be met.
+test "a late server steps through every frame, with the least memory" {
+  minute = video.make_up(1, 1)
+  lateness = each(0s, 45ms, 1h)
+  var session = Session(minute, 100_000, minute.min_memory), now = 0s
+  expect next_shown(edit session, minute, edit now, lateness) == 0
+  session.obey(minute, :seek(100), now)
+  expect next_shown(edit session, minute, edit now, lateness) == 100
+  expect step_to_the_end(session, minute, :back, now, lateness)
+    == List.filled_by(100, i => Frame(99 - i))
+}
