@@ -15,6 +15,7 @@ pub fn next_shown(
 ) -> Frame? {
   proved require session.is_sound(video) and not session.is_still() and lateness >= 0s
   claim terminates
+  claim never panics
   claim session.is_sound(video) and session.is_ready()
 
   // A step's or a seek's frame always arrives.
@@ -45,6 +46,7 @@ pub fn step_to_the_end(
 ) -> List<Frame> {
   proved require session.is_sound(video) and session.is_ready() and lateness >= 0s
   claim terminates
+  claim never panics
 
   // Single stepping visits every frame exactly once in the chosen direction.
   spec start = old session.position

@@ -87,6 +87,8 @@ spec fn Session.keeps_its_word(self) -> Bool {
 // Starts by showing the first frame.
 pub fn Session.new(video: Video, stated_rate: Int, stated_memory: Int) -> Session {
   require stated_rate >= 1 and stated_memory >= video.min_memory
+  proved require stated_rate >= 1 and stated_memory >= video.min_memory
+  claim never panics
   claim result.memory.capacity == min(stated_memory, 2 << 20) and result.memory.slots.is_empty()
   claim result.link.rate == min(stated_rate, 4_000_000)
   claim result.is_sound(video)
@@ -145,9 +147,11 @@ pub fn Session.budget(self) -> Budget { Budget { link: @link, memory: @memory.ca
 
 pub fn Session.obey(edit self, video: Video, order: Order, now: Duration) {
   require @is_ready()
+  proved require @is_ready()
   proved require @is_sound(video)
   proved require if order is :play(plan) { plan.starts_after(@position) }
   claim @is_sound(video)
+  claim never panics
 
   // A command never cuts in on an answer or a frame that the player is waiting for.
   claim (old @expected).is_met() and @expected == (old @expected).after_command(order.command())
@@ -209,6 +213,7 @@ fn Session.go_to(edit self, video: Video, course: Course, mode: Mode) {
 pub fn Session.next(edit self, video: Video, now: Duration) -> Next {
   proved require @is_sound(video)
   claim @is_sound(video)
+  claim never panics
 
   // Every answer is the right one for its command, and every show is the one that was promised.
   claim if result is :send(message) {
