@@ -149,7 +149,7 @@ pub fn Session.obey(edit self, video: Video, order: Order, now: Duration) {
   require @is_ready()
   proved require @is_ready()
   proved require @is_sound(video)
-  proved require if order is :play(plan) { plan.starts_after(@position) }
+  proved require if order is :play(plan) { plan.starts_after(@position) and plan.keeps_speed() }
   claim @is_sound(video)
   claim never panics
 
@@ -170,6 +170,8 @@ pub fn Session.obey(edit self, video: Video, order: Order, now: Duration) {
   claim if order is :seek(target) {
     @awaited() == if 0 <= target < video.frame_count() { target } else { none }
   }
+
+  claim if order is :play(plan) { @mode == :buffering(plan.head_start, plan.interval) }
 
   // A pause stops the shows and the loading.
   claim if order is :pause { @mode is :paused }
@@ -299,6 +301,28 @@ pub fn Session.next(edit self, video: Video, now: Duration) -> Next {
   claim @shown_at == if result is :send(:show(_)) { now } else { old @shown_at }
   claim if result is :send(:show(_)) and old @mode is not :playing(..) {
     now >= old @shown_at + refresh
+  }
+
+  // A play's schedule starts at its first show, and then moves on by one interval for each. No show
+  // is early, and only a stall puts the schedule back.
+  claim if result is :send(:show(_)) and old @mode is :buffering(_, interval) {
+    @mode is :playing(following, same)
+      and same == interval
+      and now - max_lag + interval <= following <= now + interval
+  }
+
+  claim if result is :send(:show(_)) and old @mode is :playing(due, interval) {
+    latest = if now - due <= @link.piece_time() + max_lag { due } else { now }
+    now >= due
+      and @mode is :playing(following, same)
+      and same == interval
+      and due + interval <= following <= latest + interval
+  }
+
+  // Once a loaded frame is due, no more loading goes ahead of it.
+  claim if old @mode is :playing(due, _) and result is :send(:keep(..) | :piece(..) | :drop(_)) {
+    old @link.free_at < due
+      or not (video.has(@course.next) and (old @memory).has_all_for(@course.next))
   }
 
   // A message waits until the link is free, and then takes it for as long as its bytes need.

@@ -93,7 +93,9 @@ spec fn lines_read() -> Int { next_line.calls.count(call => call.result is some(
 // other players' frames late.
 fn prepare(request: Command, playback: Session, video: Video) -> Order fails EndReason {
   claim if succeeds { result.command() == request }
-  claim if succeeds and result is :play(plan) { plan.starts_after(playback.position) }
+  claim if succeeds and result is :play(plan) {
+    plan.starts_after(playback.position) and plan.keeps_speed()
+  }
 
   match request {
     :seek(frame) => :seek(frame)
