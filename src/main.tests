@@ -1,6 +1,6 @@
 // These tests run the real main on a simulated network and clock.
 import tasks
-import server/scenarios { checkpoint, send_sigterm, wait, write_bytes, write_bytes_until }
+import server/scenarios { checkpoint, close, send_sigterm, wait, write_bytes, write_bytes_until }
 import ./watch/player { Event, Player }
 import ./wire { Answer }
 
@@ -93,6 +93,89 @@ test "a member races ahead to a shot, and steps back through it" {
   })
 }
 
+table Request  | line: Str      | target: Int? | sign: Int {
+  to_start     | "seek 0"       | 0            | 0
+  to_middle    | "seek 1007"    | 1007         | 0
+  to_end       | "seek 2880"    | 2880         | 0
+  past_end     | "seek 2881"    | 2881         | 0
+  step_forward | "step forward" | none         | 1
+  step_back    | "step back"    | none         | -1
+  play         | "play 1"       | none         | 1
+  race         | "play 500"     | none         | 1
+  rewind       | "play -7.5"    | none         | -1
+  pause        | "pause"        | none         | 0
+}
+
+// Each request, and the tenths of a second before the next.
+type Review = List<(Request, u8)> where it.size <= 8
+
+// Checks what a player saw against PROTOCOL.md, given only what it asked for.
+fn expect_answers(requests: [Request], events: [Event]) {
+  var last = 0, stride = 0, answered = 0, at = 0
+  while at < events.size {
+    following = if stride == 0 {
+      none
+    } else {
+      List
+        .filled_by(stride.abs(), i => last + (i + 1) * stride.sign())
+        .first_where(n => n % stride == 0)
+    }
+
+    event = events[at]
+    at += 1
+    if event is :shown(frame) {
+      expect frame == following and 0 <= frame <= 2880
+      last = frame
+    } else if event is :ended(frame) {
+      expect frame == last and following is some(beyond) and not 0 <= beyond <= 2880
+      stride = 0
+    } else {
+      request = requests[answered]
+      answered += 1
+      target = request.target else (last + request.sign)
+      if request is :play | :race | :rewind {
+        :playing(spacing) = event else panic("play wasn't answered")
+        stride = spacing * request.sign
+      } else if request is :pause {
+        expect event == :paused(last)
+        stride = 0
+      } else if 0 <= target <= 2880 {
+        expect event == :seeking(target) and events.get(at) == :shown(target)
+        (last, stride, at) = (target, 0, at + 1)
+      } else {
+        expect event == :refused(4, 2880)
+      }
+    }
+  }
+
+  expect answered == requests.size
+}
+
+test "any commands at any moments get their answers, and the frames that those promise" (
+  review: Review,
+) {
+  with_server(() => {
+    var ann = Viewer("ann", memory: video.make_up(2, 1).min_memory), events = List<Event>()
+    for (request, tenths) in review {
+      events += ann.say("{request.line}\n", Int(tenths) % 40 * 100ms)
+    }
+
+    events += ann.say("pause\n", 1m)
+    expect_answers(review.map(((request, _)) => request) + [Request.pause], events)
+  })
+}
+
+test "a play keeps its speed on the connection's own clock" {
+  with_server(() => {
+    var ann = Viewer("ann", rate: 4_000_000)
+    (speed, per_second) = each(("1", 24), ("0.25", 6))
+    _ = ann.say("play {speed}\n", 1s)
+    start = checkpoint().at
+    shows = ann.say("", 20s).size
+    expect (shows - (checkpoint().at - start) * per_second / 1000).abs() <= 1
+  })
+}
+
 test "the link is kept full, and never overrun" {
   with_server(() => {
     var ann = Viewer("ann", rate: 8000)
@@ -114,6 +197,17 @@ test "members who play at the same time each get their own frames" {
       shows = List.filled_by(2880 / stride, n => Event.shown((n + 1) * stride))
       expect viewer.say("play {stride}\n", 10s)
         == [Event.playing(stride)] + shows + [Event.ended(2880)]
+    }))
+  })
+}
+
+// This one is short, so that it's tried in many more orders.
+test "members who join and seek at the same time each get their own frames" {
+  scenarios.run(main, settings: ["--listen", "127.0.0.1:8090", "--minutes", "1"], () => {
+    simulate(only: [], () => _ = tasks.map_index(3, i => {
+      var viewer = Viewer { name: "member-{i}", player: Player(200_000) }
+      expect viewer.say("open 4000000 200000\nseek {i}\n", 1s)
+        == [:opened(1441), :shown(0), :seeking(i), :shown(i)]
     }))
   })
 }
@@ -150,6 +244,52 @@ test "a paused player is kept for an hour" {
     expect ann.say("", 1s).is_empty() and not ann.is_closed
     wait(2m)
     expect ann.say("", 1s).is_empty() and ann.is_closed
+  })
+}
+
+test "a player has a minute for its first line, or for the rest of a line" {
+  with_server(() => {
+    var ann = Viewer { name: "ann", player: Player(200_000) }
+    _ = ann.say(each("", "open 40", "open 40000 200000\nse", "open 40000 200000\nplay 0.1\nse"), 3s)
+    _ = ann.say("", 50s)
+    expect not ann.is_closed
+    _ = ann.say("", 15s)
+    expect ann.is_closed
+  })
+}
+
+test "a line may have 256 bytes, and no more" {
+  with_server(() => {
+    var ann = Viewer("ann")
+    ending = each("\n", "\r\n")
+    expect ann.say("pause".pad_end(256) + ending, 1s) == [:paused(0)]
+    expect ann.say("pause".pad_end(257) + ending, 1s) == [:refused(1, 0)]
+  })
+}
+
+// The real server has room for thousands.
+fn serve_one_member() -> u8 {
+  recording = video.make_up(2, 1)
+  has_listened = listener.serve(
+    "127.0.0.1",
+    8090,
+    listener.Options { ..talk.options, max_connections: 1 },
+    _ => {},
+    connection => talk.handle_connection(edit connection, recording),
+    talk.send_goodbye,
+  )
+  if has_listened { 0 } else { 1 }
+}
+
+test "a full server says so, and has room again once a member leaves in the middle of a seek" {
+  scenarios.run(serve_one_member, () => {
+    var ann = Viewer("ann", rate: 8000)
+    expect ann.say("seek 1007\n", 1s) == [:seeking(1007)]
+    reply = write_bytes("bob", "open 8000 200000\n", 1s)
+    expect reply.bytes() == Answer.refused(:full, 0).encode() and reply.is_closed()
+    close("ann")
+    wait(1s)
+    _ = Viewer("cy")
   })
 }
 

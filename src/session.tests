@@ -109,7 +109,21 @@ test "a step that's shown late still stays on the screen for a refresh" {
   expect rig.shows()[0].1 >= late_at + refresh
 }
 
-// Plays to the end. The frames have to be evenly spaced, and each on time but for one piece.
+// The longest that it takes to send a play's answer and all that `shown` needs, with the drops.
+fn time_to_load(video: Video, rate: Int, shown: Frame) -> Duration {
+  link = Link(rate)
+  var time = link.time_for(11)
+  for frame in frames.needs(shown) {
+    size = video.size_of(frame)
+    time += link.time_for(23) + size.ceil_div(link.piece_size()) * link.piece_time()
+    time += size.ceil_div(250) * link.time_for(11)
+  }
+
+  time
+}
+
+// Plays to the end. It may buffer for 3 s, and then the frames have to be evenly spaced, and each
+// on time but for one piece.
 fn Rig.expect_smooth_play(edit self, video: Video, rate: Int, speed: Speed) {
   start = @session.position
   @say("play {speed}")
@@ -123,6 +137,7 @@ fn Rig.expect_smooth_play(edit self, video: Video, rate: Int, speed: Speed) {
   (first, first_at) = shows.first() else return
   expect 0 < (first - start) * stride.sign() <= spacing
   piece_time = (Link(rate).piece_size() + 15) * 1s / rate + 1us
+  expect first_at - @seen[0].at <= time_to_load(video, rate, first) + 3s + piece_time
   for count, (frame, at) in shows {
     expect frame == first + count * stride
     due = first_at + count * spacing * 1000 * 1s / (24 * speed.units.abs())
