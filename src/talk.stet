@@ -97,6 +97,11 @@ fn prepare(request: Command, playback: Session, video: Video) -> Order fails End
     plan.starts_after(playback.position) and plan.keeps_speed()
   }
 
+  // A play is planned for this player's own link and memory.
+  claim before planner.plan(_, given, _, _) {
+    given.link.rate == playback.link.rate and given.memory == playback.memory.capacity
+  }
+
   match request {
     :seek(frame) => :seek(frame)
     :step(direction) => :step(direction)
