@@ -34,6 +34,16 @@ pub fn handle_connection(edit connection: Connection, video: Video) fails EndRea
   claim never uses Net.write except [Connection.send, Connection.flush]
   claim before send_due(_, _, _, _) { not refuse called }
 
+  // A player is only turned away for a line that doesn't parse, or for too little memory.
+  claim before refuse(_, reason, limit) {
+    if reason is :too_little_memory {
+      limit == video.min_memory
+        and any command.parse_open(_) returned some(stated) { stated.memory < limit }
+    } else {
+      reason is :bad_command and (command.parse_open returned none or command.parse returned none)
+    }
+  }
+
   // There's one session, which keeps to the rate and the memory in the connection's first line.
   claim Session.new.calls.size <= 1 and command.parse_open.calls.size <= 1
   claim before command.parse_open(first) {
