@@ -1,5 +1,7 @@
 // The server's account of what's in one player's memory. Every message that a session sends is
 // recorded here, and it can only record those that are safe.
+part proofs/memory
+
 import ./frames { Frame, anchor_interval, is_needed_by, needs, references }
 import ./video { Video, every_frame_fits }
 import ./wire { Message }
@@ -27,35 +29,6 @@ pub spec fn Memory.is_of(self, video: Video) -> Bool {
 
 pub fn Memory.has_room_for(self, size: Int) -> Bool { @used + size <= @capacity }
 
-// A memory that holds nothing but frames that come before one in `needs` has room for that one.
-pub proof fn has_room_when_cleared(memory: Memory, video: Video, shown: Frame, at: Int) {
-  require memory.is_of(video) and memory.capacity >= video.min_memory and video.has(shown)
-  require 0 <= at < needs(shown).size
-  require every held in memory.slots.keys() { needs(shown)[..at].has(held) }
-  claim memory.has_room_for(video.size_of(needs(shown)[at]))
-
-  spec needed = needs(shown)
-  every_frame_fits(video, shown)
-  sum_of_some(memory.slots.keys(), needed[..at], video)
-  prove memory.used == memory.slots.keys().sum(frame => video.bytes_in(frame))
-  prove needed[..at].sum(frame => video.bytes_in(frame)) + video.bytes_in(needed[at])
-    <= needed.sum(frame => video.bytes_in(frame))
-}
-
-proof fn sum_of_some(few: [Frame], all: [Frame], video: Video) {
-  require every frame in few { all.has(frame) }
-  require every j in 0..few.size {
-    every i in 0..j { few[i] != few[j] }
-  }
-
-  claim few.sum(frame => video.bytes_in(frame)) <= all.sum(frame => video.bytes_in(frame))
-  decreases few.size
-
-  if few.last() is some(last) and all.find_where(frame => frame == last) is some(at) {
-    sum_of_some(few[..few.size - 1], all.without(at), video)
-  }
-}
-
 pub fn Memory.has_whole(self, frame: Frame) -> Bool {
   @slots.get(frame) is some(slot) and slot.sent == slot.size
 }
@@ -67,6 +40,7 @@ pub fn Memory.can_show(self, frame: Frame) -> Bool {
   needs(frame).all(needed => @has_whole(needed))
 }
 
+// Whether all that `shown` needs is whole.
 pub spec fn Memory.has_all_for(self, shown: Frame) -> Bool {
   every frame: Frame {
     if is_needed_by(frame, shown) { @has_whole(frame) }
@@ -85,20 +59,6 @@ pub spec fn Memory.can_decode(self, frame: Frame) -> Bool {
 // A frame ranks above its references, even those that are shown after it.
 spec fn decoding_rank(frame: Frame) -> Int {
   if frame % anchor_interval == 0 { frame } else if frame % 2 == 0 { frame + 3 } else { frame + 5 }
-}
-
-proof fn needs_are_enough(memory: Memory, shown: Frame, frame: Frame) {
-  require is_needed_by(frame, shown)
-  require every other: Frame {
-    if is_needed_by(other, shown) { memory.has_whole(other) }
-  }
-
-  claim memory.can_decode(frame)
-  decreases decoding_rank(frame)
-
-  prove every earlier in references(frame) { memory.can_decode(earlier) } by {
-    needs_are_enough(memory, shown, earlier)
-  }
 }
 
 // Whether the player could obey `message`.

@@ -45,8 +45,10 @@ pub type Session {
   shown_at: Duration = -refresh,
   course: Course = Course { next: 0, stride: 1 },
   mode: Mode,
-  answer: Answer?,                                // the answer to the last command, until it's sent
-  pub readonly expected: ProofOnly<Expectation>,  // what the player has been led to expect
+  answer: Answer?,  // the answer to the last command, until it's sent
+
+  // What the player has been led to expect.
+  pub readonly expected: ProofOnly<Expectation>,
 }
 
 pub type Next = send(Message) | wait_until(Duration) | idle
@@ -67,21 +69,20 @@ pub spec fn Session.is_sound(self, video: Video) -> Bool {
 
 // Whether the answer that's waiting is right, and the mode and the course are what it will promise.
 spec fn Session.keeps_its_word(self) -> Bool {
-  told = if @answer is some(answer) { @expected.after(:answer(answer)) } else { @expected }
-  (if @answer is some(answer) {
-    @expected.allows(:answer(answer))
-  } else {
-    @expected.unanswered is none
-  })
-    and match @mode {
-      :paused | :between_steps => told.promise is :nothing
-      :seeking | :stepping =>
-        told.promise == :frame(@course.next) and 0 <= @course.next < told.frame_count
-      :buffering(..) | :playing(..) => {
-        told.promise == :multiples(@course.stride.abs(), @course.stride > 0)
-          and told.is_next(@course.next)
-      }
+  answer = @answer else return @expected.unanswered is none and @is_set_for(@expected)
+  @expected.allows(:answer(answer)) and @is_set_for(@expected.after(:answer(answer)))
+}
+
+spec fn Session.is_set_for(self, told: Expectation) -> Bool {
+  match @mode {
+    :paused | :between_steps => told.promise is :nothing
+    :seeking | :stepping =>
+      told.promise == :frame(@course.next) and 0 <= @course.next < told.frame_count
+    :buffering(..) | :playing(..) => {
+      told.promise == :multiples(@course.stride.abs(), @course.stride > 0)
+        and told.is_next(@course.next)
     }
+  }
 }
 
 // Starts by showing the first frame.
@@ -251,6 +252,8 @@ pub fn Session.next(edit self, video: Video, now: Duration) -> Next {
     }
   }
 
+  claim if old @is_still() { result is not :send(:show(_)) and @is_still() }
+
   // It's never idle while it owes an answer or a frame, or in a play.
   claim if result is :idle { @is_ready() and @is_still() }
 
@@ -265,8 +268,6 @@ pub fn Session.next(edit self, video: Video, now: Duration) -> Next {
     :send(_) => @messages_left(video) < old @messages_left(video)
     :wait_until(_) | :idle => @messages_left(video) <= old @messages_left(video)
   }
-
-  claim if old @is_still() { result is not :send(:show(_)) and @is_still() }
 
   // After a pause, nothing but its answer is sent until the next command.
   claim if old @mode is :paused {

@@ -1,0 +1,67 @@
+// Why loading comes to an end: each instruction lowers a count that's never negative.
+part of course
+
+// A limit on how many more instructions `next_load` can give before the course moves on. Each frame
+// that's held may be dropped, and each that's missing takes a keep and at most a piece a byte.
+pub spec fn Course.loads_left(self, memory: Memory, video: Video) -> Int {
+  target = @next + @loaded * @stride
+  for_target = if 0 <= target < video.frame_count() { loads_for(memory, needs(target)) } else { 0 }
+  memory.slots.size + for_target + (video.frame_count() - @loaded) * max_needs * loads_per_frame
+}
+
+// A keep counts twice, since it adds a frame that may be dropped.
+const loads_per_frame = max_frame_size + 3
+
+spec fn loads_for(memory: Memory, needed: [Frame]) -> Int {
+  missing = needed.find_where(frame => not memory.has_whole(frame)) else return 0
+  done = if memory.slots.get(needed[missing]) is some(slot) { 2 + slot.sent } else { 0 }
+  (needed.size - missing) * loads_per_frame - done
+}
+
+pub proof fn loads_are_not_negative(course: Course, memory: Memory, video: Video) {
+  require course.is_loaded_in(memory, video) and memory.is_of(video)
+  claim course.loads_left(memory, video) >= 0
+
+  if course.loaded > 0 {
+    prove 0 <= course.next < video.frame_count()
+    prove 0 <= course.next + (course.loaded - 1) * course.stride < video.frame_count()
+  }
+
+  prove course.loaded <= video.frame_count()
+}
+
+// Whether `message` works toward the first frame in `needed` that isn't whole, and undoes nothing.
+pub spec fn is_progress(message: Message, memory: Memory, needed: [Frame]) -> Bool {
+  missing = needed.find_where(frame => not memory.has_whole(frame)) else return false
+  match message {
+    :keep(frame, _) => frame == needed[missing]
+    :piece(frame, _, bytes) => frame == needed[missing] and bytes.size > 0
+    :drop(frame) => not needed[..=missing].has(frame)
+    :answer(_) | :show(_) | :ended(_) => false
+  }
+}
+
+pub proof fn progress_leaves_less(
+  course: Course,
+  before: Memory,
+  after: Memory,
+  video: Video,
+  message: Message,
+) {
+  spec target = course.next + course.loaded * course.stride
+
+  require 0 <= target < video.frame_count() and is_progress(message, before, needs(target))
+  require before.allows(message) and after.follows(before, message)
+  require before.is_of(video) and after.is_of(video)
+
+  claim course.loads_left(after, video) < course.loads_left(before, video)
+
+  spec needed = needs(target)
+  if needed.find_where(frame => not before.has_whole(frame)) is some(missing) {
+    prove every i in 0..missing { after.has_whole(needed[i]) }
+    prove before.slots.size + loads_for(before, needed)
+        > after.slots.size + loads_for(after, needed) by {
+      cases message
+    }
+  }
+}
