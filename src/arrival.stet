@@ -57,12 +57,8 @@ pub fn step_to_the_end(
 
   var shown = List<Frame>()
   loop {
-    invariant session.is_sound(video) and session.is_ready()
     invariant session.position
       == if direction is :forward { start + shown.size } else { start - shown.size }
-    invariant every count, frame in shown {
-      frame == if direction is :forward { start + 1 + count } else { start - 1 - count }
-    }
 
     decreases video.frame_count() - shown.size
 

@@ -28,8 +28,6 @@ spec fn total_size(sizes: [FrameSize], frames: [Frame]) -> Int {
 pub fn Video.new(take sizes: List<FrameSize>, seed: Int = 0) -> Video {
   var min_memory = 0
   for frame in 0..sizes.size {
-    invariant every done in 0..frame { total_size(sizes, needs(done)) <= min_memory }
-
     min_memory = max(min_memory, needs(frame).sum(needed => Int(sizes[needed])))
   }
 

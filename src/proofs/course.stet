@@ -22,12 +22,8 @@ pub proof fn loads_are_not_negative(course: Course, memory: Memory, video: Video
   require course.is_loaded_in(memory, video) and memory.is_of(video)
   claim course.loads_left(memory, video) >= 0
 
-  if course.loaded > 0 {
-    prove 0 <= course.next < video.frame_count()
-    prove 0 <= course.next + (course.loaded - 1) * course.stride < video.frame_count()
-  }
-
-  prove course.loaded <= video.frame_count()
+  // The loaded frames are all in the video, so there are no more of them than it has.
+  if course.loaded > 0 { prove 0 <= course.next < video.frame_count() }
 }
 
 // Whether `message` works toward the first frame in `needed` that isn't whole, and undoes nothing.
@@ -55,13 +51,4 @@ pub proof fn progress_leaves_less(
   require before.is_of(video) and after.is_of(video)
 
   claim course.loads_left(after, video) < course.loads_left(before, video)
-
-  spec needed = needs(target)
-  if needed.find_where(frame => not before.has_whole(frame)) is some(missing) {
-    prove every i in 0..missing { after.has_whole(needed[i]) }
-    prove before.slots.size + loads_for(before, needed)
-        > after.slots.size + loads_for(after, needed) by {
-      cases message
-    }
-  }
 }

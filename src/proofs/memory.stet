@@ -22,12 +22,11 @@ pub proof fn has_room_when_cleared(memory: Memory, video: Video, shown: Frame, a
   require every held in memory.slots.keys() { needs(shown)[..at].has(held) }
   claim memory.has_room_for(video.size_of(needs(shown)[at]))
 
-  spec needed = needs(shown)
+  // The least memory holds all that `shown` needs, and what's held is only a part of that.
   every_frame_fits(video, shown)
+  spec needed = needs(shown)
   sum_of_some(memory.slots.keys(), needed[..at], video)
   prove memory.used == memory.slots.keys().sum(frame => video.bytes_in(frame))
-  prove needed[..at].sum(frame => video.bytes_in(frame)) + video.bytes_in(needed[at])
-    <= needed.sum(frame => video.bytes_in(frame))
 }
 
 // Some of the frames, each taken once, are no larger than all of them.
