@@ -104,7 +104,7 @@ spec fn lines_read() -> Int { next_line.calls.count(call => call.result is some(
 fn prepare(request: Command, playback: Session, video: Video) -> Order fails EndReason {
   claim if succeeds { result.command() == request }
   claim if succeeds and result is :play(plan) {
-    plan.starts_after(playback.position) and plan.keeps_speed()
+    plan.starts_after(playback.position) and plan.keeps_speed() and plan.interval >= 1s / 24
   }
 
   // A play is planned for this player's own link and memory.
