@@ -53,6 +53,22 @@ test "a player that's too small for some frame is told how much memory it needs"
   })
 }
 
+test "a rate or a memory of any size is used up to the server's quota" {
+  with_server(() => {
+    huge = each("9223372036854775808", "18446744073709551615", "9".repeat(100))
+    reply = write_bytes("ann", "open {huge} {huge}\n", 1s)
+    expect reply.bytes().starts_with(Answer.opened(2881, 4_000_000, 2 << 20).encode())
+  })
+}
+
+test "a frame that's any distance past the end is refused, and the connection stays" {
+  with_server(() => {
+    var ann = Viewer("ann")
+    huge = each("9223372036854775808", "18446744073709551615", "9".repeat(251))
+    expect ann.say("seek {huge}\nstep forward\n", 3s) == [:refused(4, 2880), :seeking(1), :shown(1)]
+  })
+}
+
 test "a later line that's bad or overlong closes the connection too" {
   with_server(() => {
     var ann = Viewer("ann")
