@@ -17,20 +17,27 @@ pub type Command = seek(frame: Int) | step(Direction) | play(Speed) | pause
 pub spec fn states(line: [u8], rate: Int, memory: Int) -> Bool {
   line.word_list() is [word, first, second]
     and word == "open"
-    and first.parse_digits(10) == rate
-    and second.parse_digits(10) == memory
+    and is_number(first, rate)
+    and is_number(second, memory)
 }
 
 // Whether `line` is PROTOCOL.md's wording of `given`.
 pub spec fn spells(line: [u8], given: Command) -> Bool {
   words = line.word_list()
   match given {
-    :seek(frame) => words is [word, number] and word == "seek" and number.parse_digits(10) == frame
+    :seek(frame) => words is [word, number] and word == "seek" and is_number(number, frame)
     :step(:forward) => words is [word, way] and word == "step" and way == "forward"
     :step(:back) => words is [word, way] and word == "step" and way == "back"
     :play(speed) => words is [word, number] and word == "play" and is_speed(number, speed)
     :pause => words is [word] and word == "pause"
   }
+}
+
+// Any run of digits is a number. One that's far beyond every limit stands for the largest Size.
+spec fn is_number(word: [u8], number: Int) -> Bool {
+  word.size > 0
+    and (every byte in word { '0' <= byte <= '9' })
+    and number == min(value_of_digits(word, 10), Size.largest())
 }
 
 spec fn is_speed(word: [u8], speed: Speed) -> Bool {
