@@ -11,6 +11,8 @@ A player connects over TCP. It sends lines of text, and the server sends binary 
 | `play SPEED` | Play from the frame that was shown last. SPEED is a multiple of the normal speed, from 0.001 to 1000000 with up to three places, and negative to go backward. | `playing`, then shows, and then `ended` |
 | `pause` | Stop showing and loading. | `paused` |
 
+RATE, MEMORY and FRAME are decimal digits, with no sign, and may be of any size. RATE is at least 1.
+
 Commands are obeyed in order, and each gets one answer, which may be `refused`. One that goes to a frame holds back those behind it until that frame is shown. A player that closes its sending side has left.
 
 ## Packets

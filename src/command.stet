@@ -51,9 +51,9 @@ pub fn parse_open(line: [u8]) -> Open? {
   }
 
   ["open", rate, memory] = (try line.utf8()).words().list() else return none
-  bytes_per_second = try rate.parse_digits(10)
+  bytes_per_second = try rate.parse_size_clamped()
   if bytes_per_second == 0 { return none }
-  Open { rate: bytes_per_second, memory: try memory.parse_digits(10) }
+  Open { rate: bytes_per_second, memory: try memory.parse_size_clamped() }
 }
 
 pub fn parse(line: [u8]) -> Command? {
@@ -63,7 +63,7 @@ pub fn parse(line: [u8]) -> Command? {
   }
 
   match (try line.utf8()).words().list() {
-    ["seek", frame] => :seek(try frame.parse_digits(10))
+    ["seek", frame] => :seek(try frame.parse_size_clamped())
     ["step", direction] => :step(try Direction.from_name(direction))
     ["play", speed] => :play(try Speed.of(try Thousandths.read(speed)))
     ["pause"] => :pause
