@@ -24,3 +24,9 @@ wait_for server.txt listening
 
 frames=$(awk '$2 == "frame" { printf "%s ", $3 }' seen.txt)
 test "$frames" = "0 49 48 47 36 24 12 0 "
+
+# A folder can't be read, so none of the commands are sent.
+status=0
+"$BIN/watch" --server "127.0.0.1:$PORT" < . > /dev/null 2> error.txt || status=$?
+test "$status" = 1
+grep -q "standard input" error.txt
