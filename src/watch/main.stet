@@ -26,13 +26,13 @@ fn main() {
   Options { server, rate, memory } = cli.read<Options>("watch")
   socket = net.connect(server.host, server.port)
   socket.add("open {rate} {memory}\n")
-  tasks.cancel_when(() => watch(socket, memory), () => send_commands(socket))
+  _ = tasks.all(() => watch(socket, memory), () => send_commands(socket))
 }
 
+// The end of the input stops the watching too.
 fn send_commands(socket: net.Conn) {
-  io.each_stdin_line(line => socket.add(concat([line, "\n"]))) catch e {
-    if not tasks.is_canceled() { Log.line("can't send a command: {e}") }
-  }
+  io.each_stdin_line(line => socket.add(concat([line, "\n"])))
+  tasks.cancel_siblings()
 }
 
 fn watch(socket: net.Conn, memory: Int) {
