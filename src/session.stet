@@ -212,7 +212,8 @@ fn Session.go_to(edit self, video: Video, course: Course, mode: Mode) {
   @answer = :seeking(course.next)
 }
 
-// Returns the next message if it's due, and from then on counts it as sent.
+// Returns the next message if it's due, and from then on counts it as sent. Its claims spell out
+// their times, so that a slip in `refresh` or `max_lag` can't change them too.
 pub fn Session.next(edit self, video: Video, now: Duration) -> Next {
   proved require @is_sound(video)
   claim @is_sound(video)
@@ -301,19 +302,19 @@ pub fn Session.next(edit self, video: Video, now: Duration) -> Next {
   // whole refresh, however late that one was.
   claim @shown_at == if result is :send(:show(_)) { now } else { old @shown_at }
   claim if result is :send(:show(_)) and old @mode is not :playing(..) {
-    now >= old @shown_at + refresh
+    now >= old @shown_at + 1s / 24
   }
 
   // A play's schedule starts at its first show, and then moves on by one interval for each. No show
-  // is early, and only a stall puts the schedule back.
+  // is early, and the schedule is only put back by one that's late by more than a piece and 50 ms.
   claim if result is :send(:show(_)) and old @mode is :buffering(_, interval) {
     @mode is :playing(following, same)
       and same == interval
-      and now - max_lag + interval <= following <= now + interval
+      and now - 50ms + interval <= following <= now + interval
   }
 
   claim if result is :send(:show(_)) and old @mode is :playing(due, interval) {
-    latest = if now - due <= @link.piece_time() + max_lag { due } else { now }
+    latest = if now - due <= @link.piece_time() + 50ms { due } else { now }
     now >= due
       and @mode is :playing(following, same)
       and same == interval
@@ -329,7 +330,7 @@ pub fn Session.next(edit self, video: Video, now: Duration) -> Next {
   // A message waits until the link is free, and then takes it for as long as its bytes need.
   claim @link.rate == old @link.rate
   claim if result is :send(message) {
-    started = max(old @link.free_at, now - max_lag)
+    started = max(old @link.free_at, now - 50ms)
     time = @link.time_for(u16(layout.packet(message).size))
     started <= now and started + time <= @link.free_at <= now + time
   } else {
