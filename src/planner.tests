@@ -20,6 +20,13 @@ test "a fast link gets as many frames as a player can display" {
     == [1, 1, 2, 6, -8, 48, 96, -1008]
 }
 
+test "on a fast link, the stride is the shortest that fits the key frames and the display" {
+  strides = [1, 2, 3, 4, 6, 8, 12, 16, 24, 48, 96, 144]
+  whole = each(1..=100)
+  speed = Speed.of(Thousandths(whole)) else panic("it's in range")
+  expect stride_for(4_000_000, plenty, speed) == strides.first_where(stride => stride >= whole)
+}
+
 // In two seconds there are 57,000 bytes of frames, 33,000 of even ones, and 21,000 of anchors.
 test "a thinner link gets fewer frames, down to key frames that are far apart" {
   strides = [34_000, 28_000, 20_000, 16_000, 13_000, 6000, 3000, 1000].map(

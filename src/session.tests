@@ -90,6 +90,18 @@ test "while the viewer looks at a frame, the next steps are loaded but not shown
   expect 24 * refresh <= rig.now - start <= 24 * (refresh + 25ms)
 }
 
+test "a step loads 48 frames ahead, and then leaves the link alone" {
+  (word, sign) = each(("forward", 1), ("back", -1))
+  var rig = Rig(minute, 100_000, plenty)
+  rig.say("seek 480")
+  rig.say("step {word}")
+  rig.finish()
+
+  // No other frame is built from an odd one, so those are only loaded for their own sake.
+  expect rig.player.bytes_of(480 + 49 * sign) is not none
+  expect rig.player.bytes_of(480 + 51 * sign) is none
+}
+
 test "a step that's shown late still stays on the screen for a refresh" {
   var rig = Rig(minute, 4_000_000, plenty)
   rig.say("step forward")
@@ -253,6 +265,21 @@ fn try_wild_session(seed: Int) {
 
 test "playing is smooth after any history, on the thinnest link that the plan accepts" (seed: Int) {
   try_wild_session(seed)
+}
+
+test "slow motion is smooth too, on the thinnest links, and straight after another play" (
+  seed: Int,
+) {
+  var rng = random.new(seed)
+  speeds: List<Speed> = [0.001, 0.013, 0.1, 0.999, -0.001, -0.013, -0.1, -0.999]
+  speed = speeds[rng.below(speeds.size)]
+  wild = wild_video(edit rng)
+  rate = 1 + rng.below(1 << rng.between(1, 14))
+  var rig = Rig(wild, rate, wild.min_memory + rng.below(3) * rng.below(200_000))
+  rig.say("seek {rng.below(481)}")
+  rig.say(["play 0.01", "play -0.01", "play 1", "play -2"][rng.below(4)])
+  rig.run_for(rng.below(200_000) * 1s / rate)
+  rig.expect_smooth_play(wild, rate, speed)
 }
 
 test "a frame left over from earlier doesn't hold up one that's needed sooner" {
