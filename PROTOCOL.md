@@ -5,7 +5,7 @@ A player connects over TCP. It sends lines of text, and the server sends binary 
 ## Commands
 | Line | Meaning | Answer |
 |-|-|-|
-| `open RATE MEMORY` | The first line. RATE is the link's bytes a second, and MEMORY the bytes that the player has for frames. | `opened`, and frame 0 is shown |
+| `open RATE MEMORY` | The first line. RATE is the bytes a second that the link has for the packets below, after TCP's and IP's headers, and MEMORY the bytes that the player has for frames. | `opened`, and frame 0 is shown |
 | `seek FRAME` | Go to a frame, and pause there. | `seeking`, and the frame is shown |
 | `step forward`, `step back` | Go to the frame next to the one that was shown last. | `seeking`, and the frame is shown |
 | `play SPEED` | Play from the frame that was shown last. SPEED is a multiple of the normal speed, from 0.001 to 1000000 with up to three places, and negative to go backward. | `playing`, then shows, and then `ended` |

@@ -43,7 +43,7 @@ pub fn plan(video: Video, budget: Budget, position: Frame, speed: Speed) -> Plan
   require budget.memory >= video.min_memory
   claim result.speed == speed and result.starts_after(position) and result.keeps_speed()
 
-  // A player is never asked for more frames than it can display.
+  // Shows are never due faster than a player can display them.
   claim result.interval >= 1s / 24
 
   // With a shorter stride, there would be more frames than a player can display.
