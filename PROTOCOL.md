@@ -13,7 +13,7 @@ A player connects over TCP. It sends lines of text, and the server sends binary 
 
 RATE, MEMORY and FRAME are decimal digits, with no sign, and may be of any size. RATE is at least 1.
 
-Commands are obeyed in order, and each gets one answer, which may be `refused`. One that goes to a frame holds back those behind it until that frame is shown. A player that closes its sending side has left.
+Lines are taken in order, and each gets one answer, which may be `refused`. A command that goes to a frame holds back the lines behind it until that frame is shown. A player that closes its sending side has left.
 
 ## Packets
 A packet is a letter for its kind (1 byte), the length of its body (2 bytes), the body, and the CRC-32 of all three (4 bytes, as in gzip). Numbers are big-endian, and each in a body takes 4 bytes.
@@ -33,7 +33,8 @@ A packet is a letter for its kind (1 byte), the length of its body (2 bytes), th
 
 | Reason | Meaning | The connection |
 |-|-|-|
-| 1 | The line isn't a command, or is over 256 bytes. | closes |
+| 1 | The first line isn't a valid `open`, or any line is over 256 bytes. | closes |
 | 2 | The server is full. | closes |
 | 3 | MEMORY is too small to show every frame. The limit is the least that will do. | closes |
 | 4 | There is no such frame. The limit is the last frame. | stays as it was |
+| 5 | A line after the first isn't a command. That includes a blank line, a speed out of range, a second `open`, and bytes that aren't text. | stays as it was |

@@ -1,9 +1,9 @@
-// What PROTOCOL.md lets a player expect next, going only by the commands that it has given and the
+// What PROTOCOL.md lets a player expect next, going only by the lines that it has sent and the
 // messages that it has had. This is only for proofs, and knows nothing of how a session works.
 import ./command { Command }
 import ./wire { Answer, Message }
 
-pub spec type Request = open | command(Command)
+pub spec type Request = open | command(Command) | mistyped
 
 // The shows that the answers so far have promised.
 pub spec type Promise = nothing | frame(Int) | multiples(stride: Int, is_forward: Bool)
@@ -15,11 +15,13 @@ pub spec data Expectation {
   last_shown: Int = 0,
 }
 
-// Whether every command so far has been answered, and has shown any frame that it goes to.
+// Whether every line so far has been answered, and has shown any frame that it goes to.
 pub spec fn Expectation.is_met(self) -> Bool { @unanswered is none and @promise is not :frame(_) }
 
-pub spec fn Expectation.after_command(self, given: Command) -> Expectation {
-  Expectation { ..self, unanswered: :command(given) }
+// `given` is none for a line that isn't a command.
+pub spec fn Expectation.after_line(self, given: Command?) -> Expectation {
+  request: Request = if given is some(command) { :command(command) } else { :mistyped }
+  Expectation { ..self, unanswered: request }
 }
 
 // Whether `message` may come next. It's for Memory.allows to judge the loading of frames.
@@ -45,6 +47,7 @@ pub spec fn Expectation.is_answer_to(self, request: Request, answer: Answer) -> 
     :command(:step(:back)) => @goes_to(@last_shown - 1, answer)
     :command(:play(_)) => answer is :playing(stride) and stride > 0
     :command(:pause) => answer is :paused(frame) and frame == @last_shown
+    :mistyped => answer is :refused(:mistyped, 0)
   }
 }
 

@@ -36,6 +36,7 @@ spec fn reason_number(reason: Refusal) -> Int {
     :full => 2
     :too_little_memory => 3
     :no_such_frame => 4
+    :mistyped => 5
   }
 }
 

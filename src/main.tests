@@ -21,7 +21,7 @@ fn Viewer.new(name: Str, rate: Int = 40_000, memory: Int = 200_000) -> Viewer {
 }
 
 // Sends text, and returns what happens in the time that follows.
-fn Viewer.say(edit self, text: Str, time: Duration) -> List<Event> {
+fn Viewer.say(edit self, text: [u8], time: Duration) -> List<Event> {
   reply = write_bytes_until(@name, text, time, _ => false)
   @is_closed = reply.is_closed()
   @player.receive(reply.bytes())
@@ -36,7 +36,8 @@ test "a player that opens the video is told its length" {
 
 test "a bad or overlong first line is refused, and closes the connection" {
   with_server(() => {
-    reply = write_bytes("ann", "{each("hello", "open 0 200000", "x".repeat(300))}\n", 1s)
+    line = each("", "step back", "hello", "open 0 200000", "x".repeat(300))
+    reply = write_bytes("ann", "{line}\n", 1s)
     expect reply.bytes() == Answer.refused(:bad_command, 0).encode()
     expect reply.is_closed()
   })
@@ -69,11 +70,56 @@ test "a frame that's any distance past the end is refused, and the connection st
   })
 }
 
-test "a later line that's bad or overlong closes the connection too" {
+test "a later line that's overlong closes the connection too" {
   with_server(() => {
     var ann = Viewer("ann")
-    expect ann.say(each("seek x\n", "open 8000 200000\n", "x".repeat(300)), 1s) == [:refused(1, 0)]
+    expect ann.say("x".repeat(300), 1s) == [:refused(1, 0)]
     expect ann.is_closed
+  })
+}
+
+test "a mistyped line is refused in its turn, and the member keeps their place" {
+  with_server(() => {
+    var ann = Viewer("ann", memory: 300_000)
+    expect ann.say("seek 100\nstep bak\nstep back\n", 5s)
+      == [:seeking(100), :shown(100), :refused(5, 0), :seeking(99), :shown(99)]
+  })
+}
+
+test "every kind of line that isn't a command is refused, and the connection stays" {
+  with_server(() => {
+    var ann = Viewer("ann", memory: 300_000)
+    text = "\n   \nplay 0\nplay 1000001\nseek -1\nopen 8000 200000\n"
+    expect ann.say(concat([text, [0xff, 0xfe], "\n"]), 1s) == List.filled(7, Event.refused(5, 0))
+    expect ann.say("step forward\n", 1s) == [:seeking(1), :shown(1)]
+    expect ann.say("seek x\n", 1s) == [:refused(5, 0)] and not ann.is_closed
+  })
+}
+
+test "a play goes on through a mistyped line, with no frame skipped or repeated" {
+  with_server(() => {
+    var ann = Viewer("ann", rate: 4_000_000, memory: 2_000_000)
+    events = ann.say("play 1\n", 2s) + ann.say("paws\n", 2s)
+    refused_at = events.find(:refused(5, 0)) else panic("the line wasn't refused")
+    expect events[0] == :playing(1) and 24 < refused_at < events.size - 24
+    expect events[1..refused_at] + events[refused_at + 1..]
+      == List.filled_by(events.size - 2, i => Event.shown(i + 1))
+  })
+}
+
+test "a thousand refusals take their time on the link" {
+  with_server(() => {
+    var ann = Viewer("ann", rate: 8000, memory: 300_000)
+    start = Clock.monotonic()
+    var waited = 0s
+    reply = write_bytes_until("ann", "x\n".repeat(1000) + "pause\n", 5s, so_far => {
+      waited = Clock.monotonic() - start - 100ms  // This runs once the reply has paused that long.
+      so_far.bytes().size > 15_000
+    })
+
+    expect reply.bytes().size == 15_000 + 11 and waited >= 1800ms
+    expect ann.player.receive(reply.bytes())
+      == List.filled(1000, Event.refused(5, 0)) + [Event.paused(0)]
   })
 }
 
@@ -120,6 +166,8 @@ table Request  | line: Str      | target: Int? | sign: Int {
   race         | "play 500"     | none         | 1
   rewind       | "play -7.5"    | none         | -1
   pause        | "pause"        | none         | 0
+  misspelled   | "step bak"     | none         | 0
+  blank        | ""             | none         | 0
 }
 
 // Each request, and the tenths of a second before the next.
@@ -155,6 +203,8 @@ fn expect_answers(requests: [Request], events: [Event]) {
       } else if request is :pause {
         expect event == :paused(last)
         stride = 0
+      } else if request is :misspelled | :blank {
+        expect event == :refused(5, 0)
       } else if 0 <= target <= 2880 {
         expect event == :seeking(target) and events.get(at) == :shown(target)
         (last, stride, at) = (target, 0, at + 1)
@@ -279,7 +329,9 @@ test "a line may have 256 bytes, and no more" {
     var ann = Viewer("ann")
     ending = each("\n", "\r\n")
     expect ann.say("pause".pad_end(256) + ending, 1s) == [:paused(0)]
-    expect ann.say("pause".pad_end(257) + ending, 1s) == [:refused(1, 0)]
+    expect ann.say("x".repeat(256) + ending, 1s) == [:refused(5, 0)] and not ann.is_closed
+    overlong = each("pause".pad_end(257), "x".repeat(257))
+    expect ann.say(overlong + ending, 1s) == [:refused(1, 0)] and ann.is_closed
   })
 }
 

@@ -26,14 +26,15 @@ pub fn Rig.new(video: Video, rate: Int, memory: Size) -> Rig {
   rig
 }
 
-// Sends a command, and waits until the session can take another.
+// Sends a line, and waits until the session can take another.
 pub fn Rig.say(edit self, line: Str) {
   @seen.clear()
-  order: Order = match command.parse(line) else panic("not a command: {line}") {
-    :seek(frame) => :seek(frame)
-    :step(direction) => :step(direction)
-    :pause => :pause
-    :play(speed) => :play(planner.plan(@video, @session.budget(), @session.position, speed))
+  order: Order = match command.parse(line) {
+    some(:seek(frame)) => :seek(frame)
+    some(:step(direction)) => :step(direction)
+    some(:pause) => :pause
+    some(:play(speed)) => :play(planner.plan(@video, @session.budget(), @session.position, speed))
+    none => :mistyped
   }
 
   @session.obey(@video, order, @now)

@@ -131,16 +131,17 @@ pub spec fn Session.wakes_at(self) -> Duration {
 // A command has to wait until the one before it is answered, and its frame is shown.
 pub fn Session.is_ready(self) -> Bool { @answer is none and @awaited() is none }
 
-// A command that's ready to obey. A plan can take a while to make, so the caller makes it.
-pub type Order = seek(frame: Int) | step(Direction) | play(Plan) | pause
+// A line that's ready to obey. A plan can take a while to make, so the caller makes it.
+pub type Order = seek(frame: Int) | step(Direction) | play(Plan) | pause | mistyped
 
-// The command that this carries out.
-pub spec fn Order.command(self) -> Command {
+// The command that this carries out, or none if the line wasn't one.
+pub spec fn Order.command(self) -> Command? {
   match self {
     :seek(frame) => :seek(frame)
     :step(direction) => :step(direction)
     :play(plan) => :play(plan.speed)
     :pause => :pause
+    :mistyped => none
   }
 }
 
@@ -155,7 +156,7 @@ pub fn Session.obey(edit self, video: Video, order: Order, now: Duration) {
   claim never panics
 
   // A command never cuts in on an answer or a frame that the player is waiting for.
-  claim (old @expected).is_met() and @expected == (old @expected).after_command(order.command())
+  claim (old @expected).is_met() and @expected == (old @expected).after_line(order.command())
 
   claim identical(@memory, old @memory) and @position == old @position
   claim @shown_at == old @shown_at
@@ -177,11 +178,13 @@ pub fn Session.obey(edit self, video: Video, order: Order, now: Duration) {
   // A pause stops the shows and the loading.
   claim if order is :pause { @mode is :paused }
 
-  // Just those commands that go to no frame are refused, and a play then goes on as it was.
-  claim (@answer is some(:refused(..))) == (order is :seek(_) | :step(_) and @awaited() is none)
+  // Just mistyped lines and commands that go to no frame are refused, and a play then goes on as it
+  // was.
+  claim (@answer is some(:refused(..)))
+    == (order is :mistyped or (order is :seek(_) | :step(_) and @awaited() is none))
   claim if @answer is some(:refused(..)) { @course == old @course and @mode == old @mode }
 
-  @expected = proof_only(@expected.after_command(order.command()))
+  @expected = proof_only(@expected.after_line(order.command()))
   @link.idle_until(now)
   match order {
     :seek(target) => @go_to(video, Course { next: target, stride: 1 }, :seeking)
@@ -198,6 +201,7 @@ pub fn Session.obey(edit self, video: Video, order: Order, now: Duration) {
       @mode = :paused
       @answer = :paused(@position)
     }
+    :mistyped => @answer = :refused(:mistyped, 0)
   }
 }
 

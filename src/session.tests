@@ -76,6 +76,17 @@ test "a step waits for as long as the link takes, and can turn around" {
   expect rig.events() == [:seeking(48), :shown(48)]
 }
 
+test "a mistyped line costs its answer, and leaves the position and the memory alone" {
+  var rig = Rig(minute, 8000, plenty)
+  rig.say("seek 1007")
+  before = rig.player.bytes_received
+  rig.say("step bak")
+  rig.run_for(1m)
+  expect rig.events() == [:refused(5, 0)] and rig.session.position == 1007
+  rig.say("seek 1007")
+  expect rig.player.bytes_received - before == 15 + 22  // the refusal, the answer and the show
+}
+
 test "while the viewer looks at a frame, the next steps are loaded but not shown" {
   var rig = Rig(minute, 8000, plenty)
   rig.say("seek 490")
@@ -182,16 +193,17 @@ test "a pause stops the shows and the loading, and playing goes on from there" {
   expect rig.events() == [:playing(1), :shown(last + 1)]
 }
 
-test "a refused command changes neither which frames a play shows, nor when" {
+test "a refused line changes neither which frames a play shows, nor when" {
+  (line, refusal) = each(("seek 1441", Event.refused(4, 1440)), ("paws", Event.refused(5, 0)))
   var quiet = Rig(minute, 4_000_000, plenty)
   quiet.say("play 2")
   quiet.run_for(each(0s, 5s))
   var refused = copy quiet
   quiet.seen.clear()
-  refused.say("seek 1441")
+  refused.say(line)
   quiet.finish()
   refused.finish()
-  expect refused.events() == [Event.refused(4, 1440)] + quiet.events()
+  expect refused.events() == [refusal] + quiet.events()
 
   // Either may have had to wait for a piece to cross.
   expected = quiet.shows()

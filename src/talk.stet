@@ -34,13 +34,13 @@ pub fn handle_connection(edit connection: Connection, video: Video) fails EndRea
   claim never uses Net.write except [Connection.send, Connection.flush]
   claim before send_due(_, _, _, _) { not refuse called }
 
-  // A player is only turned away for a line that doesn't parse, or for too little memory.
+  // A player is only turned away for a first line that doesn't parse, or for too little memory.
   claim before refuse(_, reason, limit) {
     if reason is :too_little_memory {
       limit == video.min_memory
         and any command.parse_open(_) returned some(stated) { stated.memory < limit }
     } else {
-      reason is :bad_command and (command.parse_open returned none or command.parse returned none)
+      reason is :bad_command and command.parse_open returned none
     }
   }
 
@@ -58,9 +58,15 @@ pub fn handle_connection(edit connection: Connection, video: Video) fails EndRea
     }
   }
 
-  // Each later line is obeyed as it's worded, once, before another is read.
+  // Each later line is obeyed as it's worded, or refused if it's no command, once, before another
+  // is read.
   claim before Session.obey(_, _, order, _) {
-    last next_line returned some(said) and command.spells(said, order.command())
+    last next_line returned some(said)
+      and if order.command() is some(given) {
+        command.spells(said, given)
+      } else {
+        command.parse(said) is none
+      }
   }
 
   claim before Session.obey(_, _, _, _) { Session.obey.calls.size + 1 == lines_read() }
@@ -69,7 +75,7 @@ pub fn handle_connection(edit connection: Connection, video: Video) fails EndRea
   connection.mark_idle()
   line = connection.read_line(max_line_size)
 
-  // A bad line closes the connection, since the client may be speaking some other protocol.
+  // A bad first line closes the connection, since the client may be speaking some other protocol.
   open = command.parse_open(line) else return refuse(edit connection, :bad_command)
   if open.memory < video.min_memory {
     return refuse(edit connection, :too_little_memory, video.min_memory)
@@ -90,8 +96,7 @@ pub fn handle_connection(edit connection: Connection, video: Video) fails EndRea
     if not playback.is_ready() {
       leave_input(edit connection, wait else panic("a session always works on its command"))
     } else if next_line(edit connection, wait) is some(next) {
-      request = command.parse(next) else return refuse(edit connection, :bad_command)
-      order = prepare(request, playback, video)
+      order = prepare(command.parse(next), playback, video)
       playback.obey(video, order, Clock.monotonic() - start)
     }
   }
@@ -101,8 +106,8 @@ spec fn lines_read() -> Int { next_line.calls.count(call => call.result is some(
 
 // Planning looks at the rest of the video, so it's done on another thread, where it can't make
 // other players' frames late.
-fn prepare(request: Command, playback: Session, video: Video) -> Order fails EndReason {
-  claim if succeeds { result.command() == request }
+fn prepare(parsed: Command?, playback: Session, video: Video) -> Order fails EndReason {
+  claim if succeeds { result.command() == parsed }
   claim if succeeds and result is :play(plan) {
     plan.starts_after(playback.position) and plan.keeps_speed() and plan.interval >= 1s / 24
   }
@@ -112,6 +117,7 @@ fn prepare(request: Command, playback: Session, video: Video) -> Order fails End
     given.link.rate == playback.link.rate and given.memory == playback.memory.capacity
   }
 
+  request = parsed else return :mistyped
   match request {
     :seek(frame) => :seek(frame)
     :step(direction) => :step(direction)

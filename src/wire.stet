@@ -8,6 +8,7 @@ pub table Refusal   | code: u8 {
   full              | 2
   too_little_memory | 3
   no_such_frame     | 4
+  mistyped          | 5
 }
 
 pub type Answer =
