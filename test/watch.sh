@@ -2,7 +2,7 @@
 # Runs the built player against the built server.
 set -e
 
-"$PROGRAM" --listen "127.0.0.1:$PORT" --minutes 1 > server.txt &
+"$PROGRAM" --listen "127.0.0.1:$PORT" --minutes 2 > server.txt &
 server=$!
 trap 'kill $server' EXIT
 
@@ -24,6 +24,15 @@ wait_for server.txt listening
 
 frames=$(awk '$2 == "frame" { printf "%s ", $3 }' seen.txt)
 test "$frames" = "0 49 48 47 36 24 12 0 "
+
+# A typing slip is reported, and the review goes on from the same frame.
+{
+  printf 'seek 1007\nstep bak\nstep back\n'
+  wait_for slip.txt "  frame 1006"
+} | "$BIN/watch" --server "127.0.0.1:$PORT" --rate 40000 > slip.txt
+
+said=$(grep -o "  frame [0-9]*\|that's not a command" slip.txt | tr -s ' \n' ' ')
+test "$said" = " frame 0 frame 1007 that's not a command frame 1006 "
 
 # A folder can't be read, so none of the commands are sent.
 status=0

@@ -60,7 +60,7 @@ fn describe(event: Event) -> Text {
     :shown(frame) => "  frame {frame}"
     :paused(frame) => "paused at frame {frame}"
     :ended(frame) => "ended at frame {frame}"
-    :refused(1, _) => "that's not a command"
+    :refused(1 | 5, _) => "that's not a command"
     :refused(2, _) => "the server is full"
     :refused(3, needed) => "{needed} bytes of memory needed"
     :refused(4, last) => "frames go from 0 to {last}"
