@@ -123,6 +123,38 @@ test "a thousand refusals take their time on the link" {
   })
 }
 
+test "no bytes in a line end the session, and each line gets one answer" (lines: List<List<u8>>) {
+  with_server(() => {
+    var ann = Viewer("ann", rate: 4_000_000), text = List<u8>()
+    for line in lines {
+      text += concat([line.filter(byte => byte != '\n').first_items(256), "\n"])
+    }
+
+    answers =
+      ann.say(text + "seek 7\n".bytes, 5s).filter(event => event is not :shown(_) | :ended(_))
+    expect answers.size == lines.size + 1 and answers.last() == :seeking(7) and not ann.is_closed
+  })
+}
+
+test "a later line of another protocol is only refused" {
+  with_server(() => {
+    var ann = Viewer { name: "ann", player: Player(200_000) }
+    events =
+      ann.say("open 40000 200000\nGET / HTTP/1.1\r\n", 3s) + ann.say("GET / HTTP/1.1\r\n", 1s)
+    expect events == [:opened(2881), :shown(0), :refused(5, 0), :refused(5, 0)]
+      and not ann.is_closed
+  })
+}
+
+test "minutes of refusals aren't counted against the part of a line behind them" {
+  with_server(() => {
+    var ann = Viewer { name: "ann", player: Player(200_000) }
+    expect ann.say("open 200 200000\n", 5m) == [:opened(2881), :shown(0)]
+    expect ann.say("x\n".repeat(2000) + "pau", 155s) == List.filled(2000, Event.refused(5, 0))
+    expect ann.say("se\n", 1s) == [:paused(0)]
+  })
+}
+
 test "commands that are sent together are obeyed in turn, and one may arrive in parts" {
   with_server(() => {
     var ann = Viewer("ann")

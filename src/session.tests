@@ -210,6 +210,31 @@ test "a refused line changes neither which frames a play shows, nor when" {
   for count, (_, at) in refused.shows() { expect (at - expected[count].1).abs() < 1ms }
 }
 
+// The rig fails if the link is overrun.
+test "any number of mistyped lines changes no frame of a play, and keeps to the rate" (seed: Int) {
+  var rng = random.new(seed)
+  wild = wild_video(edit rng)
+  var quiet = Rig(wild, 1 << rng.between(8, 21), wild.min_memory + rng.below(2) * plenty)
+  quiet.say("seek {rng.below(481)}")
+  quiet.say("play {["1", "-1", "0.3", "13", "-60"][rng.below(5)]}")
+  quiet.seen.clear()
+  var noisy = copy quiet, events = List<Event>()
+  quiet.finish()
+
+  slip_count = rng.below(500)
+  for _ in 0..slip_count {
+    noisy.say("paws")
+    if rng.chance(0.1) { noisy.run_for(rng.below(500) * 1ms) }
+    events += noisy.events()
+  }
+
+  noisy.seen.clear()
+  noisy.finish()
+  events += noisy.events()
+  expect events.count(event => event == :refused(5, 0)) == slip_count
+  expect events.filter(event => event != :refused(5, 0)) == quiet.events()
+}
+
 test "playing with nothing left in that direction ends at once" {
   var rig = Rig(minute, 8000, plenty)
   rig.say("play -1")

@@ -19,6 +19,7 @@ fn main() {
 
   _ = tasks.map_index(member_count, _ => review_match(port))
   play_whole_video(port)
+  flood_with_slips(port)
   if exec.stop(server, :term, 10s) is not :exited(0) { panic("the server didn't stop cleanly") }
 }
 
@@ -45,6 +46,16 @@ fn play_whole_video(port: net.Port) {
   played = viewer.ask("play -1", event => event == :shown(last_frame - 49))
   if played[0] != :playing(1) { panic("frames were skipped on a fast link") }
   if Clock.monotonic() - start < 1999ms { panic("it played too fast") }
+}
+
+// These lines come to more than the listener buffers, and are all sent before any answer is read.
+fn flood_with_slips(port: net.Port) {
+  var viewer = Viewer(port, rate: 1 << 40, memory: 1 << 40)
+  slips = ("x".repeat(256) + "\n").repeat(2000)
+  answers = viewer.ask(slips + "pause", event => event is :paused(_))
+  if answers != List.filled(2000, Event.refused(5, 0)) + [Event.paused(0)] {
+    panic("a mistyped line didn't get its one answer")
+  }
 }
 
 type Viewer { socket: net.Conn, player: Player }
