@@ -62,6 +62,8 @@ pub fn parse(line: [u8]) -> Command? {
     if line.is_ascii() and spells(line, given) { result == given }
   }
 
+  claim never panics
+
   match (try line.utf8()).words().list() {
     ["seek", frame] => :seek(try frame.parse_size_clamped())
     ["step", direction] => :step(try Direction.from_name(direction))

@@ -44,6 +44,11 @@ pub fn handle_connection(edit connection: Connection, video: Video) fails EndRea
     }
   }
 
+  // Once the video is open, no line turns the player away. Only the listener can refuse one, if
+  // it's over 256 bytes.
+  claim if Session.new called { refuse never called and fails }
+  claim before Connection.read_line(_, max_bytes) { max_bytes == 256 }
+
   // There's one session, which keeps to the rate and the memory in the connection's first line.
   claim Session.new.calls.size <= 1 and command.parse_open.calls.size <= 1
   claim before command.parse_open(first) {
@@ -65,7 +70,7 @@ pub fn handle_connection(edit connection: Connection, video: Video) fails EndRea
       and if order.command() is some(given) {
         command.spells(said, given)
       } else {
-        command.parse(said) is none
+        not said.is_ascii() or every meant: Command { not command.spells(said, meant) }
       }
   }
 
@@ -108,6 +113,7 @@ spec fn lines_read() -> Int { next_line.calls.count(call => call.result is some(
 // other players' frames late.
 fn prepare(parsed: Command?, playback: Session, video: Video) -> Order fails EndReason {
   claim if succeeds { result.command() == parsed }
+  claim if fails { parsed is some(:play(_)) }
   claim if succeeds and result is :play(plan) {
     plan.starts_after(playback.position) and plan.keeps_speed() and plan.interval >= 1s / 24
   }
