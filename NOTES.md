@@ -12,20 +12,25 @@ None.
 6. If a piece is damaged, I can tell.
 7. Once I've opened the video, no line of up to 256 bytes ends my session, and each gets exactly one answer, in order.
 8. A refused line never changes which frames I'm shown.
+9. Once a loop has shown its first frame, I'm sent no keep, piece or drop until another command is accepted, and every lap shows the same frames.
+10. Repeating `shot next` visits every later shot exactly once, in order.
 
 ## Other rules
 - After an accepted `open`, a line of up to 256 bytes that isn't a command is refused with reason 5, in its turn, like a seek to no such frame. A bad first line, or any longer line, is refused with reason 1, which always closes the connection.
 - The rate counts only our own packets, and they may fill it. It leaves out TCP's and IP's headers, since the server can't know what a line adds.
 - Memory counts the bytes of each frame that the player is told to keep, and all that a frame depends on has to be there when it's shown. A player that's too small for the hungriest frame is refused at the start.
-- A connection is closed after an hour with nothing to send and no line from the player, or a minute without its first line or the rest of a line.
+- A connection is closed after an hour with nothing to send and no line from the player, or a minute without its first line or the rest of a line. A loop always has more to send, so it runs until the player stops it or leaves.
 - A frame stays in the player's memory until its room is wanted, so going back over a shot costs little.
 - A play only waits for a player that has stopped reading once the socket's buffers are full, so that player then gets the buffered shows at once, ahead of any answer. Its schedule is put back, and it's disconnected after about a minute of that. The server catches up on 50 ms at most.
-- An answer goes ahead of a show, so a long run of refused lines delays a play.
+- An answer goes ahead of a show, so a long run of refused lines delays a play or a loop.
 - After a step, up to 48 more frames in that direction are loaded, but not shown.
-- No frame is shown within 1/24 s of a step's or a seek's, so quick steps are each seen.
+- No frame is shown within 1/24 s of a step's, a seek's or a `shot`'s, so quick steps are each seen.
 - A play's stride is the shortest that divides 48 or is a multiple of it, gives at most 24 shows a second, and is never late in a rehearsal from an empty memory. The rehearsal allows about 4% of the link for drops.
-- One play keeps one stride, so the busiest shot on the way decides it, and a fast play may end short of the last frame.
+- One play keeps one stride, so the busiest shot on the way decides it, and a fast play may end short of the last frame, or of the FRAME in `play SPEED to FRAME`. Nothing beyond that FRAME is loaded, unless a frame on the way depends on it.
 - A play may buffer for up to 3 s after its first frame is loaded.
+- A shot is an unbroken run of frames in which the coins are moving, so a strike before they rest belongs to the same shot. One that the end of the video cuts off ends at the last frame.
+- A loop's stride is the shortest that divides 48 or is a multiple of it, gives at most 24 shows a second and at least two frames, and whose frames, with all that they depend on, come to no more than the memory, nor 30 times the rate. Frames that the player already holds count too.
+- A loop shows nothing until all that it needs has arrived. None of that is dropped, and no byte that the player holds is sent again, even of a frame that's only partly there.
 - `show` means now, and follows the frame's pieces on the same stream. It may wait for one piece to cross: about 20 ms, or 143 bytes on a very thin link. So it may come that much closer to the next.
 - Plays aren't rationed, since the server is for one club. Many at once delay the answer to another member's `play`, but not the plays that are under way.
 - A refusal that closes the connection is sent at once, without waiting for the link.
