@@ -1,8 +1,9 @@
-// The made-up recording: a table of frame sizes, which a seed repeats.
+// The made-up recording: a table of frame sizes and a list of shots, which a seed repeats.
 import random
 import ./frames {
   Frame, anchor_interval, frames_per_second, key_interval, max_frame, max_minutes, max_needs, needs,
 }
+import ./shots { Shot, are_in_order, find_shots }
 
 pub const min_frame_size = 250
 pub const max_frame_size = 30_000
@@ -14,8 +15,10 @@ pub type FrameSize = u16 where min_frame_size <= it <= max_frame_size
 pub type Video {
   seed: Int,
   sizes: List<FrameSize>,
+  pub readonly shots: List<Shot>,
   pub readonly min_memory: Int,  // the least with which a player can show every frame
 } where sizes.size % key_interval == 1 and sizes.size <= max_frame + 1
+  claim are_in_order(@shots, @sizes.size)
   claim 0 <= @min_memory <= max_needs * max_frame_size
 
   // That's enough for any frame, with all that it needs.
@@ -25,28 +28,31 @@ spec fn total_size(sizes: [FrameSize], frames: [Frame]) -> Int {
   frames.sum(frame => Int(sizes.get(frame) else 0))
 }
 
-pub fn Video.new(take sizes: List<FrameSize>, seed: Int = 0) -> Video {
+pub fn Video.new(take sizes: List<FrameSize>, seed: Int = 0, is_moving: [Bool] = []) -> Video {
+  require is_moving.size <= sizes.size
+
   var min_memory = 0
   for frame in 0..sizes.size {
     min_memory = max(min_memory, needs(frame).sum(needed => Int(sizes[needed])))
   }
 
-  Video { seed, sizes, min_memory }
+  Video { seed, sizes, shots: find_shots(is_moving), min_memory }
 }
 
 // Makes up a match. The board is still until a shot scatters the coins, and the frames are larger
 // until they come to rest.
 pub fn make_up(minutes: Minutes, seed: Int) -> Video {
-  var rng = random.new(seed), sizes = List<FrameSize>(), motion = 0
+  var rng = random.new(seed), sizes = List<FrameSize>(), is_moving = List<Bool>(), motion = 0
   for frame in 0..=minutes * 60 * frames_per_second {
-    is_shot = rng.below(20 * frames_per_second) == 0
-    motion = if is_shot { rng.between(40, 100) } else { max(motion - 1, 0) }
+    is_strike = rng.below(20 * frames_per_second) == 0
+    motion = if is_strike { rng.between(40, 100) } else { max(motion - 1, 0) }
     (still, moving) = usual_sizes(frame)
     usual = still + (moving - still) * motion / 100
     sizes.push(u16(rng.between(usual, usual * 5 / 4)))
+    is_moving.push(motion > 0)
   }
 
-  Video(sizes, seed)
+  Video(sizes, seed, is_moving)
 }
 
 // Returns the frame's size in bytes for a still board, and just after the hardest shot.

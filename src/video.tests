@@ -22,3 +22,31 @@ test "a frame's bytes don't depend on how it's cut, and aren't another frame's" 
     == whole
   expect video.bytes_of(96, 0, 1000) != whole
 }
+
+// These sums were taken before a video listed its shots.
+test "a seed's frames stay as they were" {
+  totals = [1, 2, -7].map(seed => make_up(3, seed).sizes.sum(size => Int(size)))
+  expect totals == [5_017_405, 4_772_199, 4_652_325]
+  video = make_up(3, 1)
+  expect List.filled_by(4321, frame => frame * video.size_of(frame)).sum() == 10_832_226_016
+}
+
+// The twelfth has a second strike at 3534, before the coins are at rest.
+test "a shot lasts for as long as the coins move" {
+  expect make_up(3, 1).shots.map(shot => (shot.first, shot.last)) == [
+    (307, 366),
+    (404, 464),
+    (861, 938),
+    (1041, 1089),
+    (1202, 1261),
+    (1331, 1379),
+    (1484, 1539),
+    (1580, 1659),
+    (2474, 2547),
+    (2753, 2820),
+    (3373, 3417),
+    (3481, 3620),
+    (3977, 4046),
+    (4102, 4147),
+  ]
+}
