@@ -8,10 +8,12 @@ A player connects over TCP. It sends lines of text, and the server sends binary 
 | `open RATE MEMORY` | The first line. RATE is the bytes a second that the link has for the packets below, after TCP's and IP's headers, and MEMORY the bytes that the player has for frames. | `opened`, and frame 0 is shown |
 | `seek FRAME` | Go to a frame, and pause there. | `seeking`, and the frame is shown |
 | `step forward`, `step back` | Go to the frame next to the one that was shown last. | `seeking`, and the frame is shown |
+| `shot N` | Go to the first frame of a shot, and pause there. A shot is an unbroken run of frames in which the coins are moving, and shots are numbered from 1. | `shot`, and the frame is shown |
+| `shot next`, `shot back` | The same, for the first shot that begins after the frame that was shown last, or the latest that begins before it. | `shot`, and the frame is shown |
 | `play SPEED` | Play from the frame that was shown last. SPEED is a multiple of the normal speed, from 0.001 to 1000000 with up to three places, and negative to go backward. | `playing`, then shows, and then `ended` |
 | `pause` | Stop showing and loading. | `paused` |
 
-RATE, MEMORY and FRAME are decimal digits, with no sign, and may be of any size. RATE is at least 1.
+RATE, MEMORY, FRAME and N are decimal digits, with no sign, and may be of any size. RATE is at least 1.
 
 Lines are taken in order, and each gets one answer, which may be `refused`. A command that goes to a frame holds back the lines behind it until that frame is shown. A player that closes its sending side has left.
 
@@ -23,6 +25,7 @@ A packet is a letter for its kind (1 byte), the length of its body (2 bytes), th
 | `O` | opened | frame count, frames a second, rate, memory | The video is open. Its frames are numbered from 0. The rate and memory are what the server will use: what was stated, up to 4,000,000 bytes a second and 2 MiB. |
 | `R` | refused | reason, limit | See below. The limit is 0 unless the reason says otherwise. |
 | `G` | seeking | frame | This is the next frame that will be shown. |
+| `H` | shot | number, count of shots, first frame, last frame | This shot's first frame is the next that will be shown. |
 | `Y` | playing | stride | The multiples of `stride` will be shown, one every stride / (24 × SPEED) seconds. |
 | `Z` | paused | frame | Nothing is shown after this frame. |
 | `E` | ended | frame | The play has run out of video, and is paused at this frame. |
@@ -38,3 +41,4 @@ A packet is a letter for its kind (1 byte), the length of its body (2 bytes), th
 | 3 | MEMORY is too small to show every frame. The limit is the least that will do. | closes |
 | 4 | There is no such frame. The limit is the last frame. | stays as it was |
 | 5 | A line after the first isn't a command. That includes a blank line, a speed out of range, a second `open`, and bytes that aren't text. | stays as it was |
+| 6 | There is no such shot. The limit is the count of shots. | stays as it was |

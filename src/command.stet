@@ -1,5 +1,6 @@
 // The lines that a player sends.
 import ./planner { Speed, Thousandths }
+import ./shots { ShotName }
 
 pub const max_line_size = 256
 
@@ -11,7 +12,7 @@ pub table Direction | sign: Int {
   back              | -1
 }
 
-pub type Command = seek(frame: Int) | step(Direction) | play(Speed) | pause
+pub type Command = seek(frame: Int) | step(Direction) | shot(ShotName) | play(Speed) | pause
 
 // Whether `line` is `open RATE MEMORY`, with these numbers.
 pub spec fn states(line: [u8], rate: Int, memory: Int) -> Bool {
@@ -28,6 +29,9 @@ pub spec fn spells(line: [u8], given: Command) -> Bool {
     :seek(frame) => words is [word, number] and word == "seek" and is_number(number, frame)
     :step(:forward) => words is [word, way] and word == "step" and way == "forward"
     :step(:back) => words is [word, way] and word == "step" and way == "back"
+    :shot(:number(shot)) => words is [word, number] and word == "shot" and is_number(number, shot)
+    :shot(:next) => words is [word, way] and word == "shot" and way == "next"
+    :shot(:back) => words is [word, way] and word == "shot" and way == "back"
     :play(speed) => words is [word, number] and word == "play" and is_speed(number, speed)
     :pause => words is [word] and word == "pause"
   }
@@ -67,6 +71,9 @@ pub fn parse(line: [u8]) -> Command? {
   match (try line.utf8()).words().list() {
     ["seek", frame] => :seek(try frame.parse_size_clamped())
     ["step", direction] => :step(try Direction.from_name(direction))
+    ["shot", "next"] => :shot(:next)
+    ["shot", "back"] => :shot(:back)
+    ["shot", number] => :shot(:number(try number.parse_size_clamped()))
     ["play", speed] => :play(try Speed.of(try Thousandths.read(speed)))
     ["pause"] => :pause
     else => none
@@ -79,5 +86,7 @@ expect parse_open(each("", "open 8000", "open 0 200000", "open 8000 -1", "open a
 expect parse("seek 12") == :seek(12)
 expect parse("step back") == :step(:back)
 expect parse(each("step", "step up", "seek", "seek -1", "seek 1 2", "open 8000 200000")) is none
+expect parse("shot 0") == :shot(:number(0))
+expect parse(each("shot", "shot -1", "shot forward", "shot next 2")) is none
 expect parse("play -0.25") == :play(-0.25)
 expect parse("play {each("0", "-0.000", "0.0001", "1000001", "fast", "9".repeat(30))}") is none

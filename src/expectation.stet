@@ -1,6 +1,7 @@
 // What PROTOCOL.md lets a player expect next, going only by the lines that it has sent and the
 // messages that it has had. This is only for proofs, and knows nothing of how a session works.
 import ./command { Command }
+import ./shots { Shot, ShotName }
 import ./wire { Answer, Message }
 
 pub spec type Request = open | command(Command) | mistyped
@@ -10,6 +11,7 @@ pub spec type Promise = nothing | frame(Int) | multiples(stride: Int, is_forward
 
 pub spec data Expectation {
   frame_count: Int,
+  shots: List<Shot>,
   unanswered: Request? = :open,
   promise: Promise = :nothing,
   last_shown: Int = 0,
@@ -45,6 +47,7 @@ pub spec fn Expectation.is_answer_to(self, request: Request, answer: Answer) -> 
     :command(:seek(frame)) => @goes_to(frame, answer)
     :command(:step(:forward)) => @goes_to(@last_shown + 1, answer)
     :command(:step(:back)) => @goes_to(@last_shown - 1, answer)
+    :command(:shot(name)) => @goes_to_shot(name, answer)
     :command(:play(_)) => answer is :playing(stride) and stride > 0
     :command(:pause) => answer is :paused(frame) and frame == @last_shown
     :mistyped => answer is :refused(:mistyped, 0)
@@ -56,6 +59,32 @@ spec fn Expectation.goes_to(self, target: Int, answer: Answer) -> Bool {
     answer is :seeking(frame) and frame == target
   } else {
     answer is :refused(:no_such_frame, last) and last == @frame_count - 1
+  }
+}
+
+spec fn Expectation.goes_to_shot(self, name: ShotName, answer: Answer) -> Bool {
+  :shot(number, count, first, last) = answer else return @has_no_shot(name, answer)
+  count == @shots.size
+    and 1 <= number <= count
+    and @is_named(name, number - 1)
+    and first == @shots[number - 1].first
+    and last == @shots[number - 1].last
+}
+
+spec fn Expectation.has_no_shot(self, name: ShotName, answer: Answer) -> Bool {
+  answer is :refused(:no_such_shot, count)
+    and count == @shots.size
+    and every index in 0..@shots.size { not @is_named(name, index) }
+}
+
+// Whether `name` means the shot at `index`.
+spec fn Expectation.is_named(self, name: ShotName, index: Int) -> Bool {
+  shot = @shots.get(index) else return false
+  start = shot.first
+  match name {
+    :number(number) => number == index + 1
+    :next => start > @last_shown and every other in @shots { not @last_shown < other.first < start }
+    :back => start < @last_shown and every other in @shots { not start < other.first < @last_shown }
   }
 }
 
@@ -86,7 +115,7 @@ pub spec fn Expectation.after(self, message: Message) -> Expectation {
 pub spec fn Expectation.promise_after(self, answer: Answer) -> Promise {
   match answer {
     :opened(..) => :frame(0)
-    :seeking(frame) => :frame(frame)
+    :seeking(frame) | :shot(_, _, frame, _) => :frame(frame)
     :playing(stride) =>
       :multiples(stride, @unanswered is some(:command(:play(speed))) and speed > 0)
     :paused(_) => :nothing

@@ -17,6 +17,10 @@ pub spec fn fields(message: Message) -> Fields {
       numbers: [reason_number(reason), limit],
     }
     :answer(:seeking(frame)) => Fields { kind: 'G', numbers: [frame] }
+    :answer(:shot(number, count, first, last)) => Fields {
+      kind: 'H',
+      numbers: [number, count, first, last],
+    }
     :answer(:playing(stride)) => Fields { kind: 'Y', numbers: [stride] }
     :answer(:paused(frame)) => Fields { kind: 'Z', numbers: [frame] }
     :ended(frame) => Fields { kind: 'E', numbers: [frame] }
@@ -37,6 +41,7 @@ spec fn reason_number(reason: Refusal) -> Int {
     :too_little_memory => 3
     :no_such_frame => 4
     :mistyped => 5
+    :no_such_shot => 6
   }
 }
 

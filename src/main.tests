@@ -10,6 +10,11 @@ fn with_server(scenario: fn()) {
   scenarios.run(main, settings: ["--listen", "127.0.0.1:8090", "--minutes", "2"], scenario)
 }
 
+// This match has 14 shots, and its last frame is 4320.
+fn with_three_minutes(scenario: fn()) {
+  scenarios.run(main, settings: ["--listen", "127.0.0.1:8090", "--minutes", "3"], scenario)
+}
+
 // A strict player on a connection of its own.
 type Viewer { name: Text, player: Player, is_closed: Bool = false }
 
@@ -17,6 +22,13 @@ type Viewer { name: Text, player: Player, is_closed: Bool = false }
 fn Viewer.new(name: Str, rate: Int = 40_000, memory: Int = 200_000) -> Viewer {
   var viewer = Viewer { name, player: Player(memory) }
   expect viewer.say("open {rate} {memory}\n", 3s) == [:opened(2881), :shown(0)]
+  viewer
+}
+
+// The same, for the three-minute match.
+fn Viewer.studying(rate: Int, memory: Int = 300_000) -> Viewer {
+  var viewer = Viewer { name: "ann", player: Player(memory) }
+  expect viewer.say("open {rate} {memory}\n", 6s) == [:opened(4321), :shown(0)]
   viewer
 }
 
@@ -184,6 +196,36 @@ test "a member races ahead to a shot, and steps back through it" {
       == List.filled_by(shot / stride, i => Event.shown((i + 1) * stride))
     expect ann.say("step back\nstep back\n", 3s)
       == [:seeking(shot - 1), :shown(shot - 1), :seeking(shot - 2), :shown(shot - 2)]
+  })
+}
+
+test "a member goes from shot to shot, and each holds back the lines behind it" {
+  with_three_minutes(() => {
+    var ann = Viewer.studying(1_000_000)
+    events = ann.say("shot back\nshot next\nshot next\nstep forward\nshot back\nshot back\n", 2s)
+    first: List<Event> = [:shot(1, 14, 307, 366), :shown(307)]
+    second: List<Event> = [:shot(2, 14, 404, 464), :shown(404)]
+    expect events
+      == [Event.refused(6, 14)]
+        + first
+        + second
+        + [Event.seeking(405), :shown(405)]
+        + second
+        + first
+  })
+}
+
+test "a shot is found by its number, and refused lines leave the member there" {
+  with_three_minutes(() => {
+    var ann = Viewer.studying(1_000_000)
+    expect ann.say("shot 12\n", 1s) == [:shot(12, 14, 3481, 3620), :shown(3481)]
+    expect ann.say("shot 14\n", 1s) == [:shot(14, 14, 4102, 4147), :shown(4102)]
+    for line in ["shot next", "shot 15", "shot 0", "shot {"9".repeat(251)}"] {
+      expect ann.say("{line}\n", 1s) == [:refused(6, 14)]
+    }
+
+    for line in ["shot", "shot -1"] { expect ann.say("{line}\n", 1s) == [:refused(5, 0)] }
+    expect ann.say("pause\n", 1s) == [:paused(4102)]
   })
 }
 

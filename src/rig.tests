@@ -32,6 +32,7 @@ pub fn Rig.say(edit self, line: Str) {
   order: Order = match command.parse(line) {
     some(:seek(frame)) => :seek(frame)
     some(:step(direction)) => :step(direction)
+    some(:shot(name)) => :shot(name)
     some(:pause) => :pause
     some(:play(speed)) => :play(planner.plan(@video, @session.budget(), @session.position, speed))
     none => :mistyped

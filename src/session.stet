@@ -8,6 +8,7 @@ import ./layout
 import ./link { Link, Rate }
 import ./memory { Memory }
 import ./planner { Budget, Plan }
+import ./shots { ShotName }
 import ./video { Video }
 import ./wire { Answer, Message }
 
@@ -56,6 +57,7 @@ pub type Next = send(Message) | wait_until(Duration) | idle
 // What holds of a session of `video` from one call to the next.
 pub spec fn Session.is_sound(self, video: Video) -> Bool {
   @expected.frame_count == video.frame_count()
+    and @expected.shots == video.shots
     and @expected.last_shown == @position
     and video.has(@position)
     and @keeps_its_word()
@@ -93,7 +95,7 @@ pub fn Session.new(video: Video, stated_rate: Int, stated_memory: Int) -> Sessio
   claim result.memory.capacity == min(stated_memory, 2 << 20) and result.memory.slots.is_empty()
   claim result.link.rate == min(stated_rate, 4_000_000)
   claim result.is_sound(video)
-    and result.expected == Expectation { frame_count: video.frame_count() }
+    and result.expected == Expectation { frame_count: video.frame_count(), shots: video.shots }
 
   rate: Rate = min(stated_rate, link.max_rate)
   capacity = min(stated_memory, max_memory)
@@ -102,11 +104,11 @@ pub fn Session.new(video: Video, stated_rate: Int, stated_memory: Int) -> Sessio
     memory: Memory(capacity),
     mode: :seeking,
     answer: :opened(video.frame_count(), rate, capacity),
-    expected: proof_only(Expectation { frame_count: video.frame_count() }),
+    expected: proof_only(Expectation { frame_count: video.frame_count(), shots: video.shots }),
   }
 }
 
-// The frame that a step or a seek has yet to show.
+// The frame that a step, a seek or a `shot` has yet to show.
 pub fn Session.awaited(self) -> Int? {
   if @mode is :seeking | :stepping { @course.next } else { none }
 }
@@ -132,13 +134,14 @@ pub spec fn Session.wakes_at(self) -> Duration {
 pub fn Session.is_ready(self) -> Bool { @answer is none and @awaited() is none }
 
 // A line that's ready to obey. A plan can take a while to make, so the caller makes it.
-pub type Order = seek(frame: Int) | step(Direction) | play(Plan) | pause | mistyped
+pub type Order = seek(frame: Int) | step(Direction) | shot(ShotName) | play(Plan) | pause | mistyped
 
 // The command that this carries out, or none if the line wasn't one.
 pub spec fn Order.command(self) -> Command? {
   match self {
     :seek(frame) => :seek(frame)
     :step(direction) => :step(direction)
+    :shot(name) => :shot(name)
     :play(plan) => :play(plan.speed)
     :pause => :pause
     :mistyped => none
@@ -173,6 +176,15 @@ pub fn Session.obey(edit self, video: Video, order: Order, now: Duration) {
     @awaited() == if 0 <= target < video.frame_count() { target } else { none }
   }
 
+  claim if order is :shot(name) {
+    @awaited()
+      == if name.find(video.shots, @position) is some(index) {
+        video.shots[index].first
+      } else {
+        none
+      }
+  }
+
   claim if order is :play(plan) { @mode == :buffering(plan.head_start, plan.interval) }
 
   // A pause stops the shows and the loading.
@@ -181,7 +193,7 @@ pub fn Session.obey(edit self, video: Video, order: Order, now: Duration) {
   // Just mistyped lines and commands that go to no frame are refused, and a play then goes on as it
   // was.
   claim (@answer is some(:refused(..)))
-    == (order is :mistyped or (order is :seek(_) | :step(_) and @awaited() is none))
+    == (order is :mistyped or (order is :seek(_) | :step(_) | :shot(_) and @awaited() is none))
   claim if @answer is some(:refused(..)) { @course == old @course and @mode == old @mode }
 
   @expected = proof_only(@expected.after_line(order.command()))
@@ -192,6 +204,7 @@ pub fn Session.obey(edit self, video: Video, order: Order, now: Duration) {
       stride = direction.sign
       @go_to(video, Course { next: @position + stride, stride }, :stepping)
     }
+    :shot(name) => @go_to_shot(video, name)
     :play(plan) => {
       @course = plan.course
       @mode = :buffering(plan.head_start, plan.interval)
@@ -214,6 +227,18 @@ fn Session.go_to(edit self, video: Video, course: Course, mode: Mode) {
   @course = course
   @mode = mode
   @answer = :seeking(course.next)
+}
+
+fn Session.go_to_shot(edit self, video: Video, name: ShotName) {
+  index = name.find(video.shots, @position) else {
+    @answer = :refused(:no_such_shot, video.shots.size)
+    return
+  }
+
+  shot = video.shots[index]
+  @course = Course { next: shot.first, stride: 1 }
+  @mode = :seeking
+  @answer = :shot(index + 1, video.shots.size, shot.first, shot.last)
 }
 
 // Returns the next message if it's due, and from then on counts it as sent. Its claims spell out

@@ -132,6 +132,33 @@ test "a step that's shown late still stays on the screen for a refresh" {
   expect rig.shows()[0].1 >= late_at + refresh
 }
 
+test "`shot next` visits every later shot once, and `shot back` every earlier one" {
+  start = each(0, 306, 307, 308, 366, 367, 1331, 1440)
+  all = List.filled_by(6, index => (index + 1, minute.shots[index]))
+  (word, visited) = each(
+    ("next", all.filter(((_, shot)) => shot.first > start)),
+    ("back", all.filter(((_, shot)) => shot.first < start).reversed()),
+  )
+
+  var rig = Rig(minute, 100_000, minute.min_memory)
+  rig.say("seek {start}")
+  for (number, shot) in visited {
+    rig.say("shot {word}")
+    rig.finish()
+    expect rig.events() == [:shot(number, 6, shot.first, shot.last), :shown(shot.first)]
+  }
+
+  rig.say("shot {word}")
+  rig.finish()
+  expect rig.events() == [:refused(6, 6)]
+}
+
+test "a match with no shots refuses them all" {
+  var rig = Rig(Video(List.filled(49, FrameSize(250))), 8000, plenty)
+  rig.say("shot {each("1", "next", "back")}")
+  expect rig.events() == [:refused(6, 0)]
+}
+
 // The longest that it takes to send a play's answer and all that `shown` needs, with the drops.
 fn time_to_load(video: Video, rate: Int, shown: Frame) -> Duration {
   link = Link(rate)
@@ -194,7 +221,11 @@ test "a pause stops the shows and the loading, and playing goes on from there" {
 }
 
 test "a refused line changes neither which frames a play shows, nor when" {
-  (line, refusal) = each(("seek 1441", Event.refused(4, 1440)), ("paws", Event.refused(5, 0)))
+  (line, refusal) = each(
+    ("seek 1441", Event.refused(4, 1440)),
+    ("paws", Event.refused(5, 0)),
+    ("shot 7", Event.refused(6, 6)),
+  )
   var quiet = Rig(minute, 4_000_000, plenty)
   quiet.say("play 2")
   quiet.run_for(each(0s, 5s))

@@ -31,3 +31,15 @@ pub fn find_shots(is_moving: [Bool]) -> List<Shot> {
 
   found
 }
+
+// How a player names a shot: by its number, counting from 1, or from the frame that was shown last.
+pub type ShotName = number(Int) | next | back
+
+// Returns the shot's index, or none if there's no such shot.
+pub fn ShotName.find(self, shots: [Shot], position: Int) -> Int? {
+  match self {
+    :number(number) => if 1 <= number <= shots.size { number - 1 } else { none }
+    :next => shots.find_where(shot => shot.first > position)
+    :back => shots.find_last_where(shot => shot.first < position)
+  }
+}

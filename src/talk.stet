@@ -127,6 +127,7 @@ fn prepare(parsed: Command?, playback: Session, video: Video) -> Order fails End
   match request {
     :seek(frame) => :seek(frame)
     :step(direction) => :step(direction)
+    :shot(name) => :shot(name)
     :pause => :pause
     :play(speed) => {
       budget = playback.budget()

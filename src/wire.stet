@@ -9,12 +9,14 @@ pub table Refusal   | code: u8 {
   too_little_memory | 3
   no_such_frame     | 4
   mistyped          | 5
+  no_such_shot      | 6
 }
 
 pub type Answer =
   | opened(frame_count: Int, rate: Int, memory: Int)
   | refused(reason: Refusal, limit: Int)
   | seeking(frame: Frame)
+  | shot(number: Int, count: Int, first: Frame, last: Frame)
   | playing(stride: Int)
   | paused(frame: Frame)
 
@@ -64,6 +66,7 @@ pub fn Answer.encode(self) -> List<u8> {
       packet('O', [frame_count, frames_per_second, rate, memory])
     :refused(reason, limit) => packet('R', [Int(reason.code), limit])
     :seeking(frame) => packet('G', [frame])
+    :shot(number, count, first, last) => packet('H', [number, count, first, last])
     :playing(stride) => packet('Y', [stride])
     :paused(frame) => packet('Z', [frame])
   }

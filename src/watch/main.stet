@@ -56,6 +56,7 @@ fn describe(event: Event) -> Text {
   match event {
     :opened(frame_count) => "opened {frame_count} frames"
     :seeking(frame) => "going to frame {frame}"
+    :shot(number, count, first, last) => "shot {number} of {count}, frames {first} to {last}"
     :playing(stride) => "playing 1 frame in {stride}"
     :shown(frame) => "  frame {frame}"
     :paused(frame) => "paused at frame {frame}"
@@ -64,6 +65,7 @@ fn describe(event: Event) -> Text {
     :refused(2, _) => "the server is full"
     :refused(3, needed) => "{needed} bytes of memory needed"
     :refused(4, last) => "frames go from 0 to {last}"
+    :refused(6, count) => "no such shot: the match has {count}"
     :refused(reason, _) => "refused for reason {reason}"
   }
 }

@@ -7,6 +7,7 @@ pub type Event =
   | opened(frame_count: Int)
   | refused(reason: Int, limit: Int)
   | seeking(frame: Int)
+  | shot(number: Int, count: Int, first: Int, last: Int)
   | playing(stride: Int)
   | paused(frame: Int)
   | shown(frame: Int)
@@ -59,6 +60,7 @@ fn Player.obey(edit self, kind: u8, body: [u8]) -> Event? fails Violation {
   match (kind, numbers[..]) {
     ('O', [frame_count, _, _, _]) => return :opened(frame_count)
     ('G', [frame]) => return :seeking(frame)
+    ('H', [number, count, first, last]) => return :shot(number, count, first, last)
     ('R', [reason, limit]) => return :refused(reason, limit)
     ('Y', [stride]) => return :playing(stride)
     ('Z', [frame]) => return :paused(frame)
