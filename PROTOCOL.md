@@ -11,6 +11,7 @@ A player connects over TCP. It sends lines of text, and the server sends binary 
 | `shot N` | Go to the first frame of a shot, and pause there. A shot is an unbroken run of frames in which the coins are moving, and shots are numbered from 1. | `shot`, and the frame is shown |
 | `shot next`, `shot back` | The same, for the first shot that begins after the frame that was shown last, or the latest that begins before it. | `shot`, and the frame is shown |
 | `play SPEED` | Play from the frame that was shown last. SPEED is a multiple of the normal speed, from 0.001 to 1000000 with up to three places, and negative to go backward. | `playing`, then shows, and then `ended` |
+| `play SPEED to FRAME` | A play for which the video ends at FRAME, inclusive, in its direction. Only the frames on the way decide its stride, and if there are none, `ended` follows at once. | `playing`, then shows, and then `ended` |
 | `pause` | Stop showing and loading. | `paused` |
 
 RATE, MEMORY, FRAME and N are decimal digits, with no sign, and may be of any size. RATE is at least 1.
@@ -28,7 +29,7 @@ A packet is a letter for its kind (1 byte), the length of its body (2 bytes), th
 | `H` | shot | number, count of shots, first frame, last frame | This shot's first frame is the next that will be shown. |
 | `Y` | playing | stride | The multiples of `stride` will be shown, one every stride / (24 × SPEED) seconds. |
 | `Z` | paused | frame | Nothing is shown after this frame. |
-| `E` | ended | frame | The play has run out of video, and is paused at this frame. |
+| `E` | ended | frame | The play has run out of video, or has no more to show up to its FRAME, and is paused at this frame. |
 | `K` | keep | frame, size, up to two references | Set aside `size` bytes for this frame, which is built from the frames that its references name. |
 | `P` | piece | frame, offset, and then bytes | The next bytes of a kept frame. Pieces of different frames may alternate. |
 | `S` | show | frame | Show this frame now. It's whole and in memory, and so are its references, and theirs. |

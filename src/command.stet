@@ -12,7 +12,12 @@ pub table Direction | sign: Int {
   back              | -1
 }
 
-pub type Command = seek(frame: Int) | step(Direction) | shot(ShotName) | play(Speed) | pause
+pub type Command =
+  | seek(frame: Int)
+  | step(Direction)
+  | shot(ShotName)
+  | play(Speed, end: Int?)
+  | pause
 
 // Whether `line` is `open RATE MEMORY`, with these numbers.
 pub spec fn states(line: [u8], rate: Int, memory: Int) -> Bool {
@@ -32,7 +37,14 @@ pub spec fn spells(line: [u8], given: Command) -> Bool {
     :shot(:number(shot)) => words is [word, number] and word == "shot" and is_number(number, shot)
     :shot(:next) => words is [word, way] and word == "shot" and way == "next"
     :shot(:back) => words is [word, way] and word == "shot" and way == "back"
-    :play(speed) => words is [word, number] and word == "play" and is_speed(number, speed)
+    :play(speed, none) => words is [word, number] and word == "play" and is_speed(number, speed)
+    :play(speed, some(end)) => {
+      words is [word, number, to, frame]
+        and word == "play"
+        and is_speed(number, speed)
+        and to == "to"
+        and is_number(frame, end)
+    }
     :pause => words is [word] and word == "pause"
   }
 }
@@ -74,11 +86,14 @@ pub fn parse(line: [u8]) -> Command? {
     ["shot", "next"] => :shot(:next)
     ["shot", "back"] => :shot(:back)
     ["shot", number] => :shot(:number(try number.parse_size_clamped()))
-    ["play", speed] => :play(try Speed.of(try Thousandths.read(speed)))
+    ["play", speed] => :play(try parse_speed(speed), none)
+    ["play", speed, "to", end] => :play(try parse_speed(speed), some(try end.parse_size_clamped()))
     ["pause"] => :pause
     else => none
   }
 }
+
+fn parse_speed(word: Str) -> Speed? { Speed.of(try Thousandths.read(word)) }
 
 expect parse_open("open 8000 200000") == Open { rate: 8000, memory: 200_000 }
 expect parse_open(each("", "open 8000", "open 0 200000", "open 8000 -1", "open a b")) is none
@@ -88,5 +103,10 @@ expect parse("step back") == :step(:back)
 expect parse(each("step", "step up", "seek", "seek -1", "seek 1 2", "open 8000 200000")) is none
 expect parse("shot 0") == :shot(:number(0))
 expect parse(each("shot", "shot -1", "shot forward", "shot next 2")) is none
-expect parse("play -0.25") == :play(-0.25)
+expect parse("play -0.25") == :play(-0.25, none)
+expect parse("play 2 to 90") == :play(2, 90)
+
+expect parse(each("play 1 to", "play to 90", "play 0 to 90", "play 1 to -1", "play 1 at 90"))
+  is none
+
 expect parse("play {each("0", "-0.000", "0.0001", "1000001", "fast", "9".repeat(30))}") is none

@@ -12,14 +12,31 @@ pub const max_stride = max_frame + key_interval
 // A number of frames, which is negative to go backward.
 pub type Stride = Int where it != 0 and -max_stride <= it <= max_stride
 
-// The frames that are to be shown: `next`, and then one every `stride` until the video ends.
+// How far a course goes.
+pub type Extent = whole_video | up_to(end: Frame)
+
+// The frames that are to be shown: `next`, and then one every `stride` to the end of the extent.
 pub data Course {
   next: Int,
   stride: Stride,
+  extent: Extent = :whole_video,
   loaded: Size = 0,  // how many of them, from the front, have all that they need
 }
 
 pub fn Course.frame_at(self, index: Int) -> Int { @next + index * @stride }
+
+// Whether the course gets as far as `frame`.
+pub fn Course.reaches(self, video: Video, frame: Int) -> Bool {
+  video.has(frame) and match @extent {
+    :whole_video => true
+    :up_to(end) => if @stride > 0 { frame <= end } else { frame >= end }
+  }
+}
+
+// The FRAME in `play SPEED to FRAME`.
+pub spec fn Course.end(self) -> Int? {
+  if @extent is :up_to(end) { Int(end) } else { none }
+}
 
 // Whether the frames that are counted as loaded really are.
 pub spec fn Course.is_loaded_in(self, memory: Memory, video: Video) -> Bool {
@@ -31,7 +48,7 @@ pub spec fn Course.is_loaded_in(self, memory: Memory, video: Video) -> Bool {
 
 // Counts the frames that have become ready to show, up to `limit`.
 pub fn Course.look_ahead(edit self, memory: Memory, video: Video, limit: Int) {
-  claim @next == old @next and @stride == old @stride
+  claim @next == old @next and @stride == old @stride and @extent == old @extent
   claim if (old self).is_loaded_in(memory, video) { @is_loaded_in(memory, video) }
   claim @loaded >= old @loaded
   claim if memory.is_of(video) {
@@ -39,10 +56,12 @@ pub fn Course.look_ahead(edit self, memory: Memory, video: Video, limit: Int) {
   }
 
   claim @loaded >= limit
-    or not video.has(@frame_at(@loaded))
+    or not @reaches(video, @frame_at(@loaded))
     or not memory.has_all_for(@frame_at(@loaded))
 
-  while @loaded < limit and video.has(@frame_at(@loaded)) and memory.can_show(@frame_at(@loaded)) {
+  while @loaded < limit
+      and @reaches(video, @frame_at(@loaded))
+      and memory.can_show(@frame_at(@loaded)) {
     @loaded += 1
   }
 }
@@ -50,6 +69,7 @@ pub fn Course.look_ahead(edit self, memory: Memory, video: Video, limit: Int) {
 // Moves on from a frame that has been shown.
 pub fn Course.advance(edit self) {
   claim @next == old @next + @stride and @stride == old @stride and @loaded == old @loaded - 1
+  claim @extent == old @extent
   claim every memory: Memory {
     every video: Video {
       if (old self).is_loaded_in(memory, video) { @is_loaded_in(memory, video) }
@@ -93,7 +113,7 @@ pub fn Course.next_load(self, memory: Memory, video: Video, piece_size: Size) ->
 
   // There's always a way to make room for the very next frame.
   claim if @loaded == 0
-      and video.has(@next)
+      and @reaches(video, @next)
       and not memory.has_all_for(@next)
       and memory.is_of(video)
       and memory.capacity >= video.min_memory {
@@ -101,14 +121,14 @@ pub fn Course.next_load(self, memory: Memory, video: Video, piece_size: Size) ->
   }
 
   claim if result is some(message) and piece_size > 0 {
-    video.has(@frame_at(@loaded)) and is_progress(message, memory, needs(@frame_at(@loaded)))
+    @reaches(video, @frame_at(@loaded)) and is_progress(message, memory, needs(@frame_at(@loaded)))
   }
 
   // A frame is never dropped while a loaded one needs it.
   claim if result is some(:drop(frame)) { not @is_waiting_on(frame) }
 
   target = @frame_at(@loaded)
-  if not video.has(target) { return none }
+  if not @reaches(video, target) { return none }
   needed = needs(target)
   missing = try needed.find_where(frame => not memory.has_whole(frame))
   frame = needed[missing]

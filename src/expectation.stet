@@ -7,7 +7,7 @@ import ./wire { Answer, Message }
 pub spec type Request = open | command(Command) | mistyped
 
 // The shows that the answers so far have promised.
-pub spec type Promise = nothing | frame(Int) | multiples(stride: Int, is_forward: Bool)
+pub spec type Promise = nothing | frame(Int) | multiples(stride: Int, is_forward: Bool, end: Int?)
 
 pub spec data Expectation {
   frame_count: Int,
@@ -30,12 +30,15 @@ pub spec fn Expectation.after_line(self, given: Command?) -> Expectation {
 pub spec fn Expectation.allows(self, message: Message) -> Bool {
   match message {
     :answer(answer) => @unanswered is some(request) and @is_answer_to(request, answer)
-    :show(frame) => @unanswered is none and 0 <= frame < @frame_count and @is_next(frame)
+    :show(frame) => @unanswered is none
+      and 0 <= frame < @frame_count
+      and @is_next(frame)
+      and not @is_past_end(frame)
     :ended(frame) => {
       @unanswered is none
         and @promise is :multiples(..)
         and frame == @last_shown
-        and every other in 0..@frame_count { not @is_next(other) }
+        and every other in 0..@frame_count { not @is_next(other) or @is_past_end(other) }
     }
     :keep(..) | :piece(..) | :drop(_) => true
   }
@@ -48,18 +51,25 @@ pub spec fn Expectation.is_answer_to(self, request: Request, answer: Answer) -> 
     :command(:step(:forward)) => @goes_to(@last_shown + 1, answer)
     :command(:step(:back)) => @goes_to(@last_shown - 1, answer)
     :command(:shot(name)) => @goes_to_shot(name, answer)
-    :command(:play(_)) => answer is :playing(stride) and stride > 0
+    :command(:play(_, some(end))) if not @has(end) => @is_no_such_frame(answer)
+    :command(:play(..)) => answer is :playing(stride) and stride > 0
     :command(:pause) => answer is :paused(frame) and frame == @last_shown
     :mistyped => answer is :refused(:mistyped, 0)
   }
 }
 
 spec fn Expectation.goes_to(self, target: Int, answer: Answer) -> Bool {
-  if 0 <= target < @frame_count {
+  if @has(target) {
     answer is :seeking(frame) and frame == target
   } else {
-    answer is :refused(:no_such_frame, last) and last == @frame_count - 1
+    @is_no_such_frame(answer)
   }
+}
+
+spec fn Expectation.has(self, frame: Int) -> Bool { 0 <= frame < @frame_count }
+
+spec fn Expectation.is_no_such_frame(self, answer: Answer) -> Bool {
+  answer is :refused(:no_such_frame, last) and last == @frame_count - 1
 }
 
 spec fn Expectation.goes_to_shot(self, name: ShotName, answer: Answer) -> Bool {
@@ -93,11 +103,17 @@ pub spec fn Expectation.is_next(self, frame: Int) -> Bool {
   match @promise {
     :nothing => false
     :frame(promised) => frame == promised
-    :multiples(stride, is_forward) => {
+    :multiples(stride, is_forward, _) => {
       distance = if is_forward { frame - @last_shown } else { @last_shown - frame }
       0 < distance <= stride and frame % stride == 0
     }
   }
+}
+
+// Whether `frame` is beyond the one that a play was asked to end at.
+spec fn Expectation.is_past_end(self, frame: Int) -> Bool {
+  @promise is :multiples(_, is_forward, some(end))
+    and if is_forward { frame > end } else { frame < end }
 }
 
 pub spec fn Expectation.after(self, message: Message) -> Expectation {
@@ -116,8 +132,11 @@ pub spec fn Expectation.promise_after(self, answer: Answer) -> Promise {
   match answer {
     :opened(..) => :frame(0)
     :seeking(frame) | :shot(_, _, frame, _) => :frame(frame)
-    :playing(stride) =>
-      :multiples(stride, @unanswered is some(:command(:play(speed))) and speed > 0)
+    :playing(stride) => if @unanswered is some(:command(:play(speed, end))) {
+      :multiples(stride, speed > 0, end)
+    } else {
+      :nothing
+    }
     :paused(_) => :nothing
     :refused(..) => @promise
   }

@@ -224,8 +224,45 @@ test "a shot is found by its number, and refused lines leave the member there" {
       expect ann.say("{line}\n", 1s) == [:refused(6, 14)]
     }
 
-    for line in ["shot", "shot -1"] { expect ann.say("{line}\n", 1s) == [:refused(5, 0)] }
+    for line in ["shot", "shot -1", "play 1 to"] {
+      expect ann.say("{line}\n", 1s) == [:refused(5, 0)]
+    }
+
+    for line in ["play 1 to 4321", "play -1 to {"9".repeat(245)}"] {
+      expect ann.say("{line}\n", 1s) == [:refused(4, 4320)]
+    }
+
     expect ann.say("pause\n", 1s) == [:paused(4102)]
+  })
+}
+
+fn shows_of(frames: [Int]) -> List<Event> { frames.map(frame => Event.shown(frame)) }
+
+test "a play to the end of a shot skips no frame, where one to the end of the match has to" {
+  with_three_minutes(() => {
+    var ann = Viewer.studying(20_000)
+    expect ann.say("shot 4\n", 10s) == [:shot(4, 14, 1041, 1089), :shown(1041)]
+    if each(true, false) {
+      expect ann.say("play 1 to 1089\n", 10s)
+        == [Event.playing(1)] + shows_of(List.filled_by(48, i => 1042 + i)) + [Event.ended(1089)]
+    } else {
+      expect ann.say("play 1\n", 1s)[0] == :playing(12)
+    }
+  })
+}
+
+test "a play shows the frame that it ends at, and none beyond it" {
+  with_three_minutes(() => {
+    var ann = Viewer.studying(1_000_000)
+    _ = ann.say("seek 100\n", 1s)
+    expect ann.say("play -5 to 78\n", 1s)
+      == [Event.playing(6)] + shows_of([96, 90, 84, 78]) + [Event.ended(78)]
+    _ = ann.say("seek 100\n", 1s)
+    expect ann.say("play -5 to 79\n", 1s)
+      == [Event.playing(6)] + shows_of([96, 90, 84]) + [Event.ended(84)]
+    for line in ["play 1 to 84", "play 1 to 10", "play -1 to 85"] {
+      expect ann.say("{line}\n", 10ms) == [:playing(1), :ended(84)]
+    }
   })
 }
 

@@ -1,6 +1,6 @@
 // Chooses the frames for a `play`: the closest even spacing that the link and the memory can keep
-// up with, all the way to the end of the video.
-import ./course { Course, max_stride }
+// up with, all the way to its end.
+import ./course { Course, Extent, max_stride }
 import ./frames { Frame, frames_per_second, is_needed_by, key_interval, needs }
 import ./link { Link }
 import ./video { Video, min_frame_size }
@@ -39,12 +39,22 @@ pub spec fn Plan.keeps_speed(self) -> Bool {
 // What a plan has to fit.
 pub data Budget { link: Link, memory: Int }
 
-pub fn plan(video: Video, budget: Budget, position: Frame, speed: Speed) -> Plan {
+// With an `end`, it's planned as if the video ended at that frame.
+pub fn plan(
+  video: Video,
+  budget: Budget,
+  position: Frame,
+  speed: Speed,
+  end: Frame? = none,
+) -> Plan {
   require budget.memory >= video.min_memory
   claim result.speed == speed and result.starts_after(position) and result.keeps_speed()
+  claim result.course.end() == end
 
   // Shows are never due faster than a player can display them.
   claim result.interval >= 1s / 24
+
+  extent: Extent = if end is some(frame) { :up_to(frame) } else { :whole_video }
 
   // With a shorter stride, there would be more frames than a player can display.
   var stride = speed.units.abs().ceil_div(1000)
@@ -52,7 +62,7 @@ pub fn plan(video: Video, budget: Budget, position: Frame, speed: Speed) -> Plan
     invariant speed.units.abs() <= stride * 1000 and stride <= max_stride
 
     if fits_key_frames(stride) {
-      course = course_after(position, stride * speed.units.sign())
+      course = Course { ..course_after(position, stride * speed.units.sign()), extent }
       interval = stride * 1000 * 1s / (frames_per_second * speed.units.abs())
       if head_start_for(video, budget, course, interval) is some(head_start) {
         return Plan { speed, course, interval, head_start }
@@ -83,9 +93,10 @@ fn course_after(position: Frame, stride: Int) -> Course {
 //
 // Times here leave out what the shows themselves take of the link, so show n is due at n * `slot`.
 fn head_start_for(video: Video, budget: Budget, course: Course, interval: Duration) -> Int? {
-  claim if not video.has(course.frame_at(1)) { result is not none }
+  claim if not course.reaches(video, course.frame_at(1)) { result is not none }
 
-  if not video.has(course.frame_at(1)) { return 1 }  // One frame can't be unevenly spaced.
+  // One frame can't be unevenly spaced.
+  if not course.reaches(video, course.frame_at(1)) { return 1 }
   slot = interval - budget.link.time_for(show_size)
   if slot < 0s { return none }
 
@@ -94,7 +105,7 @@ fn head_start_for(video: Video, budget: Budget, course: Course, interval: Durati
   var lead = 0s                     // how much of that work has to come before the first show
   var loaded_at = -forever          // when it's done, if the link has had to wait for memory
   var buffering = List<Duration>()  // the work for each head start that's short enough
-  while video.has(course.frame_at(index)) {
+  while course.reaches(video, course.frame_at(index)) {
     for frame in needs(course.frame_at(index)) {
       if index > 0 and is_needed_by(frame, course.frame_at(index - 1)) { continue }
       size = video.size_of(frame)

@@ -45,6 +45,16 @@ test "a busy stretch on the way widens the stride, unless it can be loaded ahead
   expect plan(busy, Budget { ..budget, memory: plenty }, 0, 1).course.stride == 1
 }
 
+test "only the frames up to a play's end decide its stride" {
+  busy =
+    Video(List.filled_by(14_401, frame => FrameSize(if 9000 < frame < 9240 { 9000 } else { 1000 })))
+  budget = Budget { link: Link(34_000), memory: busy.min_memory }
+  strides = [9000, 9240].map(end => plan(busy, budget, 0, 1, end).course.stride)
+  expect strides[0] == 1 and strides[1] > 1
+  backward = [9264, 9000].map(end => plan(busy, budget, 14_400, -1, end).course.stride)
+  expect backward[0] == -1 and backward[1] < -1
+}
+
 test "the interval keeps the speed" {
   expect plan_for(4_000_000, plenty, 0.25).interval == 166_666us
   expect plan_for(3000, plenty, -1).interval == 4s

@@ -34,7 +34,9 @@ pub fn Rig.say(edit self, line: Str) {
     some(:step(direction)) => :step(direction)
     some(:shot(name)) => :shot(name)
     some(:pause) => :pause
-    some(:play(speed)) => :play(planner.plan(@video, @session.budget(), @session.position, speed))
+    some(:play(speed, some(end))) if not @video.has(end) => :play_to_nowhere(speed, end)
+    some(:play(speed, end)) =>
+      :play(planner.plan(@video, @session.budget(), @session.position, speed, end))
     none => :mistyped
   }
 

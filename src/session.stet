@@ -7,7 +7,7 @@ import ./frames { Frame, frames_per_second, key_interval }
 import ./layout
 import ./link { Link, Rate }
 import ./memory { Memory }
-import ./planner { Budget, Plan }
+import ./planner { Budget, Plan, Speed }
 import ./shots { ShotName }
 import ./video { Video }
 import ./wire { Answer, Message }
@@ -78,10 +78,11 @@ spec fn Session.keeps_its_word(self) -> Bool {
 spec fn Session.is_set_for(self, told: Expectation) -> Bool {
   match @mode {
     :paused | :between_steps => told.promise is :nothing
-    :seeking | :stepping =>
-      told.promise == :frame(@course.next) and 0 <= @course.next < told.frame_count
+    :seeking | :stepping => told.promise == :frame(@course.next)
+      and 0 <= @course.next < told.frame_count
+      and @course.extent is :whole_video
     :buffering(..) | :playing(..) => {
-      told.promise == :multiples(@course.stride.abs(), @course.stride > 0)
+      told.promise == :multiples(@course.stride.abs(), @course.stride > 0, @course.end())
         and told.is_next(@course.next)
     }
   }
@@ -134,7 +135,14 @@ pub spec fn Session.wakes_at(self) -> Duration {
 pub fn Session.is_ready(self) -> Bool { @answer is none and @awaited() is none }
 
 // A line that's ready to obey. A plan can take a while to make, so the caller makes it.
-pub type Order = seek(frame: Int) | step(Direction) | shot(ShotName) | play(Plan) | pause | mistyped
+pub type Order =
+  | seek(frame: Int)
+  | step(Direction)
+  | shot(ShotName)
+  | play(Plan)
+  | play_to_nowhere(Speed, end: Int)
+  | pause
+  | mistyped
 
 // The command that this carries out, or none if the line wasn't one.
 pub spec fn Order.command(self) -> Command? {
@@ -142,7 +150,8 @@ pub spec fn Order.command(self) -> Command? {
     :seek(frame) => :seek(frame)
     :step(direction) => :step(direction)
     :shot(name) => :shot(name)
-    :play(plan) => :play(plan.speed)
+    :play(plan) => :play(plan.speed, plan.course.end())
+    :play_to_nowhere(speed, end) => :play(speed, end)
     :pause => :pause
     :mistyped => none
   }
@@ -155,6 +164,8 @@ pub fn Session.obey(edit self, video: Video, order: Order, now: Duration) {
   proved require @is_ready()
   proved require @is_sound(video)
   proved require if order is :play(plan) { plan.starts_after(@position) and plan.keeps_speed() }
+  proved require if order is :play(plan) and plan.course.end() is some(end) { video.has(end) }
+  proved require if order is :play_to_nowhere(_, end) { not video.has(end) }
   claim @is_sound(video)
   claim never panics
 
@@ -193,7 +204,8 @@ pub fn Session.obey(edit self, video: Video, order: Order, now: Duration) {
   // Just mistyped lines and commands that go to no frame are refused, and a play then goes on as it
   // was.
   claim (@answer is some(:refused(..)))
-    == (order is :mistyped or (order is :seek(_) | :step(_) | :shot(_) and @awaited() is none))
+    == (order is :mistyped | :play_to_nowhere(..)
+      or (order is :seek(_) | :step(_) | :shot(_) and @awaited() is none))
   claim if @answer is some(:refused(..)) { @course == old @course and @mode == old @mode }
 
   @expected = proof_only(@expected.after_line(order.command()))
@@ -210,6 +222,7 @@ pub fn Session.obey(edit self, video: Video, order: Order, now: Duration) {
       @mode = :buffering(plan.head_start, plan.interval)
       @answer = :playing(plan.course.stride.abs())
     }
+    :play_to_nowhere(..) => @answer = no_such_frame(video)
     :pause => {
       @mode = :paused
       @answer = :paused(@position)
@@ -218,9 +231,11 @@ pub fn Session.obey(edit self, video: Video, order: Order, now: Duration) {
   }
 }
 
+fn no_such_frame(video: Video) -> Answer { :refused(:no_such_frame, video.frame_count() - 1) }
+
 fn Session.go_to(edit self, video: Video, course: Course, mode: Mode) {
   if not video.has(course.next) {
-    @answer = :refused(:no_such_frame, video.frame_count() - 1)
+    @answer = no_such_frame(video)
     return
   }
 
@@ -315,7 +330,7 @@ pub fn Session.next(edit self, video: Video, now: Duration) -> Next {
   claim if result is not :send(:show(_) | :ended(_)) { @mode == old @mode }
 
   // From one command to the next, the frames that are shown are one stride apart.
-  claim @course.stride == old @course.stride
+  claim @course.stride == old @course.stride and @course.extent == old @course.extent
   claim if result is :send(:show(frame)) {
     frame == old @course.next and @position == frame and @course.next == frame + @course.stride
   } else {
@@ -403,7 +418,7 @@ pub fn Session.next(edit self, video: Video, now: Duration) -> Next {
 fn Session.choose(self, video: Video) -> (Duration, Message)? {
   free_at = @link.free_at
   if @answer is some(answer) { return (free_at, :answer(answer)) }
-  if @mode is :buffering(..) | :playing(..) and not video.has(@course.next) {
+  if @mode is :buffering(..) | :playing(..) and not @course.reaches(video, @course.next) {
     return (free_at, :ended(@position))
   }
 

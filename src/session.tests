@@ -172,19 +172,21 @@ fn time_to_load(video: Video, rate: Int, shown: Frame) -> Duration {
   time
 }
 
-// Plays to the end. It may buffer for 3 s, and then the frames have to be evenly spaced, and each
-// on time but for one piece.
-fn Rig.expect_smooth_play(edit self, video: Video, rate: Int, speed: Speed) {
+// Plays to the end of the video, or to `end`. It may buffer for 3 s, and then the frames have to be
+// evenly spaced, and each on time but for one piece.
+fn Rig.expect_smooth_play(edit self, video: Video, rate: Int, speed: Speed, end: Frame? = none) {
   start = @session.position
-  @say("play {speed}")
+  @say(if end is some(frame) { "play {speed} to {frame}" } else { "play {speed}" })
   @finish()
   :playing(spacing) = @events()[0] else panic("play wasn't answered")
   stride = spacing * speed.units.sign()
   shows = @shows()
   last = shows.last()?.0 else start
-  expect @events().last() == :ended(last) and not video.has(last + stride)
+  limit = end else (if stride > 0 { video.frame_count() - 1 } else { 0 })
+  expect @events().last() == :ended(last) and (last + stride - limit) * stride > 0
 
   (first, first_at) = shows.first() else return
+  expect (last - limit) * stride <= 0
   expect 0 < (first - start) * stride.sign() <= spacing
   piece_time = (Link(rate).piece_size() + 15) * 1s / rate + 1us
   expect first_at - @seen[0].at <= time_to_load(video, rate, first) + 3s + piece_time
@@ -225,6 +227,7 @@ test "a refused line changes neither which frames a play shows, nor when" {
     ("seek 1441", Event.refused(4, 1440)),
     ("paws", Event.refused(5, 0)),
     ("shot 7", Event.refused(6, 6)),
+    ("play -1 to 1441", Event.refused(4, 1440)),
   )
   var quiet = Rig(minute, 4_000_000, plenty)
   quiet.say("play 2")
@@ -298,26 +301,34 @@ fn wild_video(edit rng: random.Rng) -> Video {
 }
 
 // Returns a rate at which a stride is just barely affordable, where a slip in a plan would show.
-fn tight_rate(video: Video, memory: Int, position: Frame, speed: Speed, take high: Int) -> Int {
-  stride = planner.plan(video, Budget { link: Link(high), memory }, position, speed).course.stride
+fn tight_rate(
+  video: Video,
+  memory: Int,
+  position: Frame,
+  speed: Speed,
+  end: Frame?,
+  take high: Int,
+) -> Int {
+  stride =
+    planner.plan(video, Budget { link: Link(high), memory }, position, speed, end).course.stride
   var low = 1
   while low < high {
     middle = (low + high) / 2
-    chosen = planner.plan(video, Budget { link: Link(middle), memory }, position, speed)
+    chosen = planner.plan(video, Budget { link: Link(middle), memory }, position, speed, end)
     if chosen.course.stride.abs() <= stride.abs() { high = middle } else { low = middle + 1 }
   }
 
   high
 }
 
-fn try_wild_session(seed: Int) {
+fn try_wild_session(seed: Int, end: Frame? = none) {
   var rng = random.new(seed)
   wild = wild_video(edit rng)
   memory = wild.min_memory + rng.below(3) * rng.below(30_000)
   speeds: List<Speed> = [0.3, 1, 1.7, 4, 13, 60, -0.3, -1, -1.7, -4, -13, -60]
   speed = speeds[rng.below(speeds.size)]
   start = rng.below(481)
-  rate = tight_rate(wild, memory, start, speed, 1 << rng.between(10, 21))
+  rate = tight_rate(wild, memory, start, speed, end, 1 << rng.between(10, 21))
 
   // These leave frames in memory, some of them half sent, which the plan doesn't know about.
   var rig = Rig(wild, rate, memory)
@@ -328,11 +339,23 @@ fn try_wild_session(seed: Int) {
   }
 
   rig.say("seek {start}")
-  rig.expect_smooth_play(wild, rate, speed)
+  rig.expect_smooth_play(wild, rate, speed, end)
 }
 
 test "playing is smooth after any history, on the thinnest link that the plan accepts" (seed: Int) {
   try_wild_session(seed)
+}
+
+test "playing up to a frame is just as smooth" (seed: Int) {
+  var rng = random.stream(seed, 1)
+  try_wild_session(seed, rng.below(481))
+}
+
+test "a play loads nothing beyond its end, apart from what its last frame depends on" {
+  var rig = Rig(minute, 1_000_000, plenty)
+  rig.say("play 1 to 9")
+  rig.finish()
+  expect rig.session.memory.slots.keys().sorted() == [0, 1, 2, 3, 4, 5, 6, 7, 8, 9, 10, 12]
 }
 
 test "slow motion is smooth too, on the thinnest links, and straight after another play" (

@@ -113,13 +113,16 @@ spec fn lines_read() -> Int { next_line.calls.count(call => call.result is some(
 // other players' frames late.
 fn prepare(parsed: Command?, playback: Session, video: Video) -> Order fails EndReason {
   claim if succeeds { result.command() == parsed }
-  claim if fails { parsed is some(:play(_)) }
+  claim if fails { parsed is some(:play(..)) }
   claim if succeeds and result is :play(plan) {
     plan.starts_after(playback.position) and plan.keeps_speed() and plan.interval >= 1s / 24
   }
 
+  claim if succeeds and result is :play(plan) and plan.course.end() is some(end) { video.has(end) }
+  claim if succeeds and result is :play_to_nowhere(_, end) { not video.has(end) }
+
   // A play is planned for this player's own link and memory.
-  claim before planner.plan(_, given, _, _) {
+  claim before planner.plan(_, given, _, _, _) {
     given.link.rate == playback.link.rate and given.memory == playback.memory.capacity
   }
 
@@ -129,10 +132,11 @@ fn prepare(parsed: Command?, playback: Session, video: Video) -> Order fails End
     :step(direction) => :step(direction)
     :shot(name) => :shot(name)
     :pause => :pause
-    :play(speed) => {
+    :play(speed, some(end)) if not video.has(end) => :play_to_nowhere(speed, end)
+    :play(speed, end) => {
       budget = playback.budget()
       position = playback.position
-      plan = cores.compute(() => planner.plan(video, budget, position, speed))
+      plan = cores.compute(() => planner.plan(video, budget, position, speed, end))
       :play(plan else fail :draining)  // Only a shutdown cancels it.
     }
   }
