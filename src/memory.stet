@@ -29,6 +29,8 @@ pub spec fn Memory.is_of(self, video: Video) -> Bool {
 
 pub fn Memory.has_room_for(self, size: Int) -> Bool { @used + size <= @capacity }
 
+pub fn Memory.bytes_sent(self, frame: Frame) -> Int { @slots.get(frame)?.sent else 0 }
+
 pub fn Memory.has_whole(self, frame: Frame) -> Bool {
   @slots.get(frame) is some(slot) and slot.sent == slot.size
 }

@@ -1,7 +1,8 @@
 // Chooses the frames for a `play`: the closest even spacing that the link and the memory can keep
-// up with, all the way to its end.
+// up with, all the way to its end. For a `loop`, it's the closest that can be loaded all at once.
 import ./course { Course, Extent, max_stride }
 import ./frames { Frame, frames_per_second, is_needed_by, key_interval, needs }
+import ./lap { Lap }
 import ./link { Link }
 import ./video { Video, min_frame_size }
 import ./wire { drop_size, max_keep_size, piece_overhead, show_size }
@@ -13,6 +14,9 @@ pub type Speed = Thousandths where it != 0 and -1_000_000 <= it <= 1_000_000
 
 // Once its first frame is loaded, a run may go on loading for this long before it starts.
 pub const max_buffering = 3s
+
+// A loop's frames may add up to what the link carries in this many seconds.
+const max_loop_seconds = 30
 
 pub data Plan {
   speed: Speed,
@@ -71,6 +75,25 @@ pub fn plan(
 
     stride += 1
   }
+}
+
+// Returns the frames for a loop from `first` to `last`, or none if no stride will do.
+pub fn choose_lap(video: Video, budget: Budget, speed: Speed, first: Frame, last: Frame) -> Lap? {
+  limit = min(budget.memory, max_loop_seconds * budget.link.rate)
+  var stride = speed.units.abs().ceil_div(1000)
+
+  // A stride may give two frames where a shorter one gave just one, so that doesn't end the search.
+  while stride <= last - first {
+    if fits_key_frames(stride)
+        and Lap.between(first, last, stride) is some(lap)
+        and lap.fits(video, limit) {
+      return lap
+    }
+
+    stride = if stride < key_interval { stride + 1 } else { (stride + 1).round_up(key_interval) }
+  }
+
+  none
 }
 
 // The multiples of such a stride land on the frames that depend on the fewest others.
