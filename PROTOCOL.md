@@ -12,11 +12,20 @@ A player connects over TCP. It sends lines of text, and the server sends binary 
 | `shot next`, `shot back` | The same, for the first shot that begins after the frame that was shown last, or the latest that begins before it. | `shot`, and the frame is shown |
 | `play SPEED` | Play from the frame that was shown last. SPEED is a multiple of the normal speed, from 0.001 to 1000000 with up to three places, and negative to go backward. | `playing`, then shows, and then `ended` |
 | `play SPEED to FRAME` | A play for which the video ends at FRAME, inclusive, in its direction. Only the frames on the way decide its stride, and if there are none, `ended` follows at once. | `playing`, then shows, and then `ended` |
+| `loop SPEED FIRST LAST` | Load the stretch from FIRST to LAST, inclusive, and then repeat it from memory. See Loops. | `looping`, then the loading, and then shows without end |
 | `pause` | Stop showing and loading. | `paused` |
 
-RATE, MEMORY, FRAME and N are decimal digits, with no sign, and may be of any size. RATE is at least 1.
+RATE, MEMORY, FRAME, FIRST, LAST and N are decimal digits, with no sign, and may be of any size. RATE is at least 1.
 
-Lines are taken in order, and each gets one answer, which may be `refused`. A command that goes to a frame holds back the lines behind it until that frame is shown. A player that closes its sending side has left.
+Lines are taken in order, and each gets one answer, which may be `refused`. A command that goes to a frame holds back the lines behind it until that frame is shown. A play or a loop holds back none, even while it loads. Any accepted command replaces it, going on from the frame that was shown last, and a refused line leaves it going. A player that closes its sending side has left.
+
+## Loops
+A loop's frames are the multiples of its stride from FIRST to LAST. The stride is the shortest that:
+- divides 48 or is a multiple of it, and gives at most 24 shows a second;
+- gives at least two frames;
+- has frames that, with all that they depend on, add up to no more than the session's memory, nor 30 times its rate. Frames that the player already holds count too.
+
+Bytes that the player holds aren't sent again, and nothing that the loop needs is dropped. Once all has arrived, the frames are shown upward from the lowest, or for a negative SPEED downward from the highest, timed as in a play. Starting over takes one interval like any other. From the first show on, there's no `keep`, `piece` or `drop` until another command is accepted, and there's no `ended`.
 
 ## Packets
 A packet is a letter for its kind (1 byte), the length of its body (2 bytes), the body, and the CRC-32 of all three (4 bytes, as in gzip). Numbers are big-endian, and each in a body takes 4 bytes.
@@ -28,6 +37,7 @@ A packet is a letter for its kind (1 byte), the length of its body (2 bytes), th
 | `G` | seeking | frame | This is the next frame that will be shown. |
 | `H` | shot | number, count of shots, first frame, last frame | This shot's first frame is the next that will be shown. |
 | `Y` | playing | stride | The multiples of `stride` will be shown, one every stride / (24 × SPEED) seconds. |
+| `L` | looping | stride, lowest frame, highest frame, bytes | These are the loop's frames, and this many bytes of frames are still to be sent before it begins. |
 | `Z` | paused | frame | Nothing is shown after this frame. |
 | `E` | ended | frame | The play has run out of video, or has no more to show up to its FRAME, and is paused at this frame. |
 | `K` | keep | frame, size, up to two references | Set aside `size` bytes for this frame, which is built from the frames that its references name. |
@@ -40,6 +50,7 @@ A packet is a letter for its kind (1 byte), the length of its body (2 bytes), th
 | 1 | The first line isn't a valid `open`, or any line is over 256 bytes. | closes |
 | 2 | The server is full. | closes |
 | 3 | MEMORY is too small to show every frame. The limit is the least that will do. | closes |
-| 4 | There is no such frame. The limit is the last frame. | stays as it was |
+| 4 | There is no such frame as FRAME, FIRST or LAST, or none to step to. This goes ahead of reason 7. The limit is the last frame. | stays as it was |
 | 5 | A line after the first isn't a command. That includes a blank line, a speed out of range, a second `open`, and bytes that aren't text. | stays as it was |
 | 6 | There is no such shot. The limit is the count of shots. | stays as it was |
+| 7 | No stride will do for the loop, as when FIRST isn't below LAST. | stays as it was |

@@ -17,6 +17,7 @@ pub type Command =
   | step(Direction)
   | shot(ShotName)
   | play(Speed, end: Int?)
+  | loop_frames(Speed, first: Int, last: Int)
   | pause
 
 // Whether `line` is `open RATE MEMORY`, with these numbers.
@@ -44,6 +45,13 @@ pub spec fn spells(line: [u8], given: Command) -> Bool {
         and is_speed(number, speed)
         and to == "to"
         and is_number(frame, end)
+    }
+    :loop_frames(speed, first, last) => {
+      words is [word, number, low, high]
+        and word == "loop"
+        and is_speed(number, speed)
+        and is_number(low, first)
+        and is_number(high, last)
     }
     :pause => words is [word] and word == "pause"
   }
@@ -88,6 +96,11 @@ pub fn parse(line: [u8]) -> Command? {
     ["shot", number] => :shot(:number(try number.parse_size_clamped()))
     ["play", speed] => :play(try parse_speed(speed), none)
     ["play", speed, "to", end] => :play(try parse_speed(speed), some(try end.parse_size_clamped()))
+    ["loop", speed, first, last] => :loop_frames(
+      try parse_speed(speed),
+      try first.parse_size_clamped(),
+      try last.parse_size_clamped(),
+    )
     ["pause"] => :pause
     else => none
   }
@@ -110,3 +123,5 @@ expect parse(each("play 1 to", "play to 90", "play 0 to 90", "play 1 to -1", "pl
   is none
 
 expect parse("play {each("0", "-0.000", "0.0001", "1000001", "fast", "9".repeat(30))}") is none
+expect parse("loop -0.5 60 50") == :loop_frames(-0.5, 60, 50)
+expect parse(each("loop", "loop 0 1 9", "loop 1 5", "loop 1 -1 5", "loop 1 5 9 12")) is none

@@ -2,6 +2,7 @@
 part proofs/course
 
 import ./frames { Frame, is_needed_by, key_interval, max_frame, max_needs, needs, users }
+import ./lap { Lap }
 import ./memory { Memory, has_room_when_cleared }
 import ./video { Video, max_frame_size }
 import ./wire { Message }
@@ -12,8 +13,8 @@ pub const max_stride = max_frame + key_interval
 // A number of frames, which is negative to go backward.
 pub type Stride = Int where it != 0 and -max_stride <= it <= max_stride
 
-// How far a course goes.
-pub type Extent = whole_video | up_to(end: Frame)
+// How far a course goes. One that goes around a lap starts over at its end.
+pub type Extent = whole_video | up_to(end: Frame) | around(Lap)
 
 // The frames that are to be shown: `next`, and then one every `stride` to the end of the extent.
 pub data Course {
@@ -30,6 +31,7 @@ pub fn Course.reaches(self, video: Video, frame: Int) -> Bool {
   video.has(frame) and match @extent {
     :whole_video => true
     :up_to(end) => if @stride > 0 { frame <= end } else { frame >= end }
+    :around(lap) => lap.lowest <= frame <= lap.highest
   }
 }
 
@@ -68,8 +70,13 @@ pub fn Course.look_ahead(edit self, memory: Memory, video: Video, limit: Int) {
 
 // Moves on from a frame that has been shown.
 pub fn Course.advance(edit self) {
-  claim @next == old @next + @stride and @stride == old @stride and @loaded == old @loaded - 1
-  claim @extent == old @extent
+  claim @stride == old @stride and @extent == old @extent
+  claim if @extent is :around(lap) and not lap.lowest <= old @next + @stride <= lap.highest {
+    @next == lap.start(@stride > 0) and @loaded == 0
+  } else {
+    @next == old @next + @stride and @loaded == old @loaded - 1
+  }
+
   claim every memory: Memory {
     every video: Video {
       if (old self).is_loaded_in(memory, video) { @is_loaded_in(memory, video) }
@@ -78,16 +85,22 @@ pub fn Course.advance(edit self) {
 
   @next += @stride
   @loaded -= 1
+  if @extent is :around(lap) and not lap.lowest <= @next <= lap.highest {
+    @next = lap.start(@stride > 0)
+    @loaded = 0  // They're all still there, and `look_ahead` counts them again.
+  }
 }
 
-// Whether `frame` is needed by one of the loaded frames that are waiting to be shown.
+// Whether `frame` is needed by one of the loaded frames that are waiting to be shown. A loop waits
+// on all that its lap needs, even the frames that it has yet to count as loaded.
 fn Course.is_waiting_on(self, frame: Frame) -> Bool {
-  claim if @loaded == 0 { not result }
+  claim if @extent is :around(lap) { result == lap.needs(frame) } else { @loaded > 0 or not result }
   claim every index in 0..@loaded {
     shown = @next + index * @stride
     if 0 <= shown <= max_frame and is_needed_by(frame, shown) { result }
   }
 
+  if @extent is :around(lap) { return lap.needs(frame) }
   (first, last) = users(frame)
   (near, far) = if @stride > 0 {
     (first - @next, last - @next)

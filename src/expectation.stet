@@ -7,7 +7,19 @@ import ./wire { Answer, Message }
 pub spec type Request = open | command(Command) | mistyped
 
 // The shows that the answers so far have promised.
-pub spec type Promise = nothing | frame(Int) | multiples(stride: Int, is_forward: Bool, end: Int?)
+pub spec type Promise =
+  | nothing
+  | frame(Int)
+  | multiples(stride: Int, is_forward: Bool, end: Int?)
+  | laps(Laps)
+
+pub spec data Laps {
+  stride: Int,
+  lowest: Int,
+  highest: Int,
+  is_forward: Bool,
+  has_begun: Bool = false,
+}
 
 pub spec data Expectation {
   frame_count: Int,
@@ -26,7 +38,7 @@ pub spec fn Expectation.after_line(self, given: Command?) -> Expectation {
   Expectation { ..self, unanswered: request }
 }
 
-// Whether `message` may come next. It's for Memory.allows to judge the loading of frames.
+// Whether `message` may come next. It's for Memory.allows to judge which frames can be loaded.
 pub spec fn Expectation.allows(self, message: Message) -> Bool {
   match message {
     :answer(answer) => @unanswered is some(request) and @is_answer_to(request, answer)
@@ -40,7 +52,7 @@ pub spec fn Expectation.allows(self, message: Message) -> Bool {
         and frame == @last_shown
         and every other in 0..@frame_count { not @is_next(other) or @is_past_end(other) }
     }
-    :keep(..) | :piece(..) | :drop(_) => true
+    :keep(..) | :piece(..) | :drop(_) => not (@promise is :laps(laps) and laps.has_begun)
   }
 }
 
@@ -53,6 +65,11 @@ pub spec fn Expectation.is_answer_to(self, request: Request, answer: Answer) -> 
     :command(:shot(name)) => @goes_to_shot(name, answer)
     :command(:play(_, some(end))) if not @has(end) => @is_no_such_frame(answer)
     :command(:play(..)) => answer is :playing(stride) and stride > 0
+    :command(:loop_frames(_, first, last)) => if @has(first) and @has(last) {
+      is_loop_of(first, last, answer)
+    } else {
+      @is_no_such_frame(answer)
+    }
     :command(:pause) => answer is :paused(frame) and frame == @last_shown
     :mistyped => answer is :refused(:mistyped, 0)
   }
@@ -98,6 +115,16 @@ spec fn Expectation.is_named(self, name: ShotName, index: Int) -> Bool {
   }
 }
 
+// It's for the planner to judge the stride, and whether there is one.
+spec fn is_loop_of(first: Int, last: Int, answer: Answer) -> Bool {
+  :looping(stride, lowest, highest, _) = answer else return answer is :refused(:cannot_loop, 0)
+  0 <= lowest - first < stride
+    and 0 <= last - highest < stride
+    and lowest < highest
+    and lowest % stride == 0
+    and highest % stride == 0
+}
+
 // Whether `frame` is the one that has been promised next.
 pub spec fn Expectation.is_next(self, frame: Int) -> Bool {
   match @promise {
@@ -106,6 +133,21 @@ pub spec fn Expectation.is_next(self, frame: Int) -> Bool {
     :multiples(stride, is_forward, _) => {
       distance = if is_forward { frame - @last_shown } else { @last_shown - frame }
       0 < distance <= stride and frame % stride == 0
+    }
+    :laps(laps) => {
+      (start, finish) = if laps.is_forward {
+        (laps.lowest, laps.highest)
+      } else {
+        (laps.highest, laps.lowest)
+      }
+
+      following = if laps.is_forward {
+        @last_shown + laps.stride
+      } else {
+        @last_shown - laps.stride
+      }
+
+      frame == if laps.has_begun and @last_shown != finish { following } else { start }
     }
   }
 }
@@ -120,7 +162,12 @@ pub spec fn Expectation.after(self, message: Message) -> Expectation {
   match message {
     :answer(answer) => Expectation { ..self, unanswered: none, promise: @promise_after(answer) }
     :show(frame) => {
-      promise = if @promise is :multiples(..) { @promise } else { Promise.nothing }
+      promise: Promise = match @promise {
+        :nothing | :frame(_) => :nothing
+        :multiples(..) => @promise
+        :laps(laps) => :laps(Laps { ..laps, has_begun: true })
+      }
+
       Expectation { ..self, promise, last_shown: frame }
     }
     :ended(_) => Expectation { ..self, promise: :nothing }
@@ -136,6 +183,10 @@ pub spec fn Expectation.promise_after(self, answer: Answer) -> Promise {
       :multiples(stride, speed > 0, end)
     } else {
       :nothing
+    }
+    :looping(stride, lowest, highest, _) => {
+      is_forward = @unanswered is some(:command(:loop_frames(speed, _, _))) and speed > 0
+      :laps(Laps { stride, lowest, highest, is_forward })
     }
     :paused(_) => :nothing
     :refused(..) => @promise

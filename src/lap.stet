@@ -16,6 +16,10 @@ pub fn Lap.between(first: Frame, last: Frame, stride: Int) -> Lap? {
   if lowest < highest { Lap { stride, lowest, highest } } else { none }
 }
 
+pub fn Lap.start(self, is_forward: Bool) -> Frame {
+  if is_forward { @lowest } else { @highest }
+}
+
 pub spec fn Lap.shows(self, frame: Int) -> Bool {
   @lowest <= frame <= @highest and frame % @stride == 0
 }

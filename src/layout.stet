@@ -22,6 +22,10 @@ pub spec fn fields(message: Message) -> Fields {
       numbers: [number, count, first, last],
     }
     :answer(:playing(stride)) => Fields { kind: 'Y', numbers: [stride] }
+    :answer(:looping(stride, lowest, highest, bytes)) => Fields {
+      kind: 'L',
+      numbers: [stride, lowest, highest, bytes],
+    }
     :answer(:paused(frame)) => Fields { kind: 'Z', numbers: [frame] }
     :ended(frame) => Fields { kind: 'E', numbers: [frame] }
     :keep(frame, size) => Fields {
@@ -42,6 +46,7 @@ spec fn reason_number(reason: Refusal) -> Int {
     :no_such_frame => 4
     :mistyped => 5
     :no_such_shot => 6
+    :cannot_loop => 7
   }
 }
 

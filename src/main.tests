@@ -224,12 +224,21 @@ test "a shot is found by its number, and refused lines leave the member there" {
       expect ann.say("{line}\n", 1s) == [:refused(6, 14)]
     }
 
-    for line in ["shot", "shot -1", "play 1 to"] {
+    for line in ["shot", "shot -1", "play 1 to", "loop 1 5"] {
       expect ann.say("{line}\n", 1s) == [:refused(5, 0)]
     }
 
-    for line in ["play 1 to 4321", "play -1 to {"9".repeat(245)}"] {
+    for line in [
+      "play 1 to 4321",
+      "loop 1 4321 5",
+      "loop 1 5 4321",
+      "play -1 to {"9".repeat(245)}",
+    ] {
       expect ann.say("{line}\n", 1s) == [:refused(4, 4320)]
+    }
+
+    for line in ["loop 1 60 50", "loop 1 50 50", "loop 60 50 60"] {
+      expect ann.say("{line}\n", 1s) == [:refused(7, 0)]
     }
 
     expect ann.say("pause\n", 1s) == [:paused(4102)]
@@ -263,6 +272,62 @@ test "a play shows the frame that it ends at, and none beyond it" {
     for line in ["play 1 to 84", "play 1 to 10", "play -1 to 85"] {
       expect ann.say("{line}\n", 10ms) == [:playing(1), :ended(84)]
     }
+  })
+}
+
+// The first `count` shows of a loop that goes from `start` to `finish`.
+fn laps(start: Int, finish: Int, stride: Int, count: Int) -> List<Event> {
+  lap_size = (finish - start) / stride + 1
+  List.filled_by(count, i => Event.shown(start + i % lap_size * stride))
+}
+
+test "a loop takes the shortest stride that the memory and the link allow, and runs" {
+  with_three_minutes(() => {
+    (rate, memory, stride, lowest, highest, bytes) = each(
+      (1_000_000, 186_915, 1, 861, 938, 186_915),
+      (1_000_000, 186_914, 2, 862, 938, 163_004),
+      (4000, 300_000, 4, 864, 936, 104_088),
+    )
+
+    var ann = Viewer.studying(rate, memory)
+    events = ann.say("loop 1 861 938\n", 40s)
+    expect events[0] == :looping(stride, lowest, highest, bytes) and events.size > 50
+    expect events[1..] == laps(lowest, highest, stride, events.size - 1)
+  })
+}
+
+test "a loop that's loading holds back no line" {
+  with_three_minutes(() => {
+    var ann = Viewer.studying(4000)
+    expect ann.say("loop 1 861 938\npause\n", 1m) == [:looping(4, 864, 936, 104_088), :paused(0)]
+  })
+}
+
+test "a loop goes on through refusals, and the next command goes on from its last frame" {
+  with_three_minutes(() => {
+    var ann = Viewer.studying(1_000_000)
+    start = checkpoint().at
+    events =
+      ann.say("loop 5 100 130\n", 1s) + ann.say("shot 99\n", 1s) + ann.say("loop 1 9 9\n", 3s)
+    elapsed_ms = checkpoint().at - start
+    all = events + ann.say("pause\n", 1s)
+    shows = all.filter(event => event is :shown(_))
+    expect shows == laps(102, 126, 6, shows.size)
+      and (shows.size - elapsed_ms * 20 / 1000).abs() <= 1
+    :shown(last) = shows[shows.size - 1] else panic("it's a show")
+    expect all.filter(event => event is not :shown(_))
+      == [:looping(6, 102, 126, 30_341), :refused(6, 14), :refused(7, 0), :paused(last)]
+    expect ann.say("step back\n", 1s) == [:seeking(last - 1), :shown(last - 1)]
+  })
+}
+
+test "a loop of the whole match keeps the frame that the player holds" {
+  with_three_minutes(() => {
+    var ann = Viewer.studying(1_000_000)
+    before = ann.player.frame_bytes_received
+    expect ann.say("loop 1 0 4320\n", 30s)
+      == [:looping(288, 0, 4320, 248_692), :shown(0), :shown(288), :shown(576)]
+    expect ann.player.frame_bytes_received - before == 248_692
   })
 }
 

@@ -67,7 +67,7 @@ pub fn plan(
 
     if fits_key_frames(stride) {
       course = Course { ..course_after(position, stride * speed.units.sign()), extent }
-      interval = stride * 1000 * 1s / (frames_per_second * speed.units.abs())
+      interval = interval_for(stride, speed)
       if head_start_for(video, budget, course, interval) is some(head_start) {
         return Plan { speed, course, interval, head_start }
       }
@@ -94,6 +94,11 @@ pub fn choose_lap(video: Video, budget: Budget, speed: Speed, first: Frame, last
   }
 
   none
+}
+
+// The time from one show to the next.
+pub fn interval_for(stride: Int, speed: Speed) -> Duration {
+  stride * 1000 * 1s / (frames_per_second * speed.units.abs())
 }
 
 // The multiples of such a stride land on the frames that depend on the fewest others.

@@ -33,6 +33,7 @@ pub fn Rig.say(edit self, line: Str) {
     some(:seek(frame)) => :seek(frame)
     some(:step(direction)) => :step(direction)
     some(:shot(name)) => :shot(name)
+    some(:loop_frames(speed, first, last)) => :loop_frames(speed, first, last)
     some(:pause) => :pause
     some(:play(speed, some(end))) if not @video.has(end) => :play_to_nowhere(speed, end)
     some(:play(speed, end)) =>

@@ -2,7 +2,7 @@
 // the time since the session began.
 import ./command { Command, Direction }
 import ./course { Course, loads_are_not_negative, progress_leaves_less }
-import ./expectation { Expectation }
+import ./expectation { Expectation, Laps, Promise }
 import ./frames { Frame, frames_per_second, key_interval }
 import ./layout
 import ./link { Link, Rate }
@@ -28,7 +28,7 @@ type Mode =
   | seeking   // The course's next frame is shown as soon as it's loaded.
   | stepping  // The same, but another step in this direction is likely to follow.
   | between_steps
-  | buffering(head_start: Int, interval: Duration)  // A play has yet to show its first frame.
+  | buffering(head_start: Int, interval: Duration)  // A play or a loop has yet to begin.
   | playing(due: Duration, interval: Duration)
 
 // How many of the course's frames may be loaded before they're shown.
@@ -82,8 +82,19 @@ spec fn Session.is_set_for(self, told: Expectation) -> Bool {
       and 0 <= @course.next < told.frame_count
       and @course.extent is :whole_video
     :buffering(..) | :playing(..) => {
-      told.promise == :multiples(@course.stride.abs(), @course.stride > 0, @course.end())
-        and told.is_next(@course.next)
+      promise: Promise = if @course.extent is :around(lap) {
+        :laps(Laps {
+          stride: lap.stride,
+          lowest: lap.lowest,
+          highest: lap.highest,
+          is_forward: @course.stride > 0,
+          has_begun: @mode is :playing(..),
+        })
+      } else {
+        :multiples(@course.stride.abs(), @course.stride > 0, @course.end())
+      }
+
+      told.promise == promise and told.is_next(@course.next)
     }
   }
 }
@@ -134,13 +145,14 @@ pub spec fn Session.wakes_at(self) -> Duration {
 // A command has to wait until the one before it is answered, and its frame is shown.
 pub fn Session.is_ready(self) -> Bool { @answer is none and @awaited() is none }
 
-// A line that's ready to obey. A plan can take a while to make, so the caller makes it.
+// A line that's ready to obey. A play's plan can take a while to make, so the caller makes it.
 pub type Order =
   | seek(frame: Int)
   | step(Direction)
   | shot(ShotName)
   | play(Plan)
   | play_to_nowhere(Speed, end: Int)
+  | loop_frames(Speed, first: Int, last: Int)
   | pause
   | mistyped
 
@@ -152,6 +164,7 @@ pub spec fn Order.command(self) -> Command? {
     :shot(name) => :shot(name)
     :play(plan) => :play(plan.speed, plan.course.end())
     :play_to_nowhere(speed, end) => :play(speed, end)
+    :loop_frames(speed, first, last) => :loop_frames(speed, first, last)
     :pause => :pause
     :mistyped => none
   }
@@ -201,11 +214,15 @@ pub fn Session.obey(edit self, video: Video, order: Order, now: Duration) {
   // A pause stops the shows and the loading.
   claim if order is :pause { @mode is :paused }
 
-  // Just mistyped lines and commands that go to no frame are refused, and a play then goes on as it
-  // was.
-  claim (@answer is some(:refused(..)))
-    == (order is :mistyped | :play_to_nowhere(..)
-      or (order is :seek(_) | :step(_) | :shot(_) and @awaited() is none))
+  // Just mistyped lines, commands that go to no frame and loops that can't be had are refused, and
+  // a play or a loop then goes on as it was.
+  claim (@answer is some(:refused(..))) == match order {
+    :mistyped | :play_to_nowhere(..) => true
+    :seek(_) | :step(_) | :shot(_) => @awaited() is none
+    :loop_frames(..) => @answer is not some(:looping(..))
+    :play(_) | :pause => false
+  }
+
   claim if @answer is some(:refused(..)) { @course == old @course and @mode == old @mode }
 
   @expected = proof_only(@expected.after_line(order.command()))
@@ -223,6 +240,7 @@ pub fn Session.obey(edit self, video: Video, order: Order, now: Duration) {
       @answer = :playing(plan.course.stride.abs())
     }
     :play_to_nowhere(..) => @answer = no_such_frame(video)
+    :loop_frames(speed, first, last) => @start_loop(video, speed, first, last)
     :pause => {
       @mode = :paused
       @answer = :paused(@position)
@@ -254,6 +272,26 @@ fn Session.go_to_shot(edit self, video: Video, name: ShotName) {
   @course = Course { next: shot.first, stride: 1 }
   @mode = :seeking
   @answer = :shot(index + 1, video.shots.size, shot.first, shot.last)
+}
+
+fn Session.start_loop(edit self, video: Video, speed: Speed, first: Int, last: Int) {
+  if not video.has(first) or not video.has(last) {
+    @answer = no_such_frame(video)
+    return
+  }
+
+  lap = planner.choose_lap(video, @budget(), speed, first, last) else {
+    @answer = :refused(:cannot_loop, 0)
+    return
+  }
+
+  stride = lap.stride * speed.units.sign()
+  @course = Course { next: lap.start(stride > 0), stride, extent: :around(lap) }
+
+  // Its head start is the whole lap, so nothing is shown until all has arrived.
+  @mode = :buffering(Int.max_value(), planner.interval_for(lap.stride, speed))
+  bytes = lap.bytes_to_send(video, @memory, @memory.capacity)
+  @answer = :looping(lap.stride, lap.lowest, lap.highest, bytes)
 }
 
 // Returns the next message if it's due, and from then on counts it as sent. Its claims spell out
@@ -329,10 +367,18 @@ pub fn Session.next(edit self, video: Video, now: Duration) -> Next {
 
   claim if result is not :send(:show(_) | :ended(_)) { @mode == old @mode }
 
-  // From one command to the next, the frames that are shown are one stride apart.
+  // From one command to the next, the frames that are shown are one stride apart, except where a
+  // loop starts over.
   claim @course.stride == old @course.stride and @course.extent == old @course.extent
   claim if result is :send(:show(frame)) {
-    frame == old @course.next and @position == frame and @course.next == frame + @course.stride
+    frame == old @course.next
+      and @position == frame
+      and @course.next
+        == if @course.extent is :around(lap) and frame == lap.start(@course.stride < 0) {
+          lap.start(@course.stride > 0)
+        } else {
+          frame + @course.stride
+        }
   } else {
     @position == old @position and @course.next == old @course.next
   }

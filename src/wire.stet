@@ -10,6 +10,7 @@ pub table Refusal   | code: u8 {
   no_such_frame     | 4
   mistyped          | 5
   no_such_shot      | 6
+  cannot_loop       | 7
 }
 
 pub type Answer =
@@ -18,6 +19,7 @@ pub type Answer =
   | seeking(frame: Frame)
   | shot(number: Int, count: Int, first: Frame, last: Frame)
   | playing(stride: Int)
+  | looping(stride: Int, lowest: Frame, highest: Frame, bytes_to_send: Int)
   | paused(frame: Frame)
 
 pub type Message =
@@ -68,6 +70,7 @@ pub fn Answer.encode(self) -> List<u8> {
     :seeking(frame) => packet('G', [frame])
     :shot(number, count, first, last) => packet('H', [number, count, first, last])
     :playing(stride) => packet('Y', [stride])
+    :looping(stride, lowest, highest, bytes) => packet('L', [stride, lowest, highest, bytes])
     :paused(frame) => packet('Z', [frame])
   }
 }

@@ -47,17 +47,21 @@ fn watch(socket: net.Conn, memory: Int) {
     for event in viewer.receive(bytes else fail ServerHungUp {}) {
       seconds = (Clock.monotonic() - start).float_seconds().to_fixed(2)
       totals = "{viewer.bytes_received} bytes received, {viewer.used} in memory"
-      Console.print("{seconds.pad_start(7)}s  {describe(event).pad_end(32)}  {totals}")
+      Console.print("{seconds.pad_start(7)}s  {describe(event, viewer.rate).pad_end(32)}  {totals}")
     }
   }
 }
 
-fn describe(event: Event) -> Text {
+fn describe(event: Event, rate: Int) -> Text {
   match event {
     :opened(frame_count) => "opened {frame_count} frames"
     :seeking(frame) => "going to frame {frame}"
     :shot(number, count, first, last) => "shot {number} of {count}, frames {first} to {last}"
     :playing(stride) => "playing 1 frame in {stride}"
+    :looping(stride, lowest, highest, bytes) => {
+      seconds = (F64(bytes) / F64(rate)).to_fixed(1)
+      "looping 1 frame in {stride} from {lowest} to {highest}, about {seconds} s to load"
+    }
     :shown(frame) => "  frame {frame}"
     :paused(frame) => "paused at frame {frame}"
     :ended(frame) => "ended at frame {frame}"
@@ -66,6 +70,7 @@ fn describe(event: Event) -> Text {
     :refused(3, needed) => "{needed} bytes of memory needed"
     :refused(4, last) => "frames go from 0 to {last}"
     :refused(6, count) => "no such shot: the match has {count}"
+    :refused(7, _) => "that stretch is too short or too large to loop"
     :refused(reason, _) => "refused for reason {reason}"
   }
 }

@@ -9,6 +9,7 @@ pub type Event =
   | seeking(frame: Int)
   | shot(number: Int, count: Int, first: Int, last: Int)
   | playing(stride: Int)
+  | looping(stride: Int, lowest: Int, highest: Int, bytes_to_send: Int)
   | paused(frame: Int)
   | shown(frame: Int)
   | ended(frame: Int)
@@ -26,8 +27,10 @@ type Kept { size: Int, references: List<Int>, bytes: List<u8> = [] }
 
 pub type Player {
   memory: Int,
+  pub readonly rate: Int = 0,  // what the server will use, once the video is open
   pub readonly used: Int = 0,
   pub readonly bytes_received: Int = 0,
+  pub readonly frame_bytes_received: Int = 0,  // just those in pieces, without their headers
   frames: Map<Int, Kept> = Map(),
   unread: List<u8> = [],  // the start of a packet
 }
@@ -58,11 +61,15 @@ fn Player.obey(edit self, kind: u8, body: [u8]) -> Event? fails Violation {
   numbers =
     List.filled_by(number_count, i => Int(body.be32(4 * i) else fail Violation.unknown_packet))
   match (kind, numbers[..]) {
-    ('O', [frame_count, _, _, _]) => return :opened(frame_count)
+    ('O', [frame_count, _, rate, _]) => {
+      @rate = rate
+      return :opened(frame_count)
+    }
     ('G', [frame]) => return :seeking(frame)
     ('H', [number, count, first, last]) => return :shot(number, count, first, last)
     ('R', [reason, limit]) => return :refused(reason, limit)
     ('Y', [stride]) => return :playing(stride)
+    ('L', [stride, lowest, highest, bytes]) => return :looping(stride, lowest, highest, bytes)
     ('Z', [frame]) => return :paused(frame)
     ('E', [frame]) => return :ended(frame)
     ('K', [frame, size, ..]) => @keep(frame, Kept { size, references: numbers[2..] })
@@ -89,6 +96,7 @@ fn Player.add_piece(edit self, frame: Int, offset: Int, bytes: [u8]) fails Viola
   edit kept = @frames.get(frame) else fail :not_kept(frame)
   if offset != kept.bytes.size or offset + bytes.size > kept.size { fail :misplaced_piece(frame) }
   kept.bytes.extend(bytes)
+  @frame_bytes_received += bytes.size
 }
 
 // There's no picture to make, so this only looks for all that a decoder would read.
