@@ -18,6 +18,7 @@ pub type Command =
   | shot(ShotName)
   | play(Speed, end: Int?)
   | loop_frames(Speed, first: Int, last: Int)
+  | loop_shot(Speed)
   | pause
 
 // Whether `line` is `open RATE MEMORY`, with these numbers.
@@ -53,6 +54,7 @@ pub spec fn spells(line: [u8], given: Command) -> Bool {
         and is_number(low, first)
         and is_number(high, last)
     }
+    :loop_shot(speed) => words is [word, number] and word == "loop" and is_speed(number, speed)
     :pause => words is [word] and word == "pause"
   }
 }
@@ -101,6 +103,7 @@ pub fn parse(line: [u8]) -> Command? {
       try first.parse_size_clamped(),
       try last.parse_size_clamped(),
     )
+    ["loop", speed] => :loop_shot(try parse_speed(speed))
     ["pause"] => :pause
     else => none
   }
@@ -123,5 +126,8 @@ expect parse(each("play 1 to", "play to 90", "play 0 to 90", "play 1 to -1", "pl
   is none
 
 expect parse("play {each("0", "-0.000", "0.0001", "1000001", "fast", "9".repeat(30))}") is none
+expect parse("loop 1") == :loop_shot(1)
 expect parse("loop -0.5 60 50") == :loop_frames(-0.5, 60, 50)
-expect parse(each("loop", "loop 0 1 9", "loop 1 5", "loop 1 -1 5", "loop 1 5 9 12")) is none
+
+expect parse(each("loop", "loop 0", "loop 0 1 9", "loop 1 5", "loop 1 -1 5", "loop 1 5 9 12"))
+  is none

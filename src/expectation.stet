@@ -70,6 +70,7 @@ pub spec fn Expectation.is_answer_to(self, request: Request, answer: Answer) -> 
     } else {
       @is_no_such_frame(answer)
     }
+    :command(:loop_shot(_)) => @loops_shot(answer)
     :command(:pause) => answer is :paused(frame) and frame == @last_shown
     :mistyped => answer is :refused(:mistyped, 0)
   }
@@ -112,6 +113,14 @@ spec fn Expectation.is_named(self, name: ShotName, index: Int) -> Bool {
     :number(number) => number == index + 1
     :next => start > @last_shown and every other in @shots { not @last_shown < other.first < start }
     :back => start < @last_shown and every other in @shots { not start < other.first < @last_shown }
+  }
+}
+
+spec fn Expectation.loops_shot(self, answer: Answer) -> Bool {
+  if @shots.find_last_where(shot => shot.first <= @last_shown) is some(index) {
+    is_loop_of(@shots[index].first, @shots[index].last, answer)
+  } else {
+    answer is :refused(:no_such_shot, count) and count == @shots.size
   }
 }
 
@@ -185,7 +194,8 @@ pub spec fn Expectation.promise_after(self, answer: Answer) -> Promise {
       :nothing
     }
     :looping(stride, lowest, highest, _) => {
-      is_forward = @unanswered is some(:command(:loop_frames(speed, _, _))) and speed > 0
+      is_forward =
+        @unanswered is some(:command(:loop_frames(speed, _, _) | :loop_shot(speed))) and speed > 0
       :laps(Laps { stride, lowest, highest, is_forward })
     }
     :paused(_) => :nothing

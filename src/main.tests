@@ -202,11 +202,12 @@ test "a member races ahead to a shot, and steps back through it" {
 test "a member goes from shot to shot, and each holds back the lines behind it" {
   with_three_minutes(() => {
     var ann = Viewer.studying(1_000_000)
-    events = ann.say("shot back\nshot next\nshot next\nstep forward\nshot back\nshot back\n", 2s)
+    events =
+      ann.say("shot back\nloop 1\nshot next\nshot next\nstep forward\nshot back\nshot back\n", 2s)
     first: List<Event> = [:shot(1, 14, 307, 366), :shown(307)]
     second: List<Event> = [:shot(2, 14, 404, 464), :shown(404)]
     expect events
-      == [Event.refused(6, 14)]
+      == List.filled(2, Event.refused(6, 14))
         + first
         + second
         + [Event.seeking(405), :shown(405)]
@@ -224,7 +225,7 @@ test "a shot is found by its number, and refused lines leave the member there" {
       expect ann.say("{line}\n", 1s) == [:refused(6, 14)]
     }
 
-    for line in ["shot", "shot -1", "play 1 to", "loop 1 5"] {
+    for line in ["shot", "shot -1", "play 1 to", "loop 0", "loop 1 5"] {
       expect ann.say("{line}\n", 1s) == [:refused(5, 0)]
     }
 
@@ -279,6 +280,37 @@ test "a play shows the frame that it ends at, and none beyond it" {
 fn laps(start: Int, finish: Int, stride: Int, count: Int) -> List<Event> {
   lap_size = (finish - start) / stride + 1
   List.filled_by(count, i => Event.shown(start + i % lap_size * stride))
+}
+
+// Watches for 20 s, and expects nothing but shows, which take 11 bytes each.
+fn Viewer.watch_from_memory(edit self, per_second: Int) -> List<Event> {
+  (start, received) = (checkpoint().at, @player.bytes_received)
+  shows = @say("", 20s)
+  expect (shows.size - (checkpoint().at - start) * per_second / 1000).abs() <= 1
+  expect @player.bytes_received - received == 11 * shows.size
+  shows
+}
+
+test "a member loads a shot once, and loops it either way from memory" {
+  with_three_minutes(() => {
+    var ann = Viewer.studying(40_000)
+    expect ann.say("shot 3\n", 3s) == [:shot(3, 14, 861, 938), :shown(861)]
+    before = ann.player.frame_bytes_received
+    expect ann.say("loop 1\n", 3s) == [:looping(1, 861, 938, 127_101)]
+    var shows = ann.say("", 1s)
+    expect ann.player.frame_bytes_received - before == 127_101 and shows.size > 0
+
+    shows += ann.watch_from_memory(per_second: 24)
+
+    // The first loop goes on until the server has the line.
+    turn = ann.say("loop -0.5\n", 1s)
+    at = turn.find(:looping(1, 861, 938, 0)) else panic("the second loop wasn't answered")
+    shows += turn[..at]
+    expect shows == laps(861, 938, 1, shows.size)
+    backward = turn[at + 1..] + ann.watch_from_memory(per_second: 12)
+    expect backward == laps(938, 861, -1, backward.size)
+    expect ann.player.frame_bytes_received - before == 127_101
+  })
 }
 
 test "a loop takes the shortest stride that the memory and the link allow, and runs" {

@@ -34,6 +34,7 @@ pub fn Rig.say(edit self, line: Str) {
     some(:step(direction)) => :step(direction)
     some(:shot(name)) => :shot(name)
     some(:loop_frames(speed, first, last)) => :loop_frames(speed, first, last)
+    some(:loop_shot(speed)) => :loop_shot(speed)
     some(:pause) => :pause
     some(:play(speed, some(end))) if not @video.has(end) => :play_to_nowhere(speed, end)
     some(:play(speed, end)) =>

@@ -153,6 +153,7 @@ pub type Order =
   | play(Plan)
   | play_to_nowhere(Speed, end: Int)
   | loop_frames(Speed, first: Int, last: Int)
+  | loop_shot(Speed)
   | pause
   | mistyped
 
@@ -165,6 +166,7 @@ pub spec fn Order.command(self) -> Command? {
     :play(plan) => :play(plan.speed, plan.course.end())
     :play_to_nowhere(speed, end) => :play(speed, end)
     :loop_frames(speed, first, last) => :loop_frames(speed, first, last)
+    :loop_shot(speed) => :loop_shot(speed)
     :pause => :pause
     :mistyped => none
   }
@@ -219,7 +221,7 @@ pub fn Session.obey(edit self, video: Video, order: Order, now: Duration) {
   claim (@answer is some(:refused(..))) == match order {
     :mistyped | :play_to_nowhere(..) => true
     :seek(_) | :step(_) | :shot(_) => @awaited() is none
-    :loop_frames(..) => @answer is not some(:looping(..))
+    :loop_frames(..) | :loop_shot(_) => @answer is not some(:looping(..))
     :play(_) | :pause => false
   }
 
@@ -241,6 +243,7 @@ pub fn Session.obey(edit self, video: Video, order: Order, now: Duration) {
     }
     :play_to_nowhere(..) => @answer = no_such_frame(video)
     :loop_frames(speed, first, last) => @start_loop(video, speed, first, last)
+    :loop_shot(speed) => @loop_shot(video, speed)
     :pause => {
       @mode = :paused
       @answer = :paused(@position)
@@ -250,6 +253,8 @@ pub fn Session.obey(edit self, video: Video, order: Order, now: Duration) {
 }
 
 fn no_such_frame(video: Video) -> Answer { :refused(:no_such_frame, video.frame_count() - 1) }
+
+fn no_such_shot(video: Video) -> Answer { :refused(:no_such_shot, video.shots.size) }
 
 fn Session.go_to(edit self, video: Video, course: Course, mode: Mode) {
   if not video.has(course.next) {
@@ -264,7 +269,7 @@ fn Session.go_to(edit self, video: Video, course: Course, mode: Mode) {
 
 fn Session.go_to_shot(edit self, video: Video, name: ShotName) {
   index = name.find(video.shots, @position) else {
-    @answer = :refused(:no_such_shot, video.shots.size)
+    @answer = no_such_shot(video)
     return
   }
 
@@ -272,6 +277,15 @@ fn Session.go_to_shot(edit self, video: Video, name: ShotName) {
   @course = Course { next: shot.first, stride: 1 }
   @mode = :seeking
   @answer = :shot(index + 1, video.shots.size, shot.first, shot.last)
+}
+
+fn Session.loop_shot(edit self, video: Video, speed: Speed) {
+  index = video.shots.find_last_where(shot => shot.first <= @position) else {
+    @answer = no_such_shot(video)
+    return
+  }
+
+  @start_loop(video, speed, video.shots[index].first, video.shots[index].last)
 }
 
 fn Session.start_loop(edit self, video: Video, speed: Speed, first: Int, last: Int) {

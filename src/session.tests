@@ -157,6 +157,29 @@ test "a match with no shots refuses them all" {
   var rig = Rig(Video(List.filled(49, FrameSize(250))), 8000, plenty)
   rig.say("shot {each("1", "next", "back")}")
   expect rig.events() == [:refused(6, 0)]
+  rig.say("loop 1")
+  expect rig.events() == [:refused(6, 0)]
+}
+
+test "`loop` takes the latest shot that has begun" {
+  (position, first, last) =
+    each((307, 307, 366), (403, 307, 366), (404, 404, 464), (1440, 1331, 1379))
+  var rig = Rig(minute, 100_000, plenty)
+  rig.say("seek 306")
+  rig.say("loop 1")
+  expect rig.events() == [:refused(6, 6)]
+  rig.say("seek {position}")
+  rig.say("loop 1")
+  expect rig.events()[0] is :looping(1, lowest, highest, _) and (lowest, highest) == (first, last)
+}
+
+test "a shot of one frame can't be looped" {
+  cut_off =
+    Video(List.filled(49, FrameSize(250)), is_moving: List.filled_by(49, frame => frame == 48))
+  var rig = Rig(cut_off, 8000, plenty)
+  rig.say("shot 1")
+  rig.say("loop 1")
+  expect rig.events() == [:refused(7, 0)]
 }
 
 // The longest that it takes to send a play's answer and all that `shown` needs, with the drops.

@@ -132,6 +132,7 @@ fn prepare(parsed: Command?, playback: Session, video: Video) -> Order fails End
     :step(direction) => :step(direction)
     :shot(name) => :shot(name)
     :loop_frames(speed, first, last) => :loop_frames(speed, first, last)
+    :loop_shot(speed) => :loop_shot(speed)
     :pause => :pause
     :play(speed, some(end)) if not video.has(end) => :play_to_nowhere(speed, end)
     :play(speed, end) => {
