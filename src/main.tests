@@ -486,6 +486,19 @@ test "members who join and seek at the same time each get their own frames" {
   })
 }
 
+test "members who loop at the same time each get their own shot" {
+  scenarios.run(main, settings: ["--listen", "127.0.0.1:8090", "--minutes", "1"], () => {
+    simulate(only: [], () => _ = tasks.map_index(3, i => {
+      (first, last) = [(307, 366), (404, 464), (861, 938)][i]
+      (lowest, highest) = (first.round_up(24), last - last % 24)
+      var viewer = Viewer { name: "member-{i}", player: Player(200_000) }
+      events = viewer.say("open 4000000 200000\nshot {i + 1}\nloop 24\n", 1s)
+      expect events[..4] == [:opened(1441), :shown(0), :shot(i + 1, 6, first, last), :shown(first)]
+      expect events.size > 12 and events[5..] == laps(lowest, highest, 24, events.size - 5)
+    }))
+  })
+}
+
 test "a member who stops reading holds up nobody, and misses no frame" {
   with_server(() => {
     var ann = Viewer("ann", rate: 100_000)
@@ -508,6 +521,14 @@ test "a member who only watches, or waits minutes for a step, isn't taken for id
     var bob = Viewer { name: "bob", player: Player(200_000) }
     expect bob.say("open 200 200000\nseek 48\nstep back\nstep back\n", 15m)[1..]
       == [:shown(0), :seeking(48), :shown(48), :seeking(47), :shown(47), :seeking(46), :shown(46)]
+  })
+}
+
+test "a member who only watches a loop isn't taken for idle" {
+  with_server(() => {
+    var ann = Viewer("ann")
+    events = ann.say("loop 0.001 0 1\n", 2h)
+    expect events[1..] == laps(0, 1, 1, 173) and not ann.is_closed
   })
 }
 

@@ -5,6 +5,7 @@ import ./planner
 import ./session { Order, Session }
 import ./video { Video }
 import ./watch/player { Event, Player }
+import ./wire { Message }
 
 pub data Seen { at: Duration, event: Event }
 
@@ -14,9 +15,10 @@ pub type Rig {
   pub session: Session,
   pub player: Player,
   pub now: Duration = 0s,
-  crossed_at: Duration = 0s,  // when a link of the stated rate would be empty
-  catch_up: Duration = 0s,    // how much of the link's idle time the server may make up for
-  pub seen: List<Seen> = [],  // since the last command
+  crossed_at: Duration = 0s,      // when a link of the stated rate would be empty
+  catch_up: Duration = 0s,        // how much of the link's idle time the server may make up for
+  pub loads: List<Message> = [],  // the keeps, pieces and drops since the last command
+  pub seen: List<Seen> = [],      // since the last command
 }
 
 // Opens the video, and waits for its first frame.
@@ -29,6 +31,7 @@ pub fn Rig.new(video: Video, rate: Int, memory: Size) -> Rig {
 // Sends a line, and waits until the session can take another.
 pub fn Rig.say(edit self, line: Str) {
   @seen.clear()
+  @loads.clear()
   order: Order = match command.parse(line) {
     some(:seek(frame)) => :seek(frame)
     some(:step(direction)) => :step(direction)
@@ -73,7 +76,10 @@ fn Rig.advance(edit self, end: Duration) -> Bool {
       expect time > @now
       @now = time
     }
-    :send(message) => @deliver(message.encode())
+    :send(message) => {
+      @deliver(message.encode())
+      if message is :keep(..) | :piece(..) | :drop(_) { @loads.push(message) }
+    }
   }
 
   true
@@ -91,6 +97,12 @@ fn Rig.deliver(edit self, packet: [u8]) {
 }
 
 pub fn Rig.events(self) -> List<Event> { @seen.map(seen => seen.event) }
+
+pub fn Rig.run_until_shown(edit self) {
+  while @seen.last()?.event is not some(:shown(_)) {
+    if not @advance(forever) { panic("nothing was shown") }
+  }
+}
 
 // Runs until nothing more will happen.
 pub fn Rig.finish(edit self) {

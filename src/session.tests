@@ -413,3 +413,94 @@ test "stepping never sticks in a wild video, with the least memory" (seed: Int) 
     expect rig.events() == [:seeking(start + count * sign), :shown(start + count * sign)]
   }
 }
+
+// Starts a loop, and checks its loading and three laps against what the answer promised.
+fn Rig.expect_loop(edit self, video: Video, speed: Speed, first: Frame, last: Frame) {
+  before = copy @player
+  @say("loop {speed} {first} {last}")
+  [:looping(stride, lowest, highest, bytes)] = @events() else panic("the loop was refused")
+  var lap = List.filled_by((highest - lowest) / stride + 1, i => lowest + i * stride)
+  if speed < 0 { lap.reverse() }
+  needed = Set.of(lap.flat_map(frame => frames.needs(frame)))
+  expect bytes
+    == needed.keys().sum(frame => video.size_of(frame) - (before.bytes_of(frame)?.size else 0))
+
+  @run_until_shown()
+  expect @player.frame_bytes_received - before.frame_bytes_received == bytes
+  expect needed.all(frame => @player.bytes_of(frame)?.size == video.size_of(frame))
+  expect not @loads.any(load => load is :drop(frame) and needed.has(frame))
+
+  @loads.clear()
+  interval = stride * 1000 * 1s / (24 * speed.units.abs())
+  start = @now
+  @run_for(3 * lap.size * interval)
+  expect @loads.is_empty() and @events().size == @shows().size + 1
+  expect @shows()
+    == List.filled_by(3 * lap.size + 1, i => (lap[i % lap.size], start + i * interval))
+}
+
+test "a loop loads just what's missing after any history, even if it only just fits" (seed: Int) {
+  var rng = random.new(seed)
+  wild = wild_video(edit rng)
+  speeds: List<Speed> = [0.01, 1, 1.7, 5, 13, -0.3, -1, -4, -24]
+  speed = speeds[rng.below(speeds.size)]
+  first = rng.below(385)
+  last = first + rng.between(48, 96)
+  hungriest =
+    Set.of(List.filled_by(last - first + 1, i => first + i).flat_map(frame => frames.needs(frame)))
+  size = hungriest.keys().sum(frame => wild.size_of(frame))
+  rate = size.ceil_div(30) << rng.below(8)
+  var rig = Rig(wild, rate, max(size - rng.below(2) * rng.below(size), 2 * wild.min_memory))
+
+  // These fill the memory, and leave some frames half sent.
+  for _ in 0..rng.below(6) {
+    rig.say("seek {(first + rng.between(-100, 200)).floor_mod(481)}")
+    rig.say(
+      ["step back", "play 1", "play -2", "loop 1 0 480", "loop 1 {first} {last}"][rng.below(5)]
+    )
+    rig.run_for(rng.below(200_000) * 1s / rate)
+  }
+
+  rig.expect_loop(wild, speed, first, last)
+}
+
+test "a loop that fills the memory to the byte replaces another" {
+  var rig = Rig(minute, 1_000_000, 186_915)
+  rig.expect_loop(minute, 1, 307, 366)
+  rig.expect_loop(minute, each(1, -1), 861, 938)
+  expect rig.events()[0] is :looping(1, ..) and rig.player.used == 186_915
+}
+
+test "a refused line changes nothing that a loop loads or shows" {
+  (line, refusal) = each(
+    ("loop 1 9 9", Event.refused(7, 0)),
+    ("loop 1 0 1441", Event.refused(4, 1440)),
+    ("play 1 to 1441", Event.refused(4, 1440)),
+    ("loop 1", Event.refused(6, 6)),
+    ("shot 0", Event.refused(6, 6)),
+    ("loop", Event.refused(5, 0)),
+  )
+
+  var quiet = Rig(minute, 8000, minute.min_memory)
+  quiet.say("loop -1 50 70")
+  quiet.run_for(each(0s, 1s, 10s))
+  var refused = copy quiet
+  quiet.seen.clear()
+  quiet.loads.clear()
+  refused.say(line)
+  quiet.run_for(20s)
+  refused.run_for(20s)
+  expect refused.events()[..200] == [refusal] + quiet.events()[..199]
+    and refused.loads == quiet.loads
+}
+
+test "a stall puts a loop's schedule back, and no frame is skipped or rushed" {
+  var rig = Rig(minute, 100_000, plenty)
+  rig.say("loop 1 0 9")
+  rig.run_for(5s)
+  position = rig.session.position
+  rig.seen.clear()
+  rig.now += 10s
+  rig.run_for(1s)
+  expect rig.events() == List.filled_by(25, i => Event.shown((position + 1 + i) % 10))
+}
