@@ -19,6 +19,7 @@ fn main() {
 
   _ = tasks.map_index(member_count, _ => review_match(port))
   play_whole_video(port)
+  loop_whole_video(port)
   flood_with_slips(port)
   if exec.stop(server, :term, 10s) is not :exited(0) { panic("the server didn't stop cleanly") }
 }
@@ -46,6 +47,23 @@ fn play_whole_video(port: net.Port) {
   played = viewer.ask("play -1", event => event == :shown(last_frame - 49))
   if played[0] != :playing(1) { panic("frames were skipped on a fast link") }
   if Clock.monotonic() - start < 1999ms { panic("it played too fast") }
+}
+
+// This takes the longest search for a stride, and the largest loop.
+fn loop_whole_video(port: net.Port) {
+  var viewer = Viewer(port, rate: 1 << 40, memory: 2 << 20)
+  [:refused(6, count)] =
+    viewer.ask("shot 0", event => event is :refused(..)) else panic("there's no shot 0")
+  [:shot(_, _, first, _), :shown(shown)] =
+    viewer.ask("shot {count}", event => event is :shown(_)) else panic("the last shot wasn't found")
+  if count < 3000 or shown != first { panic("the last shot wasn't shown") }
+
+  before = viewer.player.frame_bytes_received
+  looped = viewer.ask("loop -15000 0 {last_frame}", event => event == :shown(0))
+  [:looping(stride, 0, highest, bytes), ..] = looped else panic("loop wasn't answered")
+  lap = List.filled_by(highest / stride + 1, i => Event.shown(highest - i * stride))
+  if lap.size < 100 or not looped[1..].starts_with(lap) { panic("a lap had the wrong frames") }
+  if viewer.player.frame_bytes_received - before != bytes { panic("the loop's bytes were wrong") }
 }
 
 // These lines come to more than the listener buffers, and are all sent before any answer is read.

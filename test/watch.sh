@@ -34,6 +34,20 @@ test "$frames" = "0 49 48 47 36 24 12 0 "
 said=$(grep -o "  frame [0-9]*\|that's not a command" slip.txt | tr -s ' \n' ' ')
 test "$said" = " frame 0 frame 1007 that's not a command frame 1006 "
 
+# A member finds a shot and loops it, and is told plainly what can't be done.
+{
+  printf 'loop 1\nshot 3\nloop 1 60 50\nloop 6\n'
+  wait_for loop.txt "  frame 936"
+  printf 'shot 2\nplay 24 to 464\n'
+  wait_for loop.txt ended
+} | "$BIN/watch" --server "127.0.0.1:$PORT" --rate 100000 > loop.txt
+
+grep -q "no such shot: the match has 10" loop.txt
+grep -q "shot 3 of 10, frames 861 to 938" loop.txt
+grep -q "that stretch is too short or too large to loop" loop.txt
+grep -q "looping 1 frame in 6 from 864 to 936, about 0.9 s to load" loop.txt
+grep -q "ended at frame 456" loop.txt
+
 # A folder can't be read, so none of the commands are sent.
 status=0
 "$BIN/watch" --server "127.0.0.1:$PORT" < . > /dev/null 2> error.txt || status=$?
