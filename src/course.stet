@@ -2,7 +2,7 @@
 part proofs/course
 
 import ./frames { Frame, is_needed_by, key_interval, max_frame, max_needs, needs, users }
-import ./lap { Lap }
+import ./lap { Lap, has_room_for_lap }
 import ./memory { Memory, has_room_when_cleared }
 import ./video { Video, max_frame_size }
 import ./wire { Message }
@@ -48,10 +48,19 @@ pub spec fn Course.is_loaded_in(self, memory: Memory, video: Video) -> Bool {
   }
 }
 
+// Whether a loop's next frame, and those that it counts as loaded, are among its lap's.
+pub spec fn Course.keeps_to_its_lap(self) -> Bool {
+  :around(lap) = @extent else return true
+  @stride.abs() == lap.stride
+    and lap.shows(@next)
+    and (@loaded == 0 or lap.lowest <= @next + (@loaded - 1) * @stride <= lap.highest)
+}
+
 // Counts the frames that have become ready to show, up to `limit`.
 pub fn Course.look_ahead(edit self, memory: Memory, video: Video, limit: Int) {
   claim @next == old @next and @stride == old @stride and @extent == old @extent
   claim if (old self).is_loaded_in(memory, video) { @is_loaded_in(memory, video) }
+  claim if (old self).keeps_to_its_lap() { @keeps_to_its_lap() }
   claim @loaded >= old @loaded
   claim if memory.is_of(video) {
     @loads_left(memory, video) <= (old self).loads_left(memory, video)
@@ -77,6 +86,7 @@ pub fn Course.advance(edit self) {
     @next == old @next + @stride and @loaded == old @loaded - 1
   }
 
+  claim if (old self).keeps_to_its_lap() { @keeps_to_its_lap() }
   claim every memory: Memory {
     every video: Video {
       if (old self).is_loaded_in(memory, video) { @is_loaded_in(memory, video) }
@@ -97,10 +107,14 @@ fn Course.is_waiting_on(self, frame: Frame) -> Bool {
   claim if @extent is :around(lap) { result == lap.needs(frame) } else { @loaded > 0 or not result }
   claim every index in 0..@loaded {
     shown = @next + index * @stride
-    if 0 <= shown <= max_frame and is_needed_by(frame, shown) { result }
+    if @keeps_to_its_lap() and 0 <= shown <= max_frame and is_needed_by(frame, shown) { result }
   }
 
-  if @extent is :around(lap) { return lap.needs(frame) }
+  if @extent is :around(lap) {
+    proof if @keeps_to_its_lap() { loaded_are_in_lap(self, lap) }
+    return lap.needs(frame)
+  }
+
   (first, last) = users(frame)
   (near, far) = if @stride > 0 {
     (first - @next, last - @next)
@@ -126,10 +140,21 @@ pub fn Course.next_load(self, memory: Memory, video: Video, piece_size: Size) ->
 
   // There's always a way to make room for the very next frame.
   claim if @loaded == 0
+      and @extent is not :around(_)
       and @reaches(video, @next)
       and not memory.has_all_for(@next)
       and memory.is_of(video)
       and memory.capacity >= video.min_memory {
+    result is not none
+  }
+
+  // And for all of a lap that fits.
+  claim if @extent is :around(lap)
+      and @keeps_to_its_lap()
+      and @reaches(video, @frame_at(@loaded))
+      and not memory.has_all_for(@frame_at(@loaded))
+      and memory.is_of(video)
+      and lap.size_in(video) <= memory.capacity {
     result is not none
   }
 
@@ -157,7 +182,18 @@ pub fn Course.next_load(self, memory: Memory, video: Video, piece_size: Size) ->
   // allows time to send that frame, but no room for it yet.
   spare =
     memory.slots.keys().filter(held => not @is_waiting_on(held) and not needed[..missing].has(held))
+  proof if @extent is :around(lap)
+      and @keeps_to_its_lap()
+      and spare.is_empty()
+      and memory.is_of(video)
+      and lap.size_in(video) <= memory.capacity {
+    is_in_lap(self, lap, @loaded)
+    prove every one in needed { lap.needs(one) }
+    has_room_for_lap(lap, memory, video, frame)
+  }
+
   proof if @loaded == 0
+      and @extent is not :around(_)
       and spare.is_empty()
       and memory.is_of(video)
       and memory.capacity >= video.min_memory {

@@ -30,14 +30,19 @@ pub data Plan {
 pub spec fn Plan.starts_after(self, position: Frame) -> Bool {
   spacing = if @speed > 0 { Int(@course.stride) } else { -@course.stride }
   distance = if @speed > 0 { @course.next - position } else { position - @course.next }
-  @course.loaded == 0 and 0 < distance <= spacing and @course.next % spacing == 0
+  @course.extent is not :around(_)
+    and @course.loaded == 0
+    and 0 < distance <= spacing
+    and @course.next % spacing == 0
 }
 
-// Whether the interval is stride / (24 × speed) seconds, rounded down to a microsecond.
-pub spec fn Plan.keeps_speed(self) -> Bool {
-  frames_in_1000s = 24 * @speed.units.abs()
-  micros = @interval.micros()
-  micros * frames_in_1000s <= @course.stride.abs() * 1_000_000_000 < (micros + 1) * frames_in_1000s
+pub spec fn Plan.keeps_speed(self) -> Bool { is_interval(@interval, @course.stride.abs(), @speed) }
+
+// Whether `interval` is stride / (24 × speed) seconds, rounded down to a microsecond.
+pub spec fn is_interval(interval: Duration, stride: Int, speed: Speed) -> Bool {
+  frames_in_1000s = 24 * speed.units.abs()
+  micros = interval.micros()
+  micros * frames_in_1000s <= stride * 1_000_000_000 < (micros + 1) * frames_in_1000s
 }
 
 // What a plan has to fit.
@@ -77,13 +82,44 @@ pub fn plan(
   }
 }
 
+// Whether PROTOCOL.md lets a loop from `first` to `last` have the frames of `lap`.
+pub spec fn will_do(
+  video: Video,
+  budget: Budget,
+  speed: Speed,
+  first: Int,
+  last: Int,
+  lap: Lap,
+) -> Bool {
+  (48 % lap.stride == 0 or lap.stride % 48 == 0)
+    and speed.units.abs() <= lap.stride * 1000
+    and 0 <= lap.lowest - first < lap.stride
+    and 0 <= last - lap.highest < lap.stride
+    and lap.size_in(video) <= min(budget.memory, 30 * budget.link.rate)
+}
+
 // Returns the frames for a loop from `first` to `last`, or none if no stride will do.
 pub fn choose_lap(video: Video, budget: Budget, speed: Speed, first: Frame, last: Frame) -> Lap? {
+  claim if result is some(lap) { will_do(video, budget, speed, first, last, lap) }
+  claim every other: Lap {
+    if will_do(video, budget, speed, first, last, other) {
+      result is some(lap) and lap.stride <= other.stride
+    }
+  }
+
+  claim never panics
+  claim terminates
+
   limit = min(budget.memory, max_loop_seconds * budget.link.rate)
   var stride = speed.units.abs().ceil_div(1000)
 
   // A stride may give two frames where a shorter one gave just one, so that doesn't end the search.
   while stride <= last - first {
+    invariant speed.units.abs() <= stride * 1000
+    invariant every other: Lap {
+      if will_do(video, budget, speed, first, last, other) { stride <= other.stride }
+    }
+
     if fits_key_frames(stride)
         and Lap.between(first, last, stride) is some(lap)
         and lap.fits(video, limit) {
@@ -98,6 +134,8 @@ pub fn choose_lap(video: Video, budget: Budget, speed: Speed, first: Frame, last
 
 // The time from one show to the next.
 pub fn interval_for(stride: Int, speed: Speed) -> Duration {
+  claim if 0 < stride <= max_stride { is_interval(result, stride, speed) }
+
   stride * 1000 * 1s / (frames_per_second * speed.units.abs())
 }
 

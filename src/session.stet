@@ -1,13 +1,16 @@
 // What one player is sent, and when. It never waits or reads the clock: the connection passes in
 // the time since the session began.
 import ./command { Command, Direction }
-import ./course { Course, loads_are_not_negative, progress_leaves_less }
+import ./course {
+  Course, is_in_lap, loads_are_not_negative, progress_leaves_less, whole_lap_is_loaded,
+}
 import ./expectation { Expectation, Laps, Promise }
 import ./frames { Frame, frames_per_second, key_interval }
+import ./lap { Lap }
 import ./layout
 import ./link { Link, Rate }
 import ./memory { Memory }
-import ./planner { Budget, Plan, Speed }
+import ./planner { Budget, Plan, Speed, is_interval, will_do }
 import ./shots { ShotName }
 import ./video { Video }
 import ./wire { Answer, Message }
@@ -64,9 +67,24 @@ pub spec fn Session.is_sound(self, video: Video) -> Bool {
     and @memory.is_of(video)
     and video.min_memory <= @memory.capacity <= max_memory
     and @course.is_loaded_in(@memory, video)
+    and @course.keeps_to_its_lap()
+    and @has_room_to_loop(video)
     and if @answer is some(:opened(_, rate, memory)) {
       rate == @link.rate and memory == @memory.capacity
+    } else if @answer is some(:looping(_, _, _, bytes)) {
+      0 <= bytes <= @memory.capacity
     }
+}
+
+// Whether a loop's lap fits in the memory, and is all there once the loop has begun.
+spec fn Session.has_room_to_loop(self, video: Video) -> Bool {
+  :around(lap) = @course.extent else return true
+  video.has(lap.highest) and lap.size_in(video) <= @memory.capacity and match @mode {
+    :buffering(head_start, _) =>
+      head_start == Int.max_value() and @course.next == lap.start(@course.stride > 0)
+    :playing(..) => lap.is_held_in(@memory)
+    :paused | :seeking | :stepping | :between_steps => true
+  }
 }
 
 // Whether the answer that's waiting is right, and the mode and the course are what it will promise.
@@ -174,6 +192,23 @@ pub spec fn Order.command(self) -> Command? {
 
 pub fn Session.budget(self) -> Budget { Budget { link: @link, memory: @memory.capacity } }
 
+// Whether the answer is a loop with the shortest stride that will do for this player, with its
+// missing bytes and at its speed, or else a refusal where no stride will do.
+spec fn Session.has_chosen_loop(self, video: Video, speed: Speed, first: Int, last: Int) -> Bool {
+  if @answer is some(:looping(stride, _, _, bytes)) {
+    @course.extent is :around(lap)
+      and will_do(video, @budget(), speed, first, last, lap)
+      and (every other: Lap {
+        if will_do(video, @budget(), speed, first, last, other) { stride <= other.stride }
+      })
+      and bytes == lap.size_missing(video, @memory)
+      and @mode is :buffering(_, interval)
+      and is_interval(interval, stride, speed)
+  } else {
+    every other: Lap { not will_do(video, @budget(), speed, first, last, other) }
+  }
+}
+
 pub fn Session.obey(edit self, video: Video, order: Order, now: Duration) {
   require @is_ready()
   proved require @is_ready()
@@ -212,6 +247,15 @@ pub fn Session.obey(edit self, video: Video, order: Order, now: Duration) {
   }
 
   claim if order is :play(plan) { @mode == :buffering(plan.head_start, plan.interval) }
+
+  claim if order is :loop_frames(speed, first, last) and video.has(first) and video.has(last) {
+    @has_chosen_loop(video, speed, first, last)
+  }
+
+  claim if order is :loop_shot(speed)
+      and video.shots.find_last_where(shot => shot.first <= @position) is some(index) {
+    @has_chosen_loop(video, speed, video.shots[index].first, video.shots[index].last)
+  }
 
   // A pause stops the shows and the loading.
   claim if order is :pause { @mode is :paused }
@@ -280,6 +324,8 @@ fn Session.go_to_shot(edit self, video: Video, name: ShotName) {
 }
 
 fn Session.loop_shot(edit self, video: Video, speed: Speed) {
+  proved require @memory.is_of(video)
+
   index = video.shots.find_last_where(shot => shot.first <= @position) else {
     @answer = no_such_shot(video)
     return
@@ -289,6 +335,8 @@ fn Session.loop_shot(edit self, video: Video, speed: Speed) {
 }
 
 fn Session.start_loop(edit self, video: Video, speed: Speed, first: Int, last: Int) {
+  proved require @memory.is_of(video)
+
   if not video.has(first) or not video.has(last) {
     @answer = no_such_frame(video)
     return
@@ -334,6 +382,15 @@ pub fn Session.next(edit self, video: Video, now: Duration) -> Next {
   claim if result is :send(:keep(frame, size)) { size == video.size_of(frame) }
   claim if result is :send(:piece(frame, offset, bytes)) {
     bytes == video.bytes_of(frame, offset, bytes.size)
+  }
+
+  // A loop shows nothing until all of it has arrived, and drops nothing that it needs.
+  claim if @course.extent is :around(lap) {
+    if result is :send(:show(_)) {
+      lap.is_held_in(@memory)
+    } else if result is :send(:drop(frame)) {
+      not lap.needs(frame)
+    }
   }
 
   // Every message fits in a packet.
@@ -443,6 +500,15 @@ pub fn Session.next(edit self, video: Video, now: Duration) -> Next {
 
   if @link.free_at > now { return :wait_until(@link.free_at) }
   @course.look_ahead(@memory, video, load_limit(@mode))
+  proof if @course.extent is :around(lap) {
+    spec target = @course.next + @course.loaded * @course.stride
+    if lap.lowest <= target <= lap.highest {
+      is_in_lap(@course, lap, @course.loaded)
+    } else if @mode is :buffering(..) {
+      whole_lap_is_loaded(@course, lap, @memory, video)
+    }
+  }
+
   (due, message) = @choose(video) else return :idle
   if due > now { return :wait_until(due) }
 

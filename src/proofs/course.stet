@@ -52,3 +52,46 @@ pub proof fn progress_leaves_less(
 
   claim course.loads_left(after, video) < course.loads_left(before, video)
 }
+
+// Any number of strides from one of a lap's frames is another, unless it's beyond the lap's ends.
+pub proof fn is_in_lap(course: Course, lap: Lap, index: Int) {
+  spec frame = course.next + index * course.stride
+
+  require course.extent == :around(lap) and course.keeps_to_its_lap()
+  require lap.lowest <= frame <= lap.highest
+
+  claim lap.shows(frame)
+}
+
+proof fn loaded_are_in_lap(course: Course, lap: Lap) {
+  require course.extent == :around(lap) and course.keeps_to_its_lap()
+  claim every index in 0..course.loaded { lap.shows(course.next + index * course.stride) } by {
+    is_in_lap(course, lap, index)
+  }
+}
+
+// A loop that has counted its way from the start of its lap past the end has all of it.
+pub proof fn whole_lap_is_loaded(course: Course, lap: Lap, memory: Memory, video: Video) {
+  require course.extent == :around(lap) and course.keeps_to_its_lap()
+  require course.next == lap.start(course.stride > 0) and course.is_loaded_in(memory, video)
+  require not lap.lowest <= course.next + course.loaded * course.stride <= lap.highest
+  claim lap.is_held_in(memory)
+
+  prove every shown: Frame {
+    if lap.shows(shown) { memory.has_all_for(shown) }
+  } by {
+    if lap.shows(shown) { is_counted(course, lap, memory, video, shown) }
+  }
+}
+
+proof fn is_counted(course: Course, lap: Lap, memory: Memory, video: Video, shown: Frame) {
+  require course.stride.abs() == lap.stride and lap.shows(shown)
+  require course.next == lap.start(course.stride > 0) and course.is_loaded_in(memory, video)
+  require not lap.lowest <= course.next + course.loaded * course.stride <= lap.highest
+  claim memory.has_all_for(shown)
+
+  spec index = (shown - course.next).abs() / lap.stride
+  prove shown == course.next + index * course.stride
+  prove 0 <= index < course.loaded
+  prove memory.has_all_for(course.next + index * course.stride)
+}

@@ -29,6 +29,17 @@ pub proof fn has_room_when_cleared(memory: Memory, video: Video, shown: Frame, a
   prove memory.used == memory.slots.keys().sum(frame => video.bytes_in(frame))
 }
 
+// A memory that's large enough for `all`, and holds no others, has room for another of them.
+pub proof fn has_room_among(memory: Memory, video: Video, all: [Frame], frame: Frame) {
+  require memory.is_of(video) and all.sum(one => video.bytes_in(one)) <= memory.capacity
+  require every held in memory.slots.keys() { all.has(held) }
+  require video.has(frame) and all.has(frame) and not memory.slots.has(frame)
+  claim memory.has_room_for(video.size_of(frame))
+
+  sum_of_some(memory.slots.keys() + [frame], all, video)
+  prove memory.used == memory.slots.keys().sum(held => video.bytes_in(held))
+}
+
 // Some of the frames, each taken once, are no larger than all of them.
 proof fn sum_of_some(few: [Frame], all: [Frame], video: Video) {
   require every frame in few { all.has(frame) }

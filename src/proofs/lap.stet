@@ -1,0 +1,54 @@
+// Lemmas about the size of a lap.
+part of lap
+
+// Frames that the lap doesn't need add nothing to what's missing.
+proof fn skips_nothing(lap: Lap, video: Video, memory: Memory, from: Int, to: Int) {
+  require 0 <= from <= to
+  require every frame in from..to { not (video.has(frame) and lap.needs(frame)) }
+  claim range_list(0, to).sum(frame => lap.missing_of(video, memory, frame))
+    == range_list(0, from).sum(frame => lap.missing_of(video, memory, frame))
+}
+
+// A count that stops at `from` is at most the whole, and is all of it if nothing later is needed.
+proof fn rest_is_missing(lap: Lap, video: Video, memory: Memory, from: Int) {
+  require 0 <= from and memory.is_of(video)
+
+  spec counted = range_list(0, from).sum(frame => lap.missing_of(video, memory, frame))
+  claim counted <= lap.size_missing(video, memory)
+  claim if from >= lap.highest + anchor_interval or from >= video.frame_count() {
+    counted == lap.size_missing(video, memory)
+  }
+
+  if from >= video.frame_count() {
+    skips_nothing(lap, video, memory, video.frame_count(), from)
+  } else if from >= lap.highest + anchor_interval {
+    skips_nothing(lap, video, memory, from, video.frame_count())
+  } else {
+    prove every frame in 0..video.frame_count() { lap.missing_of(video, memory, frame) >= 0 }
+  }
+}
+
+// If a lap fits, then a memory that holds only what the lap needs has room for any more of that.
+pub proof fn has_room_for_lap(lap: Lap, memory: Memory, video: Video, frame: Frame) {
+  require memory.is_of(video) and lap.size_in(video) <= memory.capacity
+  require every held in memory.slots.keys() { lap.needs(held) }
+  require video.has(frame) and lap.needs(frame) and not memory.slots.has(frame)
+  claim memory.has_room_for(video.size_of(frame))
+
+  spec needed = needed_below(lap, video, video.frame_count())
+  has_room_among(memory, video, needed, frame)
+}
+
+spec fn needed_below(lap: Lap, video: Video, end: Int) -> List<Frame> {
+  decreases end
+  claim every frame: Frame {
+    result.has(frame) == (frame < end and video.has(frame) and lap.needs(frame))
+  }
+
+  claim result.sum(frame => video.bytes_in(frame))
+    == range_list(0, end).sum(frame => lap.size_needed(video, frame))
+
+  if end <= 0 { return [] }
+  earlier = needed_below(lap, video, end - 1)
+  if video.has(end - 1) and lap.needs(end - 1) { earlier + [Frame(end - 1)] } else { earlier }
+}
