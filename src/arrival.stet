@@ -18,12 +18,18 @@ pub fn next_shown(
   claim never panics
   claim session.is_sound(video) and session.is_ready()
 
-  // A step's or a seek's frame always arrives.
+  // A step's, a seek's or a `shot`'s frame always arrives.
   claim if old session.awaited() is some(target) { result == target and session.position == target }
+
+  // So does a loop's next, since a loop never ends.
+  claim if old session.is_looping() {
+    result is not none and session.is_looping() and not session.is_still()
+  }
 
   loop {
     invariant session.is_sound(video) and not session.is_still()
     invariant session.awaited() == old session.awaited()
+    invariant session.is_looping() == old session.is_looping()
     decreases (session.messages_left(video), max(session.wakes_at().micros() - now.micros(), 0))
 
     match session.next(video, now) {
@@ -66,6 +72,44 @@ pub fn step_to_the_end(
     if session.awaited() is none { return shown }
     shown.push(
       next_shown(edit session, video, edit now, lateness) else panic("a step never ends a play")
+    )
+  }
+}
+
+// Sends `shot next` until it's refused, and returns the frames that were shown.
+pub fn visit_later_shots(
+  take session: Session,
+  video: Video,
+  take now: Duration,
+  lateness: Duration,
+) -> List<Frame> {
+  proved require session.is_sound(video) and session.is_ready() and lateness >= 0s
+  claim terminates
+  claim never panics
+
+  // It visits every later shot exactly once, in order, and no other.
+  spec start = old session.position
+  spec skipped = video.shots.size - result.size
+  claim skipped >= 0
+  claim every index, shot in video.shots { (shot.first > start) == (index >= skipped) }
+  claim every count, frame in result { frame == video.shots[skipped + count].first }
+
+  spec passed = video.shots.find_where(shot => shot.first > session.position) else video.shots.size
+  var shown = List<Frame>()
+  loop {
+    invariant session.is_sound(video) and session.is_ready()
+    invariant passed + shown.size <= video.shots.size
+    invariant every count, frame in shown { frame == video.shots[passed + count].first }
+    invariant every index, shot in video.shots {
+      (shot.first > session.position) == (index >= passed + shown.size)
+    }
+
+    decreases video.shots.size - shown.size
+
+    session.obey(video, :shot(:next), now)
+    if session.awaited() is none { return shown }
+    shown.push(
+      next_shown(edit session, video, edit now, lateness) else panic("a seek never ends a play")
     )
   }
 }

@@ -146,6 +146,11 @@ pub fn Session.awaited(self) -> Int? {
 // Whether the picture stays as it is until the next command.
 pub spec fn Session.is_still(self) -> Bool { @mode is :paused | :between_steps }
 
+// Whether the last command that was accepted was a `loop`.
+pub spec fn Session.is_looping(self) -> Bool {
+  @course.extent is :around(_) and @mode is :buffering(..) | :playing(..)
+}
+
 // A limit on how many messages can come before the next show.
 pub spec fn Session.messages_left(self, video: Video) -> Int {
   Int(@answer is not none) + @course.loads_left(@memory, video)
@@ -392,6 +397,10 @@ pub fn Session.next(edit self, video: Video, now: Duration) -> Next {
       not lap.needs(frame)
     }
   }
+
+  // It only stops for another command.
+  claim @is_looping() == old @is_looping()
+  claim if @is_looping() { result is not :send(:ended(_)) }
 
   // Every message fits in a packet.
   claim if result is :send(message) { layout.fields(message).fit() }
