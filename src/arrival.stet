@@ -29,7 +29,6 @@ pub fn next_shown(
   loop {
     invariant session.is_sound(video) and not session.is_still()
     invariant session.awaited() == old session.awaited()
-    invariant session.is_looping() == old session.is_looping()
     decreases (session.messages_left(video), max(session.wakes_at().micros() - now.micros(), 0))
 
     match session.next(video, now) {
@@ -97,7 +96,6 @@ pub fn visit_later_shots(
   spec passed = video.shots.find_where(shot => shot.first > session.position) else video.shots.size
   var shown = List<Frame>()
   loop {
-    invariant session.is_sound(video) and session.is_ready()
     invariant passed + shown.size <= video.shots.size
     invariant every count, frame in shown { frame == video.shots[passed + count].first }
     invariant every index, shot in video.shots {

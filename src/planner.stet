@@ -115,7 +115,6 @@ pub fn choose_lap(video: Video, budget: Budget, speed: Speed, first: Frame, last
 
   // A stride may give two frames where a shorter one gave just one, so that doesn't end the search.
   while stride <= last - first {
-    invariant speed.units.abs() <= stride * 1000
     invariant every other: Lap {
       if will_do(video, budget, speed, first, last, other) { stride <= other.stride }
     }

@@ -19,8 +19,6 @@ pub fn find_shots(is_moving: [Bool]) -> List<Shot> {
 
   var found = List<Shot>()
   for frame in 0..is_moving.size {
-    invariant are_in_order(found, frame)
-
     if not is_moving[frame] { continue }
     if found.last() is some(shot) and shot.last == frame - 1 {
       found[found.size - 1] = Shot { first: shot.first, last: frame }

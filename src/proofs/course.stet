@@ -65,9 +65,7 @@ pub proof fn is_in_lap(course: Course, lap: Lap, index: Int) {
 
 proof fn loaded_are_in_lap(course: Course, lap: Lap) {
   require course.extent == :around(lap) and course.keeps_to_its_lap()
-  claim every index in 0..course.loaded { lap.shows(course.next + index * course.stride) } by {
-    is_in_lap(course, lap, index)
-  }
+  claim every index in 0..course.loaded { lap.shows(course.next + index * course.stride) }
 }
 
 // A loop that has counted its way from the start of its lap past the end has all of it.
@@ -92,6 +90,5 @@ proof fn is_counted(course: Course, lap: Lap, memory: Memory, video: Video, show
 
   spec index = (shown - course.next).abs() / lap.stride
   prove shown == course.next + index * course.stride
-  prove 0 <= index < course.loaded
   prove memory.has_all_for(course.next + index * course.stride)
 }

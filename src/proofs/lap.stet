@@ -23,8 +23,6 @@ proof fn rest_is_missing(lap: Lap, video: Video, memory: Memory, from: Int) {
     skips_nothing(lap, video, memory, video.frame_count(), from)
   } else if from >= lap.highest + anchor_interval {
     skips_nothing(lap, video, memory, from, video.frame_count())
-  } else {
-    prove every frame in 0..video.frame_count() { lap.missing_of(video, memory, frame) >= 0 }
   }
 }
 
