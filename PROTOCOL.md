@@ -13,7 +13,7 @@ A player connects over TCP. It sends lines of text, and the server sends binary 
 | `play SPEED` | Play from the frame that was shown last. SPEED is a multiple of the normal speed, from 0.001 to 1000000 with up to three places, and negative to go backward. | `playing`, then shows, and then `ended` |
 | `play SPEED to FRAME` | A play for which the video ends at FRAME, inclusive, in its direction. Only the frames on the way decide its stride, and if there are none, `ended` follows at once. | `playing`, then shows, and then `ended` |
 | `loop SPEED FIRST LAST` | Load the stretch from FIRST to LAST, inclusive, and then repeat it from memory. See Loops. | `looping`, then the loading, and then shows without end |
-| `loop SPEED` | The same, for the latest shot that begins at or before the frame that was shown last. | as above |
+| `loop SPEED` | The same, for the latest shot that begins at or before the frame that was shown last. If there's none, it's refused with reason 6. | `looping`, then the loading, and then shows without end |
 | `pause` | Stop showing and loading. | `paused` |
 
 RATE, MEMORY, FRAME, FIRST, LAST and N are decimal digits, with no sign, and may be of any size. RATE is at least 1.
