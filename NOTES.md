@@ -1,19 +1,23 @@
 # Notes
 
 ## Open questions about the spec
-None.
+- What should a lower `rate` do to a play or a loop that it can't carry? The ticket says that it carries on at its speed, and rule 5 that its frames come on time. So its stride widens, and the answer gives the new one.
+- Is one pause better than a much wider stride? We chose so: a play that can't keep its schedule may buffer once more, rather than get fewer frames than a new `play` would.
+- What if the link can't carry even the shows of any two of a loop's frames, as at `rate 1`? The loop can't be on time, so rule 5 outranks the ticket: it stops, and the answer's stride is 0.
 
 ## Rules that must always hold
 1. I'm never told to show a frame until it, and everything it depends on, has arrived.
 2. I'm never told to keep more than the memory I stated.
 3. Each step shows the very next frame in my direction, once, however long it has to wait.
-4. However many lines are refused, I'm never sent data faster than the link rate I stated.
+4. However many lines are refused, I'm never sent data faster than the link rate I last stated.
 5. While playing, the frames I see are evenly spaced, and come on time for the speed I chose.
 6. If a piece is damaged, I can tell.
 7. Once I've opened the video, no line of up to 256 bytes ends my session, and each gets exactly one answer, in order.
 8. A refused line never changes which frames I'm shown.
 9. Once a loop has shown its first frame, I'm sent no keep, piece or drop until another command is accepted, and every lap shows the same frames.
 10. Repeating `shot next` visits every later shot exactly once, in order.
+11. From the answer to `rate` on, I'm never sent data faster than my new rate, however often I change it.
+12. Changing my rate never loses my place, and no byte that I hold is sent again.
 
 ## Other rules
 - After an accepted `open`, a line of up to 256 bytes that isn't a command is refused with reason 5, in its turn, like a seek to no such frame. A bad first line, or any longer line, is refused with reason 1, which always closes the connection.
@@ -26,11 +30,14 @@ None.
 - After a step, up to 48 more frames in that direction are loaded, but not shown.
 - No frame is shown within 1/24 s of a step's, a seek's or a `shot`'s, so quick steps are each seen.
 - A play's stride is the shortest that divides 48 or is a multiple of it, gives at most 24 shows a second, and is never late in a rehearsal from an empty memory. The rehearsal allows about 4% of the link for drops.
-- One play keeps one stride, so the busiest shot on the way decides it, and a fast play may end short of the last frame, or of the FRAME in `play SPEED to FRAME`. Nothing beyond that FRAME is loaded, unless a frame on the way depends on it.
+- One play keeps one stride, unless a lower `rate` widens it, so the busiest shot on the way decides it, and a fast play may end short of the last frame, or of the FRAME in `play SPEED to FRAME`. Nothing beyond that FRAME is loaded, unless a frame on the way depends on it.
 - A play may buffer for up to 3 s after its first frame is loaded.
+- At a lower rate, a play gets the shortest stride, no shorter than it had, that either keeps its schedule with the frames that the player holds, or would do for a new `play`. Only in the second case does it buffer again. Its next show is never sooner than it was due.
 - A shot is an unbroken run of frames in which the coins are moving, so a strike before they rest belongs to the same shot. One that the end of the video cuts off ends at the last frame.
 - A loop's stride is the shortest that divides 48 or is a multiple of it, gives at most 24 shows a second and at least two frames, and whose frames, with all that they depend on, come to no more than the memory, nor 30 times the rate. Frames that the player already holds count too.
 - A loop shows nothing until all that it needs has arrived. None of that is dropped, and no byte that the player holds is sent again, even of a frame that's only partly there.
+- At a lower rate, a loop keeps its frames, however long they then take to load. Only if the link can't carry its shows, which takes a rate below 264, is it thinned: to the shortest multiple of its stride that divides 48 or is a multiple of it, gives at least two frames, and leaves time for each show.
+- What was sent before a `rate` still takes its time at the old rate, so the answer may wait for one piece to cross.
 - `show` means now, and follows the frame's pieces on the same stream. It may wait for one piece to cross: about 20 ms, or 143 bytes on a very thin link. So it may come that much closer to the next.
 - Plays aren't rationed, since the server is for one club. Many at once delay the answer to another member's `play`, but not the plays that are under way.
 - A refusal that closes the connection is sent at once, without waiting for the link.
