@@ -15,10 +15,11 @@ A player connects over TCP. It sends lines of text, and the server sends binary 
 | `loop SPEED FIRST LAST` | Load the stretch from FIRST to LAST, inclusive, and then repeat it from memory. See Loops. | `looping`, then the loading, and then shows without end |
 | `loop SPEED` | The same, for the latest shot that begins at or before the frame that was shown last. If there's none, it's refused with reason 6. | `looping`, then the loading, and then shows without end |
 | `pause` | Stop showing and loading. | `paused` |
+| `rate RATE` | State another rate, as in `open`. See Changing the rate. | `rate` |
 
 RATE, MEMORY, FRAME, FIRST, LAST and N are decimal digits, with no sign, and may be of any size. RATE is at least 1.
 
-Lines are taken in order, and each gets one answer, which may be `refused`. A command that goes to a frame holds back the lines behind it until that frame is shown. A play or a loop holds back none, even while it loads. Any accepted command replaces it, going on from the frame that was shown last, and a refused line leaves it going. A player that closes its sending side has left.
+Lines are taken in order, and each gets one answer, which may be `refused`. A command that goes to a frame holds back the lines behind it until that frame is shown. A play or a loop holds back none, even while it loads. Any accepted command but `rate` replaces it, going on from the frame that was shown last, and a refused line leaves it going. A player that closes its sending side has left.
 
 ## Loops
 A loop's frames are the multiples of its stride from FIRST to LAST. The stride is the shortest that:
@@ -26,7 +27,12 @@ A loop's frames are the multiples of its stride from FIRST to LAST. The stride i
 - gives at least two frames;
 - has frames that, with all that they depend on, add up to no more than the session's memory, nor 30 times its rate. Frames that the player already holds count too.
 
-Bytes that the player holds aren't sent again, and nothing that the loop needs is dropped. Once all has arrived, the frames are shown upward from the lowest, or for a negative SPEED downward from the highest, timed as in a play. Starting over takes one interval like any other. From the first show on, there's no `keep`, `piece` or `drop` until another command is accepted, and there's no `ended`.
+Bytes that the player holds aren't sent again, and nothing that the loop needs is dropped. Once all has arrived, the frames are shown upward from the lowest, or for a negative SPEED downward from the highest, timed as in a play. Starting over takes one interval like any other. From the first show on, there's no `keep`, `piece` or `drop` until a command replaces the loop, and there's no `ended`.
+
+## Changing the rate
+The new rate applies to the answer and to all that follows it, and later plays and loops are chosen as if it had been stated in `open`. The position, the memory and the frames held stay as they are, and a still picture stays still.
+
+A play or a loop carries on, even if it's still loading, at its speed, in its direction and to its end. A higher rate doesn't bring its frames any closer together: for that, ask for it again.
 
 ## Packets
 A packet is a letter for its kind (1 byte), the length of its body (2 bytes), the body, and the CRC-32 of all three (4 bytes, as in gzip). Numbers are big-endian, and each in a body takes 4 bytes.
@@ -40,6 +46,7 @@ A packet is a letter for its kind (1 byte), the length of its body (2 bytes), th
 | `Y` | playing | stride | The multiples of `stride` will be shown, one every stride / (24 × SPEED) seconds. |
 | `L` | looping | stride, lowest frame, highest frame, bytes | These are the loop's frames, and this many bytes of frames are still to be sent before it begins. |
 | `Z` | paused | frame | Nothing is shown after this frame. |
+| `T` | rate | rate, stride | The server now uses this rate: what was stated, up to 4,000,000. The play or the loop that's under way goes on with this stride, which is 0 if there's none. |
 | `E` | ended | frame | The play has run out of video, or has no more to show up to its FRAME, and is paused at this frame. |
 | `K` | keep | frame, size, up to two references | Set aside `size` bytes for this frame, which is built from the frames that its references name. |
 | `P` | piece | frame, offset, and then bytes | The next bytes of a kept frame. Pieces of different frames may alternate. |
@@ -52,6 +59,6 @@ A packet is a letter for its kind (1 byte), the length of its body (2 bytes), th
 | 2 | The server is full. | closes |
 | 3 | MEMORY is too small to show every frame. The limit is the least that will do. | closes |
 | 4 | There is no such frame as FRAME, FIRST or LAST, or none to step to. This goes ahead of reason 7. The limit is the last frame. | stays as it was |
-| 5 | A line after the first isn't a command. That includes a blank line, a speed out of range, a second `open`, and bytes that aren't text. | stays as it was |
+| 5 | A line after the first isn't a command. That includes a blank line, a speed out of range, `rate 0`, a second `open`, and bytes that aren't text. | stays as it was |
 | 6 | There is no such shot. The limit is the count of shots. | stays as it was |
 | 7 | No stride will do for the loop, as when FIRST isn't below LAST. | stays as it was |

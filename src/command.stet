@@ -4,6 +4,9 @@ import ./shots { ShotName }
 
 pub const max_line_size = 256
 
+// Bytes a second, which may be more than the server will use.
+pub type StatedRate = Int where it >= 1
+
 // A player's first line, which states its link rate in bytes a second, and its memory in bytes.
 pub data Open { rate: Int, memory: Int } where rate >= 1
 
@@ -20,6 +23,7 @@ pub type Command =
   | loop_frames(Speed, first: Int, last: Int)
   | loop_shot(Speed)
   | pause
+  | rate(StatedRate)
 
 // Whether `line` is `open RATE MEMORY`, with these numbers.
 pub spec fn states(line: [u8], rate: Int, memory: Int) -> Bool {
@@ -56,6 +60,7 @@ pub spec fn spells(line: [u8], given: Command) -> Bool {
     }
     :loop_shot(speed) => words is [word, number] and word == "loop" and is_speed(number, speed)
     :pause => words is [word] and word == "pause"
+    :rate(rate) => words is [word, number] and word == "rate" and is_number(number, rate)
   }
 }
 
@@ -105,6 +110,7 @@ pub fn parse(line: [u8]) -> Command? {
     )
     ["loop", speed] => :loop_shot(try parse_speed(speed))
     ["pause"] => :pause
+    ["rate", rate] => :rate(try StatedRate.of(try rate.parse_size_clamped()))
     else => none
   }
 }
@@ -131,3 +137,6 @@ expect parse("loop -0.5 60 50") == :loop_frames(-0.5, 60, 50)
 
 expect parse(each("loop", "loop 0", "loop 0 1 9", "loop 1 5", "loop 1 -1 5", "loop 1 5 9 12"))
   is none
+
+expect parse("rate 8000") == :rate(8000)
+expect parse(each("rate", "rate 0", "rate -5", "rate +5", "rate 1.5", "rate 8000 300000")) is none

@@ -27,6 +27,7 @@ pub spec data Expectation {
   unanswered: Request? = :open,
   promise: Promise = :nothing,
   last_shown: Int = 0,
+  rate: Int = 0,  // from `opened`, or the latest `rate`
 }
 
 // Whether every line so far has been answered, and has shown any frame that it goes to.
@@ -72,7 +73,18 @@ pub spec fn Expectation.is_answer_to(self, request: Request, answer: Answer) -> 
     }
     :command(:loop_shot(_)) => @loops_shot(answer)
     :command(:pause) => answer is :paused(frame) and frame == @last_shown
+    :command(:rate(stated)) =>
+      answer is :rate(rate, stride) and rate == min(stated, 4_000_000) and stride == @stride()
     :mistyped => answer is :refused(:mistyped, 0)
+  }
+}
+
+// The stride of the play or the loop that's under way, or 0 if there's none.
+spec fn Expectation.stride(self) -> Int {
+  match @promise {
+    :nothing | :frame(_) => 0
+    :multiples(stride, _, _) => stride
+    :laps(laps) => laps.stride
   }
 }
 
@@ -169,7 +181,10 @@ spec fn Expectation.is_past_end(self, frame: Int) -> Bool {
 
 pub spec fn Expectation.after(self, message: Message) -> Expectation {
   match message {
-    :answer(answer) => Expectation { ..self, unanswered: none, promise: @promise_after(answer) }
+    :answer(answer) => {
+      rate = if answer is :opened(_, given, _) | :rate(given, _) { given } else { @rate }
+      Expectation { ..self, unanswered: none, promise: @promise_after(answer), rate }
+    }
     :show(frame) => {
       promise: Promise = match @promise {
         :nothing | :frame(_) => :nothing
@@ -199,6 +214,6 @@ pub spec fn Expectation.promise_after(self, answer: Answer) -> Promise {
       :laps(Laps { stride, lowest, highest, is_forward })
     }
     :paused(_) => :nothing
-    :refused(..) => @promise
+    :rate(..) | :refused(..) => @promise
   }
 }

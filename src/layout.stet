@@ -27,6 +27,7 @@ pub spec fn fields(message: Message) -> Fields {
       numbers: [stride, lowest, highest, bytes],
     }
     :answer(:paused(frame)) => Fields { kind: 'Z', numbers: [frame] }
+    :answer(:rate(rate, stride)) => Fields { kind: 'T', numbers: [rate, stride] }
     :ended(frame) => Fields { kind: 'E', numbers: [frame] }
     :keep(frame, size) => Fields {
       kind: 'K',

@@ -14,6 +14,13 @@ pub type Link {
 
 pub fn Link.new(rate: Rate) -> Link { Link { rate } }
 
+// What's been sent still takes its time at the old rate, so a change never makes room for a burst.
+pub fn Link.at_rate(self, stated: Int) -> Link {
+  require stated >= 1
+
+  Link { ..self, rate: min(stated, max_rate) }
+}
+
 // Nothing can overtake a piece, so one should cross in about 20 ms. On a very thin link, pieces
 // that small would be mostly headers.
 pub fn Link.piece_size(self) -> Int { (@rate / 50).clamp(128, 1400 - piece_overhead) }

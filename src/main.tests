@@ -48,7 +48,7 @@ test "a player that opens the video is told its length" {
 
 test "a bad or overlong first line is refused, and closes the connection" {
   with_server(() => {
-    line = each("", "step back", "hello", "open 0 200000", "x".repeat(300))
+    line = each("", "step back", "rate 8000", "hello", "open 0 200000", "x".repeat(300))
     reply = write_bytes("ann", "{line}\n", 1s)
     expect reply.bytes() == Answer.refused(:bad_command, 0).encode()
     expect reply.is_closed()
@@ -284,9 +284,8 @@ fn laps(start: Int, finish: Int, stride: Int, count: Int) -> List<Event> {
 
 // Watches for 20 s, and expects nothing but shows, which take 11 bytes each.
 fn Viewer.watch_from_memory(edit self, per_second: Int) -> List<Event> {
-  (start, received) = (checkpoint().at, @player.bytes_received)
-  shows = @say("", 20s)
-  expect (shows.size - (checkpoint().at - start) * per_second / 1000).abs() <= 1
+  received = @player.bytes_received
+  shows = @watch(per_second)
   expect @player.bytes_received - received == 11 * shows.size
   shows
 }
@@ -360,6 +359,106 @@ test "a loop of the whole match keeps the frame that the player holds" {
     expect ann.say("loop 1 0 4320\n", 30s)
       == [:looping(288, 0, 4320, 248_692), :shown(0), :shown(288), :shown(576)]
     expect ann.player.frame_bytes_received - before == 248_692
+  })
+}
+
+test "a change of rate takes its turn, and the member keeps their place" {
+  with_three_minutes(() => {
+    var ann = Viewer.studying(40_000)
+    expect ann.say("seek 100\nrate 8000\nstep back\n", 5s)
+      == [:seeking(100), :shown(100), :rate(8000, 0), :seeking(99), :shown(99)]
+  })
+}
+
+test "a new rate is written and capped as in `open`" {
+  with_three_minutes(() => {
+    var ann = Viewer.studying(40_000)
+    expect ann.say("rate 99999999999999999999999\n", 1s) == [:rate(4_000_000, 0)]
+    for line in ["rate", "rate 0", "rate -5", "rate 1.5", "rate 8000 300000"] {
+      expect ann.say("{line}\n", 1s) == [:refused(5, 0)]
+    }
+
+    expect ann.say("pause\n", 1s) == [:paused(0)]
+  })
+}
+
+test "a lower rate paces what follows, and decides a later play's stride" {
+  with_three_minutes(() => {
+    var ann = Viewer.studying(1_000_000)
+    expect ann.say("rate 20000\n", 1s) == [:rate(20_000, 0)]
+    before = ann.player.frame_bytes_received
+    expect ann.say("shot 3\n", 2900ms) == [:shot(3, 14, 861, 938)]
+    expect ann.say("", 1s) == [:shown(861)] and ann.player.frame_bytes_received - before == 59_814
+    expect ann.say("shot 4\nplay 1\n", 5s)[..3]
+      == [:shot(4, 14, 1041, 1089), :shown(1041), :playing(12)]
+  })
+}
+
+// Returns the shows, and expects `answer` to be the only other event.
+fn shows_around(answer: Event, events: [Event]) -> List<Event> {
+  expect events.filter(event => event is not :shown(_)) == [answer]
+  events.filter(event => event is :shown(_))
+}
+
+// Watches for 20 s, and expects this many shows a second.
+fn Viewer.watch(edit self, per_second: Int) -> List<Event> {
+  start = checkpoint().at
+  shows = @say("", 20s)
+  expect (shows.size - (checkpoint().at - start) * per_second / 1000).abs() <= 1
+  shows
+}
+
+test "a higher rate leaves a play's stride alone, until the play is asked for again" {
+  with_three_minutes(() => {
+    var ann = Viewer.studying(20_000)
+    _ = ann.say("shot 4\n", 10s)
+    var shows = shows_around(:playing(12), ann.say("play 1\n", each(100ms, 5s)))
+    shows += shows_around(:rate(1_000_000, 12), ann.say("rate 1000000\n", 1s))
+    shows += ann.watch(per_second: 2)
+    expect shows == shows_of(List.filled_by(shows.size, i => 1044 + 12 * i))
+    expect ann.say("play 1\n", 100ms).has(:playing(1))
+  })
+}
+
+test "a play goes on to its end at a lower rate that can carry it" {
+  with_three_minutes(() => {
+    var ann = Viewer.studying(1_000_000)
+    _ = ann.say("seek 100\n", 1s)
+    start = checkpoint().at
+    var shows = shows_around(:playing(1), ann.say("play -1 to 40\n", 280ms))
+    expect shows.last() == :shown(90)
+    shows += shows_around(:rate(500_000, 1), ann.say("rate 500000\n", 1s))
+    expect (shows.size - (checkpoint().at - start) * 24 / 1000).abs() <= 1
+    expect shows + ann.say("", 1200ms)
+      == shows_of(List.filled_by(60, i => 99 - i)) + [Event.ended(40)]
+    expect ann.say("rate 40000\n", 1m) == [:rate(40_000, 0)]
+  })
+}
+
+test "a higher rate finishes a loop's loading sooner, with the same frames" {
+  with_three_minutes(() => {
+    var ann = Viewer.studying(4000)
+    before = ann.player.frame_bytes_received
+    events = ann.say("loop 1 861 938\nrate 1000000\n", 2s)
+    expect events[..3] == [:looping(4, 864, 936, 104_088), :rate(1_000_000, 4), :shown(864)]
+    shows = events[2..] + ann.watch_from_memory(per_second: 6)
+    expect shows == laps(864, 936, 4, shows.size)
+    expect ann.player.frame_bytes_received - before == 104_088
+    expect ann.say("loop 1 861 938\n", 1s).has(:looping(1, 861, 938, 82_827))
+  })
+}
+
+test "a loop goes on from memory at a rate that couldn't have loaded it" {
+  with_three_minutes(() => {
+    var ann = Viewer.studying(40_000)
+    _ = ann.say("shot 3\n", 3s)
+    var shows = shows_around(:looping(1, 861, 938, 127_101), ann.say("loop 1\n", 5s))
+    before = ann.player.bytes_received
+    following = shows_around(:rate(4000, 1), ann.say("rate 4000\n", 1s))
+    expect ann.player.bytes_received - before == 15 + 11 * following.size
+    shows += following + ann.watch_from_memory(per_second: 24)
+    expect shows == laps(861, 938, 1, shows.size)
+    expect ann.say("loop 1 861 938\n", 1s).has(:looping(4, 864, 936, 0))
   })
 }
 

@@ -39,6 +39,7 @@ pub fn Rig.say(edit self, line: Str) {
     some(:loop_frames(speed, first, last)) => :loop_frames(speed, first, last)
     some(:loop_shot(speed)) => :loop_shot(speed)
     some(:pause) => :pause
+    some(:rate(stated)) => :rate(stated)
     some(:play(speed, some(end))) if not @video.has(end) => :play_to_nowhere(speed, end)
     some(:play(speed, end)) =>
       :play(planner.plan(@video, @session.budget(), @session.position, speed, end))
@@ -87,13 +88,15 @@ fn Rig.advance(edit self, end: Duration) -> Bool {
 
 fn Rig.deliver(edit self, packet: [u8]) {
   expect @now >= @crossed_at
-  @crossed_at = max(@crossed_at, @now - @catch_up) + (packet.size * 1_000_000).ceil_div(@rate) * 1us
   for event in @player.receive(packet) {
     @seen.push(Seen { at: @now, event })
+    if event is :rate(rate, _) { @rate = rate }
     if event is :shown(frame) {
       expect @player.bytes_of(frame) == @video.bytes_of(frame, 0, @video.size_of(frame))
     }
   }
+
+  @crossed_at = max(@crossed_at, @now - @catch_up) + (packet.size * 1_000_000).ceil_div(@rate) * 1us
 }
 
 pub fn Rig.events(self) -> List<Event> { @seen.map(seen => seen.event) }

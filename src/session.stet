@@ -1,6 +1,6 @@
 // What one player is sent, and when. It never waits or reads the clock: the connection passes in
 // the time since the session began.
-import ./command { Command, Direction }
+import ./command { Command, Direction, StatedRate }
 import ./course {
   Course, is_in_lap, loads_are_not_negative, progress_leaves_less, whole_lap_is_loaded,
 }
@@ -94,7 +94,7 @@ spec fn Session.keeps_its_word(self) -> Bool {
 }
 
 spec fn Session.is_set_for(self, told: Expectation) -> Bool {
-  match @mode {
+  told.rate == @link.rate and match @mode {
     :paused | :between_steps => told.promise is :nothing
     :seeking | :stepping => told.promise == :frame(@course.next)
       and 0 <= @course.next < told.frame_count
@@ -178,6 +178,7 @@ pub type Order =
   | loop_frames(Speed, first: Int, last: Int)
   | loop_shot(Speed)
   | pause
+  | rate(StatedRate)
   | mistyped
 
 // The command that this carries out, or none if the line wasn't one.
@@ -191,6 +192,7 @@ pub spec fn Order.command(self) -> Command? {
     :loop_frames(speed, first, last) => :loop_frames(speed, first, last)
     :loop_shot(speed) => :loop_shot(speed)
     :pause => :pause
+    :rate(stated) => :rate(stated)
     :mistyped => none
   }
 }
@@ -229,7 +231,8 @@ pub fn Session.obey(edit self, video: Video, order: Order, now: Duration) {
 
   claim identical(@memory, old @memory) and @position == old @position
   claim @shown_at == old @shown_at
-  claim @link.rate == old @link.rate and @link.free_at >= old @link.free_at
+  claim @link.rate == if order is :rate(stated) { min(stated, 4_000_000) } else { old @link.rate }
+  claim @link.free_at >= old @link.free_at
 
   // A step is to the very next frame, and is only refused at an end of the video.
   claim if order is :step(direction) {
@@ -271,7 +274,7 @@ pub fn Session.obey(edit self, video: Video, order: Order, now: Duration) {
     :mistyped | :play_to_nowhere(..) => true
     :seek(_) | :step(_) | :shot(_) => @awaited() is none
     :loop_frames(..) | :loop_shot(_) => @answer is not some(:looping(..))
-    :play(_) | :pause => false
+    :play(_) | :pause | :rate(_) => false
   }
 
   claim if @answer is some(:refused(..)) { @course == old @course and @mode == old @mode }
@@ -297,6 +300,7 @@ pub fn Session.obey(edit self, video: Video, order: Order, now: Duration) {
       @mode = :paused
       @answer = :paused(@position)
     }
+    :rate(stated) => @change_rate(stated)
     :mistyped => @answer = :refused(:mistyped, 0)
   }
 }
@@ -359,6 +363,12 @@ fn Session.start_loop(edit self, video: Video, speed: Speed, first: Int, last: I
   @mode = :buffering(Int.max_value(), planner.interval_for(lap.stride, speed))
   bytes = lap.bytes_to_send(video, @memory, @memory.capacity)
   @answer = :looping(lap.stride, lap.lowest, lap.highest, bytes)
+}
+
+fn Session.change_rate(edit self, stated: StatedRate) {
+  @link = @link.at_rate(stated)
+  stride = if @mode is :buffering(..) | :playing(..) { @course.stride.abs() } else { 0 }
+  @answer = :rate(@link.rate, stride)
 }
 
 // Returns the next message if it's due, and from then on counts it as sent. Its claims spell out

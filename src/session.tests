@@ -504,3 +504,33 @@ test "a stall puts a loop's schedule back, and no frame is skipped or rushed" {
   rig.run_for(1s)
   expect rig.events() == List.filled_by(25, i => Event.shown((position + 1 + i) % 10))
 }
+
+test "a change of rate costs its answer, and leaves a still picture and the memory alone" {
+  var rig = Rig(minute, 100_000, plenty)
+  rig.say("seek 1007")
+  rig.say(each("pause", "step back", "play 1 to 1010"))
+  rig.finish()
+  (position, before) = (rig.session.position, rig.player.bytes_received)
+  rate = each(1, 100_000, 4_000_000)
+  rig.say("rate {rate}")
+  rig.finish()
+  expect rig.events() == [:rate(rate, 0)] and rig.session.position == position
+  rig.say("seek {position}")
+  expect rig.player.bytes_received - before == 15 + 22  // this answer, the seek's and the show
+}
+
+// The rig fails if the link is overrun, or if a byte that the player holds is sent again.
+test "a loop loads each byte once, and keeps to each rate, however often that changes" (seed: Int) {
+  var rng = random.new(seed), rig = Rig(minute, 100_000, 186_915)
+  before = rig.player.frame_bytes_received
+  rig.say("loop 1 861 938")
+  for _ in 0..rng.below(300) {
+    rate = 264 + rng.below(1 << rng.between(1, 17))
+    rig.say("rate {rate}")
+    expect rig.events() == [:rate(rate, 1)]
+    if rng.chance(0.5) { rig.run_for(rng.below(100) * 1ms) }
+  }
+
+  rig.run_until_shown()
+  expect rig.player.frame_bytes_received - before == 186_915
+}

@@ -49,7 +49,8 @@ pub fn handle_connection(edit connection: Connection, video: Video) fails EndRea
   claim if Session.new called { refuse never called and fails }
   claim before Connection.read_line(_, max_bytes) { max_bytes == 256 }
 
-  // There's one session, which keeps to the rate and the memory in the connection's first line.
+  // There's one session, which keeps to the memory in the connection's first line, and to the rate
+  // that was stated last.
   claim Session.new.calls.size <= 1 and command.parse_open.calls.size <= 1
   claim before command.parse_open(first) {
     Connection.read_line.calls.size == 1 and Connection.read_line returned first
@@ -58,7 +59,7 @@ pub fn handle_connection(edit connection: Connection, video: Video) fails EndRea
   claim before send_due(_, session, _, _) {
     any command.parse_open(first) returned some(stated) {
       command.states(first, stated.rate, stated.memory)
-        and session.link.rate <= stated.rate
+        and session.link.rate <= latest_rate(stated.rate)
         and session.memory.capacity <= stated.memory
     }
   }
@@ -90,7 +91,8 @@ pub fn handle_connection(edit connection: Connection, video: Video) fails EndRea
   start = Clock.monotonic()
   loop {
     invariant playback.is_sound(video)
-    invariant playback.link.rate <= open.rate and playback.memory.capacity <= open.memory
+    invariant playback.link.rate <= latest_rate(open.rate)
+    invariant playback.memory.capacity <= open.memory
     invariant Session.obey.calls.size == lines_read()
 
     wake_at = send_due(edit connection, edit playback, video, Clock.monotonic() - start)
@@ -108,6 +110,15 @@ pub fn handle_connection(edit connection: Connection, video: Video) fails EndRea
 }
 
 spec fn lines_read() -> Int { next_line.calls.count(call => call.result is some(some(_))) }
+
+// The rate in the latest `rate` line, or else `at_open`.
+spec fn latest_rate(at_open: Int) -> Int {
+  command.parse.calls.filter_map(call => rate_in(call.result)).last() else at_open
+}
+
+spec fn rate_in(parsed: Command??) -> Int? {
+  if parsed is some(some(:rate(stated))) { Int(stated) } else { none }
+}
 
 // Planning looks at the rest of the video, so it's done on another thread, where it can't make
 // other players' frames late.
@@ -134,6 +145,7 @@ fn prepare(parsed: Command?, playback: Session, video: Video) -> Order fails End
     :loop_frames(speed, first, last) => :loop_frames(speed, first, last)
     :loop_shot(speed) => :loop_shot(speed)
     :pause => :pause
+    :rate(stated) => :rate(stated)
     :play(speed, some(end)) if not video.has(end) => :play_to_nowhere(speed, end)
     :play(speed, end) => {
       budget = playback.budget()

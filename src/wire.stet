@@ -21,6 +21,7 @@ pub type Answer =
   | playing(stride: Int)
   | looping(stride: Int, lowest: Frame, highest: Frame, bytes_to_send: Int)
   | paused(frame: Frame)
+  | rate(rate: Int, stride: Int)
 
 pub type Message =
   | answer(Answer)
@@ -72,6 +73,7 @@ pub fn Answer.encode(self) -> List<u8> {
     :playing(stride) => packet('Y', [stride])
     :looping(stride, lowest, highest, bytes) => packet('L', [stride, lowest, highest, bytes])
     :paused(frame) => packet('Z', [frame])
+    :rate(rate, stride) => packet('T', [rate, stride])
   }
 }
 

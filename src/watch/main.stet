@@ -64,6 +64,8 @@ fn describe(event: Event, rate: Int) -> Text {
     }
     :shown(frame) => "  frame {frame}"
     :paused(frame) => "paused at frame {frame}"
+    :rate(now, 0) => "rate is now {now} bytes a second"
+    :rate(now, stride) => "rate is now {now} bytes a second, going on with 1 frame in {stride}"
     :ended(frame) => "ended at frame {frame}"
     :refused(1 | 5, _) => "that's not a command"
     :refused(2, _) => "the server is full"

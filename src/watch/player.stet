@@ -11,6 +11,7 @@ pub type Event =
   | playing(stride: Int)
   | looping(stride: Int, lowest: Int, highest: Int, bytes_to_send: Int)
   | paused(frame: Int)
+  | rate(rate: Int, stride: Int)
   | shown(frame: Int)
   | ended(frame: Int)
 
@@ -71,6 +72,7 @@ fn Player.obey(edit self, kind: u8, body: [u8]) -> Event? fails Violation {
     ('Y', [stride]) => return :playing(stride)
     ('L', [stride, lowest, highest, bytes]) => return :looping(stride, lowest, highest, bytes)
     ('Z', [frame]) => return :paused(frame)
+    ('T', [rate, stride]) => return :rate(rate, stride)
     ('E', [frame]) => return :ended(frame)
     ('K', [frame, size, ..]) => @keep(frame, Kept { size, references: numbers[2..] })
     ('P', [frame, offset]) => @add_piece(frame, offset, body[8..])
