@@ -48,6 +48,16 @@ grep -q "that stretch is too short or too large to loop" loop.txt
 grep -q "looping 1 frame in 6 from 864 to 936, about 0.9 s to load" loop.txt
 grep -q "ended at frame 456" loop.txt
 
+# A loop's loading time is worked out from the rate that was stated last.
+{
+  printf 'rate 50000\nloop 6 861 938\nrate 9999999\n'
+  wait_for rate.txt "  frame 936"
+} | "$BIN/watch" --server "127.0.0.1:$PORT" --rate 100000 > rate.txt
+
+grep -q "rate is now 50000 bytes a second  " rate.txt
+grep -q "looping 1 frame in 6 from 864 to 936, about 2.2 s to load" rate.txt
+grep -q "rate is now 4000000 bytes a second, going on with 1 frame in 6" rate.txt
+
 # A folder can't be read, so none of the commands are sent.
 status=0
 "$BIN/watch" --server "127.0.0.1:$PORT" < . > /dev/null 2> error.txt || status=$?

@@ -36,7 +36,7 @@ fn send_commands(socket: net.Conn) {
 }
 
 fn watch(socket: net.Conn, memory: Int) {
-  var viewer = Player(memory)
+  var viewer = Player(memory), new_rate: Int? = none
   start = Clock.monotonic()
   loop {
     bytes = socket.next() catch e {
@@ -45,9 +45,11 @@ fn watch(socket: net.Conn, memory: Int) {
     }
 
     for event in viewer.receive(bytes else fail ServerHungUp {}) {
+      if event is :rate(rate, _) { new_rate = rate }
+      said = describe(event, new_rate else viewer.opening_rate)
       seconds = (Clock.monotonic() - start).float_seconds().to_fixed(2)
       totals = "{viewer.bytes_received} bytes received, {viewer.used} in memory"
-      Console.print("{seconds.pad_start(7)}s  {describe(event, viewer.rate).pad_end(32)}  {totals}")
+      Console.print("{seconds.pad_start(7)}s  {said.pad_end(32)}  {totals}")
     }
   }
 }

@@ -28,7 +28,7 @@ type Kept { size: Int, references: List<Int>, bytes: List<u8> = [] }
 
 pub type Player {
   memory: Int,
-  pub readonly rate: Int = 0,  // what the server will use, once the video is open
+  pub readonly opening_rate: Int = 0,  // what the server uses until a `rate` answer
   pub readonly used: Int = 0,
   pub readonly bytes_received: Int = 0,
   pub readonly frame_bytes_received: Int = 0,  // just those in pieces, without their headers
@@ -63,7 +63,7 @@ fn Player.obey(edit self, kind: u8, body: [u8]) -> Event? fails Violation {
     List.filled_by(number_count, i => Int(body.be32(4 * i) else fail Violation.unknown_packet))
   match (kind, numbers[..]) {
     ('O', [frame_count, _, rate, _]) => {
-      @rate = rate
+      @opening_rate = rate
       return :opened(frame_count)
     }
     ('G', [frame]) => return :seeking(frame)
