@@ -4,6 +4,7 @@ import ./course { Course, Extent, max_stride }
 import ./frames { Frame, frames_per_second, is_needed_by, key_interval, needs }
 import ./lap { Lap }
 import ./link { Link }
+import ./memory { Memory }
 import ./video { Video, min_frame_size }
 import ./wire { drop_size, max_keep_size, piece_overhead, show_size }
 
@@ -82,6 +83,51 @@ pub fn plan(
   }
 }
 
+// A play whose link has slowed. Its course's next frame is due in `time_left`, unless it has yet to
+// begin.
+pub data Progress { speed: Speed, position: Frame, course: Course, time_left: Duration? }
+
+// Plans the rest of a play, with the shortest stride that's no shorter than it had, and that either
+// keeps its schedule, with a head start of 0, or would do for a new play.
+pub fn replan(video: Video, budget: Budget, held: Memory, play: Progress) -> Plan {
+  require budget.memory >= video.min_memory
+  proved require play.course.extent is not :around(_)
+  claim result.speed == play.speed and result.starts_after(play.position) and result.keeps_speed()
+  claim result.course.extent == play.course.extent
+  claim result.course.stride.abs() >= play.course.stride.abs()
+
+  Progress { speed, position, .. } = play
+  var stride = play.course.stride.abs()
+  loop {
+    invariant play.course.stride.abs() <= stride <= max_stride
+
+    if fits_key_frames(stride) {
+      course = Course {
+        ..course_after(position, stride * speed.units.sign()),
+        extent: play.course.extent,
+      }
+
+      interval = interval_for(stride, speed)
+      time_left = play.time_left.map(time => time + delay(play.course, course.next, speed)) else 0s
+      if stays_on_time(video, budget, held, course, interval, time_left) {
+        return Plan { speed, course, interval, head_start: 0 }
+      }
+
+      if head_start_for(video, budget, course, interval) is some(head_start) {
+        return Plan { speed, course, interval, head_start }
+      }
+    }
+
+    stride += 1
+  }
+}
+
+// How much later than the course's next frame `frame` is due, if it's shown in that one's place. A
+// wider stride may have a multiple that comes before it, which isn't shown any sooner.
+pub fn delay(course: Course, frame: Int, speed: Speed) -> Duration {
+  interval_for(max((frame - course.next) * course.stride.sign(), 0), speed)
+}
+
 // Whether PROTOCOL.md lets a loop from `first` to `last` have the frames of `lap`.
 pub spec fn will_do(
   video: Video,
@@ -153,47 +199,95 @@ fn course_after(position: Frame, stride: Int) -> Course {
   Course { next: (position.floor_div(stride) + 1) * stride, stride }
 }
 
-// Rehearses the course from an empty memory, loading each frame as soon as there's room for it, as
-// a session does. Returns the least head start with which no show is late, or none if there's none.
+// Loads a course on paper, each frame as soon as there's room for it, as a session does.
 //
 // Times here leave out what the shows themselves take of the link, so show n is due at n * `slot`.
+type Rehearsal {
+  slot: Duration,
+  used: Int = 0,
+  shown: Int = 0,
+  work: Duration = 0s,             // the link's time for all that's been loaded
+  loaded_at: Duration = -forever,  // when it's done, if the link has had to wait for memory
+}
+
+fn Rehearsal.new(link: Link, interval: Duration) -> Rehearsal {
+  Rehearsal { slot: interval - link.time_for(show_size) }
+}
+
+// Loads what the course's frame at `index` needs, and the one before it didn't. Returns how long
+// before the first show the loading has to begin for that frame to be on time, or none if the
+// memory makes it late however soon that is.
+fn Rehearsal.load(
+  edit self,
+  video: Video,
+  budget: Budget,
+  held: Memory,
+  course: Course,
+  index: Int,
+) -> Duration? {
+  for frame in needs(course.frame_at(index)) {
+    if index > 0 and is_needed_by(frame, course.frame_at(index - 1)) { continue }
+    size = video.size_of(frame)
+    while @used + size > budget.memory {
+      @used -= freed_by_show(video, course, @shown)
+      @loaded_at = max(@loaded_at, @shown * @slot)
+      @shown += 1
+    }
+
+    // Once a frame is missing, any later one that the player holds may be dropped to make room.
+    missing = if @work == 0s { size - held.bytes_sent(frame) } else { size }
+    time = if missing == 0 { 0s } else { load_time(budget.link, missing) }
+    @used += size
+    @work += time
+    @loaded_at += time
+  }
+
+  if @loaded_at > index * @slot { none } else { @work - index * @slot }
+}
+
+// Rehearses the course from an empty memory. Returns the least head start with which no show is
+// late, or none if there's none.
 fn head_start_for(video: Video, budget: Budget, course: Course, interval: Duration) -> Int? {
   claim if not course.reaches(video, course.frame_at(1)) { result is not none }
 
   // One frame can't be unevenly spaced.
   if not course.reaches(video, course.frame_at(1)) { return 1 }
-  slot = interval - budget.link.time_for(show_size)
-  if slot < 0s { return none }
+  var rehearsal = Rehearsal(budget.link, interval), index = 0
+  if rehearsal.slot < 0s { return none }
 
-  var used = 0, shown = 0, index = 0
-  var work = 0s                     // the link's time for all that's been loaded
-  var lead = 0s                     // how much of that work has to come before the first show
-  var loaded_at = -forever          // when it's done, if the link has had to wait for memory
+  empty = Memory(0)
+  var lead = 0s                     // how much of the work has to come before the first show
   var buffering = List<Duration>()  // the work for each head start that's short enough
   while course.reaches(video, course.frame_at(index)) {
-    for frame in needs(course.frame_at(index)) {
-      if index > 0 and is_needed_by(frame, course.frame_at(index - 1)) { continue }
-      size = video.size_of(frame)
-      while used + size > budget.memory {
-        used -= freed_by_show(video, course, shown)
-        loaded_at = max(loaded_at, shown * slot)
-        shown += 1
-      }
-
-      time = load_time(budget.link, size)
-      used += size
-      work += time
-      loaded_at += time
-    }
-
-    max_lead = (buffering.first() else work) + max_buffering
-    if work <= max_lead { buffering.push(work) }
-    lead = max(lead, work - index * slot)
-    if loaded_at > index * slot or lead > max_lead { return none }
+    lead = max(lead, try rehearsal.load(video, budget, empty, course, index))
+    max_lead = (buffering.first() else rehearsal.work) + max_buffering
+    if rehearsal.work <= max_lead { buffering.push(rehearsal.work) }
+    if lead > max_lead { return none }
     index += 1
   }
 
   (try buffering.find_where(done => done >= lead)) + 1
+}
+
+// Rehearses the course from what the player holds. Returns whether no show is late, if the first is
+// due in `time_left`.
+fn stays_on_time(
+  video: Video,
+  budget: Budget,
+  held: Memory,
+  course: Course,
+  interval: Duration,
+  time_left: Duration,
+) -> Bool {
+  var rehearsal = Rehearsal(budget.link, interval), index = 0
+  while course.reaches(video, course.frame_at(index)) {
+    if index > 0 and rehearsal.slot < 0s { return false }
+    lead = rehearsal.load(video, budget, held, course, index) else return false
+    if rehearsal.work > 0s and lead > time_left { return false }
+    index += 1
+  }
+
+  true
 }
 
 // Returns the bytes that the course no longer needs once it has shown its frame at `index`.

@@ -74,6 +74,45 @@ test "there's a plan for the most extreme requests" {
   expect chosen.course.stride.sign() == speed.units.sign() and chosen.head_start >= 1
 }
 
+// A memory with all that the frames from 7201 to `last` need.
+fn holding(last: Frame) -> Memory {
+  var held = Memory(plenty)
+  for shown in 7201..=last {
+    for frame in needs(shown) {
+      if held.has_whole(frame) { continue }
+      held.record(:keep(frame, steady.size_of(frame)))
+      held.record(:piece(frame, 0, steady.bytes_of(frame, 0, steady.size_of(frame))))
+    }
+  }
+
+  held
+}
+
+// Returns the stride for the rest of a play from 7200 to `end`, and whether it has to buffer.
+fn replan_for(rate: Int, stride: Int, held_to: Frame, end: Frame, left: Duration?) -> (Int, Bool) {
+  course = Course { next: 7200 + stride, stride, extent: :up_to(end) }
+  play = Progress { speed: 1, position: 7200, course, time_left: left }
+  chosen = replan(steady, Budget { link: Link(rate), memory: plenty }, holding(held_to), play)
+  (chosen.course.stride, chosen.head_start > 0)
+}
+
+// A new play gets a stride of 1 at 34,000 bytes a second, 4 at 16,000, and 48 at 6,000.
+test replan_for {
+  34_000, 1, 7300, 14_400, 20ms => (1, false)
+  34_000, 1, 7200, 14_400, 20ms => (1, true)
+  34_000, 1, 7200, 14_400, none => (1, true)
+  34_000, 1, 7200, 14_400, 1s   => (1, false)
+  34_000, 12, 7300, 14_400, 0s  => (12, false)
+  16_000, 1, 7300, 14_400, 20ms => (4, false)
+  16_000, 1, 7200, 14_400, 20ms => (4, true)
+  6000, 1, 7300, 14_400, 20ms   => (48, false)
+  6000, 1, 7300, 7300, -5ms     => (1, false)
+  6000, 1, 7300, 7300, none     => (1, false)
+  265, 1, 7300, 7300, 20ms      => (1, false)
+  263, 1, 7300, 7300, 20ms      => (2, false)
+  1, 1, 7300, 7300, 20ms        => (96, false)
+}
+
 const three_minutes = video.make_up(3, 1)
 
 fn lap_for(rate: Int, memory: Int, speed: Speed, first: Frame, last: Frame) -> (Int, Int, Int)? {
