@@ -34,6 +34,8 @@ The new rate applies to the answer and to all that follows it, and later plays a
 
 A play or a loop carries on, even if it's still loading, at its speed, in its direction and to its end. A higher rate doesn't bring its frames any closer together: for that, ask for it again.
 
+If a play's frames can't all come on time at a lower rate, it goes on with the multiples of a wider stride, from the first beyond the frame that was shown last. It keeps its schedule if it can. But rather than go on with fewer frames than a new `play` would get, it buffers again, as a new play does. Its next show is never sooner than it was due.
+
 ## Packets
 A packet is a letter for its kind (1 byte), the length of its body (2 bytes), the body, and the CRC-32 of all three (4 bytes, as in gzip). Numbers are big-endian, and each in a body takes 4 bytes.
 

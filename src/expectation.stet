@@ -73,18 +73,20 @@ pub spec fn Expectation.is_answer_to(self, request: Request, answer: Answer) -> 
     }
     :command(:loop_shot(_)) => @loops_shot(answer)
     :command(:pause) => answer is :paused(frame) and frame == @last_shown
-    :command(:rate(stated)) =>
-      answer is :rate(rate, stride) and rate == min(stated, 4_000_000) and stride == @stride()
+    :command(:rate(stated)) => answer is :rate(rate, stride)
+      and rate == min(stated, 4_000_000)
+      and @may_go_on_with(stride, rate)
     :mistyped => answer is :refused(:mistyped, 0)
   }
 }
 
-// The stride of the play or the loop that's under way, or 0 if there's none.
-spec fn Expectation.stride(self) -> Int {
+// Whether what's under way may have `stride` at a new rate. Only a lower rate can change it, and
+// it's for the planner to judge whether it has to.
+spec fn Expectation.may_go_on_with(self, stride: Int, rate: Int) -> Bool {
   match @promise {
-    :nothing | :frame(_) => 0
-    :multiples(stride, _, _) => stride
-    :laps(laps) => laps.stride
+    :nothing | :frame(_) => stride == 0
+    :multiples(was, _, _) => stride == was or (rate < @rate and stride > was)
+    :laps(laps) => stride == laps.stride
   }
 }
 
@@ -214,6 +216,10 @@ pub spec fn Expectation.promise_after(self, answer: Answer) -> Promise {
       :laps(Laps { stride, lowest, highest, is_forward })
     }
     :paused(_) => :nothing
-    :rate(..) | :refused(..) => @promise
+    :rate(_, stride) => match @promise {
+      :multiples(_, is_forward, end) => :multiples(stride, is_forward, end)
+      :nothing | :frame(_) | :laps(_) => @promise
+    }
+    :refused(..) => @promise
   }
 }

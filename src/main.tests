@@ -435,6 +435,36 @@ test "a play goes on to its end at a lower rate that can carry it" {
   })
 }
 
+test "a play that a lower rate can't carry goes on at its speed, with a wider stride" {
+  with_three_minutes(() => {
+    var ann = Viewer.studying(1_000_000)
+    _ = ann.say("shot 4\n", 1s)
+    start = checkpoint().at
+    events = ann.say("play 1\n", 2s) + ann.say("rate 20000\n", 1s) + ann.watch(per_second: 3)
+
+    // A new play would get 12, but this one has 300,000 bytes in hand.
+    at = events.find(:rate(20_000, 8)) else panic("the stride wasn't widened")
+    expect events[..at] == [Event.playing(1)] + shows_of(List.filled_by(at - 1, i => 1042 + i))
+    first = (1041 + at).round_up(8)
+    following = List.filled_by(events.size - at - 1, i => first + 8 * i)
+    expect events[at + 1..] == shows_of(following)
+
+    // It hasn't lost any time, and a higher rate doesn't undo it.
+    reached = 1041 + (checkpoint().at - start) * 24 / 1000
+    expect following.last() is some(last) and (reached - last).abs() <= 8
+    expect ann.say("rate 1000000\n", 1s).has(:rate(1_000_000, 8))
+  })
+}
+
+test "a play that has yet to begin gets the stride of a new one at a lower rate" {
+  with_three_minutes(() => {
+    var ann = Viewer.studying(30_000)
+    _ = ann.say("shot 4\n", 5s)
+    events = ann.say("play 1\nrate 20000\n", 5s)
+    expect events[1..4] == [:rate(20_000, 12), :shown(1044), :shown(1056)]
+  })
+}
+
 test "a higher rate finishes a loop's loading sooner, with the same frames" {
   with_three_minutes(() => {
     var ann = Viewer.studying(4000)

@@ -92,9 +92,10 @@ pub data Progress { speed: Speed, position: Frame, course: Course, time_left: Du
 pub fn replan(video: Video, budget: Budget, held: Memory, play: Progress) -> Plan {
   require budget.memory >= video.min_memory
   proved require play.course.extent is not :around(_)
+  proved require play.speed.units.abs() <= play.course.stride.abs() * 1000
   claim result.speed == play.speed and result.starts_after(play.position) and result.keeps_speed()
   claim result.course.extent == play.course.extent
-  claim result.course.stride.abs() >= play.course.stride.abs()
+  claim result.course.stride.abs() >= play.course.stride.abs() and result.interval >= 1s / 24
 
   Progress { speed, position, .. } = play
   var stride = play.course.stride.abs()

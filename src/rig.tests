@@ -1,7 +1,7 @@
 // Connects a session to the strict player, on a clock that jumps to each message. It fails if the
 // player can't obey a message, if a frame's bytes are wrong, or if the link is overrun.
-import ./command
-import ./planner
+import ./command { StatedRate }
+import ./planner { Budget, Plan }
 import ./session { Order, Session }
 import ./video { Video }
 import ./watch/player { Event, Player }
@@ -39,7 +39,7 @@ pub fn Rig.say(edit self, line: Str) {
     some(:loop_frames(speed, first, last)) => :loop_frames(speed, first, last)
     some(:loop_shot(speed)) => :loop_shot(speed)
     some(:pause) => :pause
-    some(:rate(stated)) => :rate(stated)
+    some(:rate(stated)) => :rate(stated, @replan(stated))
     some(:play(speed, some(end))) if not @video.has(end) => :play_to_nowhere(speed, end)
     some(:play(speed, end)) =>
       :play(planner.plan(@video, @session.budget(), @session.position, speed, end))
@@ -48,6 +48,12 @@ pub fn Rig.say(edit self, line: Str) {
 
   @session.obey(@video, order, @now)
   @run_until_ready()
+}
+
+// The plan for the rest of the play, if there's one that `stated` would slow.
+pub fn Rig.replan(self, stated: StatedRate) -> Plan? {
+  budget = Budget { ..@session.budget(), link: @session.link.at_rate(stated) }
+  planner.replan(@video, budget, @session.memory, try @session.slowed_play(stated, @now))
 }
 
 fn Rig.run_until_ready(edit self) {

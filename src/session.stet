@@ -10,10 +10,10 @@ import ./lap { Lap }
 import ./layout
 import ./link { Link, Rate }
 import ./memory { Memory }
-import ./planner { Budget, Plan, Speed, is_interval, will_do }
+import ./planner { Budget, Plan, Progress, Speed, is_interval, will_do }
 import ./shots { ShotName }
 import ./video { Video }
-import ./wire { Answer, Message }
+import ./wire { Answer, Message, rate_size }
 
 // The most of a player's memory that the server uses, since it has to track each frame there. It
 // holds nearly a minute of video.
@@ -31,7 +31,8 @@ type Mode =
   | seeking   // The course's next frame is shown as soon as it's loaded.
   | stepping  // The same, but another step in this direction is likely to follow.
   | between_steps
-  | buffering(head_start: Int, interval: Duration)  // A play or a loop has yet to begin.
+  // A play or a loop has yet to begin, or a play to go on at a lower rate, no sooner than `due`.
+  | buffering(head_start: Int, interval: Duration, due: Duration?)
   | playing(due: Duration, interval: Duration)
 
 // How many of the course's frames may be loaded before they're shown.
@@ -49,7 +50,8 @@ pub type Session {
   shown_at: Duration = -refresh,
   course: Course = Course { next: 0, stride: 1 },
   mode: Mode,
-  answer: Answer?,  // the answer to the last command, until it's sent
+  speed: Speed = 1,  // of the latest play or loop
+  answer: Answer?,   // the answer to the last command, until it's sent
 
   // What the player has been led to expect.
   pub readonly expected: ProofOnly<Expectation>,
@@ -80,7 +82,7 @@ pub spec fn Session.is_sound(self, video: Video) -> Bool {
 spec fn Session.has_room_to_loop(self, video: Video) -> Bool {
   :around(lap) = @course.extent else return true
   video.has(lap.highest) and lap.size_in(video) <= @memory.capacity and match @mode {
-    :buffering(head_start, _) =>
+    :buffering(head_start, _, _) =>
       head_start == Int.max_value() and @course.next == lap.start(@course.stride > 0)
     :playing(..) => lap.is_held_in(@memory)
     :paused | :seeking | :stepping | :between_steps => true
@@ -112,7 +114,10 @@ spec fn Session.is_set_for(self, told: Expectation) -> Bool {
         :multiples(@course.stride.abs(), @course.stride > 0, @course.end())
       }
 
-      told.promise == promise and told.is_next(@course.next)
+      told.promise == promise
+        and told.is_next(@course.next)
+        and (@speed > 0) == (@course.stride > 0)
+        and @speed.units.abs() <= @course.stride.abs() * 1000
     }
   }
 }
@@ -160,7 +165,8 @@ pub spec fn Session.messages_left(self, video: Video) -> Int {
 pub spec fn Session.wakes_at(self) -> Duration {
   match @mode {
     :paused | :between_steps => @link.free_at
-    :seeking | :stepping | :buffering(..) => max(@link.free_at, @shown_at + refresh)
+    :seeking | :stepping | :buffering(_, _, none) => max(@link.free_at, @shown_at + refresh)
+    :buffering(_, _, some(due)) => max(@link.free_at, max(due, @shown_at + refresh))
     :playing(due, _) => max(@link.free_at, due)
   }
 }
@@ -178,7 +184,7 @@ pub type Order =
   | loop_frames(Speed, first: Int, last: Int)
   | loop_shot(Speed)
   | pause
-  | rate(StatedRate)
+  | rate(StatedRate, Plan?)  // It has a plan if there's a play that it slows.
   | mistyped
 
 // The command that this carries out, or none if the line wasn't one.
@@ -192,12 +198,31 @@ pub spec fn Order.command(self) -> Command? {
     :loop_frames(speed, first, last) => :loop_frames(speed, first, last)
     :loop_shot(speed) => :loop_shot(speed)
     :pause => :pause
-    :rate(stated) => :rate(stated)
+    :rate(stated, _) => :rate(stated)
     :mistyped => none
   }
 }
 
 pub fn Session.budget(self) -> Budget { Budget { link: @link, memory: @memory.capacity } }
+
+// The play that's under way, if it has to be planned again because `stated` is a lower rate.
+pub fn Session.slowed_play(self, stated: StatedRate, now: Duration) -> Progress? {
+  if stated >= @link.rate or not @is_under_way() or @course.extent is :around(_) { return none }
+  answered_at = max(@link.free_at, now) + @link.at_rate(stated).time_for(rate_size)
+  time_left = @next_due().map(due => due - answered_at)
+  Progress { speed: @speed, position: @position, course: @course, time_left }
+}
+
+fn Session.is_under_way(self) -> Bool { @mode is :buffering(..) | :playing(..) }
+
+// When the next show of a play or a loop is due, if it has begun.
+fn Session.next_due(self) -> Duration? {
+  match @mode {
+    :paused | :seeking | :stepping | :between_steps => none
+    :buffering(_, _, due) => due
+    :playing(due, _) => due
+  }
+}
 
 // Whether the answer is a loop with the shortest stride that will do for this player, with its
 // missing bytes and at its speed, or else a refusal where no stride will do.
@@ -209,7 +234,8 @@ spec fn Session.has_chosen_loop(self, video: Video, speed: Speed, first: Int, la
         if will_do(video, @budget(), speed, first, last, other) { stride <= other.stride }
       })
       and bytes == lap.size_missing(video, @memory)
-      and @mode is :buffering(_, interval)
+      and @mode is :buffering(_, interval, none)
+      and @speed == speed
       and is_interval(interval, stride, speed)
   } else {
     every other: Lap { not will_do(video, @budget(), speed, first, last, other) }
@@ -231,7 +257,8 @@ pub fn Session.obey(edit self, video: Video, order: Order, now: Duration) {
 
   claim identical(@memory, old @memory) and @position == old @position
   claim @shown_at == old @shown_at
-  claim @link.rate == if order is :rate(stated) { min(stated, 4_000_000) } else { old @link.rate }
+  claim @link.rate
+    == if order is :rate(stated, _) { min(stated, 4_000_000) } else { old @link.rate }
   claim @link.free_at >= old @link.free_at
 
   // A step is to the very next frame, and is only refused at an end of the video.
@@ -254,7 +281,9 @@ pub fn Session.obey(edit self, video: Video, order: Order, now: Duration) {
       }
   }
 
-  claim if order is :play(plan) { @mode == :buffering(plan.head_start, plan.interval) }
+  claim if order is :play(plan) {
+    @mode == :buffering(plan.head_start, plan.interval, none) and @speed == plan.speed
+  }
 
   claim if order is :loop_frames(speed, first, last) and video.has(first) and video.has(last) {
     @has_chosen_loop(video, speed, first, last)
@@ -274,7 +303,7 @@ pub fn Session.obey(edit self, video: Video, order: Order, now: Duration) {
     :mistyped | :play_to_nowhere(..) => true
     :seek(_) | :step(_) | :shot(_) => @awaited() is none
     :loop_frames(..) | :loop_shot(_) => @answer is not some(:looping(..))
-    :play(_) | :pause | :rate(_) => false
+    :play(_) | :pause | :rate(..) => false
   }
 
   claim if @answer is some(:refused(..)) { @course == old @course and @mode == old @mode }
@@ -290,7 +319,8 @@ pub fn Session.obey(edit self, video: Video, order: Order, now: Duration) {
     :shot(name) => @go_to_shot(video, name)
     :play(plan) => {
       @course = plan.course
-      @mode = :buffering(plan.head_start, plan.interval)
+      @mode = :buffering(plan.head_start, plan.interval, none)
+      @speed = plan.speed
       @answer = :playing(plan.course.stride.abs())
     }
     :play_to_nowhere(..) => @answer = no_such_frame(video)
@@ -300,7 +330,7 @@ pub fn Session.obey(edit self, video: Video, order: Order, now: Duration) {
       @mode = :paused
       @answer = :paused(@position)
     }
-    :rate(stated) => @change_rate(stated)
+    :rate(stated, plan) => @change_rate(stated, plan)
     :mistyped => @answer = :refused(:mistyped, 0)
   }
 }
@@ -360,15 +390,27 @@ fn Session.start_loop(edit self, video: Video, speed: Speed, first: Int, last: I
   @course = Course { next: lap.start(stride > 0), stride, extent: :around(lap) }
 
   // Its head start is the whole lap, so nothing is shown until all has arrived.
-  @mode = :buffering(Int.max_value(), planner.interval_for(lap.stride, speed))
+  @mode = :buffering(Int.max_value(), planner.interval_for(lap.stride, speed), none)
+  @speed = speed
   bytes = lap.bytes_to_send(video, @memory, @memory.capacity)
   @answer = :looping(lap.stride, lap.lowest, lap.highest, bytes)
 }
 
-fn Session.change_rate(edit self, stated: StatedRate) {
+fn Session.change_rate(edit self, stated: StatedRate, rest_of_play: Plan?) {
   @link = @link.at_rate(stated)
-  stride = if @mode is :buffering(..) | :playing(..) { @course.stride.abs() } else { 0 }
-  @answer = :rate(@link.rate, stride)
+  if rest_of_play is some(plan) { @go_on_with(plan) }
+  @answer = :rate(@link.rate, if @is_under_way() { @course.stride.abs() } else { 0 })
+}
+
+// The play keeps its schedule, unless the plan has it buffer for longer.
+fn Session.go_on_with(edit self, plan: Plan) {
+  due = @next_due().map(time => time + planner.delay(@course, plan.course.next, @speed))
+  @course = plan.course
+  @mode = if @mode is :playing(..) and plan.head_start == 0 and due is some(time) {
+    :playing(time, plan.interval)
+  } else {
+    :buffering(plan.head_start, plan.interval, due)
+  }
 }
 
 // Returns the next message if it's due, and from then on counts it as sent. Its claims spell out
@@ -487,8 +529,9 @@ pub fn Session.next(edit self, video: Video, now: Duration) -> Next {
 
   // A play's schedule starts at its first show, and then moves on by one interval for each. No show
   // is early, and the schedule is only put back by one that's late by more than a piece and 50 ms.
-  claim if result is :send(:show(_)) and old @mode is :buffering(_, interval) {
-    @mode is :playing(following, same)
+  claim if result is :send(:show(_)) and old @mode is :buffering(_, interval, due) {
+    (due is not some(time) or now >= time)
+      and @mode is :playing(following, same)
       and same == interval
       and now - 50ms + interval <= following <= now + interval
   }
@@ -563,12 +606,12 @@ pub fn Session.next(edit self, video: Video, now: Duration) -> Next {
 fn Session.choose(self, video: Video) -> (Duration, Message)? {
   free_at = @link.free_at
   if @answer is some(answer) { return (free_at, :answer(answer)) }
-  if @mode is :buffering(..) | :playing(..) and not @course.reaches(video, @course.next) {
+  if @is_under_way() and not @course.reaches(video, @course.next) {
     return (free_at, :ended(@position))
   }
 
   show_at = if @is_next_loaded(video) { @show_time() } else { none }
-  is_buffering = @mode is :buffering(head_start, _) and @course.loaded < head_start
+  is_buffering = @mode is :buffering(head_start, _, _) and @course.loaded < head_start
   is_show_due = show_at is some(time) and time <= free_at and not is_buffering
   if not is_show_due and @next_load(video) is some(load) { return (free_at, load) }
   (max(try show_at, free_at), :show(@course.next))
@@ -587,7 +630,8 @@ fn Session.next_load(self, video: Video) -> Message? {
 fn Session.show_time(self) -> Duration? {
   match @mode {
     :paused | :between_steps => none
-    :seeking | :stepping | :buffering(..) => @shown_at + refresh
+    :seeking | :stepping | :buffering(_, _, none) => @shown_at + refresh
+    :buffering(_, _, some(due)) => max(due, @shown_at + refresh)
     :playing(due, _) => due
   }
 }
@@ -598,7 +642,7 @@ fn Session.note_shown(edit self, frame: Frame, time: Duration) {
   @mode = match @mode {
     :paused | :seeking => :paused
     :stepping | :between_steps => :between_steps
-    :buffering(_, interval) => :playing(time + interval, interval)
+    :buffering(_, interval, _) => :playing(time + interval, interval)
     // A show that only waited for a piece to cross mustn't delay the ones after it. But after a
     // stall, they mustn't be rushed.
     :playing(due, interval) => {

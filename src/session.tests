@@ -534,3 +534,126 @@ test "a loop loads each byte once, and keeps to each rate, however often that ch
   rig.run_until_shown()
   expect rig.player.frame_bytes_received - before == 186_915
 }
+
+test "a play whose frames are all held keeps its stride and its times at a far lower rate" {
+  var rig = Rig(minute, 1_000_000, plenty)
+  rig.say("play 1 to 200")
+  rig.run_for(1s)
+  var quiet = copy rig
+  quiet.seen.clear()
+  rig.say("rate 2000")
+  quiet.finish()
+  rig.finish()
+  expect rig.events()[0] == :rate(2000, 1) and rig.shows()[1..] == quiet.shows()[1..]
+
+  // The first show waits for the answer's 15 bytes.
+  expect rig.shows()[0] == (quiet.shows()[0].0, rig.seen[0].at + 7500us)
+}
+
+test "a wider stride shows each of its frames when the old one would have" {
+  var rig = Rig(minute, 1_000_000, 300_000)
+  rig.say(each("seek 0", "seek 1440"))
+  rig.say(if rig.session.position == 0 { "play 1" } else { "play -1" })
+  rig.run_for(1s)
+  var quiet = copy rig
+  quiet.seen.clear()
+  rig.say("rate 12000")
+  quiet.finish()
+  rig.finish()
+  expect rig.events()[0] == :rate(12_000, 48)
+  expected = quiet.shows().filter(((frame, _)) => frame % 48 == 0)
+  expect rig.shows().size == expected.size
+  for count, (frame, at) in rig.shows() {
+    expect frame == expected[count].0 and (at - expected[count].1).abs() < 25ms
+  }
+}
+
+test "a play that's waiting on a very low rate goes on once the rate is raised" {
+  var rig = Rig(minute, 1_000_000, minute.min_memory)
+  rig.say("play 1")
+  rig.run_for(1s)
+  rig.say("rate 10")
+  rig.run_for(1m)
+  expect rig.events() == [:rate(10, 768)]
+  rig.say("rate 1000000")
+  rig.run_for(1s)
+  expect rig.events() == [:rate(1_000_000, 768), :shown(768), :ended(768)]
+}
+
+// Returns the least rate at which a play goes on with the same stride, and the same need to buffer,
+// as at `high`. A slip in a plan would show there.
+fn Rig.tight_new_rate(self, take high: Int) -> Int {
+  outcome = @outcome_at(high)
+  var low = 1
+  while low < high {
+    middle = (low + high) / 2
+    if @outcome_at(middle) == outcome { high = middle } else { low = middle + 1 }
+  }
+
+  high
+}
+
+fn Rig.outcome_at(self, rate: StatedRate) -> (Int, Bool)? {
+  plan = try @replan(rate)
+  (plan.course.stride, plan.head_start > 0)
+}
+
+fn try_new_rate(seed: Int) {
+  var rng = random.new(seed)
+  wild = wild_video(edit rng)
+  memory = wild.min_memory + rng.below(3) * rng.below(200_000)
+  speeds: List<Speed> = [0.05, 0.3, 1, 1.7, 4, 13, -0.05, -0.3, -1, -1.7, -4, -13]
+  speed = speeds[rng.below(speeds.size)]
+  sign = speed.units.sign()
+  (start, end) = (240 - sign * rng.below(241), 240 + sign * rng.below(241))
+  old_rate = tight_rate(wild, memory, start, speed, end, 1 << rng.between(12, 21))
+  var rig = Rig(wild, old_rate << rng.below(3), memory)
+  rig.say("seek {start}")
+  rig.say("play {speed} to {end}")
+  :playing(old_stride) = rig.events()[0] else panic("play wasn't answered")
+  rig.run_for(rng.below(200_000) * 1s / old_rate)
+  if rig.events().last() is some(:ended(_)) { return }
+
+  old_piece_time = rig.session.link.piece_time()
+  last_show = rig.shows().last()
+  position = rig.session.position
+  rate = rig.tight_new_rate(1 + rng.below(rig.session.link.rate))
+  keeps_schedule = rig.outcome_at(rate) is some((_, false))
+  afresh = planner.plan(wild, Budget { link: Link(rate), memory }, position, speed, end)
+  rig.say("rate {rate}")
+  rig.finish()
+  :rate(_, stride) = rig.events()[0] else panic("rate wasn't answered")
+  expect stride >= old_stride
+  if afresh.course.stride.abs() >= old_stride { expect stride <= afresh.course.stride.abs() }
+
+  ahead = List.filled_by((end - position).abs(), i => position + sign * (i + 1))
+  shows = rig.shows()
+  expect shows.map(((frame, _)) => frame) == ahead.filter(frame => frame % stride == 0)
+  expect rig.events().last() == :ended(shows.last()?.0 else position)
+
+  // Every show is on the old schedule, or else on a new one after no more buffering than a play's.
+  (first, first_at) = shows.first() else return
+  piece_time = Link(rate).piece_time()
+  var origin = first_at, slack = 0s
+  if last_show is some((_, at)) {
+    distance = max((first - position).abs(), old_stride)
+    due = at + planner.interval_for(distance, speed)
+    expect first_at >= due - old_piece_time - 2us
+    if keeps_schedule { (origin, slack) = (due, old_piece_time + 2us) }
+  }
+
+  if not keeps_schedule {
+    expect first_at - rig.seen[0].at
+      <= max(time_to_load(wild, rate, first) + 3s, planner.interval_for(stride, speed))
+        + 2 * piece_time
+  }
+
+  for count, (_, at) in shows {
+    due = origin + count * stride * 1000 * 1s / (24 * speed.units.abs())
+    expect due - slack - count * 1us <= at <= due + piece_time + slack
+  }
+}
+
+test "a play is smooth after a lower rate, at the least that its new plan accepts" (seed: Int) {
+  try_new_rate(seed)
+}

@@ -6,7 +6,7 @@ import tasks
 import server/listener { Connection, EndReason }
 import ./command { Command, max_line_size }
 import ./layout
-import ./planner
+import ./planner { Budget }
 import ./session { Next, Order, Session }
 import ./video { Video }
 import ./wire { Answer, Refusal }
@@ -103,7 +103,7 @@ pub fn handle_connection(edit connection: Connection, video: Video) fails EndRea
     if not playback.is_ready() {
       leave_input(edit connection, wait else panic("a session always works on its command"))
     } else if next_line(edit connection, wait) is some(next) {
-      order = prepare(command.parse(next), playback, video)
+      order = prepare(command.parse(next), playback, video, Clock.monotonic() - start)
       playback.obey(video, order, Clock.monotonic() - start)
     }
   }
@@ -122,9 +122,10 @@ spec fn rate_in(parsed: Command??) -> Int? {
 
 // Planning looks at the rest of the video, so it's done on another thread, where it can't make
 // other players' frames late.
-fn prepare(parsed: Command?, playback: Session, video: Video) -> Order fails EndReason {
+fn prepare(parsed: Command?, playback: Session, video: Video, now: Duration) -> Order
+    fails EndReason {
   claim if succeeds { result.command() == parsed }
-  claim if fails { parsed is some(:play(..)) }
+  claim if fails { parsed is some(:play(..) | :rate(_)) }
   claim if succeeds and result is :play(plan) {
     plan.starts_after(playback.position) and plan.keeps_speed() and plan.interval >= 1s / 24
   }
@@ -145,7 +146,12 @@ fn prepare(parsed: Command?, playback: Session, video: Video) -> Order fails End
     :loop_frames(speed, first, last) => :loop_frames(speed, first, last)
     :loop_shot(speed) => :loop_shot(speed)
     :pause => :pause
-    :rate(stated) => :rate(stated)
+    :rate(stated) => {
+      play = playback.slowed_play(stated, now) else return :rate(stated, none)
+      budget = Budget { ..playback.budget(), link: playback.link.at_rate(stated) }
+      plan = cores.compute(() => planner.replan(video, budget, playback.memory, play))
+      :rate(stated, plan else fail :draining)
+    }
     :play(speed, some(end)) if not video.has(end) => :play_to_nowhere(speed, end)
     :play(speed, end) => {
       budget = playback.budget()

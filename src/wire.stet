@@ -36,6 +36,7 @@ pub const piece_overhead = envelope_size + 8
 pub const max_keep_size = envelope_size + 16
 pub const show_size = envelope_size + 4
 pub const drop_size = envelope_size + 4
+pub const rate_size = envelope_size + 8
 
 pub fn Message.encode(self) -> List<u8> {
   proved require layout.fields(self).fit()

@@ -19,4 +19,5 @@ test "the sizes that the planner counts are the packets' real sizes" {
   expect Message.keep(6, 500).encode().size == max_keep_size
   expect Message.show(6).encode().size == show_size
   expect Message.drop(6).encode().size == drop_size
+  expect Answer.rate(8000, 12).encode().size == rate_size
 }
