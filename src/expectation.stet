@@ -86,7 +86,8 @@ spec fn Expectation.may_go_on_with(self, stride: Int, rate: Int) -> Bool {
   match @promise {
     :nothing | :frame(_) => stride == 0
     :multiples(was, _, _) => stride == was or (rate < @rate and stride > was)
-    :laps(laps) => stride == laps.stride
+    :laps(laps) =>
+      stride == laps.stride or (rate < @rate and stride >= 0 and stride % laps.stride == 0)
   }
 }
 
@@ -153,26 +154,26 @@ pub spec fn Expectation.is_next(self, frame: Int) -> Bool {
   match @promise {
     :nothing => false
     :frame(promised) => frame == promised
-    :multiples(stride, is_forward, _) => {
-      distance = if is_forward { frame - @last_shown } else { @last_shown - frame }
-      0 < distance <= stride and frame % stride == 0
-    }
+    :multiples(stride, is_forward, _) => @is_next_multiple(frame, stride, is_forward)
     :laps(laps) => {
-      (start, finish) = if laps.is_forward {
-        (laps.lowest, laps.highest)
+      (start, is_at_finish) = if laps.is_forward {
+        (laps.lowest, @last_shown >= laps.highest)
       } else {
-        (laps.highest, laps.lowest)
+        (laps.highest, @last_shown <= laps.lowest)
       }
 
-      following = if laps.is_forward {
-        @last_shown + laps.stride
+      if laps.has_begun and not is_at_finish {
+        @is_next_multiple(frame, laps.stride, laps.is_forward)
       } else {
-        @last_shown - laps.stride
+        frame == start
       }
-
-      frame == if laps.has_begun and @last_shown != finish { following } else { start }
     }
   }
+}
+
+spec fn Expectation.is_next_multiple(self, frame: Int, stride: Int, is_forward: Bool) -> Bool {
+  distance = if is_forward { frame - @last_shown } else { @last_shown - frame }
+  0 < distance <= stride and frame % stride == 0
 }
 
 // Whether `frame` is beyond the one that a play was asked to end at.
@@ -218,7 +219,13 @@ pub spec fn Expectation.promise_after(self, answer: Answer) -> Promise {
     :paused(_) => :nothing
     :rate(_, stride) => match @promise {
       :multiples(_, is_forward, end) => :multiples(stride, is_forward, end)
-      :nothing | :frame(_) | :laps(_) => @promise
+      :laps(laps) if stride > 0 => :laps(Laps {
+        ..laps,
+        stride,
+        lowest: laps.lowest.round_up(stride),
+        highest: laps.highest - laps.highest % stride,
+      })
+      :nothing | :frame(_) | :laps(_) => :nothing
     }
     :refused(..) => @promise
   }

@@ -178,6 +178,41 @@ pub fn choose_lap(video: Video, budget: Budget, speed: Speed, first: Frame, last
   none
 }
 
+// Whether `thinner` is some of the frames of `lap`, and few enough for `link` to carry their shows.
+pub spec fn will_carry(link: Link, speed: Speed, lap: Lap, thinner: Lap) -> Bool {
+  thinner.stride % lap.stride == 0
+    and (48 % thinner.stride == 0 or thinner.stride % 48 == 0 or thinner.stride == lap.stride)
+    and 0 <= thinner.lowest - lap.lowest < thinner.stride
+    and 0 <= lap.highest - thinner.highest < thinner.stride
+    and 11 * 24 * speed.units.abs() <= link.rate * thinner.stride * 1000
+}
+
+// Returns as many of a loop's frames as the link can carry the shows of, or none if that isn't two.
+// They need nothing that the loop didn't.
+pub fn thin_lap(link: Link, speed: Speed, lap: Lap) -> Lap? {
+  claim if result is some(thinner) { will_carry(link, speed, lap, thinner) }
+  claim every other: Lap {
+    if will_carry(link, speed, lap, other) {
+      result is some(thinner) and thinner.stride <= other.stride
+    }
+  }
+
+  claim never panics
+  claim terminates
+
+  shortest = (show_size * frames_per_second * speed.units.abs()).ceil_div(link.rate * 1000)
+  if lap.stride >= shortest { return lap }
+  for stride in shortest..=lap.highest - lap.lowest {
+    if stride % lap.stride == 0
+        and fits_key_frames(stride)
+        and Lap.between(lap.lowest, lap.highest, stride) is some(thinner) {
+      return thinner
+    }
+  }
+
+  none
+}
+
 // The time from one show to the next.
 pub fn interval_for(stride: Int, speed: Speed) -> Duration {
   claim if 0 < stride <= max_stride { is_interval(result, stride, speed) }
@@ -189,7 +224,7 @@ pub fn interval_for(stride: Int, speed: Speed) -> Duration {
 fn fits_key_frames(stride: Int) -> Bool { key_interval % stride == 0 or stride % key_interval == 0 }
 
 // Returns the multiples of `stride` that lie beyond `position` in its direction.
-fn course_after(position: Frame, stride: Int) -> Course {
+pub fn course_after(position: Frame, stride: Int) -> Course {
   claim result.stride == stride and result.loaded == 0 and result.next % stride.abs() == 0
   claim if stride > 0 {
     0 < result.next - position <= stride

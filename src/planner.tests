@@ -179,3 +179,26 @@ test "a loop's stride is the shortest that the rule allows" (seed: Int) {
       == plain_lap_for(rate, memory, speed, first, last)
   }
 }
+
+fn thinned(
+  rate: Int,
+  speed: Speed,
+  stride: Int,
+  lowest: Frame,
+  highest: Frame,
+) -> (Int, Int, Int)? {
+  lap = try thin_lap(Link(rate), speed, Lap { stride, lowest, highest })
+  (lap.stride, lap.lowest, lap.highest)
+}
+
+test thinned {
+  264, 1, 1, 861, 938   => (1, 861, 938)
+  263, -1, 1, 861, 938  => (2, 862, 938)
+  132, 0.5, 1, 861, 938 => (1, 861, 938)
+  60, 1, 1, 861, 938    => (6, 864, 936)
+  60, 1, 4, 864, 936    => (8, 864, 936)
+  6, 1, 1, 861, 938     => (48, 864, 912)
+  5, 1, 1, 861, 938     => none
+  263, 1, 1, 0, 1       => none
+  1, 1, 96, 0, 4320     => (288, 0, 4320)
+}

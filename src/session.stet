@@ -397,8 +397,10 @@ fn Session.start_loop(edit self, video: Video, speed: Speed, first: Int, last: I
 }
 
 fn Session.change_rate(edit self, stated: StatedRate, rest_of_play: Plan?) {
+  is_lower = stated < @link.rate
   @link = @link.at_rate(stated)
   if rest_of_play is some(plan) { @go_on_with(plan) }
+  if is_lower and @is_under_way() and @course.extent is :around(lap) { @thin_loop(lap) }
   @answer = :rate(@link.rate, if @is_under_way() { @course.stride.abs() } else { 0 })
 }
 
@@ -410,6 +412,26 @@ fn Session.go_on_with(edit self, plan: Plan) {
     :playing(time, plan.interval)
   } else {
     :buffering(plan.head_start, plan.interval, due)
+  }
+}
+
+// A loop needs nothing of the link but its shows. If it can't have even those on time, it stops.
+fn Session.thin_loop(edit self, lap: Lap) {
+  thinner = planner.thin_lap(@link, @speed, lap) else {
+    @mode = :paused
+    return
+  }
+
+  if thinner.stride == lap.stride { return }
+  stride = thinner.stride * @speed.units.sign()
+  interval = planner.interval_for(thinner.stride, @speed)
+  @course = Course { next: thinner.start(stride > 0), stride, extent: :around(thinner) }
+  if @mode is :playing(due, was) {
+    following = planner.course_after(@position, stride).next
+    if thinner.lowest <= following <= thinner.highest { @course.next = following }
+    @mode = :playing(due - was + interval, interval)
+  } else {
+    @mode = :buffering(Int.max_value(), interval, none)
   }
 }
 

@@ -657,3 +657,54 @@ fn try_new_rate(seed: Int) {
 test "a play is smooth after a lower rate, at the least that its new plan accepts" (seed: Int) {
   try_new_rate(seed)
 }
+
+test "a loop whose shows a rate can't carry goes on at its speed, with some of its frames" {
+  (rate, stride) = each((263, 2), (100, 3), (12, 24))
+  sign = each(1, -1)
+  var rig = Rig(minute, 1_000_000, plenty)
+  rig.say("loop {sign} 861 938")
+  rig.run_until_shown()
+  rig.run_for(each(0, 1, 40, 76, 77) * refresh)
+  (position, shown_at) = rig.shows().last() else panic("nothing was shown")
+  rig.say("rate {rate}")
+  rig.run_for(1m)
+  expect rig.events()[0] == :rate(rate, stride) and rig.loads.is_empty()
+
+  all = List.filled_by(78, i => if sign > 0 { 861 + i } else { 938 - i })
+  lap = all.filter(frame => frame % stride == 0)
+  start = lap.find_where(frame => (frame - position) * sign > 0) else 0
+  interval = stride * 1s / 24
+  expect (rig.shows().size - 60 * 24 / stride).abs() <= 1
+  for count, (frame, at) in rig.shows() {
+    expect frame == lap[(start + count) % lap.size]
+
+    // The answer may hold up the first few.
+    late = at - (shown_at + (count + 1) * interval)
+    expect 0s <= late <= if count < 5 { 15s / rate } else { 0s }
+  }
+}
+
+test "a loop that's thinned while it loads begins with its first frame, once that has all arrived" {
+  var rig = Rig(minute, 4000, 300_000)
+  rig.say("loop -1 861 938")
+  rig.run_for(each(0s, 10s))
+  rig.say("rate 20")
+  expect rig.events() == [:rate(20, 16)]
+  rig.say("rate 1000000")
+  rig.run_for(4s)
+  expect rig.events()
+    == [Event.rate(1_000_000, 16)] + [928, 912, 896, 880, 864, 928].map(frame => Event.shown(frame))
+}
+
+test "a loop stops where it is, if the link can't carry the shows of any two of its frames" {
+  var rig = Rig(minute, 1_000_000, plenty)
+  rig.say("loop 1 861 938")
+  rig.run_for(1s)
+  position = rig.session.position
+  rig.say("rate 5")
+  rig.finish()
+  expect rig.events() == [:rate(5, 0)] and rig.session.position == position
+  rig.say("rate 1000000")
+  rig.say("loop 1 861 938")
+  expect rig.events() == [:looping(1, 861, 938, 0)]
+}
