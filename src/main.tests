@@ -511,6 +511,9 @@ table Request  | line: Str          | target: Int? | sign: Int {
   loop_back    | "loop -2 990 1010" | none         | -1
   loop_nothing | "loop 1 9 9"       | none         | 0
   pause        | "pause"            | none         | 0
+  rate_up      | "rate 400000"      | none         | 0
+  rate_down    | "rate 20000"       | none         | 0
+  rate_crawl   | "rate 250"         | none         | 0
   misspelled   | "step bak"         | none         | 0
   blank        | ""                 | none         | 0
 }
@@ -536,6 +539,7 @@ fn shot_for(request: Request, last: Int) -> Int? {
 // Checks what a player saw against PROTOCOL.md, given only what it asked for.
 fn expect_answers(requests: [Request], events: [Event]) {
   var last = 0, stride = 0, answered = 0, at = 0
+  var rate = 40_000, lap_stride = 0, lap_speed = 0
   var end = 0            // where a play stops
   var lap = List<Int>()  // a loop's frames, from the one that's next
   while at < events.size {
@@ -564,10 +568,10 @@ fn expect_answers(requests: [Request], events: [Event]) {
       answered += 1
       target = request.target else (last + request.sign)
       shot = shot_for(request, last)
-      if event is not :refused(..) { (stride, lap) = (0, []) }
+      if event is not :refused(..) | :rate(..) { (stride, lap) = (0, []) }
       if request is :shot_two | :shot_next | :shot_back | :loop_shot and shot is none {
         expect event == :refused(6, 10)
-      } else if request is :loop_nothing {
+      } else if request is :loop_nothing or (request is :loop_shot | :loop_back and rate == 250) {
         expect event == :refused(7, 0)
       } else if request is :loop_shot | :loop_back {
         :looping(spacing, lowest, highest, _) = event else panic("loop wasn't answered")
@@ -577,6 +581,7 @@ fn expect_answers(requests: [Request], events: [Event]) {
           (990, 1010)
         }
 
+        (lap_stride, lap_speed) = (spacing, if request is :loop_shot { 1 } else { 2 })
         lap = List.filled_by(high - low + 1, i => low + i).filter(frame => frame % spacing == 0)
         expect lap.size >= 2 and lap.first() == lowest and lap.last() == highest
         if request.sign < 0 { lap.reverse() }
@@ -589,6 +594,20 @@ fn expect_answers(requests: [Request], events: [Event]) {
         :playing(spacing) = event else panic("play wasn't answered")
         stride = spacing * request.sign
         end = request.target else (if stride > 0 { 2880 } else { 0 })
+      } else if request is :rate_up | :rate_down | :rate_crawl {
+        :rate(new_rate, spacing) = event else panic("rate wasn't answered")
+        was = if lap.is_empty() { stride.abs() } else { lap_stride }
+        expect request.line == "rate {new_rate}"
+        if not lap.is_empty() {
+          // A loop that has 24 shows a second needs 264 bytes for them.
+          expect spacing == if new_rate == 250 and lap_stride == lap_speed { 2 * was } else { was }
+          (lap, lap_stride) = (lap.filter(frame => frame % spacing == 0), spacing)
+        } else {
+          expect spacing == was or (new_rate < rate and spacing > was > 0)
+          stride = spacing * stride.sign()
+        }
+
+        rate = new_rate
       } else if request is :pause {
         expect event == :paused(last)
       } else if request is :misspelled | :blank {
@@ -614,7 +633,8 @@ test "any commands at any moments get their answers, and the frames that those p
       events += ann.say("{request.line}\n", Int(tenths) % 40 * 100ms)
     }
 
-    events += ann.say("pause\n", 1m)
+    has_crawled = review.any(((request, _)) => request is :rate_crawl)
+    events += ann.say("pause\n", if has_crawled { 59m } else { 1m })
     expect_answers(review.map(((request, _)) => request) + [Request.pause], events)
   })
 }
@@ -676,6 +696,33 @@ test "members who loop at the same time each get their own shot" {
       expect events[..4] == [:opened(1441), :shown(0), :shot(i + 1, 6, first, last), :shown(first)]
       expect events.size > 12 and events[5..] == laps(lowest, highest, 24, events.size - 5)
     }))
+  })
+}
+
+test "members who change their rates at the same time each get their own" {
+  scenarios.run(main, settings: ["--listen", "127.0.0.1:8090", "--minutes", "1"], () => {
+    simulate(only: [], () => _ = tasks.map_index(3, i => {
+      (rate, stride) = [(3_000_000, 48), (2_000_000, 48), (100, 768)][i]
+      var viewer = Viewer { name: "member-{i}", player: Player(200_000) }
+      events = viewer.say("open 4000000 200000\nplay 48\nrate {rate}\n", 2s)
+      expect events[..4] == [:opened(1441), :shown(0), :playing(48), :rate(rate, stride)]
+      expect events[4..]
+        == if rate == 100 {
+          []
+        } else {
+          shows_of(List.filled_by(30, n => 48 * (n + 1))) + [Event.ended(1440)]
+        }
+    }))
+  })
+}
+
+test "the link is never overrun, however often the rate is stated" {
+  with_server(() => {
+    var ann = Viewer("ann", rate: 8000)
+    (before, start) = (ann.player.bytes_received, checkpoint().at)
+    _ = ann.say("loop 1 861 938\n" + "rate 7000\nrate 8000\n".repeat(2000), 5s)
+    room = (checkpoint().at - start) * 8000 / 1000
+    expect room * 7 / 8 <= ann.player.bytes_received - before <= room
   })
 }
 

@@ -19,6 +19,7 @@ fn main() {
 
   _ = tasks.map_index(member_count, _ => review_match(port))
   play_whole_video(port)
+  slow_whole_video(port)
   loop_whole_video(port)
   flood_with_slips(port)
   if exec.stop(server, :term, 10s) is not :exited(0) { panic("the server didn't stop cleanly") }
@@ -47,6 +48,21 @@ fn play_whole_video(port: net.Port) {
   played = viewer.ask("play -1", event => event == :shown(last_frame - 49))
   if played[0] != :playing(1) { panic("frames were skipped on a fast link") }
   if Clock.monotonic() - start < 1999ms { panic("it played too fast") }
+}
+
+// Each lower rate has the rest of the video rehearsed again.
+fn slow_whole_video(port: net.Port) {
+  var viewer = Viewer(port, rate: 1 << 40, memory: 1 << 40)
+  var events = viewer.ask("play 1", event => event == :shown(10))
+  events += viewer.ask("rate 100000", event => event == :shown(30))
+  shows = events.filter(event => event is :shown(_))
+  if not events.has(:rate(100_000, 1)) { panic("a stride was widened on a fast link") }
+  if shows != List.filled_by(shows.size, i => Event.shown(i + 1)) { panic("a frame was skipped") }
+
+  slowed = viewer.ask("rate 12000", event => event is :rate(..))
+  if not slowed.any(event => event is :rate(12_000, stride) and stride > 1) {
+    panic("a stride wasn't widened on a thin link")
+  }
 }
 
 // This takes the longest search for a stride, and the largest loop.
