@@ -86,8 +86,8 @@ spec fn Expectation.may_go_on_with(self, stride: Int, rate: Int) -> Bool {
   match @promise {
     :nothing | :frame(_) => stride == 0
     :multiples(was, _, _) => stride == was or (rate < @rate and stride > was)
-    :laps(laps) =>
-      stride == laps.stride or (rate < @rate and stride >= 0 and stride % laps.stride == 0)
+    :laps(laps) => stride == laps.stride
+      or (rate < min(@rate, 264) and stride >= 0 and laps.stride > 0 and stride % laps.stride == 0)
   }
 }
 
@@ -219,10 +219,11 @@ pub spec fn Expectation.promise_after(self, answer: Answer) -> Promise {
     :paused(_) => :nothing
     :rate(_, stride) => match @promise {
       :multiples(_, is_forward, end) => :multiples(stride, is_forward, end)
+      :laps(laps) if stride == laps.stride => @promise
       :laps(laps) if stride > 0 => :laps(Laps {
         ..laps,
         stride,
-        lowest: laps.lowest.round_up(stride),
+        lowest: laps.lowest.ceil_div(stride) * stride,
         highest: laps.highest - laps.highest % stride,
       })
       :nothing | :frame(_) | :laps(_) => :nothing

@@ -37,7 +37,11 @@ pub spec fn Plan.starts_after(self, position: Frame) -> Bool {
     and @course.next % spacing == 0
 }
 
-pub spec fn Plan.keeps_speed(self) -> Bool { is_interval(@interval, @course.stride.abs(), @speed) }
+// Whether it has its speed's interval, and at most 24 shows a second.
+pub spec fn Plan.keeps_speed(self) -> Bool {
+  is_interval(@interval, @course.stride.abs(), @speed)
+    and @speed.units.abs() <= @course.stride.abs() * 1000
+}
 
 // Whether `interval` is stride / (24 × speed) seconds, rounded down to a microsecond.
 pub spec fn is_interval(interval: Duration, stride: Int, speed: Speed) -> Bool {
@@ -91,8 +95,8 @@ pub data Progress { speed: Speed, position: Frame, course: Course, time_left: Du
 // keeps its schedule, with a head start of 0, or would do for a new play.
 pub fn replan(video: Video, budget: Budget, held: Memory, play: Progress) -> Plan {
   require budget.memory >= video.min_memory
-  proved require play.course.extent is not :around(_)
-  proved require play.speed.units.abs() <= play.course.stride.abs() * 1000
+  require play.course.extent is not :around(_)
+  require play.speed.units.abs() <= play.course.stride.abs() * 1000
   claim result.speed == play.speed and result.starts_after(play.position) and result.keeps_speed()
   claim result.course.extent == play.course.extent
   claim result.course.stride.abs() >= play.course.stride.abs() and result.interval >= 1s / 24

@@ -2,15 +2,15 @@
 // the time since the session began.
 import ./command { Command, Direction, StatedRate }
 import ./course {
-  Course, is_in_lap, loads_are_not_negative, progress_leaves_less, whole_lap_is_loaded,
+  Course, is_in_lap, loads_are_not_negative, max_stride, progress_leaves_less, whole_lap_is_loaded,
 }
 import ./expectation { Expectation, Laps, Promise }
 import ./frames { Frame, frames_per_second, key_interval }
-import ./lap { Lap }
+import ./lap { Lap, next_multiple_is_in_lap, thinner_needs_less }
 import ./layout
 import ./link { Link, Rate }
 import ./memory { Memory }
-import ./planner { Budget, Plan, Progress, Speed, is_interval, will_do }
+import ./planner { Budget, Plan, Progress, Speed, is_interval, will_carry, will_do }
 import ./shots { ShotName }
 import ./video { Video }
 import ./wire { Answer, Message, rate_size }
@@ -75,6 +75,8 @@ pub spec fn Session.is_sound(self, video: Video) -> Bool {
       rate == @link.rate and memory == @memory.capacity
     } else if @answer is some(:looping(_, _, _, bytes)) {
       0 <= bytes <= @memory.capacity
+    } else if @answer is some(:rate(rate, stride)) {
+      rate == @link.rate and 0 <= stride <= max_stride
     }
 }
 
@@ -96,7 +98,11 @@ spec fn Session.keeps_its_word(self) -> Bool {
 }
 
 spec fn Session.is_set_for(self, told: Expectation) -> Bool {
-  told.rate == @link.rate and match @mode {
+  told.rate == @link.rate and @is_set_to_show(told)
+}
+
+spec fn Session.is_set_to_show(self, told: Expectation) -> Bool {
+  match @mode {
     :paused | :between_steps => told.promise is :nothing
     :seeking | :stepping => told.promise == :frame(@course.next)
       and 0 <= @course.next < told.frame_count
@@ -215,6 +221,11 @@ pub fn Session.slowed_play(self, stated: StatedRate, now: Duration) -> Progress?
 
 fn Session.is_under_way(self) -> Bool { @mode is :buffering(..) | :playing(..) }
 
+// The stride of the play or the loop that's under way, or 0 if there's none.
+fn Session.stride(self) -> Int {
+  if @is_under_way() { @course.stride.abs() } else { 0 }
+}
+
 // When the next show of a play or a loop is due, if it has begun.
 fn Session.next_due(self) -> Duration? {
   match @mode {
@@ -242,6 +253,43 @@ spec fn Session.has_chosen_loop(self, video: Video, speed: Speed, first: Int, la
   }
 }
 
+// Whether a `rate` line comes with a plan just when it slows a play, and that's for the rest of the
+// same play, with frames that are no closer together.
+pub spec fn Session.is_planned_for(self, stated: Int, rest_of_play: Plan?) -> Bool {
+  slows_play = stated < @link.rate and @is_under_way() and not @is_looping()
+  plan = rest_of_play else return not slows_play
+  slows_play
+    and plan.speed == @speed
+    and plan.starts_after(@position)
+    and plan.keeps_speed()
+    and plan.course.extent == @course.extent
+    and plan.course.stride.abs() >= @course.stride.abs()
+}
+
+// Whether the loop goes on at its speed with as many of the frames of `lap` as the link can carry
+// the shows of, or has stopped where that isn't two.
+spec fn Session.has_thinned(self, lap: Lap) -> Bool {
+  if @is_under_way() {
+    @course.extent is :around(thinner)
+      and will_carry(@link, @speed, lap, thinner)
+      and (every other: Lap {
+        if will_carry(@link, @speed, lap, other) { thinner.stride <= other.stride }
+      })
+      and (thinner == lap
+        or (@interval() is some(time) and is_interval(time, thinner.stride, @speed)))
+  } else {
+    every other: Lap { not will_carry(@link, @speed, lap, other) }
+  }
+}
+
+spec fn Session.goes_on_as(self, before: Session) -> Bool {
+  @course == before.course and @mode == before.mode and @speed == before.speed
+}
+
+spec fn Session.interval(self) -> Duration? {
+  if @mode is :buffering(_, interval, _) | :playing(_, interval) { interval } else { none }
+}
+
 pub fn Session.obey(edit self, video: Video, order: Order, now: Duration) {
   require @is_ready()
   proved require @is_ready()
@@ -249,6 +297,7 @@ pub fn Session.obey(edit self, video: Video, order: Order, now: Duration) {
   proved require if order is :play(plan) { plan.starts_after(@position) and plan.keeps_speed() }
   proved require if order is :play(plan) and plan.course.end() is some(end) { video.has(end) }
   proved require if order is :play_to_nowhere(_, end) { not video.has(end) }
+  proved require if order is :rate(stated, plan) { @is_planned_for(stated, plan) }
   claim @is_sound(video)
   claim never panics
 
@@ -297,6 +346,27 @@ pub fn Session.obey(edit self, video: Video, order: Order, now: Duration) {
   // A pause stops the shows and the loading.
   claim if order is :pause { @mode is :paused }
 
+  // A change of rate leaves a still picture alone, and a play or a loop too unless the rate is
+  // lower.
+  claim if order is :rate(stated, _) and (stated >= old @link.rate or old @is_still()) {
+    @goes_on_as(old self)
+  }
+
+  // At a lower rate, a play follows its new plan, and a loop is only thinned if it has to be.
+  claim if order is :rate(_, some(plan)) { @course == plan.course and @interval() == plan.interval }
+  claim if order is :rate(stated, _) and stated < old @link.rate and old @is_looping() {
+    old @course.extent is :around(lap)
+      and @has_thinned(lap)
+      and (@goes_on_as(old self) or stated < 264)
+      and if @is_under_way() and @course.extent == :around(lap) { @goes_on_as(old self) }
+  }
+
+  // No change of rate alters the speed, or brings a play's next show forward.
+  claim if order is :rate(..) { @speed == old @speed }
+  claim if order is :rate(_, some(_)) and old @next_due() is some(was) {
+    @next_due() is some(due) and due >= was
+  }
+
   // Just mistyped lines, commands that go to no frame and loops that can't be had are refused, and
   // a play or a loop then goes on as it was.
   claim (@answer is some(:refused(..))) == match order {
@@ -306,7 +376,7 @@ pub fn Session.obey(edit self, video: Video, order: Order, now: Duration) {
     :play(_) | :pause | :rate(..) => false
   }
 
-  claim if @answer is some(:refused(..)) { @course == old @course and @mode == old @mode }
+  claim if @answer is some(:refused(..)) { @goes_on_as(old self) }
 
   @expected = proof_only(@expected.after_line(order.command()))
   @link.idle_until(now)
@@ -330,7 +400,7 @@ pub fn Session.obey(edit self, video: Video, order: Order, now: Duration) {
       @mode = :paused
       @answer = :paused(@position)
     }
-    :rate(stated, plan) => @change_rate(stated, plan)
+    :rate(stated, plan) => @change_rate(video, stated, plan)
     :mistyped => @answer = :refused(:mistyped, 0)
   }
 }
@@ -396,12 +466,12 @@ fn Session.start_loop(edit self, video: Video, speed: Speed, first: Int, last: I
   @answer = :looping(lap.stride, lap.lowest, lap.highest, bytes)
 }
 
-fn Session.change_rate(edit self, stated: StatedRate, rest_of_play: Plan?) {
+inline fn Session.change_rate(edit self, video: Video, stated: StatedRate, rest_of_play: Plan?) {
   is_lower = stated < @link.rate
   @link = @link.at_rate(stated)
   if rest_of_play is some(plan) { @go_on_with(plan) }
-  if is_lower and @is_under_way() and @course.extent is :around(lap) { @thin_loop(lap) }
-  @answer = :rate(@link.rate, if @is_under_way() { @course.stride.abs() } else { 0 })
+  if is_lower and @is_under_way() and @course.extent is :around(lap) { @thin_loop(video, lap) }
+  @answer = :rate(@link.rate, @stride())
 }
 
 // The play keeps its schedule, unless the plan has it buffer for longer.
@@ -416,18 +486,36 @@ fn Session.go_on_with(edit self, plan: Plan) {
 }
 
 // A loop needs nothing of the link but its shows. If it can't have even those on time, it stops.
-fn Session.thin_loop(edit self, lap: Lap) {
+fn Session.thin_loop(edit self, video: Video, lap: Lap) {
+  proved require @is_under_way() and @course.extent == :around(lap)
+  proved require @course.keeps_to_its_lap() and @course.is_loaded_in(@memory, video)
+  proved require @has_room_to_loop(video) and @is_set_to_show(@expected)
+  proved require @expected.last_shown == @position
+  claim never panics
+  claim identical(self, Session { ..old self, course: @course, mode: @mode })
+  claim @course.keeps_to_its_lap() and @course.is_loaded_in(@memory, video)
+  claim @has_room_to_loop(video) and @has_thinned(lap)
+  claim if @link.rate >= 264 or (@is_under_way() and @course.extent == :around(lap)) {
+    @goes_on_as(old self)
+  }
+
+  claim @is_set_to_show(@expected.after(:answer(:rate(@link.rate, @stride()))))
+
   thinner = planner.thin_lap(@link, @speed, lap) else {
     @mode = :paused
     return
   }
 
   if thinner.stride == lap.stride { return }
+  proof thinner_needs_less(lap, thinner, video, @memory)
+  prove thinner.lowest == lap.lowest.ceil_div(thinner.stride) * thinner.stride
+  prove thinner.highest == lap.highest - lap.highest % thinner.stride
   stride = thinner.stride * @speed.units.sign()
   interval = planner.interval_for(thinner.stride, @speed)
   @course = Course { next: thinner.start(stride > 0), stride, extent: :around(thinner) }
   if @mode is :playing(due, was) {
     following = planner.course_after(@position, stride).next
+    proof next_multiple_is_in_lap(lap, thinner, @position, following, stride > 0)
     if thinner.lowest <= following <= thinner.highest { @course.next = following }
     @mode = :playing(due - was + interval, interval)
   } else {
@@ -524,6 +612,7 @@ pub fn Session.next(edit self, video: Video, now: Duration) -> Next {
   // From one command to the next, the frames that are shown are one stride apart, except where a
   // loop starts over.
   claim @course.stride == old @course.stride and @course.extent == old @course.extent
+  claim @speed == old @speed
   claim if result is :send(:show(frame)) {
     frame == old @course.next
       and @position == frame
@@ -541,6 +630,9 @@ pub fn Session.next(edit self, video: Video, now: Duration) -> Next {
   claim if result is :send(:answer(:opened(_, rate, memory))) {
     rate == @link.rate and memory == @memory.capacity
   }
+
+  // So does `rate`, which is itself sent at that rate.
+  claim if result is :send(:answer(:rate(rate, _))) { rate == @link.rate }
 
   // A step's or a seek's frame, or a play's first, leaves the one before it on the screen for a
   // whole refresh, however late that one was.

@@ -132,10 +132,19 @@ fn prepare(parsed: Command?, playback: Session, video: Video, now: Duration) -> 
 
   claim if succeeds and result is :play(plan) and plan.course.end() is some(end) { video.has(end) }
   claim if succeeds and result is :play_to_nowhere(_, end) { not video.has(end) }
+  claim if succeeds and result is :rate(stated, plan) { playback.is_planned_for(stated, plan) }
 
   // A play is planned for this player's own link and memory.
   claim before planner.plan(_, given, _, _, _) {
     given.link.rate == playback.link.rate and given.memory == playback.memory.capacity
+  }
+
+  // The rest of a play is planned for the new rate, and for the frames that this player holds.
+  claim before planner.replan(_, given, held, _) {
+    parsed is some(:rate(stated))
+      and given.link.rate == min(stated, 4_000_000)
+      and given.memory == playback.memory.capacity
+      and identical(held, playback.memory)
   }
 
   request = parsed else return :mistyped

@@ -50,3 +50,57 @@ spec fn needed_below(lap: Lap, video: Video, end: Int) -> List<Frame> {
   earlier = needed_below(lap, video, end - 1)
   if video.has(end - 1) and lap.needs(end - 1) { earlier + [Frame(end - 1)] } else { earlier }
 }
+
+// Some of a lap's frames need no more room than all of them, and are there if all of them are.
+pub proof fn thinner_needs_less(lap: Lap, thinner: Lap, video: Video, memory: Memory) {
+  require thinner.stride % lap.stride == 0
+  require lap.lowest <= thinner.lowest and thinner.highest <= lap.highest
+  claim thinner.size_in(video) <= lap.size_in(video)
+  claim if lap.is_held_in(memory) { thinner.is_held_in(memory) }
+
+  prove every shown: Frame {
+    if thinner.shows(shown) { lap.shows(shown) }
+  } by {
+    if thinner.shows(shown) { divides_in_turn(lap.stride, thinner.stride, shown) }
+  }
+
+  prove every frame: Frame {
+    if thinner.needs(frame) { lap.needs(frame) }
+  }
+}
+
+// Going from anywhere in a lap, the next multiple of a thinner lap's stride is one of its frames,
+// unless its last has been reached.
+pub proof fn next_multiple_is_in_lap(
+  lap: Lap,
+  thinner: Lap,
+  position: Int,
+  following: Int,
+  is_forward: Bool,
+) {
+  spec distance = if is_forward { following - position } else { position - following }
+
+  require thinner.stride % lap.stride == 0 and following % thinner.stride == 0
+  require 0 <= thinner.lowest - lap.lowest < thinner.stride
+  require 0 <= lap.highest - thinner.highest < thinner.stride
+  require 0 < distance <= thinner.stride
+  require if is_forward {
+    position >= lap.lowest - lap.stride
+  } else {
+    position <= lap.highest + lap.stride
+  }
+
+  claim thinner.shows(following)
+    == if is_forward { position < thinner.highest } else { position > thinner.lowest }
+
+  divides_in_turn(lap.stride, thinner.stride, following)
+  prove if is_forward { following >= lap.lowest } else { following <= lap.highest }
+  prove if is_forward { following >= thinner.lowest } else { following <= thinner.highest }
+}
+
+proof fn divides_in_turn(small: Int, large: Int, number: Int) {
+  require small > 0 and large > 0 and large % small == 0 and number % large == 0
+  claim number % small == 0
+
+  prove number == small * (large / small * (number / large))
+}
