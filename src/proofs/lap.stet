@@ -58,12 +58,6 @@ pub proof fn thinner_needs_less(lap: Lap, thinner: Lap, video: Video, memory: Me
   claim thinner.size_in(video) <= lap.size_in(video)
   claim if lap.is_held_in(memory) { thinner.is_held_in(memory) }
 
-  prove every shown: Frame {
-    if thinner.shows(shown) { lap.shows(shown) }
-  } by {
-    if thinner.shows(shown) { divides_in_turn(lap.stride, thinner.stride, shown) }
-  }
-
   prove every frame: Frame {
     if thinner.needs(frame) { lap.needs(frame) }
   }
@@ -94,13 +88,9 @@ pub proof fn next_multiple_is_in_lap(
     == if is_forward { position < thinner.highest } else { position > thinner.lowest }
 
   divides_in_turn(lap.stride, thinner.stride, following)
-  prove if is_forward { following >= lap.lowest } else { following <= lap.highest }
-  prove if is_forward { following >= thinner.lowest } else { following <= thinner.highest }
 }
 
 proof fn divides_in_turn(small: Int, large: Int, number: Int) {
   require small > 0 and large > 0 and large % small == 0 and number % large == 0
   claim number % small == 0
-
-  prove number == small * (large / small * (number / large))
 }
