@@ -3,7 +3,7 @@
 ## Open questions about the spec
 - What should a lower `rate` do to a play or a loop that it can't carry? The ticket says that it carries on at its speed, and rule 5 that its frames come on time. So its stride widens, and the answer gives the new one.
 - Is one pause better than a much wider stride? We chose so: a play that can't keep its schedule may buffer once more, rather than get fewer frames than a new `play` would.
-- What if the link can't carry even the shows of any two of a loop's frames, as at `rate 1`? The loop can't be on time, so rule 5 outranks the ticket: it stops, and the answer's stride is 0.
+- What if the link can't carry even a loop's shows? It's thinned, which rule 9 allows since `rate` is an accepted command. If no two of its frames can be on time, as for a shot at `rate 1`, rule 5 outranks the ticket: the loop stops, and the answer's stride is 0.
 
 ## Rules that must always hold
 1. I'm never told to show a frame until it, and everything it depends on, has arrived.
@@ -40,4 +40,5 @@
 - What was sent before a `rate` still takes its time at the old rate, so the answer may wait for one piece to cross.
 - `show` means now, and follows the frame's pieces on the same stream. It may wait for one piece to cross: about 20 ms, or 143 bytes on a very thin link. So it may come that much closer to the next.
 - Plays aren't rationed, since the server is for one club. Many at once delay the answer to another member's `play`, but not the plays that are under way.
+- A play waits while its rest is planned for a lower rate, and so behind other members' plans. One plan takes up to about 40 ms for a 3-hour match, and 0.35 s for a 24-hour one. No frame is skipped for that.
 - A refusal that closes the connection is sent at once, without waiting for the link.

@@ -47,7 +47,7 @@ A packet is a letter for its kind (1 byte), the length of its body (2 bytes), th
 | `R` | refused | reason, limit | See below. The limit is 0 unless the reason says otherwise. |
 | `G` | seeking | frame | This is the next frame that will be shown. |
 | `H` | shot | number, count of shots, first frame, last frame | This shot's first frame is the next that will be shown. |
-| `Y` | playing | stride | The multiples of `stride` will be shown, one every stride / (24 × SPEED) seconds. |
+| `Y` | playing | stride | The multiples of `stride` will be shown, one every stride / (24 × SPEED) seconds, until a `rate` gives another. |
 | `L` | looping | stride, lowest frame, highest frame, bytes | These are the loop's frames, and this many bytes of frames are still to be sent before it begins. |
 | `Z` | paused | frame | Nothing is shown after this frame. |
 | `T` | rate | rate, stride | The server now uses this rate: what was stated, up to 4,000,000. The play or the loop that's under way goes on with this stride, which is 0 if there's none. |
