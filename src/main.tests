@@ -465,6 +465,17 @@ test "a play that has yet to begin gets the stride of a new one at a lower rate"
   })
 }
 
+test "a rate that's mistyped before a play's first frame, and corrected, keeps the member's place" {
+  scenarios.run(main, settings: ["--listen", "127.0.0.1:8090"], () => {
+    (slip, meant, stride) = each((800, 40_000, 720), (8, 8000, 53_952))
+    var ann = Viewer { name: "ann", player: Player(300_000) }
+    expect ann.say("open 40000 300000\nseek 100\n", 3s).last() == :shown(100)
+    expect ann.say("play 1\nrate {slip}\n", 2s) + ann.say("rate {meant}\n", 22s)
+      == [:playing(1), :rate(slip, stride), :rate(meant, stride)]
+    expect ann.say("pause\n", 1s) == [:paused(100)]
+  })
+}
+
 test "a higher rate finishes a loop's loading sooner, with the same frames" {
   with_three_minutes(() => {
     var ann = Viewer.studying(4000)
