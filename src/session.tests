@@ -1,6 +1,6 @@
 import random
 import ./planner { Speed }
-import ./rig { Rig }
+import ./rig { Rig, Seen }
 import ./video { FrameSize }
 import ./watch/player { Event }
 
@@ -656,6 +656,33 @@ fn try_new_rate(seed: Int) {
 
 test "a play is smooth after a lower rate, at the least that its new plan accepts" (seed: Int) {
   try_new_rate(seed)
+}
+
+test "no changes of rate take a play through the match faster than its speed" (seed: Int) {
+  var rng = random.new(seed)
+  speeds: List<Speed> = [0.05, 1, 1.7, 13, -0.05, -1, -4]
+  speed = speeds[rng.below(speeds.size)]
+  sign = speed.units.sign()
+  start = 720 - sign * rng.below(721)
+  var rig = Rig(minute, 1 << rng.between(12, 21), minute.min_memory + rng.below(plenty))
+  rig.say("seek {start}")
+  rig.say("play {speed}")
+  [Seen { at: answered_at, event: :playing(stride) }] = rig.seen else panic("play wasn't answered")
+  promised = planner.course_after(start, stride * sign).next
+
+  var shows = List<(Int, Duration)>()
+  for _ in 0..rng.between(1, 6) {
+    rig.say("rate {1 + rng.below(1 << rng.between(3, 21))}")
+    rig.run_for(rng.below(2) * rng.below(3000) * 1ms)
+    shows += rig.shows()
+  }
+
+  rig.say("rate 1000000")
+  rig.run_for(10s)
+  for count, (frame, at) in shows + rig.shows() {
+    travel = (frame - promised) * sign * 1000 * 1s / (24 * speed.units.abs())
+    expect at - answered_at >= travel - (count + 6) * 1us  // Each wait is rounded down to 1us.
+  }
 }
 
 test "a loop whose shows a rate can't carry goes on at its speed, with some of its frames" {
