@@ -33,6 +33,7 @@
 - One play keeps one stride, unless a lower `rate` widens it, so the busiest shot on the way decides it, and a fast play may end short of the last frame, or of the FRAME in `play SPEED to FRAME`. Nothing beyond that FRAME is loaded, unless a frame on the way depends on it.
 - A play may buffer for up to 3 s after its first frame is loaded.
 - At a lower rate, a play gets the shortest stride, no shorter than it had, that either keeps its schedule with the frames that the player holds, or would do for a new `play`. Only in the second case does it buffer again. Its next show is never sooner than it was due.
+- If a lower rate moves a play's first frame further off, that frame waits at least as long as the extra distance takes at the play's speed, counted from the `playing` answer.
 - A shot is an unbroken run of frames in which the coins are moving, so a strike before they rest belongs to the same shot. One that the end of the video cuts off ends at the last frame.
 - A loop's stride is the shortest that divides 48 or is a multiple of it, gives at most 24 shows a second and at least two frames, and whose frames, with all that they depend on, come to no more than the memory, nor 30 times the rate. Frames that the player already holds count too.
 - A loop shows nothing until all that it needs has arrived. None of that is dropped, and no byte that the player holds is sent again, even of a frame that's only partly there.

@@ -34,7 +34,7 @@ The new rate applies to the answer and to all that follows it, and later plays a
 
 A play or a loop carries on, even if it's still loading, at its speed, in its direction and to its end. A higher rate doesn't bring its frames any closer together: for that, ask for it again.
 
-If a play's frames can't all come on time at a lower rate, it goes on with the multiples of a wider stride, from the first beyond the frame that was shown last. It keeps its schedule if it can. But rather than go on with fewer frames than a new `play` would get, it buffers again, as a new play does. Its next show is never sooner than it was due.
+If a play's frames can't all come on time at a lower rate, it goes on with the multiples of a wider stride, from the first beyond the frame that was shown last. It keeps its schedule if it can. But rather than go on with fewer frames than a new `play` would get, it buffers again, as a new play does. Its next show is never sooner than it was due. If the wider stride moves its first frame further off, that frame waits at least as long as the extra distance takes at the play's speed, counted from the `playing` answer.
 
 A loop keeps its frames at any rate that can carry its shows, which take 11 bytes each, and so at any from 264 up. Below that, it goes on with just the multiples of a wider stride, which is the shortest multiple of its own that divides 48 or is a multiple of it, gives at least two frames, and whose shows fit the rate. Nothing more is loaded for that. If there's no such stride, the loop stops, and the answer's stride is 0.
 

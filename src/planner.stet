@@ -87,8 +87,8 @@ pub fn plan(
   }
 }
 
-// A play whose link has slowed. Its course's next frame is due in `time_left`, unless it has yet to
-// begin.
+// A play whose link has slowed. Its course's next frame is due in `time_left`, unless that only
+// waits to be loaded.
 pub data Progress { speed: Speed, position: Frame, course: Course, time_left: Duration? }
 
 // Plans the rest of a play, with the shortest stride that's no shorter than it had, and that either

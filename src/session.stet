@@ -48,6 +48,7 @@ pub type Session {
   pub readonly memory: Memory,
   pub readonly position: Frame = 0,  // the frame that was shown last
   shown_at: Duration = -refresh,
+  played_at: Duration = 0s,  // when the latest `playing` was sent
   course: Course = Course { next: 0, stride: 1 },
   mode: Mode,
   speed: Speed = 1,  // of the latest play or loop
@@ -226,7 +227,7 @@ fn Session.stride(self) -> Int {
   if @is_under_way() { @course.stride.abs() } else { 0 }
 }
 
-// When the next show of a play or a loop is due, if it has begun.
+// When the next show of a play or a loop is due, or none if it only waits to be loaded.
 fn Session.next_due(self) -> Duration? {
   match @mode {
     :paused | :seeking | :stepping | :between_steps => none
@@ -305,7 +306,7 @@ pub fn Session.obey(edit self, video: Video, order: Order, now: Duration) {
   claim (old @expected).is_met() and @expected == (old @expected).after_line(order.command())
 
   claim identical(@memory, old @memory) and @position == old @position
-  claim @shown_at == old @shown_at
+  claim @shown_at == old @shown_at and @played_at == old @played_at
   claim @link.rate
     == if order is :rate(stated, _) { min(stated, 4_000_000) } else { old @link.rate }
   claim @link.free_at >= old @link.free_at
@@ -365,6 +366,14 @@ pub fn Session.obey(edit self, video: Video, order: Order, now: Duration) {
   claim if order is :rate(..) { @speed == old @speed }
   claim if order is :rate(_, some(_)) and old @next_due() is some(was) {
     @next_due() is some(due) and due >= was
+  }
+
+  // If it moves a play's next frame further off, that waits for the extra distance, even if it's
+  // the play's first.
+  claim if order is :rate(_, some(_)) {
+    extra = (@course.next - old @course.next) * @speed.units.sign()
+    since = (old @next_due()) else @played_at
+    extra <= 0 or (@next_due() is some(due) and due >= since + planner.interval_for(extra, @speed))
   }
 
   // Just mistyped lines, commands that go to no frame and loops that can't be had are refused, and
@@ -474,9 +483,12 @@ inline fn Session.change_rate(edit self, video: Video, stated: StatedRate, rest_
   @answer = :rate(@link.rate, @stride())
 }
 
-// The play keeps its schedule, unless the plan has it buffer for longer.
+// The play keeps its schedule, unless the plan has it buffer for longer. One that has yet to begin
+// has none, so the time for any extra distance is counted from its `playing`.
 fn Session.go_on_with(edit self, plan: Plan) {
-  due = @next_due().map(time => time + planner.delay(@course, plan.course.next, @speed))
+  is_further = (plan.course.next - @course.next) * @course.stride.sign() > 0
+  was_due: Duration? = if is_further { @next_due() else @played_at } else { @next_due() }
+  due = was_due.map(time => time + planner.delay(@course, plan.course.next, @speed))
   @course = plan.course
   @mode = if @mode is :playing(..) and plan.head_start == 0 and due is some(time) {
     :playing(time, plan.interval)
@@ -641,6 +653,8 @@ pub fn Session.next(edit self, video: Video, now: Duration) -> Next {
     now >= old @shown_at + 1s / 24
   }
 
+  claim @played_at == if result is :send(:answer(:playing(_))) { now } else { old @played_at }
+
   // A play's schedule starts at its first show, and then moves on by one interval for each. No show
   // is early, and the schedule is only put back by one that's late by more than a piece and 50 ms.
   claim if result is :send(:show(_)) and old @mode is :buffering(_, interval, due) {
@@ -701,7 +715,10 @@ pub fn Session.next(edit self, video: Video, now: Duration) -> Next {
 
   @expected = proof_only(@expected.after(message))
   match message {
-    :answer(_) => @answer = none
+    :answer(answer) => {
+      @answer = none
+      if answer is :playing(_) { @played_at = now }
+    }
     :show(frame) => {
       @shown_at = now  // If it's late, it still gets a whole refresh on the screen.
       @note_shown(frame, sent_at)
