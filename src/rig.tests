@@ -113,6 +113,12 @@ pub fn Rig.run_until_shown(edit self) {
   }
 }
 
+pub fn Rig.run_to(edit self, frame: Int) {
+  while @seen.last()?.event != :shown(frame) {
+    if not @advance(forever) { panic("frame {frame} wasn't shown") }
+  }
+}
+
 // Runs until nothing more will happen.
 pub fn Rig.finish(edit self) {
   while @advance(forever) {}

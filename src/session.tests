@@ -568,6 +568,19 @@ test "a wider stride shows each of its frames when the old one would have" {
   }
 }
 
+test "a wider stride isn't sent the frames that the player holds for it again" {
+  var rig = Rig(video.make_up(180, 1), 1_000_000, each(300_000, 2 << 20))
+  rig.say("play 60")
+  expect rig.events() == [:playing(96)]
+  rig.run_to(7296)
+  rig.say("rate 200000")
+  held = copy rig.player
+  rig.run_to(28_800)
+  expect rig.events()
+    == [Event.rate(200_000, 144)] + List.filled_by(150, i => Event.shown(7344 + 144 * i))
+  expect not rig.loads.any(load => load is :keep(frame, _) and held.bytes_of(frame) is not none)
+}
+
 test "a play that's waiting on a very low rate goes on once the rate is raised" {
   var rig = Rig(minute, 1_000_000, minute.min_memory)
   rig.say("play 1")
