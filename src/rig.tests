@@ -119,6 +119,16 @@ pub fn Rig.run_to(edit self, frame: Int) {
   }
 }
 
+// Runs until the next keep or drop, and returns it, or none if nothing more will happen.
+pub fn Rig.next_keep_or_drop(edit self) -> Message? {
+  @loads.clear()
+  while @advance(forever) {
+    if @loads.pop() is some(load) and load is :keep(..) | :drop(_) { return load }
+  }
+
+  none
+}
+
 // Runs until nothing more will happen.
 pub fn Rig.finish(edit self) {
   while @advance(forever) {}

@@ -581,6 +581,44 @@ test "a wider stride isn't sent the frames that the player holds for it again" {
   expect not rig.loads.any(load => load is :keep(frame, _) and held.bytes_of(frame) is not none)
 }
 
+// All that a play has yet to show, and that those frames depend on.
+fn needed_after(position: Frame, stride: Int, end: Frame) -> Set<Frame> {
+  ahead = List.filled_by((end - position).abs(), i => position + stride.sign() * (i + 1))
+  Set.of(ahead.filter(frame => frame % stride == 0).flat_map(frame => frames.needs(frame)))
+}
+
+// Leaves frames from all over the video in memory, some of them half sent.
+fn Rig.wander(edit self, edit rng: random.Rng) {
+  for _ in 0..rng.below(4) {
+    @say("seek {rng.below(1441)}")
+    @say(["step back", "play 1", "play -2", "play 13"][rng.below(4)])
+    @run_for(rng.below(300_000) * 1s / @session.link.rate)
+  }
+}
+
+test "after a lower rate, a frame that the play needs only makes way if no other can" (seed: Int) {
+  var rng = random.new(seed)
+  speeds: List<Speed> = [0.3, 1, 2.5, 13, 60, -0.3, -1, -5, -13]
+  speed = speeds[rng.below(speeds.size)]
+  sign = speed.units.sign()
+  (start, end) = (720 - sign * rng.below(300), 720 + sign * rng.between(100, 400))
+  rate = 1 << rng.between(14, 20)
+  var rig = Rig(minute, rate, minute.min_memory + rng.below(300_000))
+  rig.wander(edit rng)
+  rig.say("seek {start}")
+  rig.say("play {speed} to {end}")
+  rig.run_for(rng.below(400_000) * 1s / rate)
+  rig.say("rate {rate / rng.between(2, 30)}")
+  [:rate(_, stride)] = rig.events() else panic("rate wasn't answered")
+  while rig.next_keep_or_drop() is some(load) {
+    :drop(frame) = load else continue
+    needed = needed_after(rig.session.position, stride * sign, end)
+    if needed.has(frame) {
+      expect needed.has_all(Set.of(rig.session.memory.slots.keys()))
+    }
+  }
+}
+
 test "a play that's waiting on a very low rate goes on once the rate is raised" {
   var rig = Rig(minute, 1_000_000, minute.min_memory)
   rig.say("play 1")
