@@ -17,7 +17,7 @@
 9. Once a loop has shown its first frame, I'm sent no keep, piece or drop until another command is accepted, and every lap shows the same frames.
 10. Repeating `shot next` visits every later shot exactly once, in order.
 11. From the answer to `rate` on, I'm never sent data faster than my new rate, however often I change it.
-12. Changing my rate never loses my place, and no byte that I hold is sent again.
+12. Changing my rate never loses my place, or sends again a frame that there was room to keep.
 
 ## Other rules
 - After an accepted `open`, a line of up to 256 bytes that isn't a command is refused with reason 5, in its turn, like a seek to no such frame. A bad first line, or any longer line, is refused with reason 1, which always closes the connection.
@@ -25,6 +25,7 @@
 - Memory counts the bytes of each frame that the player is told to keep, and all that a frame depends on has to be there when it's shown. A player that's too small for the hungriest frame is refused at the start.
 - A connection is closed after an hour with nothing to send and no line from the player, or a minute without its first line or the rest of a line. A loop always has more to send, so it runs until the player stops it or leaves.
 - A frame stays in the player's memory until its room is wanted, so going back over a shot costs little.
+- A frame that a play still needs makes way only when no other can.
 - A play only waits for a player that has stopped reading once the socket's buffers are full, so that player then gets the buffered shows at once, ahead of any answer. Its schedule is put back, and it's disconnected after about a minute of that. The server catches up on 50 ms at most.
 - An answer goes ahead of a show, so a long run of refused lines delays a play or a loop.
 - After a step, up to 48 more frames in that direction are loaded, but not shown.

@@ -22,6 +22,7 @@ pub data Course {
   stride: Stride,
   extent: Extent = :whole_video,
   loaded: Size = 0,  // how many of them, from the front, have all that they need
+  is_play: Bool = false,
 }
 
 pub fn Course.frame_at(self, index: Int) -> Int { @next + index * @stride }
@@ -115,6 +116,16 @@ fn Course.is_waiting_on(self, frame: Frame) -> Bool {
     return lap.needs(frame)
   }
 
+  @first_to_need(frame) is some(index) and index < @loaded
+}
+
+// Whether `frame` is needed by any of the frames that are left to show.
+fn Course.will_need(self, video: Video, frame: Frame) -> Bool {
+  @first_to_need(frame) is some(index) and @reaches(video, @frame_at(index))
+}
+
+// The index of the first frame that would need `frame`, if the course had no end.
+fn Course.first_to_need(self, frame: Frame) -> Int? {
   (first, last) = users(frame)
   (near, far) = if @stride > 0 {
     (first - @next, last - @next)
@@ -123,7 +134,7 @@ fn Course.is_waiting_on(self, frame: Frame) -> Bool {
   }
 
   index = max(near.ceil_div(@stride.abs()), 0)
-  index < @loaded and index * @stride.abs() <= far
+  if index * @stride.abs() <= far { index } else { none }
 }
 
 // Returns the next instruction toward the first frame that isn't loaded. It's none if there's no
@@ -200,5 +211,8 @@ pub fn Course.next_load(self, memory: Memory, video: Video, piece_size: Size) ->
     has_room_when_cleared(memory, video, target, missing)
   }
 
-  :drop(try spare.max_by(held => (not needed.has(held), (held - @next).abs())))
+  :drop(try spare.max_by(held => {
+    is_wanted = @is_play and @will_need(video, held)
+    (not needed.has(held), not is_wanted, (held - @next).abs())
+  }))
 }

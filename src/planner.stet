@@ -76,7 +76,12 @@ pub fn plan(
     invariant speed.units.abs() <= stride * 1000 and stride <= max_stride
 
     if fits_key_frames(stride) {
-      course = Course { ..course_after(position, stride * speed.units.sign()), extent }
+      course = Course {
+        ..course_after(position, stride * speed.units.sign()),
+        extent,
+        is_play: true,
+      }
+
       interval = interval_for(stride, speed)
       if head_start_for(video, budget, course, interval) is some(head_start) {
         return Plan { speed, course, interval, head_start }
@@ -110,6 +115,7 @@ pub fn replan(video: Video, budget: Budget, held: Memory, play: Progress) -> Pla
       course = Course {
         ..course_after(position, stride * speed.units.sign()),
         extent: play.course.extent,
+        is_play: true,
       }
 
       interval = interval_for(stride, speed)
