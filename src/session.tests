@@ -245,6 +245,40 @@ test "a pause stops the shows and the loading, and playing goes on from there" {
   expect rig.events() == [:playing(1), :shown(last + 1)]
 }
 
+test "a shot that has just been played can be looped with nothing to load" {
+  (rate, memory, start, speed, last) = each(
+    (16_000, 500_000, 0, "0.25", 936),
+    (200_000, 500_000, 850, "1", 940),
+    (1_000_000, 2 << 20, 850, "1", 940),
+    (1_000_000, 500_000, 950, "-1", 858),
+  )
+
+  var rig = Rig(video.make_up(180, 1), rate, memory)
+  rig.say("seek {start}")
+  rig.say("play {speed}")
+  expect rig.events() == [:playing(1)]
+  rig.run_to(last)
+  rig.say("pause")
+  rig.say(if last < start { "loop 1 861 938" } else { "loop 1" })
+  expect rig.events() == [:looping(1, 861, 938, 0)]
+}
+
+test "frames left over from later in the match don't push out a shot that has just been played" {
+  var rig = Rig(video.make_up(3, 1), 200_000, 500_000)
+  rig.say("seek 3000")
+  rig.say("play 1")
+  rig.run_to(3400)
+  rig.say("seek 850")
+  for stop in [each(851, 900), 940] {
+    rig.say("play 1")
+    rig.run_to(stop)
+    rig.say("pause")
+  }
+
+  rig.say("loop 1")
+  expect rig.events() == [:looping(1, 861, 938, 0)]
+}
+
 test "a refused line changes neither which frames a play shows, nor when" {
   (line, refusal) = each(
     ("seek 1441", Event.refused(4, 1440)),
