@@ -653,6 +653,61 @@ test "after a lower rate, a frame that the play needs only makes way if no other
   }
 }
 
+// The least memory with which a play from the session's position gets the stride that it has now.
+fn Rig.least_memory_for(self, speed: Speed, end: Frame, stride: Int) -> Int {
+  var low = minute.min_memory, high = @session.memory.capacity
+  while low < high {
+    middle = (low + high) / 2
+    budget = Budget { ..@session.budget(), memory: middle }
+    chosen = planner.plan(minute, budget, @session.position, speed, end)
+    if chosen.course.stride.abs() == stride { high = middle } else { low = middle + 1 }
+  }
+
+  high
+}
+
+fn bytes_in(frames: [Frame]) -> Int { frames.sum(frame => minute.size_of(frame)) }
+
+// As many of the latest shows as fit in `room`, with all that they depend on.
+fn Rig.shown_last(self, room: Int) -> Set<Frame> {
+  var latest = Set<Frame>()
+  for (frame, _) in reverse @shows() {
+    more = latest.union(Set.of(frames.needs(frame)))
+    if bytes_in(more.keys()) > room { break }
+    latest = more
+  }
+
+  latest
+}
+
+test "a play takes half the memory, or what it needs, and leaves the rest to what it showed last" (
+  seed: Int,
+) {
+  var rng = random.new(seed)
+  speeds: List<Speed> = [0.3, 1, 2.5, 13, -0.3, -1, -5, -13]
+  speed = speeds[rng.below(speeds.size)]
+  sign = speed.units.sign()
+  (start, end) = (720 - sign * rng.below(200), 720 + sign * rng.between(50, 200))
+  memory = minute.min_memory + rng.below(200_000)
+  var rig = Rig(minute, 4000 + rng.below(1 << rng.between(14, 18)), memory)
+  rig.wander(edit rng)
+  rig.say("seek {start}")
+  rig.say("play {speed} to {end}")
+  [:playing(stride)] = rig.events() else panic("play wasn't answered")
+  share = max(memory / 2, rig.least_memory_for(speed, end, stride))
+
+  var loaded = Set<Frame>()
+  while rig.next_keep_or_drop() is some(load) {
+    needed = needed_after(rig.session.position, stride * sign, end)
+    if load is :keep(frame, _) {
+      loaded.add(frame)
+      expect bytes_in(loaded.intersection(needed).keys()) <= share
+    } else if load is :drop(frame) {
+      expect needed.has(frame) or not rig.shown_last(memory - share).has(frame)
+    }
+  }
+}
+
 test "a play that's waiting on a very low rate goes on once the rate is raised" {
   var rig = Rig(minute, 1_000_000, minute.min_memory)
   rig.say("play 1")
