@@ -16,13 +16,18 @@ pub type Stride = Int where it != 0 and -max_stride <= it <= max_stride
 // How far a course goes. One that goes around a lap starts over at its end.
 pub type Extent = whole_video | up_to(end: Frame) | around(Lap)
 
+// How much of the player's memory a play has for the frames to come. That's half, or else `least`.
+pub data Share {
+  least: Int,  // the bytes that it has to be able to load ahead, for no show to be late
+}
+
 // The frames that are to be shown: `next`, and then one every `stride` to the end of the extent.
 pub data Course {
   next: Int,
   stride: Stride,
   extent: Extent = :whole_video,
-  loaded: Size = 0,  // how many of them, from the front, have all that they need
-  is_play: Bool = false,
+  loaded: Size = 0,      // how many of them, from the front, have all that they need
+  share: Share? = none,  // Only a play has one.
 }
 
 pub fn Course.frame_at(self, index: Int) -> Int { @next + index * @stride }
@@ -34,6 +39,16 @@ pub fn Course.reaches(self, video: Video, frame: Int) -> Bool {
     :up_to(end) => if @stride > 0 { frame <= end } else { frame >= end }
     :around(lap) => lap.lowest <= frame <= lap.highest
   }
+}
+
+// How many frames a play has left to show.
+pub fn Course.frames_left(self, video: Video) -> Int {
+  require @extent is not :around(_)
+
+  if not @reaches(video, @next) { return 0 }
+  edge = if @stride > 0 { video.frame_count() - 1 } else { 0 }
+  end = if @extent is :up_to(frame) and video.has(frame) { frame } else { edge }
+  (end - @next) / @stride + 1
 }
 
 // The FRAME in `play SPEED to FRAME`.
@@ -212,7 +227,7 @@ pub fn Course.next_load(self, memory: Memory, video: Video, piece_size: Size) ->
   }
 
   :drop(try spare.max_by(held => {
-    is_wanted = @is_play and @will_need(video, held)
+    is_wanted = @share is not none and @will_need(video, held)
     (not needed.has(held), not is_wanted, (held - @next).abs())
   }))
 }

@@ -1,6 +1,6 @@
 // Chooses the frames for a `play`: the closest even spacing that the link and the memory can keep
 // up with, all the way to its end. For a `loop`, it's the closest that can be loaded all at once.
-import ./course { Course, Extent, max_stride }
+import ./course { Course, Extent, Share, max_stride }
 import ./frames { Frame, frames_per_second, is_needed_by, key_interval, needs }
 import ./lap { Lap }
 import ./link { Link }
@@ -76,15 +76,12 @@ pub fn plan(
     invariant speed.units.abs() <= stride * 1000 and stride <= max_stride
 
     if fits_key_frames(stride) {
-      course = Course {
-        ..course_after(position, stride * speed.units.sign()),
-        extent,
-        is_play: true,
-      }
-
+      course = Course { ..course_after(position, stride * speed.units.sign()), extent }
       interval = interval_for(stride, speed)
-      if head_start_for(video, budget, course, interval) is some(head_start) {
-        return Plan { speed, course, interval, head_start }
+      if head_start_for(video, budget, course, interval) is some(head_start)
+          and least_room(video, budget, course, interval) is some(least) {
+        share = Share { least }
+        return Plan { speed, course: Course { ..course, share }, interval, head_start }
       }
     }
 
@@ -115,17 +112,19 @@ pub fn replan(video: Video, budget: Budget, held: Memory, play: Progress) -> Pla
       course = Course {
         ..course_after(position, stride * speed.units.sign()),
         extent: play.course.extent,
-        is_play: true,
       }
 
       interval = interval_for(stride, speed)
       time_left = play.time_left.map(time => time + delay(play.course, course.next, speed)) else 0s
-      if stays_on_time(video, budget, held, course, interval, time_left) {
-        return Plan { speed, course, interval, head_start: 0 }
+      start = if stays_on_time(video, budget, held, course, interval, time_left) {
+        0
+      } else {
+        head_start_for(video, budget, course, interval)
       }
 
-      if head_start_for(video, budget, course, interval) is some(head_start) {
-        return Plan { speed, course, interval, head_start }
+      if start is some(head_start) and least_room(video, budget, course, interval) is some(least) {
+        share = Share { least }
+        return Plan { speed, course: Course { ..course, share }, interval, head_start }
       }
     }
 
@@ -245,7 +244,8 @@ pub fn course_after(position: Frame, stride: Int) -> Course {
   Course { next: (position.floor_div(stride) + 1) * stride, stride }
 }
 
-// Loads a course on paper, each frame as soon as there's room for it, as a session does.
+// Loads a course on paper, each frame as soon as there's room for it, as a session does. It only
+// goes far enough to see how the course can start, and `least_room` judges the rest.
 //
 // Times here leave out what the shows themselves take of the link, so show n is due at n * `slot`.
 type Rehearsal {
@@ -257,8 +257,15 @@ type Rehearsal {
 }
 
 fn Rehearsal.new(link: Link, interval: Duration) -> Rehearsal {
-  Rehearsal { slot: interval - link.time_for(show_size) }
+  Rehearsal { slot: slot_for(link, interval) }
 }
+
+// The link's time for loading, from one show to the next.
+fn slot_for(link: Link, interval: Duration) -> Duration { interval - link.time_for(show_size) }
+
+// Whether no later frame can need the loading to begin more than `lead` before the first show. With
+// that lead the link has had to wait for memory by now, so an earlier start would gain nothing.
+fn Rehearsal.is_settled_by(self, lead: Duration) -> Bool { @work - lead <= @loaded_at }
 
 // Loads what the course's frame at `index` needs, and the one before it didn't. Returns how long
 // before the first show the loading has to begin for that frame to be on time, or none if the
@@ -292,7 +299,7 @@ fn Rehearsal.load(
 }
 
 // Rehearses the course from an empty memory. Returns the least head start with which no show is
-// late, or none if there's none.
+// late if `least_room` finds room, or none if there's none.
 fn head_start_for(video: Video, budget: Budget, course: Course, interval: Duration) -> Int? {
   claim if not course.reaches(video, course.frame_at(1)) { result is not none }
 
@@ -304,7 +311,7 @@ fn head_start_for(video: Video, budget: Budget, course: Course, interval: Durati
   empty = Memory(0)
   var lead = 0s                     // how much of the work has to come before the first show
   var buffering = List<Duration>()  // the work for each head start that's short enough
-  while course.reaches(video, course.frame_at(index)) {
+  while course.reaches(video, course.frame_at(index)) and not rehearsal.is_settled_by(lead) {
     lead = max(lead, try rehearsal.load(video, budget, empty, course, index))
     max_lead = (buffering.first() else rehearsal.work) + max_buffering
     if rehearsal.work <= max_lead { buffering.push(rehearsal.work) }
@@ -316,7 +323,7 @@ fn head_start_for(video: Video, budget: Budget, course: Course, interval: Durati
 }
 
 // Rehearses the course from what the player holds. Returns whether no show is late, if the first is
-// due in `time_left`.
+// due in `time_left` and `least_room` finds room.
 fn stays_on_time(
   video: Video,
   budget: Budget,
@@ -330,10 +337,43 @@ fn stays_on_time(
     if index > 0 and rehearsal.slot < 0s { return false }
     lead = rehearsal.load(video, budget, held, course, index) else return false
     if rehearsal.work > 0s and lead > time_left { return false }
+    if rehearsal.is_settled_by(time_left) { break }
     index += 1
   }
 
   true
+}
+
+// Returns the least memory with which no show is late, given an early enough start, or none if the
+// player hasn't that much. It goes back from the course's end, and loads each frame at the last
+// moment. Times are as in a Rehearsal.
+fn least_room(video: Video, budget: Budget, course: Course, interval: Duration) -> Int? {
+  claim if not course.reaches(video, course.frame_at(1)) { result is not none }
+
+  // There's always room for the very next frame.
+  if not course.reaches(video, course.frame_at(1)) { return 0 }
+  slot = slot_for(budget.link, interval)
+  last = course.frames_left(video) - 1
+  var time = forever, shown = last, least = 0
+  var used = needs(course.frame_at(last)).sum(frame => video.size_of(frame))
+  for index in reverse 0..=last {
+    time = min(time, index * slot)
+    for frame in reverse needs(course.frame_at(index)) {
+      if index > 0 and is_needed_by(frame, course.frame_at(index - 1)) { continue }
+      size = video.size_of(frame)
+      time -= load_time(budget.link, size)
+      while shown > 0 and (shown - 1) * slot > time {
+        shown -= 1
+        used += freed_by_show(video, course, shown)
+      }
+
+      if used > budget.memory { return none }
+      least = max(least, used)
+      used -= size
+    }
+  }
+
+  least
 }
 
 // Returns the bytes that the course no longer needs once it has shown its frame at `index`.
