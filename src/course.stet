@@ -16,9 +16,11 @@ pub type Stride = Int where it != 0 and -max_stride <= it <= max_stride
 // How far a course goes. One that goes around a lap starts over at its end.
 pub type Extent = whole_video | up_to(end: Frame) | around(Lap)
 
-// How much of the player's memory a play has for the frames to come. That's half, or else `least`.
+// How much of the player's memory a play has for the frames to come: half, or `least` if that's
+// more. The rest is left to the frames that it has shown.
 pub data Share {
-  least: Int,  // the bytes that it has to be able to load ahead, for no show to be late
+  least: Int,               // the bytes that it has to load ahead into, for no show to be late
+  is_slowed: Bool = false,  // whether it has been planned again, for a lower rate
 }
 
 // The frames that are to be shown: `next`, and then one every `stride` to the end of the extent.
@@ -153,8 +155,15 @@ fn Course.first_to_need(self, frame: Frame) -> Int? {
 }
 
 // Returns the next instruction toward the first frame that isn't loaded. It's none if there's no
-// such frame, or no room until another has been shown.
-pub fn Course.next_load(self, memory: Memory, video: Video, piece_size: Size) -> Message? {
+// such frame, or no room until another has been shown. `seen` has the frames that were shown on the
+// way here, and those that they depend on.
+pub fn Course.next_load(
+  self,
+  memory: Memory,
+  video: Video,
+  piece_size: Size,
+  seen: Set<Frame>,
+) -> Message? {
   claim if result is some(message) {
     memory.allows(message) and message is :keep(..) | :piece(..) | :drop(_)
   }
@@ -201,6 +210,7 @@ pub fn Course.next_load(self, memory: Memory, video: Video, piece_size: Size) ->
     return :piece(frame, slot.sent, video.bytes_of(frame, slot.sent, size))
   }
 
+  if @loaded > 0 and not @may_load_ahead(memory, video, frame, needed[..missing]) { return none }
   if memory.has_room_for(video.size_of(frame)) { return :keep(frame, video.size_of(frame)) }
 
   // Frames stay until their room is wanted, since a viewer often goes back over the same shot.
@@ -226,8 +236,48 @@ pub fn Course.next_load(self, memory: Memory, video: Video, piece_size: Size) ->
     has_room_when_cleared(memory, video, target, missing)
   }
 
+  share =
+    @share else return :drop(try spare.max_by(held => (not needed.has(held), (held - @next).abs())))
+
+  // Frames that are left over from earlier commands may take a play over its share. If they stayed,
+  // they would push out all that it shows on the way to them. But a slowed play keeps even those.
+  allowed = max(memory.capacity / 2, share.least) - video.size_of(frame)
+  is_over_share = not share.is_slowed and @bytes_ahead(memory, video) > allowed
   :drop(try spare.max_by(held => {
-    is_wanted = @share is not none and @will_need(video, held)
-    (not needed.has(held), not is_wanted, (held - @next).abs())
+    turn = turn_to_go(@will_need(video, held), is_over_share, seen.has(held))
+    (not needed.has(held), -turn, @distance_to_users(held))
   }))
+}
+
+// In a play, the frames with the lowest turn make way first.
+table turn_to_go(is_needed: Bool, is_over_share: Bool, was_seen: Bool) -> Int {
+  false | _     | false => 1
+  true  | true  | _     => 2
+  false | _     | true  => 3
+  true  | false | _     => 4
+}
+
+// Whether there's room in a play's share for `frame`, which its target needs after `earlier`.
+// Frames that it holds for later count toward the half, but never make a show late.
+fn Course.may_load_ahead(
+  self,
+  memory: Memory,
+  video: Video,
+  frame: Frame,
+  earlier: [Frame],
+) -> Bool {
+  share = @share else return true
+  size = video.size_of(frame)
+  @bytes_ahead(memory, video) <= memory.capacity / 2 - size
+    or memory.size_where(held => @is_waiting_on(held) or earlier.has(held)) + size <= share.least
+}
+
+fn Course.bytes_ahead(self, memory: Memory, video: Video) -> Int {
+  memory.size_where(held => @will_need(video, held))
+}
+
+// By this measure, a frame is never further from the next show than one that's built from it.
+fn Course.distance_to_users(self, frame: Frame) -> Int {
+  (first, last) = users(frame)
+  max(first - @next, @next - last)
 }

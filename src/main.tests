@@ -442,7 +442,7 @@ test "a play that a lower rate can't carry goes on at its speed, with a wider st
     start = checkpoint().at
     events = ann.say("play 1\n", 2s) + ann.say("rate 20000\n", 1s) + ann.watch(per_second: 3)
 
-    // A new play would get 12, but this one has 300,000 bytes in hand.
+    // A new play would get 12, but this one has 150,000 bytes in hand.
     at = events.find(:rate(20_000, 8)) else panic("the stride wasn't widened")
     expect events[..at] == [Event.playing(1)] + shows_of(List.filled_by(at - 1, i => 1042 + i))
     first = (1041 + at).round_up(8)

@@ -123,7 +123,7 @@ pub fn replan(video: Video, budget: Budget, held: Memory, play: Progress) -> Pla
       }
 
       if start is some(head_start) and least_room(video, budget, course, interval) is some(least) {
-        share = Share { least }
+        share = Share { least, is_slowed: true }
         return Plan { speed, course: Course { ..course, share }, interval, head_start }
       }
     }

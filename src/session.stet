@@ -5,7 +5,7 @@ import ./course {
   Course, is_in_lap, loads_are_not_negative, max_stride, progress_leaves_less, whole_lap_is_loaded,
 }
 import ./expectation { Expectation, Laps, Promise }
-import ./frames { Frame, frames_per_second, key_interval }
+import ./frames { Frame, frames_per_second, key_interval, needs }
 import ./lap { Lap, next_multiple_is_in_lap, thinner_needs_less }
 import ./layout
 import ./link { Link, Rate }
@@ -49,6 +49,8 @@ pub type Session {
   pub readonly position: Frame = 0,  // the frame that was shown last
   shown_at: Duration = -refresh,
   played_at: Duration = 0s,  // when the latest `playing` was sent
+  // The held frames that shows have needed since the latest seek or `shot`.
+  seen: Set<Frame> = Set(),
   course: Course = Course { next: 0, stride: 1 },
   mode: Mode,
   speed: Speed = 1,  // of the latest play or loop
@@ -724,7 +726,8 @@ pub fn Session.next(edit self, video: Video, now: Duration) -> Next {
       @note_shown(frame, sent_at)
     }
     :ended(_) => @mode = :paused
-    :keep(..) | :piece(..) | :drop(_) => {}
+    :drop(frame) => _ = @seen.swap_remove(frame)
+    :keep(..) | :piece(..) => {}
   }
 
   prove @course.is_loaded_in(@memory, video)
@@ -754,7 +757,7 @@ fn Session.is_next_loaded(self, video: Video) -> Bool {
 
 fn Session.next_load(self, video: Video) -> Message? {
   if @course.loaded >= load_limit(@mode) { return none }
-  @course.next_load(@memory, video, @link.piece_size())
+  @course.next_load(@memory, video, @link.piece_size(), @seen)
 }
 
 // The earliest that the course's next frame may be shown, or none if nobody has asked for it.
@@ -769,6 +772,8 @@ fn Session.show_time(self) -> Duration? {
 
 fn Session.note_shown(edit self, frame: Frame, time: Duration) {
   @position = frame
+  if @mode is :seeking { @seen.clear() }
+  @seen.extend(needs(frame))
   @course.advance()
   @mode = match @mode {
     :paused | :seeking => :paused

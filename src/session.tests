@@ -279,6 +279,20 @@ test "frames left over from later in the match don't push out a shot that has ju
   expect rig.events() == [:looping(1, 861, 938, 0)]
 }
 
+test "a play that half the memory wouldn't do for keeps its stride, and is on time" {
+  set_time_limit(120s)
+  match_video = video.make_up(180, 1)
+  var rig = Rig(match_video, 40_000, 300_000)
+  expect planner.plan(
+    match_video,
+    Budget { ..rig.session.budget(), memory: 150_000 },
+    0,
+    1,
+  ).course.stride > 1
+  rig.expect_smooth_play(match_video, 40_000, 1)
+  expect rig.events()[0] == :playing(1)
+}
+
 test "a refused line changes neither which frames a play shows, nor when" {
   (line, refusal) = each(
     ("seek 1441", Event.refused(4, 1440)),
@@ -702,8 +716,15 @@ test "a play takes half the memory, or what it needs, and leaves the rest to wha
     if load is :keep(frame, _) {
       loaded.add(frame)
       expect bytes_in(loaded.intersection(needed).keys()) <= share
+    } else if load is :drop(frame) and needed.has(frame) {
+      // Only the frames that have been shown may stay instead, and only if it needs over half.
+      held = Set.of(rig.session.memory.slots.keys())
+      others = held.difference(needed)
+      expect rig.shown_last(Int.max_value()).union(Set.of(frames.needs(start))).has_all(others)
+      expect others.is_empty()
+        or bytes_in(held.intersection(needed).keys() + [frame]) + video.max_frame_size > memory / 2
     } else if load is :drop(frame) {
-      expect needed.has(frame) or not rig.shown_last(memory - share).has(frame)
+      expect not rig.shown_last(memory - share).has(frame)
     }
   }
 }
