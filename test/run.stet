@@ -20,6 +20,7 @@ fn main() {
   _ = tasks.map_index(member_count, _ => review_match(port))
   play_whole_video(port)
   slow_whole_video(port)
+  for others in [0, 10] { slow_on_time(port, others) }
   loop_whole_video(port)
   flood_with_slips(port)
   if exec.stop(server, :term, 10s) is not :exited(0) { panic("the server didn't stop cleanly") }
@@ -65,6 +66,25 @@ fn slow_whole_video(port: net.Port) {
   }
 }
 
+// The picture moves on while the rest of the match is planned, even behind others' plans.
+fn slow_on_time(port: net.Port, other_count: Size) {
+  others = List.filled_by(other_count, _ => Viewer(port, rate: 1_000_000, memory: 2 << 20))
+  var viewer = Viewer(port, rate: 1_000_000, memory: 2 << 20)
+  _ = viewer.ask("shot 4", event => event is :shown(_))
+  var events = viewer.ask("play 1", event => event == :shown(1066))
+  for other in others { other.socket.add("play 1\n") }
+  events += viewer.ask("rate 999999", event => event is :rate(..))
+  events += viewer.watch_for(12)
+
+  shows = events.filter(event => event is :shown(_))
+  if events.filter(event => event is not :shown(_)) != [:playing(1), :rate(999_999, 1)]
+      or shows != List.filled_by(shows.size, i => Event.shown(1042 + i)) {
+    panic("a lower rate changed the frames")
+  }
+
+  viewer.expect_no_freeze(shows.size)
+}
+
 // This takes the longest search for a stride, and the largest loop.
 fn loop_whole_video(port: net.Port) {
   var viewer = Viewer(port, rate: 1 << 40, memory: 2 << 20)
@@ -92,7 +112,7 @@ fn flood_with_slips(port: net.Port) {
   }
 }
 
-type Viewer { socket: net.Conn, player: Player }
+type Viewer { socket: net.Conn, player: Player, shown_at: List<MonotonicTime> = [] }
 
 fn Viewer.new(port: net.Port, rate: Int, memory: Int) -> Viewer {
   var viewer = Viewer { socket: net.connect("127.0.0.1", port), player: Player(memory) }
@@ -105,9 +125,28 @@ fn Viewer.new(port: net.Port, rate: Int, memory: Int) -> Viewer {
 fn Viewer.ask(edit self, line: Str, is_last: fn(Event) -> Bool) -> List<Event> {
   @socket.add("{line}\n")
   var events = List<Event>()
-  while not events.any(is_last) {
-    events.append(@player.receive(@socket.next() else panic("the server hung up")))
-  }
-
+  while not events.any(is_last) { events.append(@receive()) }
   events
+}
+
+// Returns what happens until there have been at least this many more shows.
+fn Viewer.watch_for(edit self, show_count: Int) -> List<Event> {
+  var events = List<Event>()
+  while events.count(event => event is :shown(_)) < show_count { events.append(@receive()) }
+  events
+}
+
+fn Viewer.receive(edit self) -> List<Event> {
+  events = @player.receive(@socket.next() else panic("the server hung up"))
+  @shown_at.grow_by(events.count(event => event is :shown(_)), Clock.monotonic())
+  events
+}
+
+// Checks this many of the latest shows, which were due 1/24 s apart.
+fn Viewer.expect_no_freeze(self, show_count: Size) {
+  times = @shown_at.last_items(show_count)
+  for i in 1..times.size {
+    gap = times[i] - times[i - 1]
+    if gap > 150ms { panic("the picture froze for {gap}") }
+  }
 }
