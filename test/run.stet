@@ -2,6 +2,7 @@
 // longest video and many players.
 import exec
 import net
+import random
 import settings
 import tasks
 import /src/watch/player { Event, Player }
@@ -20,6 +21,7 @@ fn main() {
   _ = tasks.map_index(member_count, _ => review_match(port))
   play_whole_video(port)
   slow_whole_video(port)
+  _ = tasks.map(["play 1", "play -1", "loop 1"], first => interrupt_on_time(port, first))
   for others in [0, 10] { slow_on_time(port, others) }
   loop_whole_video(port)
   flood_with_slips(port)
@@ -83,6 +85,35 @@ fn slow_on_time(port: net.Port, other_count: Size) {
   }
 
   viewer.expect_no_freeze(shows.size)
+}
+
+// Lines that leave a play or a loop going with every frame, however much work their answers take.
+const interruptions: List<Text> = [
+  "rate 2000000",
+  "rate 100000",
+  "rate 50000",
+  "rate 4000000",
+  "rate 4000000",
+  "paws",
+  "seek 9999999",
+  "shot 0",
+  "play 1 to 9999999",
+  "loop 1000000 0 999999",
+]
+
+// Sends them all in a random order, in the middle of the match.
+fn interrupt_on_time(port: net.Port, first_line: Str) {
+  var viewer = Viewer(port, rate: 3_000_000, memory: 300_000), lines = copy interruptions
+  var rng = random.new(Random.below(1 << 32))
+  rng.shuffle(edit lines)
+  _ = viewer.ask("seek {last_frame / 2}", event => event is :shown(_))
+  var events = viewer.ask(first_line, event => event is :shown(_))
+  for line in lines {
+    events += viewer.ask(line, event => event is :rate(..) | :refused(..))
+  }
+
+  events += viewer.watch_for(2)
+  viewer.expect_no_freeze(events.count(event => event is :shown(_)))
 }
 
 // This takes the longest search for a stride, and the largest loop.
