@@ -9,7 +9,7 @@
 1. I'm never told to show a frame until it, and everything it depends on, has arrived.
 2. I'm never told to keep more than the memory I stated.
 3. Each step shows the very next frame in my direction, once, however long it has to wait.
-4. However many lines are refused, I'm never sent data faster than the link rate I last stated.
+4. However many lines are refused, I'm never sent data faster than the link rate in the latest `opened` or `rate` answer.
 5. While playing, the frames I see are evenly spaced, and come on time for the speed I chose.
 6. If a piece is damaged, I can tell.
 7. Once I've opened the video, no line of up to 256 bytes ends my session, and each gets exactly one answer, in order.
@@ -19,6 +19,7 @@
 11. From the answer to `rate` on, I'm never sent data faster than my new rate, however often I change it.
 12. Changing my rate never loses my place, or sends again a frame that there was room to keep.
 13. A play's loading ahead takes over half my memory only if the play needs that.
+14. A play's frames stay on time while I wait for the answer to `rate`.
 
 ## Other rules
 - After an accepted `open`, a line of up to 256 bytes that isn't a command is refused with reason 5, in its turn, like a seek to no such frame. A bad first line, or any longer line, is refused with reason 1, which always closes the connection.
@@ -44,5 +45,5 @@
 - What was sent before a `rate` still takes its time at the old rate, so the answer may wait for one piece to cross.
 - `show` means now, and follows the frame's pieces on the same stream. It may wait for one piece to cross: about 20 ms, or 143 bytes on a very thin link. So it may come that much closer to the next.
 - Plays aren't rationed, since the server is for one club. Many at once delay the answer to another member's `play`, but not the plays that are under way.
-- A play waits while its rest is planned for a lower rate, and so behind other members' plans. One plan takes up to about 40 ms for a 3-hour match, and 0.35 s for a 24-hour one. No frame is skipped for that.
+- The answer to `rate` waits while the rest of a play is planned, and so behind other members' plans. One plan takes up to about 40 ms for a 3-hour match, and 0.35 s for a 24-hour one. The play goes on meanwhile at the old rate, and if it ends, the answer's stride is 0. A stride that no longer does when its plan comes gives way to a wider one.
 - A refusal that closes the connection is sent at once, without waiting for the link.

@@ -32,7 +32,7 @@ Bytes that the player holds aren't sent again, and nothing that the loop needs i
 ## Changing the rate
 The new rate applies to the answer and to all that follows it, and later plays and loops are chosen as if it had been stated in `open`. The position, the memory and the frames held stay as they are, and a still picture stays still.
 
-A play or a loop carries on, even if it's still loading, at its speed, in its direction and to its end. A higher rate doesn't bring its frames any closer together: for that, ask for it again.
+A play or a loop carries on, even if it's still loading, at its speed, in its direction and to its end. The answer may take a while, and holds back the lines behind it. Until it comes, a play goes on at the old rate, and may even end. A higher rate doesn't bring its frames any closer together: for that, ask for it again.
 
 If a play's frames can't all come on time at a lower rate, it goes on with the multiples of a wider stride, from the first beyond the frame that was shown last. It keeps its schedule if it can. But rather than go on with fewer frames than a new `play` would get, it buffers again, as a new play does. Its next show is never sooner than it was due. If the wider stride moves its first frame further off, that frame waits at least as long as the extra distance takes at the play's speed, counted from the `playing` answer.
 

@@ -93,43 +93,82 @@ pub fn plan(
 // waits to be loaded.
 pub data Progress { speed: Speed, position: Frame, course: Course, time_left: Duration? }
 
-// Plans the rest of a play, with the shortest stride that's no shorter than it had, and that either
-// keeps its schedule, with a head start of 0, or would do for a new play.
-pub fn replan(video: Video, budget: Budget, held: Memory, play: Progress) -> Plan {
+// The multiples of `stride` that the play has yet to pass.
+fn Progress.course_for(self, stride: Int) -> Course {
+  Course { ..course_after(@position, stride * @speed.units.sign()), extent: @course.extent }
+}
+
+// A stride that the rest of a play can keep up once it has started, if it may load ahead into
+// `least` bytes. That stays true as the play moves on.
+pub data Proposal { stride: Int, least: Int } where 0 < stride <= max_stride
+
+// The slow half of planning the rest of a play, which looks at all of it. Returns the shortest
+// stride above `too_short` that's no shorter than the play had, and that either keeps its schedule
+// or would do for a new play.
+pub fn propose(
+  video: Video,
+  budget: Budget,
+  held: Memory,
+  play: Progress,
+  too_short: Int,
+) -> Proposal {
   require budget.memory >= video.min_memory
   require play.course.extent is not :around(_)
-  require play.speed.units.abs() <= play.course.stride.abs() * 1000
-  claim result.speed == play.speed and result.starts_after(play.position) and result.keeps_speed()
-  claim result.course.extent == play.course.extent
-  claim result.course.stride.abs() >= play.course.stride.abs() and result.interval >= 1s / 24
 
-  Progress { speed, position, .. } = play
-  var stride = play.course.stride.abs()
+  var stride = max(play.course.stride.abs(), too_short + 1)
   loop {
-    invariant play.course.stride.abs() <= stride <= max_stride
-
-    if fits_key_frames(stride) {
-      course = Course {
-        ..course_after(position, stride * speed.units.sign()),
-        extent: play.course.extent,
-      }
-
-      interval = interval_for(stride, speed)
-      time_left = play.time_left.map(time => time + delay(play.course, course.next, speed)) else 0s
-      start = if stays_on_time(video, budget, held, course, interval, time_left) {
-        0
-      } else {
-        head_start_for(video, budget, course, interval)
-      }
-
-      if start is some(head_start) and least_room(video, budget, course, interval) is some(least) {
-        share = Share { least, is_slowed: true }
-        return Plan { speed, course: Course { ..course, share }, interval, head_start }
-      }
+    if fits_key_frames(stride)
+        and restart_for(video, budget, held, play, stride) is not none
+        and room_for(video, budget, play, stride) is some(least) {
+      return Proposal { stride, least }
     }
 
     stride += 1
   }
+}
+
+// The quick half, which starts the proposal from where the play has got to by now. The plan has a
+// head start of 0 if it keeps the schedule, and is none if the stride no longer has a way to start.
+pub fn replan(
+  video: Video,
+  budget: Budget,
+  held: Memory,
+  play: Progress,
+  proposal: Proposal,
+) -> Plan? {
+  require budget.memory >= video.min_memory
+  require play.course.extent is not :around(_)
+  require play.speed.units.abs() <= play.course.stride.abs() * 1000
+  require proposal.stride >= play.course.stride.abs()
+  claim if result is some(plan) {
+    plan.speed == play.speed
+      and plan.starts_after(play.position)
+      and plan.keeps_speed()
+      and plan.course.extent == play.course.extent
+      and plan.course.stride.abs() >= play.course.stride.abs()
+      and plan.interval >= 1s / 24
+  }
+
+  Proposal { stride, least } = proposal
+  Plan {
+    speed: play.speed,
+    course: Course { ..play.course_for(stride), share: Share { least, is_slowed: true } },
+    interval: interval_for(stride, play.speed),
+    head_start: try restart_for(video, budget, held, play, stride),
+  }
+}
+
+// The head start with which a play can go on with `stride`, which is 0 if it keeps its schedule.
+fn restart_for(video: Video, budget: Budget, held: Memory, play: Progress, stride: Int) -> Int? {
+  course = play.course_for(stride)
+  interval = interval_for(stride, play.speed)
+  time_left = play.time_left.map(time => time + delay(play.course, course.next, play.speed)) else 0s
+  if stays_on_time(video, budget, held, course, interval, time_left) { return 0 }
+  head_start_for(video, budget, course, interval)
+}
+
+fn room_for(video: Video, budget: Budget, play: Progress, stride: Int) -> Int? {
+  least_room(video, budget, play.course_for(stride), interval_for(stride, play.speed))
 }
 
 // How much later than the course's next frame `frame` is due, if it's shown in that one's place. A

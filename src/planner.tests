@@ -134,7 +134,9 @@ fn holding(last: Frame) -> Memory {
 fn replan_for(rate: Int, stride: Int, held_to: Frame, end: Frame, left: Duration?) -> (Int, Bool) {
   course = Course { next: 7200 + stride, stride, extent: :up_to(end) }
   play = Progress { speed: 1, position: 7200, course, time_left: left }
-  chosen = replan(steady, Budget { link: Link(rate), memory: plenty }, holding(held_to), play)
+  (budget, held) = (Budget { link: Link(rate), memory: plenty }, holding(held_to))
+  proposal = propose(steady, budget, held, play, 0)
+  chosen = replan(steady, budget, held, play, proposal) else panic("nothing has moved")
   (chosen.course.stride, chosen.head_start > 0)
 }
 

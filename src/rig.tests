@@ -1,7 +1,7 @@
 // Connects a session to the strict player, on a clock that jumps to each message. It fails if the
 // player can't obey a message, if a frame's bytes are wrong, or if the link is overrun.
 import ./command { StatedRate }
-import ./planner { Budget, Plan }
+import ./planner { Plan }
 import ./session { Order, Session }
 import ./video { Video }
 import ./watch/player { Event, Player }
@@ -15,6 +15,7 @@ pub type Rig {
   pub session: Session,
   pub player: Player,
   pub now: Duration = 0s,
+  pub planning_time: Duration = 0s,
   crossed_at: Duration = 0s,      // when a link of the stated rate would be empty
   catch_up: Duration = 0s,        // how much of the link's idle time the server may make up for
   pub loads: List<Message> = [],  // the keeps, pieces and drops since the last command
@@ -30,8 +31,6 @@ pub fn Rig.new(video: Video, rate: Int, memory: Size) -> Rig {
 
 // Sends a line, and waits until the session can take another.
 pub fn Rig.say(edit self, line: Str) {
-  @seen.clear()
-  @loads.clear()
   order: Order = match command.parse(line) {
     some(:seek(frame)) => :seek(frame)
     some(:step(direction)) => :step(direction)
@@ -46,14 +45,29 @@ pub fn Rig.say(edit self, line: Str) {
     none => :mistyped
   }
 
+  @obey(order)
+}
+
+pub fn Rig.obey(edit self, order: Order) {
+  @seen.clear()
+  @loads.clear()
   @session.obey(@video, order, @now)
   @run_until_ready()
 }
 
-// The plan for the rest of the play, if there's one that `stated` would slow.
-pub fn Rig.replan(self, stated: StatedRate) -> Plan? {
-  budget = Budget { ..@session.budget(), link: @session.link.at_rate(stated) }
-  planner.replan(@video, budget, @session.memory, try @session.slowed_play(stated, @now))
+// The plan for the rest of the play, if there's one that `stated` would slow. As on a connection,
+// the play goes on while each proposal is made.
+pub fn Rig.replan(edit self, stated: StatedRate) -> Plan? {
+  budget = @session.budget_at(stated)
+  var too_short = 0
+  while @session.slowed_play(stated, @now) is some(play) {
+    proposal = planner.propose(@video, budget, @session.memory, play, too_short)
+    if @planning_time > 0s { @run_for(@planning_time) }
+    if @session.plan_from(@video, stated, proposal, @now) is some(plan) { return plan }
+    too_short = proposal.stride
+  }
+
+  none
 }
 
 fn Rig.run_until_ready(edit self) {

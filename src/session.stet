@@ -10,7 +10,7 @@ import ./lap { Lap, next_multiple_is_in_lap, thinner_needs_less }
 import ./layout
 import ./link { Link, Rate }
 import ./memory { Memory }
-import ./planner { Budget, Plan, Progress, Speed, is_interval, will_carry, will_do }
+import ./planner { Budget, Plan, Progress, Proposal, Speed, is_interval, will_carry, will_do }
 import ./shots { ShotName }
 import ./video { Video }
 import ./wire { Answer, Message, rate_size }
@@ -214,12 +214,37 @@ pub spec fn Order.command(self) -> Command? {
 
 pub fn Session.budget(self) -> Budget { Budget { link: @link, memory: @memory.capacity } }
 
+pub fn Session.budget_at(self, stated: StatedRate) -> Budget {
+  Budget { ..@budget(), link: @link.at_rate(stated) }
+}
+
 // The play that's under way, if it has to be planned again because `stated` is a lower rate.
 pub fn Session.slowed_play(self, stated: StatedRate, now: Duration) -> Progress? {
   if stated >= @link.rate or not @is_under_way() or @course.extent is :around(_) { return none }
   answered_at = max(@link.free_at, now) + @link.at_rate(stated).time_for(rate_size)
   time_left = @next_due().map(due => due - answered_at)
   Progress { speed: @speed, position: @position, course: @course, time_left }
+}
+
+// The plan for going on from here with `proposal`, or none if that won't do or the play has ended.
+pub fn Session.plan_from(
+  self,
+  video: Video,
+  stated: StatedRate,
+  proposal: Proposal,
+  now: Duration,
+) -> Plan? {
+  proved require @is_sound(video) and @is_ready()
+  claim if result is not none { @is_planned_for(stated, result) }
+
+  // It's planned for the new rate, and for the frames that the player holds now.
+  claim before planner.replan(_, given, held, _, _) {
+    given.link.rate == min(stated, 4_000_000)
+      and given.memory == @memory.capacity
+      and identical(held, @memory)
+  }
+
+  planner.replan(video, @budget_at(stated), @memory, try @slowed_play(stated, now), proposal)
 }
 
 fn Session.is_under_way(self) -> Bool { @mode is :buffering(..) | :playing(..) }

@@ -755,11 +755,12 @@ fn Rig.tight_new_rate(self, take high: Int) -> Int {
 }
 
 fn Rig.outcome_at(self, rate: StatedRate) -> (Int, Bool)? {
-  plan = try @replan(rate)
+  var trial = copy self
+  plan = try trial.replan(rate)
   (plan.course.stride, plan.head_start > 0)
 }
 
-fn try_new_rate(seed: Int) {
+fn try_new_rate(seed: Int, planning_time: Duration = 0s) {
   var rng = random.new(seed)
   wild = wild_video(edit rng)
   memory = wild.min_memory + rng.below(3) * rng.below(200_000)
@@ -776,16 +777,32 @@ fn try_new_rate(seed: Int) {
   if rig.events().last() is some(:ended(_)) { return }
 
   old_piece_time = rig.session.link.piece_time()
-  last_show = rig.shows().last()
-  position = rig.session.position
+  rig.planning_time = planning_time
   rate = rig.tight_new_rate(1 + rng.below(rig.session.link.rate))
   keeps_schedule = rig.outcome_at(rate) is some((_, false))
-  afresh = planner.plan(wild, Budget { link: Link(rate), memory }, position, speed, end)
-  rig.say("rate {rate}")
+
+  // Until the answer, the play goes on as if nothing had been said.
+  var quiet = copy rig
+  plan = rig.replan(rate)
+  if planning_time > 0s { quiet.run_for(rig.now - quiet.now) }
+  expect rig.seen == quiet.seen
+  last_show = rig.shows().last()
+  position = rig.session.position
+  rig.obey(:rate(rate, plan))
+  if quiet.events().last() is some(:ended(_)) {
+    expect rig.events() == [:rate(rate, 0)]
+    return
+  }
+
   rig.finish()
   :rate(_, stride) = rig.events()[0] else panic("rate wasn't answered")
   expect stride >= old_stride
-  if afresh.course.stride.abs() >= old_stride { expect stride <= afresh.course.stride.abs() }
+
+  // A stride is proposed from where the play was when its planning began.
+  afresh = planner.plan(wild, Budget { link: Link(rate), memory }, position, speed, end)
+  if planning_time == 0s and afresh.course.stride.abs() >= old_stride {
+    expect stride <= afresh.course.stride.abs()
+  }
 
   ahead = List.filled_by((end - position).abs(), i => position + sign * (i + 1))
   shows = rig.shows()
@@ -817,6 +834,11 @@ fn try_new_rate(seed: Int) {
 
 test "a play is smooth after a lower rate, at the least that its new plan accepts" (seed: Int) {
   try_new_rate(seed)
+}
+
+test "it's just as smooth however far the play moves on while that's planned" (seed: Int) {
+  var rng = random.stream(seed, 1)
+  try_new_rate(seed, rng.between(1, 1 << rng.between(4, 12)) * 1ms)
 }
 
 test "no changes of rate take a play through the match faster than its speed" (seed: Int) {

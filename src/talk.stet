@@ -4,9 +4,9 @@ import cores
 import net
 import tasks
 import server/listener { Connection, EndReason }
-import ./command { Command, max_line_size }
+import ./command { Command, StatedRate, max_line_size }
 import ./layout
-import ./planner { Budget }
+import ./planner { Plan }
 import ./session { Next, Order, Session }
 import ./video { Video }
 import ./wire { Answer, Refusal }
@@ -49,8 +49,8 @@ pub fn handle_connection(edit connection: Connection, video: Video) fails EndRea
   claim if Session.new called { refuse never called and fails }
   claim before Connection.read_line(_, max_bytes) { max_bytes == 256 }
 
-  // There's one session, which keeps to the memory in the connection's first line, and to the rate
-  // that was stated last.
+  // There's one session, which keeps to the memory in the connection's first line, and to the
+  // latest rate that it has obeyed.
   claim Session.new.calls.size <= 1 and command.parse_open.calls.size <= 1
   claim before command.parse_open(first) {
     Connection.read_line.calls.size == 1 and Connection.read_line returned first
@@ -93,17 +93,18 @@ pub fn handle_connection(edit connection: Connection, video: Video) fails EndRea
     invariant playback.is_sound(video)
     invariant playback.link.rate <= latest_rate(open.rate)
     invariant playback.memory.capacity <= open.memory
-    invariant Session.obey.calls.size == lines_read()
+    invariant Session.obey.calls.size == lines_read() and command.parse.calls.size == lines_read()
 
-    wake_at = send_due(edit connection, edit playback, video, Clock.monotonic() - start)
-    connection.mark_idle()  // A shutdown may come between any two packets.
-    if listener.is_draining() { fail :draining }
-
-    wait = wake_at.map(time => max(start + time - Clock.monotonic(), min_wait))
+    wait = keep_up(edit connection, edit playback, video, start)
     if not playback.is_ready() {
-      leave_input(edit connection, wait else panic("a session always works on its command"))
+      leave_input(
+        edit connection,
+        wait else panic("a session always works on its command"),
+        never_woken,
+        () => false,
+      )
     } else if next_line(edit connection, wait) is some(next) {
-      order = prepare(command.parse(next), playback, video, Clock.monotonic() - start)
+      order = prepare(edit connection, edit playback, command.parse(next), video, start)
       playback.obey(video, order, Clock.monotonic() - start)
     }
   }
@@ -111,9 +112,10 @@ pub fn handle_connection(edit connection: Connection, video: Video) fails EndRea
 
 spec fn lines_read() -> Int { next_line.calls.count(call => call.result is some(some(_))) }
 
-// The rate in the latest `rate` line, or else `at_open`.
+// The rate in the latest `rate` line that has been obeyed, or else `at_open`.
 spec fn latest_rate(at_open: Int) -> Int {
-  command.parse.calls.filter_map(call => rate_in(call.result)).last() else at_open
+  obeyed = command.parse.calls.first_items(Session.obey.calls.size)
+  obeyed.filter_map(call => rate_in(call.result)).last() else at_open
 }
 
 spec fn rate_in(parsed: Command??) -> Int? {
@@ -122,8 +124,18 @@ spec fn rate_in(parsed: Command??) -> Int? {
 
 // Planning looks at the rest of the video, so it's done on another thread, where it can't make
 // other players' frames late.
-fn prepare(parsed: Command?, playback: Session, video: Video, now: Duration) -> Order
-    fails EndReason {
+fn prepare(
+  edit connection: Connection,
+  edit playback: Session,
+  parsed: Command?,
+  video: Video,
+  start: MonotonicTime,
+) -> Order fails EndReason {
+  proved require playback.is_sound(video) and playback.is_ready()
+  claim if succeeds {
+    playback.is_sound(video) and playback.is_ready() and has_same_limits(playback, old playback)
+  }
+
   claim if succeeds { result.command() == parsed }
   claim if fails { parsed is some(:play(..) | :rate(_)) }
   claim if succeeds and result is :play(plan) {
@@ -136,15 +148,7 @@ fn prepare(parsed: Command?, playback: Session, video: Video, now: Duration) -> 
 
   // A play is planned for this player's own link and memory.
   claim before planner.plan(_, given, _, _, _) {
-    given.link.rate == playback.link.rate and given.memory == playback.memory.capacity
-  }
-
-  // The rest of a play is planned for the new rate, and for the frames that this player holds.
-  claim before planner.replan(_, given, held, _) {
-    parsed is some(:rate(stated))
-      and given.link.rate == min(stated, 4_000_000)
-      and given.memory == playback.memory.capacity
-      and identical(held, playback.memory)
+    given.link.rate == old playback.link.rate and given.memory == old playback.memory.capacity
   }
 
   request = parsed else return :mistyped
@@ -155,12 +159,7 @@ fn prepare(parsed: Command?, playback: Session, video: Video, now: Duration) -> 
     :loop_frames(speed, first, last) => :loop_frames(speed, first, last)
     :loop_shot(speed) => :loop_shot(speed)
     :pause => :pause
-    :rate(stated) => {
-      play = playback.slowed_play(stated, now) else return :rate(stated, none)
-      budget = Budget { ..playback.budget(), link: playback.link.at_rate(stated) }
-      plan = cores.compute(() => planner.replan(video, budget, playback.memory, play))
-      :rate(stated, plan else fail :draining)
-    }
+    :rate(stated) => :rate(stated, replan(edit connection, edit playback, stated, video, start))
     :play(speed, some(end)) if not video.has(end) => :play_to_nowhere(speed, end)
     :play(speed, end) => {
       budget = playback.budget()
@@ -169,6 +168,96 @@ fn prepare(parsed: Command?, playback: Session, video: Video, now: Duration) -> 
       :play(plan else fail :draining)  // Only a shutdown cancels it.
     }
   }
+}
+
+// Returns the plan for the rest of the play, or none if by then there's none that `stated` slows.
+// The play goes on meanwhile, so a stride that's proposed may no longer do once it comes.
+fn replan(
+  edit connection: Connection,
+  edit playback: Session,
+  stated: StatedRate,
+  video: Video,
+  start: MonotonicTime,
+) -> Plan? fails EndReason {
+  proved require playback.is_sound(video) and playback.is_ready()
+  claim if succeeds {
+    playback.is_sound(video) and playback.is_ready() and has_same_limits(playback, old playback)
+  }
+
+  claim if succeeds { playback.is_planned_for(stated, result) }
+
+  // The stride is chosen for the new rate, and this player's memory.
+  claim before planner.propose(_, given, _, _, _) {
+    given.link.rate == min(stated, 4_000_000) and given.memory == old playback.memory.capacity
+  }
+
+  budget = playback.budget_at(stated)
+  var too_short = 0
+  while playback.slowed_play(stated, Clock.monotonic() - start) is some(play) {
+    held = copy playback.memory
+    proposal = compute_while_playing(edit connection, edit playback, video, start, () => {
+      planner.propose(video, budget, held, play, too_short)
+    })
+
+    plan = playback.plan_from(video, stated, proposal, Clock.monotonic() - start)
+    if plan is not none { return plan }
+    too_short = proposal.stride
+  }
+
+  none
+}
+
+// Runs `work` on another thread, and until it's done, sends the session's messages as they come
+// due.
+fn compute_while_playing<R: Copy + Owned>(
+  edit connection: Connection,
+  edit playback: Session,
+  video: Video,
+  start: MonotonicTime,
+  work: pure fn() -> R allowing tasks.Pauses,
+) -> R fails EndReason {
+  proved require playback.is_sound(video) and playback.is_ready()
+  claim if succeeds {
+    playback.is_sound(video) and playback.is_ready() and has_same_limits(playback, old playback)
+  }
+
+  done = tasks.Notify.new()
+  (_, outcome) = done.watch(
+    watch => tasks.all(
+      () => {
+        while not watch.was_woken() {
+          wait = keep_up(edit connection, edit playback, video, start)
+          leave_input(edit connection, wait else forever, done, () => watch.was_woken())
+        }
+      },
+      () => {
+        computed = cores.compute(work)
+        done.wake_all()
+        computed
+      },
+    )
+  )
+
+  outcome else fail :draining  // Only a shutdown cancels it.
+}
+
+spec fn has_same_limits(playback: Session, before: Session) -> Bool {
+  playback.link.rate == before.link.rate and playback.memory.capacity == before.memory.capacity
+}
+
+// Sends all that's due, and returns how long to wait for more, or none if that takes a command.
+fn keep_up(
+  edit connection: Connection,
+  edit playback: Session,
+  video: Video,
+  start: MonotonicTime,
+) -> Duration? fails EndReason {
+  proved require playback.is_sound(video)
+
+  wake_at = send_due(edit connection, edit playback, video, Clock.monotonic() - start)
+  connection.mark_idle()  // A shutdown may come between any two packets.
+  if listener.is_draining() { fail :draining }
+  wake_at.map(time => max(start + time - Clock.monotonic(), min_wait))
 }
 
 // Returns when there will be more to send, or none if that takes another command.
@@ -220,12 +309,15 @@ spec fn packet_for(next: Next?) -> List<u8> {
   if next is some(:send(message)) { layout.packet(message) } else { [] }
 }
 
-// Waits without reading any commands, so that those that follow a step keep their turn.
-fn leave_input(edit connection: Connection, wait: Duration) fails EndReason {
+// Waits without reading any commands, so that those that follow a step or a `rate` keep their turn.
+fn leave_input(
+  edit connection: Connection,
+  wait: Duration,
+  key: tasks.Notify,
+  is_over: concurrent nonblocking fn() -> Bool,
+) fails EndReason {
   // A shutdown doesn't end this wait, so it's kept short.
-  if connection.wait_for(never_woken, min(wait, 250ms), () => false) is :peer_closed {
-    fail :closed
-  }
+  if connection.wait_for(key, min(wait, 250ms), is_over) is :peer_closed { fail :closed }
 }
 
 // Returns none if `wait` passes first, or if only part of a line has arrived.
