@@ -27,7 +27,7 @@
 - Memory counts the bytes of each frame that the player is told to keep, and all that a frame depends on has to be there when it's shown. A player that's too small for the hungriest frame is refused at the start.
 - A connection is closed after an hour with nothing to send and no line from the player, or a minute without its first line or the rest of a line. A loop always has more to send, so it runs until the player stops it or leaves.
 - A frame stays in the player's memory until its room is wanted, so going back over a shot costs little.
-- A play's share of the memory, for the frames that it has yet to show, is half, or else the least with which it's on time all the way to its end. The rest is left to the frames that were shown last since a seek or a `shot`, with what they depend on.
+- A play's share of the memory, for the frames that it has yet to show, is half, or else the least with which it's on time all the way to its end, at the latest rate. The rest is left to the frames that were shown last since a seek or a `shot`, with what they depend on.
 - A frame that a play still needs makes way only when no other can. But those left over from earlier commands count toward its share, and any beyond that make way for the frames that it shows, unless a lower `rate` has slowed it.
 - A play only waits for a player that has stopped reading once the socket's buffers are full, so that player then gets the buffered shows at once, ahead of any answer. Its schedule is put back, and it's disconnected after about a minute of that. The server catches up on 50 ms at most.
 - An answer goes ahead of a show, so a long run of refused lines delays a play or a loop.

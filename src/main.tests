@@ -420,6 +420,20 @@ test "a higher rate leaves a play's stride alone, until the play is asked for ag
   })
 }
 
+// Sends a line, and returns the bytes that are held beyond the frame shown last after `time`.
+fn Viewer.bytes_ahead_after(edit self, line: Str, time: Duration) -> Int {
+  some(:shown(last)) = @say("{line}\n", time).last() else panic("nothing was shown")
+  List.filled_by(4320 - last, i => last + 1 + i).sum(frame => @player.bytes_of(frame)?.size else 0)
+}
+
+test "a play that needed over half the memory gives it back at a higher rate" {
+  with_three_minutes(() => {
+    var ann = Viewer.studying(32_000, memory: 200_000)
+    expect ann.bytes_ahead_after("play 1", 95s) > 100_000  // That's at the end of a quiet stretch.
+    expect 50_000 < ann.bytes_ahead_after("rate 1000000", 5s) <= 100_000
+  })
+}
+
 test "a play goes on to its end at a lower rate that can carry it" {
   with_three_minutes(() => {
     var ann = Viewer.studying(1_000_000)

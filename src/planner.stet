@@ -119,7 +119,8 @@ pub fn propose(
   loop {
     if fits_key_frames(stride)
         and restart_for(video, budget, held, play, stride) is not none
-        and room_for(video, budget, play, stride) is some(least) {
+        and least_room(video, budget, play.course_for(stride), interval_for(stride, play.speed))
+          is some(least) {
       return Proposal { stride, least }
     }
 
@@ -165,10 +166,6 @@ fn restart_for(video: Video, budget: Budget, held: Memory, play: Progress, strid
   time_left = play.time_left.map(time => time + delay(play.course, course.next, play.speed)) else 0s
   if stays_on_time(video, budget, held, course, interval, time_left) { return 0 }
   head_start_for(video, budget, course, interval)
-}
-
-fn room_for(video: Video, budget: Budget, play: Progress, stride: Int) -> Int? {
-  least_room(video, budget, play.course_for(stride), interval_for(stride, play.speed))
 }
 
 // How much later than the course's next frame `frame` is due, if it's shown in that one's place. A
@@ -386,7 +383,7 @@ fn stays_on_time(
 // Returns the least memory with which no show is late, given an early enough start, or none if the
 // player hasn't that much. It goes back from the course's end, and loads each frame at the last
 // moment. Times are as in a Rehearsal.
-fn least_room(video: Video, budget: Budget, course: Course, interval: Duration) -> Int? {
+pub fn least_room(video: Video, budget: Budget, course: Course, interval: Duration) -> Int? {
   claim if not course.reaches(video, course.frame_at(1)) { result is not none }
 
   // There's always room for the very next frame.

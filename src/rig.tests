@@ -38,7 +38,10 @@ pub fn Rig.say(edit self, line: Str) {
     some(:loop_frames(speed, first, last)) => :loop_frames(speed, first, last)
     some(:loop_shot(speed)) => :loop_shot(speed)
     some(:pause) => :pause
-    some(:rate(stated)) => :rate(stated, @replan(stated))
+    some(:rate(stated)) => {
+      @ease(stated)
+      :rate(stated, @replan(stated))
+    }
     some(:play(speed, some(end))) if not @video.has(end) => :play_to_nowhere(speed, end)
     some(:play(speed, end)) =>
       :play(planner.plan(@video, @session.budget(), @session.position, speed, end))
@@ -53,6 +56,12 @@ pub fn Rig.obey(edit self, order: Order) {
   @loads.clear()
   @session.obey(@video, order, @now)
   @run_until_ready()
+}
+
+fn Rig.ease(edit self, stated: StatedRate) {
+  (course, interval) = @session.eased_play(stated) else return
+  least = planner.least_room(@video, @session.budget_at(stated), course, interval) else return
+  @session.shrink_share(least)
 }
 
 // The plan for the rest of the play, if there's one that `stated` would slow. As on a connection,

@@ -226,6 +226,23 @@ pub fn Session.slowed_play(self, stated: StatedRate, now: Duration) -> Progress?
   Progress { speed: @speed, position: @position, course: @course, time_left }
 }
 
+// The course and interval of the play that's under way, if it takes over half of the memory, and
+// may need less because `stated` is a higher rate.
+pub fn Session.eased_play(self, stated: StatedRate) -> (Course, Duration)? {
+  share = try @course.share
+  if stated <= @link.rate or share.least <= @memory.capacity / 2 { return none }
+  (@course, try @interval())
+}
+
+pub fn Session.shrink_share(edit self, least: Int) {
+  claim identical(self, Session {
+    ..old self,
+    course: Course { ..old @course, share: @course.share },
+  })
+
+  if edit @course.share is some(share) { share.least = min(share.least, least) }
+}
+
 // The plan for going on from here with `proposal`, or none if that won't do or the play has ended.
 pub fn Session.plan_from(
   self,
@@ -314,7 +331,7 @@ spec fn Session.goes_on_as(self, before: Session) -> Bool {
   @course == before.course and @mode == before.mode and @speed == before.speed
 }
 
-spec fn Session.interval(self) -> Duration? {
+fn Session.interval(self) -> Duration? {
   if @mode is :buffering(_, interval, _) | :playing(_, interval) { interval } else { none }
 }
 

@@ -841,6 +841,31 @@ test "it's just as smooth however far the play moves on while that's planned" (s
   try_new_rate(seed, rng.between(1, 1 << rng.between(4, 12)) * 1ms)
 }
 
+test "a play stays on time at a higher rate, in the less memory that it then takes" (seed: Int) {
+  var rng = random.new(seed)
+  wild = wild_video(edit rng)
+  memory = wild.min_memory + rng.below(100_000)
+  speeds: List<Speed> = [0.3, 1, 4, -0.3, -1, -4]
+  speed = speeds[rng.below(speeds.size)]
+  start = if speed > 0 { 0 } else { 480 }
+  rate = tight_rate(wild, memory, start, speed, none, 1 << rng.between(12, 20))
+  var rig = Rig(wild, rate, memory)
+  rig.say("seek {start}")
+  rig.say("play {speed}")
+  :playing(stride) = rig.events()[0] else panic("play wasn't answered")
+  rig.run_for(rng.below(200_000) * 1s / rate)
+  before = rig.shows()
+  rig.say("rate {rate + 1 + rng.below(rate)}")
+  rig.finish()
+
+  shows = before + rig.shows()
+  expect shows.size == if speed > 0 { 480 / stride } else { 479 / stride + 1 }
+  leeway = Link(rate).piece_time() + Link(rate).time_for(15)  // A show may wait for the answer too.
+  for count, (_, at) in shows {
+    expect at <= shows[0].1 + count * planner.interval_for(stride, speed) + leeway
+  }
+}
+
 test "no changes of rate take a play through the match faster than its speed" (seed: Int) {
   var rng = random.new(seed)
   speeds: List<Speed> = [0.05, 1, 1.7, 13, -0.05, -1, -4]

@@ -159,7 +159,10 @@ fn prepare(
     :loop_frames(speed, first, last) => :loop_frames(speed, first, last)
     :loop_shot(speed) => :loop_shot(speed)
     :pause => :pause
-    :rate(stated) => :rate(stated, replan(edit connection, edit playback, stated, video, start))
+    :rate(stated) => {
+      ease(edit connection, edit playback, stated, video, start)
+      :rate(stated, replan(edit connection, edit playback, stated, video, start))
+    }
     :play(speed, some(end)) if not video.has(end) => :play_to_nowhere(speed, end)
     :play(speed, end) => {
       budget = playback.budget()
@@ -168,6 +171,28 @@ fn prepare(
       :play(plan else fail :draining)  // Only a shutdown cancels it.
     }
   }
+}
+
+// At a higher rate, a play gives back the memory that it no longer needs.
+fn ease(
+  edit connection: Connection,
+  edit playback: Session,
+  stated: StatedRate,
+  video: Video,
+  start: MonotonicTime,
+) fails EndReason {
+  proved require playback.is_sound(video) and playback.is_ready()
+  claim if succeeds {
+    playback.is_sound(video) and playback.is_ready() and has_same_limits(playback, old playback)
+  }
+
+  (course, interval) = playback.eased_play(stated) else return
+  budget = playback.budget_at(stated)
+  room = compute_while_playing(edit connection, edit playback, video, start, () => {
+    planner.least_room(video, budget, course, interval)
+  })
+
+  if room is some(least) { playback.shrink_share(least) }
 }
 
 // Returns the plan for the rest of the play, or none if by then there's none that `stated` slows.
