@@ -1,4 +1,5 @@
-import /src/wire { Message }
+import /src/link { Link }
+import /src/wire { Answer, Message }
 
 fn stream(messages: [Message]) -> List<u8> { messages.flat_map(message => message.encode()) }
 
@@ -43,4 +44,37 @@ test "a piece with any bit flipped is caught" {
   expect player.receive(
     stream([:keep(0, 3)]) + damaged + List.filled(1 << 16, u8(0))
   ) fails :damaged_packet
+}
+
+// A packet of every kind and length that the server sends.
+fn every_packet() -> List<List<u8>> {
+  answers: List<Answer> = [
+    :opened(1, 1, 1),
+    :refused(:full, 0),
+    :seeking(0),
+    :shot(1, 1, 0, 0),
+    :playing(1),
+    :looping(1, 0, 1, 0),
+    :paused(0),
+    :rate(1, 0),
+  ]
+
+  others: List<Message> = [:keep(0, 1), :keep(4, 1), :keep(1, 1), :show(0), :drop(0), :ended(0)]
+  longest = Link(link.max_rate).piece_size()
+  pieces = List.filled_by(longest, i => Message.piece(0, 0, List.filled(i + 1, u8(0))))
+  answers.map(answer => answer.encode()) + (others + pieces).map(message => message.encode())
+}
+
+test "the first three bytes of a packet are reported just if the server never sends them" {
+  headers = Set.of(every_packet().map(packet => copy packet[..3]))
+  kind = each("ORGHYLZTEKPSDX\0".bytes)
+  for length in 0..=0xffff {
+    header: List<u8> = [kind, u8(length >> 8), u8(length & 0xff)]
+    var player = Player(9)
+    if headers.has(header) {
+      expect player.receive(header) == []
+    } else {
+      expect player.receive(header) fails :damaged_packet
+    }
+  }
 }
