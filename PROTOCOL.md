@@ -39,7 +39,7 @@ If a play's frames can't all come on time at a lower rate, it goes on with the m
 A loop keeps its frames at any rate that can carry its shows, which take 11 bytes each, and so at any from 264 up. Below that, it goes on with just the multiples of a wider stride, which is the shortest multiple of its own that divides 48 or is a multiple of it, gives at least two frames, and whose shows fit the rate. Nothing more is loaded for that. If there's no such stride, the loop stops, and the answer's stride is 0.
 
 ## Packets
-A packet is a letter for its kind (1 byte), the length of its body (2 bytes), the body, and the CRC-32 of all three (4 bytes, as in gzip). Numbers are big-endian, and each in a body takes 4 bytes.
+A packet is a letter for its kind (1 byte), the length of its body (2 bytes), the body, and the CRC-32 of all three (4 bytes, as in gzip). Numbers are big-endian, and each in a body takes 4 bytes. A piece has from 1 to 1,385 bytes of its frame, so the longest body is 1,393 bytes, and the longest packet 1,400. A packet is damaged if its kind isn't below, or can't have its length.
 
 | Kind | Name | Body | Meaning |
 |-|-|-|-|

@@ -604,7 +604,7 @@ pub fn Session.next(edit self, video: Video, now: Duration) -> Next {
   // What's loaded is the video's own frames.
   claim if result is :send(:keep(frame, size)) { size == video.size_of(frame) }
   claim if result is :send(:piece(frame, offset, bytes)) {
-    bytes == video.bytes_of(frame, offset, bytes.size)
+    bytes == video.bytes_of(frame, offset, bytes.size) and 1 <= bytes.size <= 1385
   }
 
   // A loop shows nothing until all of it has arrived, and drops nothing that it needs.

@@ -17,7 +17,6 @@ pub type Event =
 
 pub type Violation =
   | damaged_packet
-  | unknown_packet
   | out_of_memory(frame: Int)
   | kept_twice(frame: Int)
   | not_kept(frame: Int)
@@ -46,6 +45,8 @@ pub fn Player.receive(edit self, bytes: [u8]) -> List<Event> fails Violation {
   stream = @unread + bytes
   var events = List<Event>(), start = 0
   while stream.be16(start + 1) is some(length) {
+    // The checksum can't be found by a damaged length, and the bytes for it may never come.
+    if not can_have(stream[start], length) { fail :damaged_packet }
     end = start + 3 + Int(length)
     checksum = stream.be32(end) else break
     if checksum != crc.crc32(0, stream[start..end]) { fail :damaged_packet }
@@ -57,10 +58,20 @@ pub fn Player.receive(edit self, bytes: [u8]) -> List<Event> fails Violation {
   events
 }
 
+// Whether a packet of this kind can have a body of this length.
+table can_have(kind: u8, length: u16) -> Bool {
+  'G' or 'Y' or 'Z' or 'E' or 'S' or 'D' | 4             => true
+  'R' or 'T'                             | 8             => true
+  'O' or 'H' or 'L'                      | 16            => true
+  'K'                                    | 8 or 12 or 16 => true
+  'P'                                    | 9..=1393      => true
+  _                                      | _             => false
+}
+
 fn Player.obey(edit self, kind: u8, body: [u8]) -> Event? fails Violation {
   number_count = if kind == 'P' { 2 } else { body.size / 4 }
   numbers =
-    List.filled_by(number_count, i => Int(body.be32(4 * i) else fail Violation.unknown_packet))
+    List.filled_by(number_count, i => Int(body.be32(4 * i) else panic("its length was checked")))
   match (kind, numbers[..]) {
     ('O', [frame_count, _, rate, _]) => {
       @opening_rate = rate
@@ -81,7 +92,7 @@ fn Player.obey(edit self, kind: u8, body: [u8]) -> Event? fails Violation {
       @decode(frame)
       return :shown(frame)
     }
-    else => fail :unknown_packet
+    else => panic("its kind and length were checked")
   }
 
   none
