@@ -66,18 +66,22 @@ pub spec fn Course.is_loaded_in(self, memory: Memory, video: Video) -> Bool {
   }
 }
 
-// Whether a loop's next frame, and those that it counts as loaded, are among its lap's.
+// Whether a loop's next frame, and those that it counts as loaded, are among its lap's, and it has
+// all of the memory for them.
 pub spec fn Course.keeps_to_its_lap(self) -> Bool {
   :around(lap) = @extent else return true
-  @stride.abs() == lap.stride
+  @share is none
+    and @stride.abs() == lap.stride
     and lap.shows(@next)
     and (@loaded == 0 or lap.lowest <= @next + (@loaded - 1) * @stride <= lap.highest)
 }
 
 // Counts the frames that have become ready to show, up to `limit`.
 pub fn Course.look_ahead(edit self, memory: Memory, video: Video, limit: Int) {
-  claim @next == old @next and @stride == old @stride and @extent == old @extent
-  claim if (old self).is_loaded_in(memory, video) { @is_loaded_in(memory, video) }
+  proved require @is_loaded_in(memory, video)
+  claim never panics
+  claim self == Course { ..old self, loaded: @loaded }
+  claim @is_loaded_in(memory, video)
   claim if (old self).keeps_to_its_lap() { @keeps_to_its_lap() }
   claim @loaded >= old @loaded
   claim if memory.is_of(video) {
@@ -97,7 +101,9 @@ pub fn Course.look_ahead(edit self, memory: Memory, video: Video, limit: Int) {
 
 // Moves on from a frame that has been shown.
 pub fn Course.advance(edit self) {
-  claim @stride == old @stride and @extent == old @extent
+  proved require @loaded > 0 and 0 <= @next <= max_frame
+  claim never panics
+  claim @stride == old @stride and @extent == old @extent and @share == old @share
   claim if @extent is :around(lap) and not lap.lowest <= old @next + @stride <= lap.highest {
     @next == lap.start(@stride > 0) and @loaded == 0
   } else {
@@ -138,6 +144,9 @@ fn Course.is_waiting_on(self, frame: Frame) -> Bool {
 
 // Whether `frame` is needed by any of the frames that are left to show.
 fn Course.will_need(self, video: Video, frame: Frame) -> Bool {
+  proved require video.has(@next)
+  claim never panics
+
   @first_to_need(frame) is some(index) and @reaches(video, @frame_at(index))
 }
 
@@ -164,6 +173,8 @@ pub fn Course.next_load(
   piece_size: Size,
   seen: Set<Frame>,
 ) -> Message? {
+  proved require @is_loaded_in(memory, video) and memory.is_of(video)
+  claim never panics
   claim if result is some(message) {
     memory.allows(message) and message is :keep(..) | :piece(..) | :drop(_)
   }
@@ -202,6 +213,7 @@ pub fn Course.next_load(
 
   target = @frame_at(@loaded)
   if not @reaches(video, target) { return none }
+  prove video.has(@next)
   needed = needs(target)
   missing = try needed.find_where(frame => not memory.has_whole(frame))
   frame = needed[missing]
@@ -266,14 +278,21 @@ fn Course.may_load_ahead(
   frame: Frame,
   earlier: [Frame],
 ) -> Bool {
+  proved require memory.is_of(video) and video.has(@next) and video.has(frame)
+  claim never panics
+
   share = @share else return true
   size = video.size_of(frame)
-  @bytes_ahead(memory, video) <= memory.capacity / 2 - size
-    or memory.size_where(held => @is_waiting_on(held) or earlier.has(held)) + size <= share.least
+  if @bytes_ahead(memory, video) <= memory.capacity / 2 - size { return true }
+  in_use = memory.slots.keys().filter(held => @is_waiting_on(held) or earlier.has(held))
+  in_use.sum(held => video.size_of(held)) + size <= share.least
 }
 
 fn Course.bytes_ahead(self, memory: Memory, video: Video) -> Int {
-  memory.size_where(held => @will_need(video, held))
+  proved require memory.is_of(video) and video.has(@next)
+  claim never panics
+
+  memory.slots.keys().sum(held => if @will_need(video, held) { video.size_of(held) } else { 0 })
 }
 
 // By this measure, a frame is never further from the next show than one that's built from it.

@@ -29,16 +29,6 @@ pub spec fn Memory.is_of(self, video: Video) -> Bool {
 
 pub fn Memory.has_room_for(self, size: Int) -> Bool { @used + size <= @capacity }
 
-// The room that's set aside for the frames that pass `test`.
-pub fn Memory.size_where(self, test: fn(Frame) -> Bool) -> Int {
-  var total = 0
-  for frame, slot in @slots {
-    if test(frame) { total += slot.size }
-  }
-
-  total
-}
-
 pub fn Memory.bytes_sent(self, frame: Frame) -> Int { @slots.get(frame)?.sent else 0 }
 
 pub fn Memory.has_whole(self, frame: Frame) -> Bool {

@@ -417,7 +417,8 @@ pub fn Session.obey(edit self, video: Video, order: Order, now: Duration) {
   claim if order is :rate(_, some(_)) {
     extra = (@course.next - old @course.next) * @speed.units.sign()
     since = (old @next_due()) else @played_at
-    extra <= 0 or (@next_due() is some(due) and due >= since + planner.interval_for(extra, @speed))
+    micros = extra * 1_000_000_000 / (24 * @speed.units.abs())
+    extra <= 0 or (@next_due() is some(due) and due >= since + micros * 1us)
   }
 
   // Just mistyped lines, commands that go to no frame and loops that can't be had are refused, and
@@ -635,6 +636,9 @@ pub fn Session.next(edit self, video: Video, now: Duration) -> Next {
 
   claim if old @is_still() { result is not :send(:show(_)) and @is_still() }
 
+  // Only a command gives it something to owe.
+  claim if old @is_ready() { @is_ready() }
+
   // It's never idle while it owes an answer or a frame, or in a play.
   claim if result is :idle { @is_ready() and @is_still() }
 
@@ -745,6 +749,7 @@ pub fn Session.next(edit self, video: Video, now: Duration) -> Next {
 
   (due, message) = @choose(video) else return :idle
   if due > now { return :wait_until(due) }
+  prove if message is :show(_) { video.has(@course.next) and @course.loaded > 0 }
 
   sent_at = if now - due > max_lag { now } else { due }
   @link.idle_until(sent_at)
@@ -780,6 +785,8 @@ pub fn Session.next(edit self, video: Video, now: Duration) -> Next {
 // Returns the next message, and the time to send it. A show that's due goes first, and until then
 // the link is used for loading.
 fn Session.choose(self, video: Video) -> (Duration, Message)? {
+  proved require @course.is_loaded_in(@memory, video) and @memory.is_of(video)
+
   free_at = @link.free_at
   if @answer is some(answer) { return (free_at, :answer(answer)) }
   if @is_under_way() and not @course.reaches(video, @course.next) {
@@ -798,6 +805,8 @@ fn Session.is_next_loaded(self, video: Video) -> Bool {
 }
 
 fn Session.next_load(self, video: Video) -> Message? {
+  proved require @course.is_loaded_in(@memory, video) and @memory.is_of(video)
+
   if @course.loaded >= load_limit(@mode) { return none }
   @course.next_load(@memory, video, @link.piece_size(), @seen)
 }
@@ -813,10 +822,12 @@ fn Session.show_time(self) -> Duration? {
 }
 
 fn Session.note_shown(edit self, frame: Frame, time: Duration) {
+  proved require @course.loaded > 0 and @course.next == frame
+
   @position = frame
+  @course.advance()
   if @mode is :seeking { @seen.clear() }
   @seen.extend(needs(frame))
-  @course.advance()
   @mode = match @mode {
     :paused | :seeking => :paused
     :stepping | :between_steps => :between_steps

@@ -114,7 +114,8 @@ spec fn lines_read() -> Int { next_line.calls.count(call => call.result is some(
 
 // The rate in the latest `rate` line that has been obeyed, or else `at_open`.
 spec fn latest_rate(at_open: Int) -> Int {
-  obeyed = command.parse.calls.first_items(Session.obey.calls.size)
+  parsed = command.parse.calls
+  obeyed = if parsed.size > Session.obey.calls.size { parsed[..parsed.size - 1] } else { parsed }
   obeyed.filter_map(call => rate_in(call.result)).last() else at_open
 }
 
@@ -219,6 +220,10 @@ fn replan(
   budget = playback.budget_at(stated)
   var too_short = 0
   while playback.slowed_play(stated, Clock.monotonic() - start) is some(play) {
+    invariant playback.is_sound(video)
+      and playback.is_ready()
+      and has_same_limits(playback, old playback)
+
     held = copy playback.memory
     proposal = compute_while_playing(edit connection, edit playback, video, start, () => {
       planner.propose(video, budget, held, play, too_short)
@@ -251,6 +256,10 @@ fn compute_while_playing<R: Copy + Owned>(
     watch => tasks.all(
       () => {
         while not watch.was_woken() {
+          invariant playback.is_sound(video)
+            and playback.is_ready()
+            and has_same_limits(playback, old playback)
+
           wait = keep_up(edit connection, edit playback, video, start)
           leave_input(edit connection, wait else forever, done, () => watch.was_woken())
         }
@@ -278,6 +287,9 @@ fn keep_up(
   start: MonotonicTime,
 ) -> Duration? fails EndReason {
   proved require playback.is_sound(video)
+  claim playback.is_sound(video) and has_same_limits(playback, old playback)
+  claim if old playback.is_ready() { playback.is_ready() }
+  claim if succeeds and result is none { playback.is_ready() }
 
   wake_at = send_due(edit connection, edit playback, video, Clock.monotonic() - start)
   connection.mark_idle()  // A shutdown may come between any two packets.
@@ -293,9 +305,8 @@ fn send_due(
   now: Duration,
 ) -> Duration? fails EndReason {
   proved require playback.is_sound(video)
-  claim playback.is_sound(video)
-  claim playback.link.rate == old playback.link.rate
-    and playback.memory.capacity == old playback.memory.capacity
+  claim playback.is_sound(video) and has_same_limits(playback, old playback)
+  claim if old playback.is_ready() { playback.is_ready() }
 
   claim if succeeds and result is none { playback.is_ready() and playback.is_still() }
 
@@ -315,9 +326,8 @@ fn send_due(
   while next is :send(message) {
     invariant packets + packet_for(next)
       == Session.next.calls.flat_map(call => packet_for(call.result))
-    invariant playback.is_sound(video)
-    invariant playback.link.rate == old playback.link.rate
-      and playback.memory.capacity == old playback.memory.capacity
+    invariant playback.is_sound(video) and has_same_limits(playback, old playback)
+    invariant if old playback.is_ready() { playback.is_ready() }
     invariant if next is :idle { playback.is_ready() and playback.is_still() }
     invariant if next is :send(due) { layout.fields(due).fit() }
 
