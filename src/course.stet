@@ -159,6 +159,9 @@ fn Course.first_to_need(self, frame: Frame) -> Int? {
     (@next - last, @next - first)
   }
 
+  // This is asked of every frame that's held, and most don't need the division.
+  if far < 0 { return none }
+  if @stride.abs() == 1 { return max(near, 0) }
   index = max(near.ceil_div(@stride.abs()), 0)
   if index * @stride.abs() <= far { index } else { none }
 }
@@ -217,13 +220,24 @@ pub fn Course.next_load(
   needed = needs(target)
   missing = try needed.find_where(frame => not memory.has_whole(frame))
   frame = needed[missing]
+  prove video.has(frame)
   if memory.slots.get(frame) is some(slot) {
     size = min(piece_size, slot.size - slot.sent)
     return :piece(frame, slot.sent, video.bytes_of(frame, slot.sent, size))
   }
 
-  if @loaded > 0 and not @may_load_ahead(memory, video, frame, needed[..missing]) { return none }
-  if memory.has_room_for(video.size_of(frame)) { return :keep(frame, video.size_of(frame)) }
+  // A play loads ahead into half of the memory, counting any frames that it holds for later. Beyond
+  // that, it only loads what it has to, for no show to be late.
+  size = video.size_of(frame)
+  ahead = if @share is none { 0 } else { @bytes_ahead(memory, video) + size }
+  if @share is some(share)
+      and @loaded > 0
+      and ahead > memory.capacity / 2
+      and @bytes_in_use(memory, video, needed[..missing]) + size > share.least {
+    return none
+  }
+
+  if memory.has_room_for(size) { return :keep(frame, size) }
 
   // Frames stay until their room is wanted, since a viewer often goes back over the same shot.
   // As a last resort, one that the target needs later makes way. A plan counts on that, as it
@@ -253,8 +267,7 @@ pub fn Course.next_load(
 
   // Frames that are left over from earlier commands may take a play over its share. If they stayed,
   // they would push out all that it shows on the way to them. But a slowed play keeps even those.
-  allowed = max(memory.capacity / 2, share.least) - video.size_of(frame)
-  is_over_share = not share.is_slowed and @bytes_ahead(memory, video) > allowed
+  is_over_share = not share.is_slowed and ahead > max(memory.capacity / 2, share.least)
   :drop(try spare.max_by(held => {
     turn = turn_to_go(@will_need(video, held), is_over_share, seen.has(held))
     (not needed.has(held), -turn, @distance_to_users(held))
@@ -269,30 +282,23 @@ table turn_to_go(is_needed: Bool, is_over_share: Bool, was_seen: Bool) -> Int {
   true  | false | _     => 4
 }
 
-// Whether there's room in a play's share for `frame`, which its target needs after `earlier`.
-// Frames that it holds for later count toward the half, but never make a show late.
-fn Course.may_load_ahead(
-  self,
-  memory: Memory,
-  video: Video,
-  frame: Frame,
-  earlier: [Frame],
-) -> Bool {
-  proved require memory.is_of(video) and video.has(@next) and video.has(frame)
-  claim never panics
-
-  share = @share else return true
-  size = video.size_of(frame)
-  if @bytes_ahead(memory, video) <= memory.capacity / 2 - size { return true }
-  in_use = memory.slots.keys().filter(held => @is_waiting_on(held) or earlier.has(held))
-  in_use.sum(held => video.size_of(held)) + size <= share.least
-}
-
+// The bytes of the held frames that the course will need.
 fn Course.bytes_ahead(self, memory: Memory, video: Video) -> Int {
   proved require memory.is_of(video) and video.has(@next)
+  claim 0 <= result <= (1 << 48) * max_frame_size
   claim never panics
 
   memory.slots.keys().sum(held => if @will_need(video, held) { video.size_of(held) } else { 0 })
+}
+
+// The bytes of those that its loaded frames are waiting on, and of `others`.
+fn Course.bytes_in_use(self, memory: Memory, video: Video, others: [Frame]) -> Int {
+  proved require memory.is_of(video) and video.has(@next)
+  claim 0 <= result <= (1 << 48) * max_frame_size
+  claim never panics
+
+  memory.slots.keys()
+    .sum(held => if @is_waiting_on(held) or others.has(held) { video.size_of(held) } else { 0 })
 }
 
 // By this measure, a frame is never further from the next show than one that's built from it.
