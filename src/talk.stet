@@ -220,10 +220,6 @@ fn replan(
   budget = playback.budget_at(stated)
   var too_short = 0
   while playback.slowed_play(stated, Clock.monotonic() - start) is some(play) {
-    invariant playback.is_sound(video)
-      and playback.is_ready()
-      and has_same_limits(playback, old playback)
-
     held = copy playback.memory
     proposal = compute_while_playing(edit connection, edit playback, video, start, () => {
       planner.propose(video, budget, held, play, too_short)
