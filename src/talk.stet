@@ -220,6 +220,9 @@ fn replan(
   budget = playback.budget_at(stated)
   var too_short = 0
   while playback.slowed_play(stated, Clock.monotonic() - start) is some(play) {
+    // The play goes on at the old rate, however many proposals it takes.
+    invariant has_same_limits(playback, old playback)
+
     held = copy playback.memory
     proposal = compute_while_playing(edit connection, edit playback, video, start, () => {
       planner.propose(video, budget, held, play, too_short)
@@ -250,16 +253,7 @@ fn compute_while_playing<R: Copy + Owned>(
   done = tasks.Notify.new()
   (_, outcome) = done.watch(
     watch => tasks.all(
-      () => {
-        while not watch.was_woken() {
-          invariant playback.is_sound(video)
-            and playback.is_ready()
-            and has_same_limits(playback, old playback)
-
-          wait = keep_up(edit connection, edit playback, video, start)
-          leave_input(edit connection, wait else forever, done, () => watch.was_woken())
-        }
-      },
+      () => keep_up_until(edit connection, edit playback, video, start, done, watch),
       () => {
         computed = cores.compute(work)
         done.wake_all()
@@ -269,6 +263,26 @@ fn compute_while_playing<R: Copy + Owned>(
   )
 
   outcome else fail :draining  // Only a shutdown cancels it.
+}
+
+fn keep_up_until(
+  edit connection: Connection,
+  edit playback: Session,
+  video: Video,
+  start: MonotonicTime,
+  key: tasks.Notify,
+  watch: tasks.Watch,
+) fails EndReason {
+  proved require playback.is_sound(video) and playback.is_ready()
+  claim playback.is_sound(video) and playback.is_ready() and has_same_limits(playback, old playback)
+
+  while not watch.was_woken() {
+    invariant playback.is_sound(video) and playback.is_ready()
+    invariant has_same_limits(playback, old playback)
+
+    wait = keep_up(edit connection, edit playback, video, start)
+    leave_input(edit connection, wait else forever, key, () => watch.was_woken())
+  }
 }
 
 spec fn has_same_limits(playback: Session, before: Session) -> Bool {
