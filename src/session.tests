@@ -263,6 +263,33 @@ test "a shot that has just been played can be looped with nothing to load" {
   expect rig.events() == [:looping(1, 861, 938, 0)]
 }
 
+test "stepping back over what has just been played loads none of it again" {
+  var rig = Rig(video.make_up(180, 1), 200_000, 500_000)
+  rig.say("seek 850")
+  rig.say("play 1 to 1000")
+  rig.finish()
+  expect rig.events().last() == :ended(1000)
+
+  played = needed_after(1000, -1, 861)
+  for frame in reverse 861..=999 {
+    rig.say("step back")
+    expect rig.events() == [:seeking(frame), :shown(frame)]
+    expect not rig.loads.any(load => load is :keep(kept, _) and played.has(kept))
+  }
+}
+
+test "a play that doesn't fit in the memory leaves its last shot there" {
+  (start, speed, end, first, last) = each((750, 1, 1100, 1041, 1089), (1200, -1, 861, 861, 938))
+  var rig = Rig(video.make_up(180, 1), 1_000_000, 400_000)
+  rig.say("seek {start}")
+  rig.say("play {speed} to {end}")
+  rig.finish()
+  expect rig.events()[0] == :playing(1) and rig.events().last() == :ended(end)
+  expect rig.loads.any(load => load is :drop(_))
+  rig.say("loop 1 {first} {last}")
+  expect rig.events() == [:looping(1, first, last, 0)]
+}
+
 test "frames left over from later in the match don't push out a shot that has just been played" {
   var rig = Rig(video.make_up(3, 1), 200_000, 500_000)
   rig.say("seek 3000")

@@ -23,9 +23,11 @@ fn main() {
   slow_whole_video(port)
   _ = tasks.map(["play 1", "play -1", "loop 1"], first => interrupt_on_time(port, first))
   for others in [0, 10] { slow_on_time(port, others) }
+  queue_behind_rate(port)
+  leave_during_rate(port)
   loop_whole_video(port)
   flood_with_slips(port)
-  if exec.stop(server, :term, 10s) is not :exited(0) { panic("the server didn't stop cleanly") }
+  stop_during_plans(port, server)
 }
 
 // Races to the end of the video, and steps back across a key frame.
@@ -71,8 +73,7 @@ fn slow_whole_video(port: net.Port) {
 // The picture moves on while the rest of the match is planned, even behind others' plans.
 fn slow_on_time(port: net.Port, other_count: Size) {
   others = List.filled_by(other_count, _ => Viewer(port, rate: 1_000_000, memory: 2 << 20))
-  var viewer = Viewer(port, rate: 1_000_000, memory: 2 << 20)
-  _ = viewer.ask("shot 4", event => event is :shown(_))
+  var viewer = Viewer.at_fourth_shot(port)
   var events = viewer.ask("play 1", event => event == :shown(1066))
   for other in others { other.socket.add("play 1\n") }
   events += viewer.ask("rate 999999", event => event is :rate(..))
@@ -80,11 +81,64 @@ fn slow_on_time(port: net.Port, other_count: Size) {
 
   shows = events.filter(event => event is :shown(_))
   if events.filter(event => event is not :shown(_)) != [:playing(1), :rate(999_999, 1)]
-      or shows != List.filled_by(shows.size, i => Event.shown(1042 + i)) {
+      or not follows_fourth_shot(shows) {
     panic("a lower rate changed the frames")
   }
 
   viewer.expect_no_freeze(shows.size)
+}
+
+// The lines behind a `rate` keep their turn while it's planned.
+fn queue_behind_rate(port: net.Port) {
+  var viewer = Viewer.at_fourth_shot(port)
+  var events = viewer.ask("play 1", event => event == :shown(1066))
+  events += viewer.ask("rate 999999\npaws\npause\nstep back", event => event is :seeking(_))
+  if events.last() is some(:seeking(_)) { events += viewer.watch_for(1) }
+
+  paused_at = events.find_where(event => event is :paused(_)) else panic("pause wasn't answered")
+  shows = events[..paused_at].filter(event => event is :shown(_))
+  answers = events[..paused_at].filter(event => event is not :shown(_))
+  last = 1041 + shows.size
+  if not follows_fourth_shot(shows)
+      or answers != [:playing(1), :rate(999_999, 1), :refused(5, 0)]
+      or events[paused_at..] != [:paused(last), :seeking(last - 1), :shown(last - 1)] {
+    panic("a line behind a rate lost its turn")
+  }
+}
+
+// A member who hangs up while a `rate` is planned disturbs nobody.
+fn leave_during_rate(port: net.Port) {
+  var stayer = Viewer.at_fourth_shot(port), leaver = Viewer.at_fourth_shot(port)
+  var events = stayer.ask("play 1", event => event is :shown(_))
+  _ = leaver.ask("play 1", event => event is :shown(_))
+  leaver.socket.add("rate 999999\n")
+  _ = tasks.sleep(50ms)
+  hang_up(leaver)
+
+  events += stayer.watch_for(48)
+  if not follows_fourth_shot(events[1..]) { panic("another member's leaving changed the frames") }
+  _ = Viewer(port, rate: 1_000_000, memory: 2 << 20)
+}
+
+fn hang_up(take _viewer: Viewer) {}
+
+// A shutdown doesn't wait long for a `rate` or a `play` that's being planned.
+fn stop_during_plans(port: net.Port, take server: exec.Child) {
+  var slower = Viewer.at_fourth_shot(port)
+  starter = Viewer(port, rate: 1_000_000, memory: 2 << 20)
+  _ = slower.ask("play 1", event => event is :shown(_))
+  slower.socket.add("rate 999999\n")
+  starter.socket.add("play 1\n")
+  _ = tasks.sleep(50ms)
+
+  if exec.stop(server, :term, 4s) is not :exited(0) { panic("the server didn't stop cleanly") }
+  slower.expect_close()
+  starter.expect_close()
+}
+
+// Whether these are the shows of every frame after the first of shot 4, in order.
+fn follows_fourth_shot(shows: [Event]) -> Bool {
+  shows == List.filled_by(shows.size, i => Event.shown(1042 + i))
 }
 
 // Lines that leave a play or a loop going with every frame, however much work their answers take.
@@ -152,6 +206,13 @@ fn Viewer.new(port: net.Port, rate: Int, memory: Int) -> Viewer {
   viewer
 }
 
+// It's paused at frame 1041, so a play from there takes one of the longest plans.
+fn Viewer.at_fourth_shot(port: net.Port) -> Viewer {
+  var viewer = Viewer(port, rate: 1_000_000, memory: 2 << 20)
+  _ = viewer.ask("shot 4", event => event is :shown(_))
+  viewer
+}
+
 // Sends a command, and returns what happens until an event passes `is_last`.
 fn Viewer.ask(edit self, line: Str, is_last: fn(Event) -> Bool) -> List<Event> {
   @socket.add("{line}\n")
@@ -171,6 +232,11 @@ fn Viewer.receive(edit self) -> List<Event> {
   events = @player.receive(@socket.next() else panic("the server hung up"))
   @shown_at.grow_by(events.count(event => event is :shown(_)), Clock.monotonic())
   events
+}
+
+// Reads to the end of the stream, and fails if that doesn't come.
+fn Viewer.expect_close(self) {
+  while @socket.next() is not none {}
 }
 
 // Checks this many of the latest shows, which were due 1/24 s apart.

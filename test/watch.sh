@@ -4,7 +4,9 @@ set -e
 
 "$PROGRAM" --listen "127.0.0.1:$PORT" --minutes 2 > server.txt &
 server=$!
-trap 'kill $server' EXIT
+"$PROGRAM" --listen "127.0.0.1:$((PORT + 1))" --minutes 10 > longer.txt &
+longer=$!
+trap 'kill $server $longer' EXIT
 
 # Waits up to 20 seconds for a file to hold some text.
 wait_for() {
@@ -57,6 +59,23 @@ grep -q "ended at frame 456" loop.txt
 grep -q "rate is now 50000 bytes a second  " rate.txt
 grep -q "looping 1 frame in 6 from 864 to 936, about 2.2 s to load" rate.txt
 grep -q "rate is now 4000000 bytes a second, going on with 1 frame in 6" rate.txt
+
+# It goes by the rate that the server uses, where more than that was stated.
+wait_for longer.txt listening
+{
+  printf 'loop 1 0 1500\n'
+  wait_for capped.txt looping
+} | "$BIN/watch" --server "127.0.0.1:$((PORT + 1))" --rate 99999999 --memory 9999999 > capped.txt
+
+grep -q "looping 1 frame in 1 from 0 to 1500, about 0.4 s to load" capped.txt
+
+# A player that's too small is told what it needs, and fails though its input is still open.
+status=0
+wait_for small_error.txt closed |
+  "$BIN/watch" --server "127.0.0.1:$((PORT + 1))" --memory 1000 > small.txt 2> small_error.txt ||
+  status=$?
+test "$status" = 1
+grep -q "104073 bytes of memory needed" small.txt
 
 # A folder can't be read, so none of the commands are sent.
 status=0
