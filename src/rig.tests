@@ -1,7 +1,6 @@
 // Connects a session to the strict player, on a clock that jumps to each message. It fails if the
 // player can't obey a message, if a frame's bytes are wrong, or if the link is overrun.
-import ./command { StatedRate }
-import ./planner { Plan }
+import ./command
 import ./session { Order, Session }
 import ./video { Video }
 import ./watch/player { Event, Player }
@@ -30,25 +29,21 @@ pub fn Rig.new(video: Video, rate: Int, memory: Size) -> Rig {
 }
 
 // Sends a line, and waits until the session can take another.
-pub fn Rig.say(edit self, line: Str) {
-  order: Order = match command.parse(line) {
-    some(:seek(frame)) => :seek(frame)
-    some(:step(direction)) => :step(direction)
-    some(:shot(name)) => :shot(name)
-    some(:loop_frames(speed, first, last)) => :loop_frames(speed, first, last)
-    some(:loop_shot(speed)) => :loop_shot(speed)
-    some(:pause) => :pause
-    some(:rate(stated)) => {
-      @ease(stated)
-      :rate(stated, @replan(stated))
-    }
-    some(:play(speed, some(end))) if not @video.has(end) => :play_to_nowhere(speed, end)
-    some(:play(speed, end)) =>
-      :play(planner.plan(@video, @session.budget(), @session.position, speed, end))
-    none => :mistyped
-  }
+pub fn Rig.say(edit self, line: Str) { @obey(@prepare(line)) }
 
-  @obey(order)
+// As on a connection, a play goes on during each search, which takes `planning_time`.
+pub fn Rig.prepare(edit self, line: Str) -> Order {
+  var preparation = @session.prepare(@video, command.parse(line), @now)
+  loop {
+    match take preparation {
+      :ready(order) => return order
+      :needs_plan(request) => return :play(request.plan(@video))
+      :needs_search(stated, search) => {
+        if @planning_time > 0s { @run_for(@planning_time) }
+        preparation = @session.resume_preparing(@video, stated, search.run(@video), @now)
+      }
+    }
+  }
 }
 
 pub fn Rig.obey(edit self, order: Order) {
@@ -56,27 +51,6 @@ pub fn Rig.obey(edit self, order: Order) {
   @loads.clear()
   @session.obey(@video, order, @now)
   @run_until_ready()
-}
-
-fn Rig.ease(edit self, stated: StatedRate) {
-  (course, interval) = @session.eased_play(stated) else return
-  least = planner.least_room(@video, @session.budget_at(stated), course, interval) else return
-  @session.shrink_share(least)
-}
-
-// The plan for the rest of the play, if there's one that `stated` would slow. As on a connection,
-// the play goes on while each proposal is made.
-pub fn Rig.replan(edit self, stated: StatedRate) -> Plan? {
-  budget = @session.budget_at(stated)
-  var too_short = 0
-  while @session.slowed_play(stated, @now) is some(play) {
-    proposal = planner.propose(@video, budget, @session.memory, play, too_short)
-    if @planning_time > 0s { @run_for(@planning_time) }
-    if @session.plan_from(@video, stated, proposal, @now) is some(plan) { return plan }
-    too_short = proposal.stride
-  }
-
-  none
 }
 
 fn Rig.run_until_ready(edit self) {

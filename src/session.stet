@@ -1,5 +1,7 @@
 // What one player is sent, and when. It never waits or reads the clock: the connection passes in
 // the time since the session began.
+part session/preparing
+
 import ./command { Command, Direction, StatedRate }
 import ./course {
   Course, is_in_lap, loads_are_not_negative, max_stride, progress_leaves_less, whole_lap_is_loaded,
@@ -183,58 +185,92 @@ pub spec fn Session.wakes_at(self) -> Duration {
 // A command has to wait until the one before it is answered, and its frame is shown.
 pub fn Session.is_ready(self) -> Bool { @answer is none and @awaited() is none }
 
-// A line that's ready to obey. A play's plan can take a while to make, so the caller makes it.
-pub type Order =
-  | seek(frame: Int)
-  | step(Direction)
-  | shot(ShotName)
-  | play(Plan)
-  | play_to_nowhere(Speed, end: Int)
-  | loop_frames(Speed, first: Int, last: Int)
-  | loop_shot(Speed)
-  | pause
-  | rate(StatedRate, Plan?)  // It has a plan if there's a play that it slows.
-  | mistyped
-
-// The command that this carries out, or none if the line wasn't one.
-pub spec fn Order.command(self) -> Command? {
-  match self {
-    :seek(frame) => :seek(frame)
-    :step(direction) => :step(direction)
-    :shot(name) => :shot(name)
-    :play(plan) => :play(plan.speed, plan.course.end())
-    :play_to_nowhere(speed, end) => :play(speed, end)
-    :loop_frames(speed, first, last) => :loop_frames(speed, first, last)
-    :loop_shot(speed) => :loop_shot(speed)
-    :pause => :pause
-    :rate(stated, _) => :rate(stated)
-    :mistyped => none
-  }
-}
-
 pub fn Session.budget(self) -> Budget { Budget { link: @link, memory: @memory.capacity } }
 
-pub fn Session.budget_at(self, stated: StatedRate) -> Budget {
+fn Session.budget_at(self, stated: StatedRate) -> Budget {
   Budget { ..@budget(), link: @link.at_rate(stated) }
 }
 
 // The play that's under way, if it has to be planned again because `stated` is a lower rate.
-pub fn Session.slowed_play(self, stated: StatedRate, now: Duration) -> Progress? {
+fn Session.slowed_play(self, stated: StatedRate, now: Duration) -> Progress? {
   if stated >= @link.rate or not @is_under_way() or @course.extent is :around(_) { return none }
   answered_at = max(@link.free_at, now) + @link.at_rate(stated).time_for(rate_size)
   time_left = @next_due().map(due => due - answered_at)
   Progress { speed: @speed, position: @position, course: @course, time_left }
 }
 
-// The course and interval of the play that's under way, if it takes over half of the memory, and
-// may need less because `stated` is a higher rate.
-pub fn Session.eased_play(self, stated: StatedRate) -> (Course, Duration)? {
-  share = try @course.share
-  if stated <= @link.rate or share.least <= @memory.capacity / 2 { return none }
-  (@course, try @interval())
+// The slow work that a change of rate may need during a play.
+pub type Search =
+  | smaller_share(Budget, Course, interval: Duration)
+  | slower_stride(Budget, held: Memory, Progress, too_short: Int)
+
+pub type Finding = least_room(Int?) | stride(Proposal)
+
+pub spec fn Search.budget(self) -> Budget {
+  match self {
+    :smaller_share(budget, _, _) | :slower_stride(budget, _, _, _) => budget
+  }
 }
 
-pub fn Session.shrink_share(edit self, least: Int) {
+pub fn Search.run(self, video: Video) -> Finding {
+  match self {
+    :smaller_share(budget, course, interval) =>
+      :least_room(planner.least_room(video, budget, course, interval))
+    :slower_stride(budget, held, play, too_short) =>
+      :stride(planner.propose(video, budget, held, play, too_short))
+  }
+}
+
+// At a higher rate, a play that takes over half of the memory may need less.
+fn Session.prepare_rate(self, stated: StatedRate, now: Duration) -> Preparation {
+  if stated > @link.rate
+      and @course.share is some(share)
+      and share.least > @memory.capacity / 2
+      and @interval() is some(interval) {
+    return :needs_search(stated, :smaller_share(@budget_at(stated), @course, interval))
+  }
+
+  @prepare_stride(stated, 0, now)
+}
+
+// If `stated` slows a play, that needs a stride above `too_short`. Otherwise the order is ready.
+fn Session.prepare_stride(self, stated: StatedRate, too_short: Int, now: Duration) -> Preparation {
+  play = @slowed_play(stated, now) else return :ready(:rate(stated, none))
+  :needs_search(stated, :slower_stride(@budget_at(stated), @memory, play, too_short))
+}
+
+// Takes what a search has found. The play has moved on meanwhile, so a stride may no longer do, and
+// then a wider one is looked for.
+pub fn Session.resume_preparing(
+  edit self,
+  video: Video,
+  stated: StatedRate,
+  finding: Finding,
+  now: Duration,
+) -> Preparation {
+  proved require @is_sound(video) and @is_ready()
+  claim @is_preparing(video, :rate(stated), result)
+  claim identical(self, Session {
+    ..old self,
+    course: Course { ..old @course, share: @course.share },
+  })
+
+  claim @is_sound(video)
+
+  match finding {
+    :least_room(room) => {
+      if room is some(least) { @shrink_share(least) }
+      @prepare_stride(stated, 0, now)
+    }
+    :stride(proposal) => if @plan_from(video, stated, proposal, now) is some(plan) {
+      :ready(:rate(stated, plan))
+    } else {
+      @prepare_stride(stated, proposal.stride, now)
+    }
+  }
+}
+
+fn Session.shrink_share(edit self, least: Int) {
   claim identical(self, Session {
     ..old self,
     course: Course { ..old @course, share: @course.share },
@@ -244,7 +280,7 @@ pub fn Session.shrink_share(edit self, least: Int) {
 }
 
 // The plan for going on from here with `proposal`, or none if that won't do or the play has ended.
-pub fn Session.plan_from(
+fn Session.plan_from(
   self,
   video: Video,
   stated: StatedRate,
@@ -339,10 +375,7 @@ pub fn Session.obey(edit self, video: Video, order: Order, now: Duration) {
   require @is_ready()
   proved require @is_ready()
   proved require @is_sound(video)
-  proved require if order is :play(plan) { plan.starts_after(@position) and plan.keeps_speed() }
-  proved require if order is :play(plan) and plan.course.end() is some(end) { video.has(end) }
-  proved require if order is :play_to_nowhere(_, end) { not video.has(end) }
-  proved require if order is :rate(stated, plan) { @is_planned_for(stated, plan) }
+  proved require @can_obey(video, order)
   claim @is_sound(video)
   claim never panics
 

@@ -783,7 +783,7 @@ fn Rig.tight_new_rate(self, take high: Int) -> Int {
 
 fn Rig.outcome_at(self, rate: StatedRate) -> (Int, Bool)? {
   var trial = copy self
-  plan = try trial.replan(rate)
+  :rate(_, some(plan)) = trial.prepare("rate {rate}") else return none
   (plan.course.stride, plan.head_start > 0)
 }
 
@@ -810,12 +810,12 @@ fn try_new_rate(seed: Int, planning_time: Duration = 0s) {
 
   // Until the answer, the play goes on as if nothing had been said.
   var quiet = copy rig
-  plan = rig.replan(rate)
+  order = rig.prepare("rate {rate}")
   if planning_time > 0s { quiet.run_for(rig.now - quiet.now) }
   expect rig.seen == quiet.seen
   last_show = rig.shows().last()
   position = rig.session.position
-  rig.obey(:rate(rate, plan))
+  rig.obey(order)
   if quiet.events().last() is some(:ended(_)) {
     expect rig.events() == [:rate(rate, 0)]
     return

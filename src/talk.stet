@@ -4,9 +4,9 @@ import cores
 import net
 import tasks
 import server/listener { Connection, EndReason }
-import ./command { Command, StatedRate, max_line_size }
+import ./command { Command, max_line_size }
 import ./layout
-import ./planner { Plan }
+import ./planner
 import ./session { Next, Order, Session }
 import ./video { Video }
 import ./wire { Answer, Refusal }
@@ -123,8 +123,7 @@ spec fn rate_in(parsed: Command??) -> Int? {
   if parsed is some(some(:rate(stated))) { Int(stated) } else { none }
 }
 
-// Planning looks at the rest of the video, so it's done on another thread, where it can't make
-// other players' frames late.
+// Planning is done on another thread, where it can't make other players' frames late.
 fn prepare(
   edit connection: Connection,
   edit playback: Session,
@@ -137,103 +136,48 @@ fn prepare(
     playback.is_sound(video) and playback.is_ready() and has_same_limits(playback, old playback)
   }
 
-  claim if succeeds { result.command() == parsed }
-  claim if fails { parsed is some(:play(..) | :rate(_)) }
-  claim if succeeds and result is :play(plan) {
-    plan.starts_after(playback.position) and plan.keeps_speed() and plan.interval >= 1s / 24
+  claim if succeeds {
+    result.command() == parsed and playback.can_obey(video, result)
   }
 
-  claim if succeeds and result is :play(plan) and plan.course.end() is some(end) { video.has(end) }
-  claim if succeeds and result is :play_to_nowhere(_, end) { not video.has(end) }
-  claim if succeeds and result is :rate(stated, plan) { playback.is_planned_for(stated, plan) }
+  claim if fails { parsed is some(:play(..) | :rate(_)) }
 
   // A play is planned for this player's own link and memory.
   claim before planner.plan(_, given, _, _, _) {
     given.link.rate == old playback.link.rate and given.memory == old playback.memory.capacity
   }
 
-  request = parsed else return :mistyped
-  match request {
-    :seek(frame) => :seek(frame)
-    :step(direction) => :step(direction)
-    :shot(name) => :shot(name)
-    :loop_frames(speed, first, last) => :loop_frames(speed, first, last)
-    :loop_shot(speed) => :loop_shot(speed)
-    :pause => :pause
-    :rate(stated) => {
-      ease(edit connection, edit playback, stated, video, start)
-      :rate(stated, replan(edit connection, edit playback, stated, video, start))
-    }
-    :play(speed, some(end)) if not video.has(end) => :play_to_nowhere(speed, end)
-    :play(speed, end) => {
-      budget = playback.budget()
-      position = playback.position
-      plan = cores.compute(() => planner.plan(video, budget, position, speed, end))
-      :play(plan else fail :draining)  // Only a shutdown cancels it.
-    }
-  }
-}
-
-// At a higher rate, a play gives back the memory that it no longer needs.
-fn ease(
-  edit connection: Connection,
-  edit playback: Session,
-  stated: StatedRate,
-  video: Video,
-  start: MonotonicTime,
-) fails EndReason {
-  proved require playback.is_sound(video) and playback.is_ready()
-  claim if succeeds {
-    playback.is_sound(video) and playback.is_ready() and has_same_limits(playback, old playback)
-  }
-
-  (course, interval) = playback.eased_play(stated) else return
-  budget = playback.budget_at(stated)
-  room = compute_while_playing(edit connection, edit playback, video, start, () => {
-    planner.least_room(video, budget, course, interval)
-  })
-
-  if room is some(least) { playback.shrink_share(least) }
-}
-
-// Returns the plan for the rest of the play, or none if by then there's none that `stated` slows.
-// The play goes on meanwhile, so a stride that's proposed may no longer do once it comes.
-fn replan(
-  edit connection: Connection,
-  edit playback: Session,
-  stated: StatedRate,
-  video: Video,
-  start: MonotonicTime,
-) -> Plan? fails EndReason {
-  proved require playback.is_sound(video) and playback.is_ready()
-  claim if succeeds {
-    playback.is_sound(video) and playback.is_ready() and has_same_limits(playback, old playback)
-  }
-
-  claim if succeeds { playback.is_planned_for(stated, result) }
-
-  // The stride is chosen for the new rate, and this player's memory.
+  // A slowed play's stride is chosen for the new rate, and this player's memory.
   claim before planner.propose(_, given, _, _, _) {
-    given.link.rate == min(stated, 4_000_000) and given.memory == old playback.memory.capacity
+    parsed is some(:rate(stated))
+      and given.link.rate == min(stated, 4_000_000)
+      and given.memory == old playback.memory.capacity
   }
 
-  budget = playback.budget_at(stated)
-  var too_short = 0
-  while playback.slowed_play(stated, Clock.monotonic() - start) is some(play) {
-    // The play goes on at the old rate, however many proposals it takes.
+  var preparation = playback.prepare(video, parsed, Clock.monotonic() - start)
+  loop {
+    invariant playback.is_sound(video) and playback.is_ready()
     invariant has_same_limits(playback, old playback)
+    invariant playback.is_preparing(video, parsed, preparation)
 
-    held = copy playback.memory
-    proposal = compute_while_playing(edit connection, edit playback, video, start, () => {
-      planner.propose(video, budget, held, play, too_short)
-    })
-
-    plan = playback.plan_from(video, stated, proposal, Clock.monotonic() - start)
-    if plan is not none { return plan }
-    too_short = proposal.stride
+    match take preparation {
+      :ready(order) => return order
+      :needs_plan(request) => {
+        plan = cores.compute(() => request.plan(video))
+        return :play(plan else fail :draining)  // Only a shutdown cancels it.
+      }
+      :needs_search(stated, search) => {
+        finding = compute_while_playing(
+          edit connection,
+          edit playback,
+          video,
+          start,
+          () => search.run(video),
+        )
+        preparation = playback.resume_preparing(video, stated, finding, Clock.monotonic() - start)
+      }
+    }
   }
-
-  none
 }
 
 // Runs `work` on another thread, and until it's done, sends the session's messages as they come
