@@ -41,7 +41,17 @@ pub type Preparation =
 
 pub data PlayRequest { budget: Budget, position: Frame, speed: Speed, end: Frame? }
 
+pub spec fn PlayRequest.is_met_by(self, plan: Plan) -> Bool {
+  plan.speed == @speed
+    and plan.course.end() == @end
+    and plan.starts_after(@position)
+    and plan.keeps_speed()
+    and plan.interval >= 1s / 24
+}
+
 pub fn PlayRequest.plan(self, video: Video) -> Plan {
+  claim @is_met_by(result)
+
   planner.plan(video, @budget, @position, @speed, @end)
 }
 
