@@ -3,7 +3,8 @@ part proofs/course
 
 import ./frames { Frame, is_needed_by, key_interval, max_frame, max_needs, needs, users }
 import ./lap { Lap, has_room_for_lap }
-import ./memory { Memory, has_room_when_cleared }
+import ./memory { Memory, Slot, has_room_when_cleared }
+import ./share { Share }
 import ./video { Video, max_frame_size }
 import ./wire { Message }
 
@@ -15,13 +16,6 @@ pub type Stride = Int where it != 0 and -max_stride <= it <= max_stride
 
 // How far a course goes. One that goes around a lap starts over at its end.
 pub type Extent = whole_video | up_to(end: Frame) | around(Lap)
-
-// How much of the player's memory a play has for the frames to come: half, or `least` if that's
-// more. The rest is left to the frames that it has shown.
-pub data Share {
-  least: Int,               // the bytes that it has to load ahead into, for no show to be late
-  is_slowed: Bool = false,  // whether it has been planned again, for a lower rate
-}
 
 // The frames that are to be shown: `next`, and then one every `stride` to the end of the extent.
 pub data Course {
@@ -167,7 +161,8 @@ fn Course.first_to_need(self, frame: Frame) -> Int? {
 }
 
 // Returns the next instruction toward the first frame that isn't loaded. It's none if there's no
-// such frame, or no room until another has been shown. `seen` has the frames that were shown on the
+// such frame, or no room until another has been shown. Frames stay until their room is wanted,
+// since a viewer often goes back over the same shot. `seen` has the frames that were shown on the
 // way here, and those that they depend on.
 pub fn Course.next_load(
   self,
@@ -221,84 +216,89 @@ pub fn Course.next_load(
   missing = try needed.find_where(frame => not memory.has_whole(frame))
   frame = needed[missing]
   prove video.has(frame)
-  if memory.slots.get(frame) is some(slot) {
-    size = min(piece_size, slot.size - slot.sent)
-    return :piece(frame, slot.sent, video.bytes_of(frame, slot.sent, size))
-  }
+  if memory.slots.get(frame) is some(slot) { return next_piece(video, frame, slot, piece_size) }
 
-  // A play loads ahead into half of the memory, counting any frames that it holds for later. Beyond
-  // that, it only loads what it has to, for no show to be late.
   size = video.size_of(frame)
-  ahead = if @share is none { 0 } else { @bytes_ahead(memory, video) + size }
-  if @share is some(share)
-      and @loaded > 0
-      and ahead > memory.capacity / 2
-      and @bytes_in_use(memory, video, needed[..missing]) + size > share.least {
-    return none
-  }
-
+  is_over_share = @would_exceed_share(memory, video, size)
+  if is_over_share and @can_put_off(memory, needed[..missing], size) { return none }
   if memory.has_room_for(size) { return :keep(frame, size) }
 
-  // Frames stay until their room is wanted, since a viewer often goes back over the same shot.
-  // As a last resort, one that the target needs later makes way. A plan counts on that, as it
-  // allows time to send that frame, but no room for it yet.
-  spare =
-    memory.slots.keys().filter(held => not @is_waiting_on(held) and not needed[..missing].has(held))
-  proof if @extent is :around(lap)
-      and @keeps_to_its_lap()
-      and spare.is_empty()
-      and memory.is_of(video)
-      and lap.size_in(video) <= memory.capacity {
-    is_in_lap(self, lap, @loaded)
-    prove every one in needed { lap.needs(one) }
-    has_room_for_lap(lap, memory, video, frame)
+  spare = @spare_frames(memory, needed[..missing])
+  proof if spare.is_empty() { has_room_if_none_is_spare(self, memory, video, missing) }
+  :drop(try @first_to_go(video, spare, needed, seen, is_over_share))
+}
+
+fn next_piece(video: Video, frame: Frame, slot: Slot, piece_size: Size) -> Message {
+  size = min(piece_size, slot.size - slot.sent)
+  :piece(frame, slot.sent, video.bytes_of(frame, slot.sent, size))
+}
+
+// Whether `size` more bytes would take a play over its share. All the held frames that it will need
+// count, even those that are left over from earlier commands.
+fn Course.would_exceed_share(self, memory: Memory, video: Video, size: Int) -> Bool {
+  proved require video.has(@next)
+
+  share = @share else return false
+  memory.bytes_where(held => @will_need(video, held)) + size > share.size_in(memory.capacity)
+}
+
+// Whether a play can leave a frame of `size` bytes until after its next show, and still have no
+// show late. `earlier` has the frames that were loaded before that one, for the same show.
+fn Course.can_put_off(self, memory: Memory, earlier: [Frame], size: Int) -> Bool {
+  @share is some(share)
+    and @loaded > 0
+    and memory.bytes_where(held => @is_waiting_on(held) or earlier.has(held)) + size > share.least
+}
+
+// The held frames that may be dropped: all but `earlier`, and those that the course is waiting on.
+fn Course.spare_frames(self, memory: Memory, earlier: [Frame]) -> List<Frame> {
+  memory.slots.keys().filter(held => not @is_waiting_on(held) and not earlier.has(held))
+}
+
+// Chooses the frame to drop, which is the furthest away, or in a play, the furthest of the lowest
+// standing. One that the frame being loaded needs later, in `needed`, is the last resort. A plan
+// counts on that, as it allows time to send such a frame, but no room for it yet.
+fn Course.first_to_go(
+  self,
+  video: Video,
+  spare: [Frame],
+  needed: [Frame],
+  seen: Set<Frame>,
+  is_over_share: Bool,
+) -> Frame? {
+  proved require video.has(@next)
+
+  share = @share else return spare.min_by(held => (needed.has(held), -(held - @next).abs()))
+
+  // A slowed play keeps all that it will need, so that a change of rate has nothing sent again.
+  has_surplus = is_over_share and not share.is_slowed
+  spare.min_by(held => {
+    standing = @standing_of(video, held, seen, has_surplus)
+    (needed.has(held), Int(standing), -@distance_to_users(held))
+  })
+}
+
+// What a held frame is to a play. These make way in the order that they're listed.
+type Standing =
+  | unwanted  // The play hasn't shown it, and won't need it.
+  | surplus  // It will be needed, but the play is over its share, and it would push out shown ones.
+  | shown  // It's been shown, and the viewer may well go back over it.
+  | to_come  // It will be needed.
+
+fn Course.standing_of(
+  self,
+  video: Video,
+  held: Frame,
+  seen: Set<Frame>,
+  has_surplus: Bool,
+) -> Standing {
+  proved require video.has(@next)
+
+  if @will_need(video, held) {
+    if has_surplus { :surplus } else { :to_come }
+  } else {
+    if seen.has(held) { :shown } else { :unwanted }
   }
-
-  proof if @loaded == 0
-      and @extent is not :around(_)
-      and spare.is_empty()
-      and memory.is_of(video)
-      and memory.capacity >= video.min_memory {
-    has_room_when_cleared(memory, video, target, missing)
-  }
-
-  share =
-    @share else return :drop(try spare.max_by(held => (not needed.has(held), (held - @next).abs())))
-
-  // Frames that are left over from earlier commands may take a play over its share. If they stayed,
-  // they would push out all that it shows on the way to them. But a slowed play keeps even those.
-  is_over_share = not share.is_slowed and ahead > max(memory.capacity / 2, share.least)
-  :drop(try spare.max_by(held => {
-    turn = turn_to_go(@will_need(video, held), is_over_share, seen.has(held))
-    (not needed.has(held), -turn, @distance_to_users(held))
-  }))
-}
-
-// In a play, the frames with the lowest turn make way first.
-table turn_to_go(is_needed: Bool, is_over_share: Bool, was_seen: Bool) -> Int {
-  false | _     | false => 1
-  true  | true  | _     => 2
-  false | _     | true  => 3
-  true  | false | _     => 4
-}
-
-// The bytes of the held frames that the course will need.
-fn Course.bytes_ahead(self, memory: Memory, video: Video) -> Int {
-  proved require memory.is_of(video) and video.has(@next)
-  claim 0 <= result <= (1 << 48) * max_frame_size
-  claim never panics
-
-  memory.slots.keys().sum(held => if @will_need(video, held) { video.size_of(held) } else { 0 })
-}
-
-// The bytes of those that its loaded frames are waiting on, and of `others`.
-fn Course.bytes_in_use(self, memory: Memory, video: Video, others: [Frame]) -> Int {
-  proved require memory.is_of(video) and video.has(@next)
-  claim 0 <= result <= (1 << 48) * max_frame_size
-  claim never panics
-
-  memory.slots.keys()
-    .sum(held => if @is_waiting_on(held) or others.has(held) { video.size_of(held) } else { 0 })
 }
 
 // By this measure, a frame is never further from the next show than one that's built from it.

@@ -31,6 +31,20 @@ pub fn Memory.has_room_for(self, size: Int) -> Bool { @used + size <= @capacity 
 
 pub fn Memory.bytes_sent(self, frame: Frame) -> Int { @slots.get(frame)?.sent else 0 }
 
+// The room that's taken by the frames that pass `is_counted`.
+pub fn Memory.bytes_where(self, is_counted: fn(Frame) -> Bool) -> Int {
+  claim 0 <= result <= @capacity
+
+  var total = 0
+  for frame, slot in @slots {
+    invariant 0 <= total <= @slots.values()[..@slots.size - _rest.size()].sum(done => done.size)
+
+    if is_counted(frame) { total += slot.size }
+  }
+
+  total
+}
+
 pub fn Memory.has_whole(self, frame: Frame) -> Bool {
   @slots.get(frame) is some(slot) and slot.sent == slot.size
 }

@@ -1,10 +1,11 @@
 // Chooses the frames for a `play`: the closest even spacing that the link and the memory can keep
 // up with, all the way to its end. For a `loop`, it's the closest that can be loaded all at once.
-import ./course { Course, Extent, Share, max_stride }
+import ./course { Course, Extent, max_stride }
 import ./frames { Frame, frames_per_second, is_needed_by, key_interval, needs }
 import ./lap { Lap }
 import ./link { Link }
 import ./memory { Memory }
+import ./share { Share }
 import ./video { Video, min_frame_size }
 import ./wire { drop_size, max_keep_size, piece_overhead, show_size }
 

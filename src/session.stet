@@ -225,7 +225,7 @@ pub fn Search.run(self, video: Video) -> Finding {
 fn Session.prepare_rate(self, stated: StatedRate, now: Duration) -> Preparation {
   if stated > @link.rate
       and @course.share is some(share)
-      and share.least > @memory.capacity / 2
+      and share.is_over_half_of(@memory.capacity)
       and @interval() is some(interval) {
     return :needs_search(stated, :smaller_share(@budget_at(stated), @course, interval))
   }

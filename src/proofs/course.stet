@@ -1,4 +1,5 @@
-// Why loading comes to an end: each instruction lowers a count that's never negative.
+// Why loading never sticks, and comes to an end: each instruction lowers a count that's never
+// negative.
 part of course
 
 // A limit on how many more instructions `next_load` can give before the course moves on. Each frame
@@ -91,4 +92,34 @@ proof fn is_counted(course: Course, lap: Lap, memory: Memory, video: Video, show
   spec index = (shown - course.next).abs() / lap.stride
   prove shown == course.next + index * course.stride
   prove memory.has_all_for(course.next + index * course.stride)
+}
+
+// With no frame to spare, there's already room for the next that a loop needs, and for the next
+// that any other course needs for its very next show.
+proof fn has_room_if_none_is_spare(course: Course, memory: Memory, video: Video, missing: Int) {
+  spec target = course.next + course.loaded * course.stride
+
+  require memory.is_of(video) and course.reaches(video, target)
+  require 0 <= missing < needs(target).size and not memory.slots.has(needs(target)[missing])
+  require every held in memory.slots.keys() {
+    course.is_waiting_on(held) or needs(target)[..missing].has(held)
+  }
+
+  claim if course.extent is :around(lap) {
+    if course.keeps_to_its_lap() and lap.size_in(video) <= memory.capacity {
+      memory.has_room_for(video.size_of(needs(target)[missing]))
+    }
+  } else if course.loaded == 0 and memory.capacity >= video.min_memory {
+    memory.has_room_for(video.size_of(needs(target)[missing]))
+  }
+
+  if course.extent is :around(lap) {
+    if course.keeps_to_its_lap() and lap.size_in(video) <= memory.capacity {
+      is_in_lap(course, lap, course.loaded)
+      prove every one in needs(target) { lap.needs(one) }
+      has_room_for_lap(lap, memory, video, needs(target)[missing])
+    }
+  } else if course.loaded == 0 and memory.capacity >= video.min_memory {
+    has_room_when_cleared(memory, video, target, missing)
+  }
 }
