@@ -5,7 +5,7 @@
 // the messages as they come due. This file has the state, and the parts have those steps. The terms
 // of their claims are in session/spec, apart from the code that they check.
 part session/preparing, session/obeying, session/changing_rate, session/sending
-part session/spec/state, session/spec/preparing, session/spec/obeying
+part session/spec/state, session/spec/preparing, session/spec/obeying, session/spec/sending
 
 import ./command { Command, Direction, StatedRate }
 import ./course {

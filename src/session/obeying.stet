@@ -12,88 +12,14 @@ pub fn Session.obey(edit self, video: Video, order: Order, now: Duration) {
   // A command never cuts in on an answer or a frame that the player is waiting for.
   claim (old @expected).is_met() and @expected == (old @expected).after_line(order.command())
 
-  claim identical(@memory, old @memory) and @position == old @position
-  claim @shown_at == old @shown_at and @played_at == old @played_at
-  claim @link.rate
-    == if order is :rate(stated, _) { min(stated, 4_000_000) } else { old @link.rate }
-  claim @link.free_at >= old @link.free_at
-
-  // A step is to the very next frame, and is only refused at an end of the video.
-  claim if order is :step(direction) {
-    target = if direction is :forward { @position + 1 } else { @position - 1 }
-    @awaited() == if 0 <= target < video.frame_count() { target } else { none }
+  claim @has_sent_nothing_since(old self)
+  claim @is_set_to_carry_out(video, order)
+  claim @has_refused_rightly(old self, order)
+  claim if order is :rate(stated, plan) {
+    @has_changed_rate(old self, stated, plan)
+  } else {
+    @link.rate == old @link.rate
   }
-
-  // A seek awaits the frame that was asked for, if there is one.
-  claim if order is :seek(target) {
-    @awaited() == if 0 <= target < video.frame_count() { target } else { none }
-  }
-
-  claim if order is :shot(name) {
-    @awaited()
-      == if name.find(video.shots, @position) is some(index) {
-        video.shots[index].first
-      } else {
-        none
-      }
-  }
-
-  claim if order is :play(plan) {
-    @mode == :buffering(plan.head_start, plan.interval, none) and @speed == plan.speed
-  }
-
-  claim if order is :loop_frames(speed, first, last) and video.has(first) and video.has(last) {
-    @has_chosen_loop(video, speed, first, last)
-  }
-
-  claim if order is :loop_shot(speed)
-      and video.shots.find_last_where(shot => shot.first <= @position) is some(index) {
-    @has_chosen_loop(video, speed, video.shots[index].first, video.shots[index].last)
-  }
-
-  // A pause stops the shows and the loading.
-  claim if order is :pause { @mode is :paused }
-
-  // A change of rate leaves a still picture alone, and a play or a loop too unless the rate is
-  // lower.
-  claim if order is :rate(stated, _) and (stated >= old @link.rate or old @is_still()) {
-    @goes_on_as(old self)
-  }
-
-  // At a lower rate, a play follows its new plan, and a loop is only thinned if it has to be.
-  claim if order is :rate(_, some(plan)) { @course == plan.course and @interval() == plan.interval }
-  claim if order is :rate(stated, _) and stated < old @link.rate and old @is_looping() {
-    old @course.extent is :around(lap)
-      and @has_thinned(lap)
-      and (@goes_on_as(old self) or stated < 264)
-      and if @is_under_way() and @course.extent == :around(lap) { @goes_on_as(old self) }
-  }
-
-  // No change of rate alters the speed, or brings a play's next show forward.
-  claim if order is :rate(..) { @speed == old @speed }
-  claim if order is :rate(_, some(_)) and old @next_due() is some(was) {
-    @next_due() is some(due) and due >= was
-  }
-
-  // If it moves a play's next frame further off, that waits for the extra distance, even if it's
-  // the play's first.
-  claim if order is :rate(_, some(_)) {
-    extra = (@course.next - old @course.next) * @speed.units.sign()
-    since = (old @next_due()) else @played_at
-    micros = extra * 1_000_000_000 / (24 * @speed.units.abs())
-    extra <= 0 or (@next_due() is some(due) and due >= since + micros * 1us)
-  }
-
-  // Just mistyped lines, commands that go to no frame and loops that can't be had are refused, and
-  // a play or a loop then goes on as it was.
-  claim (@answer is some(:refused(..))) == match order {
-    :mistyped | :play_to_nowhere(..) => true
-    :seek(_) | :step(_) | :shot(_) => @awaited() is none
-    :loop_frames(..) | :loop_shot(_) => @answer is not some(:looping(..))
-    :play(_) | :pause | :rate(..) => false
-  }
-
-  claim if @answer is some(:refused(..)) { @goes_on_as(old self) }
 
   @expected = proof_only(@expected.after_line(order.command()))
   @link.idle_until(now)

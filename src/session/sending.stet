@@ -10,8 +10,7 @@ pub const max_lag = 50ms
 
 pub type Next = send(Message) | wait_until(Duration) | idle
 
-// Returns the next message if it's due, and from then on counts it as sent. Its claims spell out
-// their times, so that a slip in `refresh` or `max_lag` can't change them too.
+// Returns the next message if it's due, and from then on counts it as sent.
 pub fn Session.next(edit self, video: Video, now: Duration) -> Next {
   proved require @is_sound(video)
   claim @is_sound(video)
@@ -38,133 +37,17 @@ pub fn Session.next(edit self, video: Video, now: Duration) -> Next {
     bytes == video.bytes_of(frame, offset, bytes.size) and 1 <= bytes.size <= 1385
   }
 
-  // A loop shows nothing until all of it has arrived, and drops nothing that it needs.
-  claim if @course.extent is :around(lap) {
-    if result is :send(:show(_)) {
-      lap.is_held_in(@memory)
-    } else if result is :send(:drop(frame)) {
-      not lap.needs(frame)
-    }
-  }
-
-  // It only stops for another command.
-  claim @is_looping() == old @is_looping()
-  claim if @is_looping() { result is not :send(:ended(_)) }
-
   // Every message fits in a packet.
   claim if result is :send(message) { layout.fields(message).fit() }
 
-  // The frame that a step is waiting for is never given up, and no other is shown in its place.
-  // Once it's shown, nothing else is until the next command.
-  claim if old @awaited() is some(target) {
-    if result is :send(:show(frame)) {
-      frame == target and @is_still()
-    } else {
-      @awaited() == target
-    }
-  }
-
-  claim if old @is_still() { result is not :send(:show(_)) and @is_still() }
-
-  // Only a command gives it something to owe.
-  claim if old @is_ready() { @is_ready() }
-
-  // It's never idle while it owes an answer or a frame, or in a play.
-  claim if result is :idle { @is_ready() and @is_still() }
-
-  // It only waits for the link or for a show's time, and each other message brings the show nearer.
-  claim if result is :wait_until(time) {
-    now < time <= @wakes_at() and @wakes_at() == old @wakes_at()
-  }
-
+  claim @has_answered_first(old self, now, result)
+  claim @has_kept_to_command(old self, result)
+  claim @has_kept_to_course(old self, result)
+  claim @has_kept_to_loop(old self, result)
+  claim @has_kept_schedule(old self, video, now, result)
+  claim @has_kept_pace(old self, now, result)
+  claim @has_made_progress(old self, video, now, result)
   claim @messages_left(video) >= 0 by { loads_are_not_negative(@course, @memory, video) }
-  claim match result {
-    :send(:show(_) | :ended(_)) => true
-    :send(_) => @messages_left(video) < old @messages_left(video)
-    :wait_until(_) | :idle => @messages_left(video) <= old @messages_left(video)
-  }
-
-  // After a pause, nothing but its answer is sent until the next command.
-  claim if old @mode is :paused {
-    @mode is :paused and (result is not :send(_) or result is :send(:answer(_)))
-  }
-
-  // An answer goes before anything else, once, and sending it doesn't disturb a play.
-  claim if result is :send(message) {
-    (if message is :answer(answer) { some(answer) } else { none }) == old @answer
-      and @answer is none
-  } else {
-    @answer == old @answer
-  }
-
-  claim if result is not :send(:show(_) | :ended(_)) { @mode == old @mode }
-
-  // From one command to the next, the frames that are shown are one stride apart, except where a
-  // loop starts over.
-  claim @course.stride == old @course.stride and @course.extent == old @course.extent
-  claim @speed == old @speed
-  claim if result is :send(:show(frame)) {
-    frame == old @course.next
-      and @position == frame
-      and @course.next
-        == if @course.extent is :around(lap) and frame == lap.start(@course.stride < 0) {
-          lap.start(@course.stride > 0)
-        } else {
-          frame + @course.stride
-        }
-  } else {
-    @position == old @position and @course.next == old @course.next
-  }
-
-  // `opened` gives the rate and the memory that the session keeps to.
-  claim if result is :send(:answer(:opened(_, rate, memory))) {
-    rate == @link.rate and memory == @memory.capacity
-  }
-
-  // So does `rate`, which is itself sent at that rate.
-  claim if result is :send(:answer(:rate(rate, _))) { rate == @link.rate }
-
-  // A step's or a seek's frame, or a play's first, leaves the one before it on the screen for a
-  // whole refresh, however late that one was.
-  claim @shown_at == if result is :send(:show(_)) { now } else { old @shown_at }
-  claim if result is :send(:show(_)) and old @mode is not :playing(..) {
-    now >= old @shown_at + 1s / 24
-  }
-
-  claim @played_at == if result is :send(:answer(:playing(_))) { now } else { old @played_at }
-
-  // A play's schedule starts at its first show, and then moves on by one interval for each. No show
-  // is early, and the schedule is only put back by one that's late by more than a piece and 50 ms.
-  claim if result is :send(:show(_)) and old @mode is :buffering(_, interval, due) {
-    (due is not some(time) or now >= time)
-      and @mode is :playing(following, same)
-      and same == interval
-      and now - 50ms + interval <= following <= now + interval
-  }
-
-  claim if result is :send(:show(_)) and old @mode is :playing(due, interval) {
-    latest = if now - due <= @link.piece_time() + 50ms { due } else { now }
-    now >= due
-      and @mode is :playing(following, same)
-      and same == interval
-      and due + interval <= following <= latest + interval
-  }
-
-  // Once a loaded frame is due, no more loading goes ahead of it.
-  claim if old @mode is :playing(due, _) and result is :send(:keep(..) | :piece(..) | :drop(_)) {
-    old @link.free_at < due
-      or not (video.has(@course.next) and (old @memory).has_all_for(@course.next))
-  }
-
-  // A message waits until the link is free, and then takes it for as long as its bytes need.
-  claim @link.rate == old @link.rate
-  claim if result is :send(message) {
-    started = max(old @link.free_at, now - 50ms)
-    time = @link.time_for(u16(layout.packet(message).size))
-    started <= now and started + time <= @link.free_at <= now + time
-  } else {
-    @link.free_at == old @link.free_at
-  }
 
   if @link.free_at > now { return :wait_until(@link.free_at) }
   @course.look_ahead(@memory, video, load_limit(@mode))
