@@ -1,6 +1,6 @@
 // The lines that a player sends.
-import ./planner { Speed, Thousandths }
 import ./shots { ShotName }
+import ./speed { Speed, Thousandths }
 
 pub const max_line_size = 256
 

@@ -26,6 +26,18 @@ pub data Course {
   share: Share? = none,  // Only a play has one.
 }
 
+// Returns the multiples of `stride` that lie beyond `position` in its direction.
+pub fn course_after(position: Frame, stride: Int) -> Course {
+  claim result.stride == stride and result.loaded == 0 and result.next % stride.abs() == 0
+  claim if stride > 0 {
+    0 < result.next - position <= stride
+  } else {
+    stride <= result.next - position < 0
+  }
+
+  Course { next: (position.floor_div(stride) + 1) * stride, stride }
+}
+
 pub fn Course.frame_at(self, index: Int) -> Int { @next + index * @stride }
 
 // Whether the course gets as far as `frame`.

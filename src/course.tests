@@ -1,3 +1,10 @@
+test "a course starts at the first multiple of its stride that's beyond the position" {
+  starts = [95, 96, 97].map(
+    position => (course_after(position, 48).next, course_after(position, -48).next)
+  )
+  expect starts == [(96, 48), (144, 48), (144, 96)]
+}
+
 test "a course waits on just what its loaded frames need" {
   course = Course {
     next: 300 + each(0..4),

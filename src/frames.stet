@@ -53,3 +53,8 @@ pub fn is_needed_by(frame: Frame, shown: Frame) -> Bool {
   (first, last) = users(frame)
   first <= shown <= last
 }
+
+// The multiples of such a stride land on the frames that depend on the fewest others.
+pub fn fits_key_frames(stride: Int) -> Bool {
+  key_interval % stride == 0 or stride % key_interval == 0
+}

@@ -1,4 +1,6 @@
-import random
+import ./frames { needs }
+import ./link { Link }
+import ./speed { Thousandths }
 import ./video { FrameSize }
 
 // Ten minutes of 10,000-byte key frames, and other frames of 1,000 bytes.
@@ -61,59 +63,10 @@ test "the interval keeps the speed" {
   expect plan_for(3000, plenty, -1).interval == 4s
 }
 
-test "a run starts at the first multiple of its stride that's beyond the position" {
-  starts = [95, 96, 97].map(
-    position => (course_after(position, 48).next, course_after(position, -48).next)
-  )
-  expect starts == [(96, 48), (144, 48), (144, 96)]
-}
-
 test "there's a plan for the most extreme requests" {
   speed: Speed = each(0.001, -0.001, 1_000_000, -1_000_000)
   chosen = plan_for(each(1, 4_000_000), steady.min_memory, speed, each(0, 1, 14_399, 14_400))
   expect chosen.course.stride.sign() == speed.units.sign() and chosen.head_start >= 1
-}
-
-const three_minutes = video.make_up(3, 1)
-
-// Rehearses all of a course from an empty memory, and returns the least head start with which no
-// show is late. A plan only rehearses the start, and works out the rest backward.
-fn plain_head_start(budget: Budget, course: Course, interval: Duration) -> Int? {
-  if not course.reaches(three_minutes, course.frame_at(1)) { return 1 }
-  var rehearsal = Rehearsal(budget.link, interval), lead = 0s, done = List<Duration>()
-  if rehearsal.slot < 0s { return none }
-  while course.reaches(three_minutes, course.frame_at(done.size)) {
-    lead = max(lead, try rehearsal.load(three_minutes, budget, Memory(0), course, done.size))
-    done.push(rehearsal.work)
-  }
-
-  count = try done.find_where(work => work >= lead)
-  if done[count] - done[0] <= 3s { count + 1 } else { none }
-}
-
-test "a plan has the stride, head start and least room that a whole rehearsal gives" (seed: Int) {
-  var rng = random.new(seed)
-  speeds: List<Speed> = [0.05, 0.3, 1, 1.7, 4, 60, -0.05, -0.3, -1, -1.7, -4, -60]
-  speed = speeds[rng.below(speeds.size)]
-  link = Link(200 + rng.below(1 << rng.between(10, 17)))
-  budget = Budget { link, memory: three_minutes.min_memory + rng.below(1 << rng.between(14, 21)) }
-  position = rng.below(4321)
-  chosen = plan(three_minutes, budget, position, speed, rng.below(4321))
-  Plan { course, interval, head_start, .. } = chosen
-  expect plain_head_start(budget, course, interval) == head_start
-
-  for stride in speed.units.abs().ceil_div(1000)..course.stride.abs() {
-    if not fits_key_frames(stride) { continue }
-    closer = Course { ..course_after(position, stride * speed.units.sign()), extent: course.extent }
-    expect plain_head_start(budget, closer, interval_for(stride, speed)) is none
-  }
-
-  least = course.share?.least else panic("a play has a share")
-  if least < three_minutes.min_memory { return }  // A rehearsal needs room for any one frame.
-  expect plain_head_start(Budget { link, memory: least }, course, interval) == head_start
-  if least > three_minutes.min_memory {
-    expect plain_head_start(Budget { link, memory: least - 1 }, course, interval) is none
-  }
 }
 
 // A memory with all that the frames from 7201 to `last` need.
@@ -155,92 +108,4 @@ test replan_for {
   265, 1, 7300, 7300, 20ms      => (1, false)
   263, 1, 7300, 7300, 20ms      => (2, false)
   1, 1, 7300, 7300, 20ms        => (96, false)
-}
-
-fn lap_for(rate: Int, memory: Int, speed: Speed, first: Frame, last: Frame) -> (Int, Int, Int)? {
-  lap = try choose_lap(three_minutes, Budget { link: Link(rate), memory }, speed, first, last)
-  (lap.stride, lap.lowest, lap.highest)
-}
-
-// The frames from 861 to 938 and all that they depend on take 186,915 bytes.
-test lap_for {
-  1_000_000, 186_915, 1, 861, 938   => (1, 861, 938)
-  1_000_000, 186_914, 1, 861, 938   => (2, 862, 938)
-  6231, 300_000, -1, 861, 938       => (1, 861, 938)
-  6230, 300_000, -1, 861, 938       => (2, 862, 938)
-  4000, 300_000, 1, 861, 938        => (4, 864, 936)
-  1_000_000, 300_000, 5, 100, 130   => (6, 102, 126)
-  1_000_000, 300_000, 1, 0, 4320    => (288, 0, 4320)
-  1_000_000, 300_000, 100, 190, 400 => (192, 192, 384)
-  1_000_000, 300_000, 4320, 0, 4320 => (4320, 0, 4320)
-  1_000_000, 300_000, 1, 4319, 4320 => (1, 4319, 4320)
-  1_000_000, 300_000, 1, 60, 50     => none
-  1_000_000, 300_000, 1, 50, 50     => none
-  1_000_000, 300_000, 60, 50, 60    => none
-  1, 300_000, 1, 0, 4320            => none
-}
-
-// The rule as it's worded, which tries every stride and follows every reference.
-fn plain_lap_for(
-  rate: Int,
-  memory: Int,
-  speed: Speed,
-  first: Frame,
-  last: Frame,
-) -> (Int, Int, Int)? {
-  for stride in 1..=last {
-    if 48 % stride != 0 and stride % 48 != 0 { continue }
-    if 24 * speed.units.abs() > 24 * stride * 1000 { continue }
-    shown = List
-      .filled_by(last + 1, frame => Frame(frame))
-      .filter(frame => frame >= first and frame % stride == 0)
-    var needed = Set<Frame>(), waiting = copy shown
-    while waiting.pop() is some(frame) {
-      if needed.add(frame) { waiting.extend(frames.references(frame)) }
-    }
-
-    size = needed.keys().sum(frame => three_minutes.size_of(frame))
-    if shown.size >= 2 and size <= memory and size <= 30 * rate {
-      return (stride, shown[0], shown[shown.size - 1])
-    }
-  }
-
-  none
-}
-
-test "a loop's stride is the shortest that the rule allows" (seed: Int) {
-  var rng = random.new(seed)
-  speeds: List<Speed> = [0.001, -0.5, 1, -1, 1.001, 5, -24, 48, 48.001, -100]
-  for _ in 0..5 {
-    speed = speeds[rng.below(speeds.size)]
-    rate = 1 + rng.below(1 << rng.between(9, 17))
-    memory = three_minutes.min_memory + rng.below(1 << rng.between(1, 20))
-    first = rng.below(4321)
-    last = min(max(first - 2, 0) + rng.below(1 << rng.between(2, 12)), 4320)
-    expect lap_for(rate, memory, speed, first, last)
-      == plain_lap_for(rate, memory, speed, first, last)
-  }
-}
-
-fn thinned(
-  rate: Int,
-  speed: Speed,
-  stride: Int,
-  lowest: Frame,
-  highest: Frame,
-) -> (Int, Int, Int)? {
-  lap = try thin_lap(Link(rate), speed, Lap { stride, lowest, highest })
-  (lap.stride, lap.lowest, lap.highest)
-}
-
-test thinned {
-  264, 1, 1, 861, 938   => (1, 861, 938)
-  263, -1, 1, 861, 938  => (2, 862, 938)
-  132, 0.5, 1, 861, 938 => (1, 861, 938)
-  60, 1, 1, 861, 938    => (6, 864, 936)
-  60, 1, 4, 864, 936    => (8, 864, 936)
-  6, 1, 1, 861, 938     => (48, 864, 912)
-  5, 1, 1, 861, 938     => none
-  263, 1, 1, 0, 1       => none
-  1, 1, 96, 0, 4320     => (288, 0, 4320)
 }

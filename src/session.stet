@@ -7,18 +7,23 @@
 part session/preparing, session/obeying, session/changing_rate, session/sending
 part session/spec/state, session/spec/preparing, session/spec/obeying, session/spec/sending
 
+import ./budget { Budget }
 import ./command { Command, Direction, StatedRate }
 import ./course {
-  Course, is_in_lap, loads_are_not_negative, max_stride, progress_leaves_less, whole_lap_is_loaded,
+  Course, course_after, is_in_lap, loads_are_not_negative, max_stride, progress_leaves_less,
+  whole_lap_is_loaded,
 }
 import ./expectation { Expectation, Laps, Promise }
 import ./frames { Frame, frames_per_second, key_interval, needs }
 import ./lap { Lap, next_multiple_is_in_lap, thinner_needs_less }
 import ./layout
 import ./link { Link, Rate }
+import ./loop_planner { will_carry, will_do }
 import ./memory { Memory }
-import ./planner { Budget, Plan, Progress, Proposal, Speed, is_interval, will_carry, will_do }
+import ./planner { Plan, Progress, Proposal }
+import ./rehearsal
 import ./shots { ShotName }
+import ./speed { Speed, interval_for, is_interval }
 import ./video { Video }
 import ./wire { Answer, Message, rate_size }
 

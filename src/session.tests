@@ -1,5 +1,4 @@
 import random
-import ./planner { Speed }
 import ./rig { Rig, Seen }
 import ./video { FrameSize }
 import ./watch/player { Event }
@@ -842,15 +841,14 @@ fn try_new_rate(seed: Int, planning_time: Duration = 0s) {
   var origin = first_at, slack = 0s
   if last_show is some((_, at)) {
     distance = max((first - position).abs(), old_stride)
-    due = at + planner.interval_for(distance, speed)
+    due = at + interval_for(distance, speed)
     expect first_at >= due - old_piece_time - 2us
     if keeps_schedule { (origin, slack) = (due, old_piece_time + 2us) }
   }
 
   if not keeps_schedule {
     expect first_at - rig.seen[0].at
-      <= max(time_to_load(wild, rate, first) + 3s, planner.interval_for(stride, speed))
-        + 2 * piece_time
+      <= max(time_to_load(wild, rate, first) + 3s, interval_for(stride, speed)) + 2 * piece_time
   }
 
   for count, (_, at) in shows {
@@ -889,7 +887,7 @@ test "a play stays on time at a higher rate, in the less memory that it then tak
   expect shows.size == if speed > 0 { 480 / stride } else { 479 / stride + 1 }
   leeway = Link(rate).piece_time() + Link(rate).time_for(15)  // A show may wait for the answer too.
   for count, (_, at) in shows {
-    expect at <= shows[0].1 + count * planner.interval_for(stride, speed) + leeway
+    expect at <= shows[0].1 + count * interval_for(stride, speed) + leeway
   }
 }
 
@@ -903,7 +901,7 @@ test "no changes of rate take a play through the match faster than its speed" (s
   rig.say("seek {start}")
   rig.say("play {speed}")
   [Seen { at: answered_at, event: :playing(stride) }] = rig.seen else panic("play wasn't answered")
-  promised = planner.course_after(start, stride * sign).next
+  promised = course_after(start, stride * sign).next
 
   var shows = List<(Int, Duration)>()
   for _ in 0..rng.between(1, 6) {

@@ -49,7 +49,7 @@ fn Session.budget_at(self, stated: StatedRate) -> Budget {
 pub fn Search.run(self, video: Video) -> Finding {
   match self {
     :smaller_share(budget, course, interval) =>
-      :least_room(planner.least_room(video, budget, course, interval))
+      :least_room(rehearsal.least_room(video, budget, course, interval))
     :slower_stride(budget, held, play, too_short) =>
       :stride(planner.propose(video, budget, held, play, too_short))
   }
@@ -154,7 +154,7 @@ fn Session.thin_loop(edit self, video: Video, lap: Lap) {
 
   claim @is_set_to_show(@expected.after(:answer(:rate(@link.rate, @stride()))))
 
-  thinner = planner.thin_lap(@link, @speed, lap) else {
+  thinner = loop_planner.thin_lap(@link, @speed, lap) else {
     @mode = :paused
     return
   }
@@ -164,10 +164,10 @@ fn Session.thin_loop(edit self, video: Video, lap: Lap) {
   prove thinner.lowest == lap.lowest.ceil_div(thinner.stride) * thinner.stride
   prove thinner.highest == lap.highest - lap.highest % thinner.stride
   stride = thinner.stride * @speed.units.sign()
-  interval = planner.interval_for(thinner.stride, @speed)
+  interval = interval_for(thinner.stride, @speed)
   @course = Course { next: thinner.start(stride > 0), stride, extent: :around(thinner) }
   if @mode is :playing(due, was) {
-    following = planner.course_after(@position, stride).next
+    following = course_after(@position, stride).next
     proof next_multiple_is_in_lap(lap, thinner, @position, following, stride > 0)
     if thinner.lowest <= following <= thinner.highest { @course.next = following }
     @mode = :playing(due - was + interval, interval)

@@ -90,7 +90,7 @@ fn Session.start_loop(edit self, video: Video, speed: Speed, first: Int, last: I
     return
   }
 
-  lap = planner.choose_lap(video, @budget(), speed, first, last) else {
+  lap = loop_planner.choose_lap(video, @budget(), speed, first, last) else {
     @answer = :refused(:cannot_loop, 0)
     return
   }
@@ -99,7 +99,7 @@ fn Session.start_loop(edit self, video: Video, speed: Speed, first: Int, last: I
   @course = Course { next: lap.start(stride > 0), stride, extent: :around(lap) }
 
   // Its head start is the whole lap, so nothing is shown until all has arrived.
-  @mode = :buffering(Int.max_value(), planner.interval_for(lap.stride, speed), none)
+  @mode = :buffering(Int.max_value(), interval_for(lap.stride, speed), none)
   @speed = speed
   bytes = lap.bytes_to_send(video, @memory, @memory.capacity)
   @answer = :looping(lap.stride, lap.lowest, lap.highest, bytes)
