@@ -4,7 +4,7 @@ import ./budget { Budget }
 import ./frames { Frame, fits_key_frames, frames_per_second, key_interval }
 import ./lap { Lap }
 import ./link { Link }
-import ./speed { Speed }
+import ./speed { Speed, shortest_stride }
 import ./video { Video }
 import ./wire { show_size }
 
@@ -40,7 +40,7 @@ pub fn choose_lap(video: Video, budget: Budget, speed: Speed, first: Frame, last
   claim terminates
 
   limit = min(budget.memory, max_loop_seconds * budget.link.rate)
-  var stride = speed.units.abs().ceil_div(1000)
+  var stride = shortest_stride(speed)
 
   // A stride may give two frames where a shorter one gave just one, so that doesn't end the search.
   while stride <= last - first {

@@ -24,7 +24,7 @@ pub fn Memory.new(capacity: Size) -> Memory { Memory { capacity } }
 
 // Whether it holds only frames of `video`, each with room for its real size.
 pub spec fn Memory.is_of(self, video: Video) -> Bool {
-  every frame, slot in @slots { video.has(frame) and slot.size == video.size_of(frame) }
+  every frame, slot in @slots { video.has(frame) and slot.size == video.bytes_in(frame) }
 }
 
 pub fn Memory.has_room_for(self, size: Int) -> Bool { @used + size <= @capacity }

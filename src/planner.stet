@@ -1,12 +1,16 @@
 // Chooses the frames for a `play`: the closest even spacing that the link and the memory can keep
 // up with, all the way to its end.
+//
+// A new play is planned in one call, `plan`. One whose link has slowed goes on while it's planned,
+// so that takes two: `choose_slowed_stride` is slow and looks at all the rest of the play, and then
+// `start_slowed_play` is quick, and starts that stride from wherever the play has got to.
 import ./budget { Budget }
 import ./course { Course, Extent, course_after, max_stride }
 import ./frames { Frame, fits_key_frames }
 import ./memory { Memory }
-import ./rehearsal { head_start_for, least_room, stays_on_time }
+import ./rehearsal { Fit, Schedule, rehearse }
 import ./share { Share }
-import ./speed { Speed, interval_for, is_interval }
+import ./speed { Speed, interval_for, is_interval, shortest_stride }
 import ./video { Video }
 
 pub data Plan {
@@ -49,78 +53,49 @@ pub fn plan(
   claim result.interval >= 1s / 24
 
   extent: Extent = if end is some(frame) { :up_to(frame) } else { :whole_video }
+  route = Route { speed, position, extent }
+  choice = route.choose_stride(shortest_stride(speed), (course, interval) => {
+    rehearse(video, budget, course, interval)
+  })
 
-  // With a shorter stride, there would be more frames than a player can display.
-  var stride = speed.units.abs().ceil_div(1000)
-  loop {
-    invariant speed.units.abs() <= stride * 1000 and stride <= max_stride
-
-    if fits_key_frames(stride) {
-      course = Course { ..course_after(position, stride * speed.units.sign()), extent }
-      interval = interval_for(stride, speed)
-      if head_start_for(video, budget, course, interval) is some(head_start)
-          and least_room(video, budget, course, interval) is some(least) {
-        share = Share { least }
-        return Plan { speed, course: Course { ..course, share }, interval, head_start }
-      }
-    }
-
-    stride += 1
-  }
+  route.plan_for(choice, is_slowed: false)
 }
 
 // A play whose link has slowed. Its course's next frame is due in `time_left`, unless that only
 // waits to be loaded.
-pub data Progress { speed: Speed, position: Frame, course: Course, time_left: Duration? }
+pub data SlowedPlay { speed: Speed, position: Frame, course: Course, time_left: Duration? }
 
-// The multiples of `stride` that the play has yet to pass.
-fn Progress.course_for(self, stride: Int) -> Course {
-  Course { ..course_after(@position, stride * @speed.units.sign()), extent: @course.extent }
-}
-
-// A stride that the rest of a play can keep up once it has started, if it may load ahead into
-// `least` bytes. That stays true as the play moves on.
-pub data Proposal { stride: Int, least: Int } where 0 < stride <= max_stride
-
-// The slow half of planning the rest of a play, which looks at all of it. Returns the shortest
-// stride above `too_short` that's no shorter than the play had, and that either keeps its schedule
-// or would do for a new play.
-pub fn propose(
+// Returns the shortest stride above `too_short` that's no shorter than the play had, and that
+// either keeps its schedule or would do for a new play.
+pub fn choose_slowed_stride(
   video: Video,
   budget: Budget,
   held: Memory,
-  play: Progress,
+  play: SlowedPlay,
   too_short: Int,
-) -> Proposal {
+) -> Choice {
   require budget.memory >= video.min_memory
   require play.course.extent is not :around(_)
 
-  var stride = max(play.course.stride.abs(), too_short + 1)
-  loop {
-    if fits_key_frames(stride)
-        and restart_for(video, budget, held, play, stride) is not none
-        and least_room(video, budget, play.course_for(stride), interval_for(stride, play.speed))
-          is some(least) {
-      return Proposal { stride, least }
-    }
-
-    stride += 1
-  }
+  shortest = max(play.course.stride.abs(), too_short + 1)
+  play.route().choose_stride(shortest, (course, interval) => {
+    rehearse(video, budget, course, interval, play.schedule_for(course, held))
+  })
 }
 
-// The quick half, which starts the proposal from where the play has got to by now. The plan has a
-// head start of 0 if it keeps the schedule, and is none if the stride no longer has a way to start.
-pub fn replan(
+// The plan has a head start of 0 if it keeps the schedule. It's none if the play has got to where
+// the chosen stride no longer has a way to start.
+pub fn start_slowed_play(
   video: Video,
   budget: Budget,
   held: Memory,
-  play: Progress,
-  proposal: Proposal,
+  play: SlowedPlay,
+  choice: Choice,
 ) -> Plan? {
   require budget.memory >= video.min_memory
   require play.course.extent is not :around(_)
   require play.speed.units.abs() <= play.course.stride.abs() * 1000
-  require proposal.stride >= play.course.stride.abs()
+  require choice.stride >= play.course.stride.abs()
   claim if result is some(plan) {
     plan.speed == play.speed
       and plan.starts_after(play.position)
@@ -130,26 +105,62 @@ pub fn replan(
       and plan.interval >= 1s / 24
   }
 
-  Proposal { stride, least } = proposal
-  Plan {
-    speed: play.speed,
-    course: Course { ..play.course_for(stride), share: Share { least, is_slowed: true } },
-    interval: interval_for(stride, play.speed),
-    head_start: try restart_for(video, budget, held, play, stride),
-  }
+  route = play.route()
+  course = route.course_for(choice.stride)
+  interval = interval_for(choice.stride, play.speed)
+  fit = try choice.fit.start_later(video, budget, course, interval, play.schedule_for(course, held))
+  route.plan_for(Choice { ..choice, fit }, is_slowed: true)
 }
 
-// The head start with which a play can go on with `stride`, which is 0 if it keeps its schedule.
-fn restart_for(video: Video, budget: Budget, held: Memory, play: Progress, stride: Int) -> Int? {
-  course = play.course_for(stride)
-  interval = interval_for(stride, play.speed)
-  time_left = play.time_left.map(time => time + delay(play.course, course.next, play.speed)) else 0s
-  if stays_on_time(video, budget, held, course, interval, time_left) { return 0 }
-  head_start_for(video, budget, course, interval)
+fn SlowedPlay.route(self) -> Route {
+  Route { speed: @speed, position: @position, extent: @course.extent }
+}
+
+// What `course` has to keep to, if it takes the place of the play's own.
+fn SlowedPlay.schedule_for(self, course: Course, held: Memory) -> Schedule {
+  time_left = @time_left.map(time => time + delay(@course, course.next, @speed)) else 0s
+  Schedule { held, time_left }
 }
 
 // How much later than the course's next frame `frame` is due, if it's shown in that one's place. A
 // wider stride may have a multiple that comes before it, which isn't shown any sooner.
 pub fn delay(course: Course, frame: Int, speed: Speed) -> Duration {
   interval_for(max((frame - course.next) * course.stride.sign(), 0), speed)
+}
+
+// Where a play goes and how fast, whatever its stride.
+data Route { speed: Speed, position: Frame, extent: Extent }
+
+// A stride that a play can keep up, and what it takes to.
+pub data Choice { stride: Int, fit: Fit } where 0 < stride <= max_stride
+
+// Returns the first stride, from `shortest` up, that fits the key frames and passes its rehearsal.
+fn Route.choose_stride(self, shortest: Int, rehearse_one: fn(Course, Duration) -> Fit?) -> Choice {
+  var stride = shortest
+  loop {
+    // A stride that's longer than the video always passes, so the search gets no further.
+    invariant shortest <= stride and if shortest <= max_stride { stride <= max_stride }
+
+    if fits_key_frames(stride)
+        and rehearse_one(@course_for(stride), interval_for(stride, @speed)) is some(fit) {
+      return Choice { stride, fit }
+    }
+
+    stride += 1
+  }
+}
+
+// The multiples of `stride` that the play has yet to pass.
+fn Route.course_for(self, stride: Int) -> Course {
+  Course { ..course_after(@position, stride * @speed.units.sign()), extent: @extent }
+}
+
+fn Route.plan_for(self, choice: Choice, is_slowed: Bool) -> Plan {
+  share = Share { least: choice.fit.least_room, is_slowed }
+  Plan {
+    speed: @speed,
+    course: Course { ..@course_for(choice.stride), share },
+    interval: interval_for(choice.stride, @speed),
+    head_start: choice.fit.head_start,
+  }
 }

@@ -84,17 +84,23 @@ fn holding(last: Frame) -> Memory {
 }
 
 // Returns the stride for the rest of a play from 7200 to `end`, and whether it has to buffer.
-fn replan_for(rate: Int, stride: Int, held_to: Frame, end: Frame, left: Duration?) -> (Int, Bool) {
+fn slowed_plan_for(
+  rate: Int,
+  stride: Int,
+  held_to: Frame,
+  end: Frame,
+  left: Duration?,
+) -> (Int, Bool) {
   course = Course { next: 7200 + stride, stride, extent: :up_to(end) }
-  play = Progress { speed: 1, position: 7200, course, time_left: left }
+  play = SlowedPlay { speed: 1, position: 7200, course, time_left: left }
   (budget, held) = (Budget { link: Link(rate), memory: plenty }, holding(held_to))
-  proposal = propose(steady, budget, held, play, 0)
-  chosen = replan(steady, budget, held, play, proposal) else panic("nothing has moved")
+  choice = choose_slowed_stride(steady, budget, held, play, 0)
+  chosen = start_slowed_play(steady, budget, held, play, choice) else panic("nothing has moved")
   (chosen.course.stride, chosen.head_start > 0)
 }
 
 // A new play gets a stride of 1 at 34,000 bytes a second, 4 at 16,000, and 48 at 6,000.
-test replan_for {
+test slowed_plan_for {
   34_000, 1, 7300, 14_400, 20ms => (1, false)
   34_000, 1, 7200, 14_400, 20ms => (1, true)
   34_000, 1, 7200, 14_400, none => (1, true)

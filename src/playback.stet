@@ -57,7 +57,7 @@ fn Playback.prepare(edit self, edit connection: Connection, line: Command?) -> O
   }
 
   // A slowed play's stride is chosen for the new rate, and this player's memory.
-  claim before planner.propose(_, given, _, _, _) {
+  claim before planner.choose_slowed_stride(_, given, _, _, _) {
     line is some(:rate(stated))
       and given.link.rate == min(stated, 4_000_000)
       and given.memory == old @session.memory.capacity

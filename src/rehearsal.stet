@@ -10,6 +10,57 @@ import ./wire { drop_size, max_keep_size, piece_overhead, show_size }
 // Once its first frame is loaded, a play may go on loading for this long before it starts.
 const max_buffering = 3s
 
+// What it takes to show a whole course with no frame late. Only `rehearse` makes one, so nobody can
+// have a head start for a course that starts well, and then falls behind.
+pub type Fit {
+  pub readonly head_start: Int,  // how many frames to load first, or 0 if it keeps its schedule
+  pub readonly least_room: Int,  // the bytes that it has to load ahead into
+}
+
+// A play that's under way holds these frames, and has its next show due in `time_left`.
+pub data Schedule { held: read Memory, time_left: Duration }
+
+// Returns none if some show would be late. A play that's under way keeps to its `schedule` if it
+// can, and otherwise starts as a new one does.
+pub fn rehearse(
+  video: Video,
+  budget: Budget,
+  course: Course,
+  interval: Duration,
+  schedule: Schedule? = none,
+) -> Fit? {
+  // The start is far quicker to judge, so it goes first.
+  head_start = try find_head_start(video, budget, course, interval, schedule)
+  Fit { head_start, least_room: try least_room(video, budget, course, interval) }
+}
+
+// The same for `course`, which is what's left of the one that this was found for. Its room still
+// does, so only the start is rehearsed.
+pub fn Fit.start_later(
+  self,
+  video: Video,
+  budget: Budget,
+  course: Course,
+  interval: Duration,
+  schedule: Schedule,
+) -> Fit? {
+  Fit { ..self, head_start: try find_head_start(video, budget, course, interval, schedule) }
+}
+
+fn find_head_start(
+  video: Video,
+  budget: Budget,
+  course: Course,
+  interval: Duration,
+  schedule: Schedule?,
+) -> Int? {
+  if schedule is some(kept) and starts_on_schedule(video, budget, course, interval, kept) {
+    return 0
+  }
+
+  head_start_from_empty(video, budget, course, interval)
+}
+
 // Loads a course on paper, each frame as soon as there's room for it, as a session does. It only
 // goes far enough to see how the course can start, and `least_room` judges the rest.
 //
@@ -64,9 +115,9 @@ fn Rehearsal.load(
   if @loaded_at > index * @slot { none } else { @work - index * @slot }
 }
 
-// Rehearses the course from an empty memory. Returns the least head start with which no show is
-// late if `least_room` finds room, or none if there's none.
-pub fn head_start_for(video: Video, budget: Budget, course: Course, interval: Duration) -> Int? {
+// Returns the least head start with which the course starts on time from an empty memory, or none
+// if there's none.
+fn head_start_from_empty(video: Video, budget: Budget, course: Course, interval: Duration) -> Int? {
   claim if not course.reaches(video, course.frame_at(1)) { result is not none }
 
   // One frame can't be unevenly spaced.
@@ -88,16 +139,15 @@ pub fn head_start_for(video: Video, budget: Budget, course: Course, interval: Du
   (try buffering.find_where(done => done >= lead)) + 1
 }
 
-// Rehearses the course from what the player holds. Returns whether no show is late, if the first is
-// due in `time_left` and `least_room` finds room.
-pub fn stays_on_time(
+// Whether the course starts on time from what the player holds, with no buffering.
+fn starts_on_schedule(
   video: Video,
   budget: Budget,
-  held: Memory,
   course: Course,
   interval: Duration,
-  time_left: Duration,
+  schedule: Schedule,
 ) -> Bool {
+  Schedule { held, time_left } = schedule
   var rehearsal = Rehearsal(budget.link, interval), index = 0
   while course.reaches(video, course.frame_at(index)) {
     if index > 0 and rehearsal.slot < 0s { return false }

@@ -20,7 +20,7 @@ import ./layout
 import ./link { Link, Rate }
 import ./loop_planner { will_carry, will_do }
 import ./memory { Memory }
-import ./planner { Plan, Progress, Proposal }
+import ./planner { Choice, Plan, SlowedPlay }
 import ./rehearsal
 import ./shots { ShotName }
 import ./speed { Speed, interval_for, is_interval }

@@ -3,8 +3,8 @@
 //
 // 1. `prepare_rate` says what has to be searched for: a smaller share of the memory at a higher
 //    rate, or a stride at a lower one. The caller runs that `Search` on another thread.
-// 2. `resume_preparing` takes the `Finding`. It shrinks the share, or has `plan_from` start the
-//    stride from where the play has got to. If that no longer does, it asks for another search.
+// 2. `resume_preparing` takes the `Finding`. It shrinks the share, or has `plan_from_here` start
+//    the stride from where the play has got to. If that no longer does, it asks for another search.
 // 3. `change_rate` obeys the order. It changes the link's rate, and then a slowed play takes up its
 //    plan in `go_on_with`, and a slowed loop goes through `thin_loop`.
 part of session
@@ -12,9 +12,9 @@ part of session
 // The slow work that a change of rate may need during a play.
 pub type Search =
   | smaller_share(Budget, Course, interval: Duration)
-  | slower_stride(Budget, held: Memory, Progress, too_short: Int)
+  | slower_stride(Budget, held: Memory, SlowedPlay, too_short: Int)
 
-pub type Finding = least_room(Int?) | stride(Proposal)
+pub type Finding = least_room(Int?) | stride(Choice)
 
 // At a higher rate, a play that takes over half of the memory may need less.
 fn Session.prepare_rate(self, stated: StatedRate, now: Duration) -> Preparation {
@@ -35,11 +35,11 @@ fn Session.prepare_stride(self, stated: StatedRate, too_short: Int, now: Duratio
 }
 
 // The play that's under way, if it has to be planned again because `stated` is a lower rate.
-fn Session.slowed_play(self, stated: StatedRate, now: Duration) -> Progress? {
+fn Session.slowed_play(self, stated: StatedRate, now: Duration) -> SlowedPlay? {
   if stated >= @link.rate or not @is_under_way() or @course.extent is :around(_) { return none }
   answered_at = max(@link.free_at, now) + @link.at_rate(stated).time_for(rate_size)
   time_left = @next_due().map(due => due - answered_at)
-  Progress { speed: @speed, position: @position, course: @course, time_left }
+  SlowedPlay { speed: @speed, position: @position, course: @course, time_left }
 }
 
 fn Session.budget_at(self, stated: StatedRate) -> Budget {
@@ -51,7 +51,7 @@ pub fn Search.run(self, video: Video) -> Finding {
     :smaller_share(budget, course, interval) =>
       :least_room(rehearsal.least_room(video, budget, course, interval))
     :slower_stride(budget, held, play, too_short) =>
-      :stride(planner.propose(video, budget, held, play, too_short))
+      :stride(planner.choose_slowed_stride(video, budget, held, play, too_short))
   }
 }
 
@@ -78,10 +78,10 @@ pub fn Session.resume_preparing(
       if room is some(least) { @shrink_share(least) }
       @prepare_stride(stated, 0, now)
     }
-    :stride(proposal) => if @plan_from(video, stated, proposal, now) is some(plan) {
+    :stride(choice) => if @plan_from_here(video, stated, choice, now) is some(plan) {
       :ready(:rate(stated, plan))
     } else {
-      @prepare_stride(stated, proposal.stride, now)
+      @prepare_stride(stated, choice.stride, now)
     }
   }
 }
@@ -95,25 +95,31 @@ fn Session.shrink_share(edit self, least: Int) {
   if edit @course.share is some(share) { share.least = min(share.least, least) }
 }
 
-// The plan for going on from here with `proposal`, or none if that won't do or the play has ended.
-fn Session.plan_from(
+// The plan for going on from here with `choice`, or none if that won't do or the play has ended.
+fn Session.plan_from_here(
   self,
   video: Video,
   stated: StatedRate,
-  proposal: Proposal,
+  choice: Choice,
   now: Duration,
 ) -> Plan? {
   proved require @is_sound(video) and @is_ready()
   claim if result is not none { @is_planned_for(stated, result) }
 
   // It's planned for the new rate, and for the frames that the player holds now.
-  claim before planner.replan(_, given, held, _, _) {
+  claim before planner.start_slowed_play(_, given, held, _, _) {
     given.link.rate == min(stated, 4_000_000)
       and given.memory == @memory.capacity
       and identical(held, @memory)
   }
 
-  planner.replan(video, @budget_at(stated), @memory, try @slowed_play(stated, now), proposal)
+  planner.start_slowed_play(
+    video,
+    @budget_at(stated),
+    @memory,
+    try @slowed_play(stated, now),
+    choice,
+  )
 }
 
 inline fn Session.change_rate(edit self, video: Video, stated: StatedRate, rest_of_play: Plan?) {
