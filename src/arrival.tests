@@ -1,6 +1,7 @@
+import ./samples { minute }
+
 // The proofs are about these loops, so this shows that their conditions can be met.
 test "a late server steps through every frame, with the least memory" {
-  minute = video.make_up(1, 1)
   lateness = each(0s, 45ms, 1h)
   var session = Session(minute, 100_000, minute.min_memory), now = 0s
   expect next_shown(edit session, minute, edit now, lateness) == 0
@@ -11,7 +12,6 @@ test "a late server steps through every frame, with the least memory" {
 }
 
 test "a late server visits every later shot, and goes around a loop" {
-  minute = video.make_up(1, 1)
   lateness = each(0s, 45ms, 1h)
   var session = Session(minute, 100_000, minute.min_memory), now = 0s
   expect next_shown(edit session, minute, edit now, lateness) == 0

@@ -1,11 +1,11 @@
+import ./samples { minute }
+
 // Takes the frames one by one.
 fn all_needed(lap: Lap) -> Set<Frame> {
   var needed = Set<Frame>()
   for shown in lap.lowest..=lap.highest by lap.stride { needed.extend(frames.needs(shown)) }
   needed
 }
-
-const minute = video.make_up(1, 1)
 
 test "a lap needs just its frames and what they depend on, and those make up its size" {
   last = each(197, 240, 1439, 1440)

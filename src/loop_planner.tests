@@ -1,6 +1,5 @@
 import random
-
-const three_minutes = video.make_up(3, 1)
+import ./samples { draw_speed, three_minutes }
 
 fn lap_for(rate: Int, memory: Int, speed: Speed, first: Frame, last: Frame) -> (Int, Int, Int)? {
   lap = try choose_lap(three_minutes, Budget { link: Link(rate), memory }, speed, first, last)
@@ -55,9 +54,8 @@ fn plain_lap_for(
 
 test "a loop's stride is the shortest that the rule allows" (seed: Int) {
   var rng = random.new(seed)
-  speeds: List<Speed> = [0.001, -0.5, 1, -1, 1.001, 5, -24, 48, 48.001, -100]
   for _ in 0..5 {
-    speed = speeds[rng.below(speeds.size)]
+    speed = draw_speed(edit rng, [0.001, -0.5, 1, -1, 1.001, 5, -24, 48, 48.001, -100])
     rate = 1 + rng.below(1 << rng.between(9, 17))
     memory = three_minutes.min_memory + rng.below(1 << rng.between(1, 20))
     first = rng.below(4321)

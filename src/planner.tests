@@ -1,13 +1,12 @@
 import ./frames { needs }
 import ./link { Link }
+import ./samples { plenty }
 import ./speed { Thousandths }
 import ./video { FrameSize }
 
 // Ten minutes of 10,000-byte key frames, and other frames of 1,000 bytes.
 const steady =
   Video(List.filled_by(14_401, frame => FrameSize(if frame % 48 == 0 { 10_000 } else { 1000 })))
-
-const plenty = 1_000_000
 
 fn plan_for(rate: Int, memory: Int, speed: Speed, position: Frame = 7200) -> Plan {
   plan(steady, Budget { link: Link(rate), memory }, position, speed)

@@ -2,9 +2,8 @@ import random
 import ./course { course_after }
 import ./frames { fits_key_frames }
 import ./planner { Plan, plan }
-import ./speed { Speed, interval_for }
-
-const three_minutes = video.make_up(3, 1)
+import ./samples { draw_speed, three_minutes }
+import ./speed { interval_for }
 
 // Rehearses all of a course from an empty memory, and returns the least head start with which no
 // show is late. A plan only rehearses the start, and works out the rest backward.
@@ -23,8 +22,7 @@ fn plain_head_start(budget: Budget, course: Course, interval: Duration) -> Int? 
 
 test "a plan has the stride, head start and least room that a whole rehearsal gives" (seed: Int) {
   var rng = random.new(seed)
-  speeds: List<Speed> = [0.05, 0.3, 1, 1.7, 4, 60, -0.05, -0.3, -1, -1.7, -4, -60]
-  speed = speeds[rng.below(speeds.size)]
+  speed = draw_speed(edit rng, [0.05, 0.3, 1, 1.7, 4, 60, -0.05, -0.3, -1, -1.7, -4, -60])
   link = Link(200 + rng.below(1 << rng.between(10, 17)))
   budget = Budget { link, memory: three_minutes.min_memory + rng.below(1 << rng.between(14, 21)) }
   position = rng.below(4321)

@@ -1,5 +1,6 @@
 // Connects a session to the strict player, on a clock that jumps to each message. It fails if the
 // player can't obey a message, if a frame's bytes are wrong, or if the link is overrun.
+import random
 import ./command
 import ./session { Order, Session }
 import ./video { Video }
@@ -9,8 +10,8 @@ import ./wire { Message }
 pub data Seen { at: Duration, event: Event }
 
 pub type Rig {
-  video: Video,
-  rate: Int,
+  pub readonly video: Video,
+  pub readonly rate: Int,  // as it was stated, or in the latest `rate` answer
   pub session: Session,
   pub player: Player,
   pub now: Duration = 0s,
@@ -134,4 +135,17 @@ pub fn Rig.finish(edit self) {
 // The frames shown since the last command, with their times.
 pub fn Rig.shows(self) -> List<(Int, Duration)> {
   @seen.filter_map(seen => if seen.event is :shown(frame) { (frame, seen.at) } else { none })
+}
+
+// Where a member wanders: up to `most_stops` frames from `first` to `last`, which wrap around the
+// video. At each they send one of `lines`, and stay while the link carries up to `most_bytes`.
+pub data Wandering { most_stops: Int, first: Int, last: Int, lines: List<Text>, most_bytes: Int }
+
+// Leaves frames in memory, some of them half sent, which no plan knows about.
+pub fn Rig.wander(edit self, edit rng: random.Rng, way: Wandering) {
+  for _ in 0..rng.between(0, way.most_stops) {
+    @say("seek {rng.between(way.first, way.last).floor_mod(@video.frame_count())}")
+    @say(way.lines[rng.below(way.lines.size)])
+    @run_for(rng.below(way.most_bytes) * 1s / @rate)
+  }
 }

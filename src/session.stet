@@ -86,7 +86,7 @@ pub fn Session.awaited(self) -> Int? {
   if @mode is :seeking | :stepping { @course.next } else { none }
 }
 
-pub fn Session.budget(self) -> Budget { Budget { link: @link, memory: @memory.capacity } }
+fn Session.budget(self) -> Budget { Budget { link: @link, memory: @memory.capacity } }
 
 fn Session.is_under_way(self) -> Bool { @mode is :buffering(..) | :playing(..) }
 

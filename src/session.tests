@@ -1,10 +1,10 @@
 import random
-import ./rig { Rig, Seen }
+import ./rig { Rig, Seen, Wandering }
+import ./samples {
+  draw_speed, least_where, minute, plenty, stride_for, three_minutes, tight_rate, wild_video,
+}
 import ./video { FrameSize }
 import ./watch/player { Event }
-
-const minute = video.make_up(1, 1)
-const plenty = 1_000_000
 
 test "opening shows the first frame, as soon as the link has carried it" {
   rig = Rig(minute, 8000, plenty)
@@ -196,7 +196,7 @@ fn time_to_load(video: Video, rate: Int, shown: Frame) -> Duration {
 
 // Plays to the end of the video, or to `end`. It may buffer for 3 s, and then the frames have to be
 // evenly spaced, and each on time but for one piece.
-fn Rig.expect_smooth_play(edit self, video: Video, rate: Int, speed: Speed, end: Frame? = none) {
+fn Rig.expect_smooth_play(edit self, speed: Speed, end: Frame? = none) {
   start = @session.position
   @say(if end is some(frame) { "play {speed} to {frame}" } else { "play {speed}" })
   @finish()
@@ -204,14 +204,14 @@ fn Rig.expect_smooth_play(edit self, video: Video, rate: Int, speed: Speed, end:
   stride = spacing * speed.units.sign()
   shows = @shows()
   last = shows.last()?.0 else start
-  limit = end else (if stride > 0 { video.frame_count() - 1 } else { 0 })
+  limit = end else (if stride > 0 { @video.frame_count() - 1 } else { 0 })
   expect @events().last() == :ended(last) and (last + stride - limit) * stride > 0
 
   (first, first_at) = shows.first() else return
   expect (last - limit) * stride <= 0
   expect 0 < (first - start) * stride.sign() <= spacing
-  piece_time = (Link(rate).piece_size() + 15) * 1s / rate + 1us
-  expect first_at - @seen[0].at <= time_to_load(video, rate, first) + 3s + piece_time
+  piece_time = (Link(@rate).piece_size() + 15) * 1s / @rate + 1us
+  expect first_at - @seen[0].at <= time_to_load(@video, @rate, first) + 3s + piece_time
   for count, (frame, at) in shows {
     expect frame == first + count * stride
     due = first_at + count * spacing * 1000 * 1s / (24 * speed.units.abs())
@@ -224,7 +224,7 @@ test "playing is smooth on any link, in either direction" {
   speed: Speed = each(0.5, -1, 4, -30)
   var rig = Rig(minute, rate, each(minute.min_memory, plenty))
   rig.say("seek 701")
-  rig.expect_smooth_play(minute, rate, speed)
+  rig.expect_smooth_play(speed)
   expect rig.shows().size >= 1
 }
 
@@ -290,7 +290,7 @@ test "a play that doesn't fit in the memory leaves its last shot there" {
 }
 
 test "frames left over from later in the match don't push out a shot that has just been played" {
-  var rig = Rig(video.make_up(3, 1), 200_000, 500_000)
+  var rig = Rig(three_minutes, 200_000, 500_000)
   rig.say("seek 3000")
   rig.say("play 1")
   rig.run_to(3400)
@@ -309,13 +309,8 @@ test "a play that half the memory wouldn't do for keeps its stride, and is on ti
   set_time_limit(120s)
   match_video = video.make_up(180, 1)
   var rig = Rig(match_video, 40_000, 300_000)
-  expect planner.plan(
-    match_video,
-    Budget { ..rig.session.budget(), memory: 150_000 },
-    0,
-    1,
-  ).course.stride > 1
-  rig.expect_smooth_play(match_video, 40_000, 1)
+  expect stride_for(match_video, Budget { link: Link(40_000), memory: 150_000 }, 0, 1, none) > 1
+  rig.expect_smooth_play(1)
   expect rig.events()[0] == :playing(1)
 }
 
@@ -386,57 +381,25 @@ test "a stall puts the schedule back, and no frame is skipped or rushed" {
   expect frames.has(position + 1) and frames == List.filled_by(frames.size, i => frames[0] + i)
 }
 
-// Twenty seconds in which any frame may be tiny or huge, as no real match has.
-fn wild_video(edit rng: random.Rng) -> Video {
-  huge_share = rng.below(30)
-  Video(
-    List.filled_by(
-      481,
-      _ => FrameSize(rng.between(250, if rng.below(100) < huge_share { 30_000 } else { 600 })),
-    )
-  )
-}
-
-// Returns a rate at which a stride is just barely affordable, where a slip in a plan would show.
-fn tight_rate(
-  video: Video,
-  memory: Int,
-  position: Frame,
-  speed: Speed,
-  end: Frame?,
-  take high: Int,
-) -> Int {
-  stride =
-    planner.plan(video, Budget { link: Link(high), memory }, position, speed, end).course.stride
-  var low = 1
-  while low < high {
-    middle = (low + high) / 2
-    chosen = planner.plan(video, Budget { link: Link(middle), memory }, position, speed, end)
-    if chosen.course.stride.abs() <= stride.abs() { high = middle } else { low = middle + 1 }
-  }
-
-  high
-}
-
 fn try_wild_session(seed: Int, end: Frame? = none) {
   var rng = random.new(seed)
   wild = wild_video(edit rng)
   memory = wild.min_memory + rng.below(3) * rng.below(30_000)
-  speeds: List<Speed> = [0.3, 1, 1.7, 4, 13, 60, -0.3, -1, -1.7, -4, -13, -60]
-  speed = speeds[rng.below(speeds.size)]
+  speed = draw_speed(edit rng, [0.3, 1, 1.7, 4, 13, 60, -0.3, -1, -1.7, -4, -13, -60])
   start = rng.below(481)
   rate = tight_rate(wild, memory, start, speed, end, 1 << rng.between(10, 21))
 
-  // These leave frames in memory, some of them half sent, which the plan doesn't know about.
   var rig = Rig(wild, rate, memory)
-  for _ in 0..rng.below(6) {
-    rig.say("seek {(start + rng.between(-100, 100)).floor_mod(481)}")
-    rig.say(["step back", "step forward", "play 1", "play -2"][rng.below(4)])
-    rig.run_for(rng.below(60_000) * 1s / rate)
-  }
+  rig.wander(edit rng, Wandering {
+    most_stops: 5,
+    first: start - 100,
+    last: start + 100,
+    lines: ["step back", "step forward", "play 1", "play -2"],
+    most_bytes: 60_000,
+  })
 
   rig.say("seek {start}")
-  rig.expect_smooth_play(wild, rate, speed, end)
+  rig.expect_smooth_play(speed, end)
 }
 
 test "playing is smooth after any history, on the thinnest link that the plan accepts" (seed: Int) {
@@ -459,19 +422,34 @@ test "slow motion is smooth too, on the thinnest links, and straight after anoth
   seed: Int,
 ) {
   var rng = random.new(seed)
-  speeds: List<Speed> = [0.001, 0.013, 0.1, 0.999, -0.001, -0.013, -0.1, -0.999]
-  speed = speeds[rng.below(speeds.size)]
+  speed = draw_speed(edit rng, [0.001, 0.013, 0.1, 0.999, -0.001, -0.013, -0.1, -0.999])
   wild = wild_video(edit rng)
   rate = 1 + rng.below(1 << rng.between(1, 14))
   var rig = Rig(wild, rate, wild.min_memory + rng.below(3) * rng.below(200_000))
   rig.say("seek {rng.below(481)}")
   rig.say(["play 0.01", "play -0.01", "play 1", "play -2"][rng.below(4)])
   rig.run_for(rng.below(200_000) * 1s / rate)
-  rig.expect_smooth_play(wild, rate, speed)
+  rig.expect_smooth_play(speed)
 }
 
+// The second play shows 141, which needs both 104 and 136. The first left 136 in memory, in the
+// room that 104 needs. If 104 waited for a show to free some other room, 141 would be late.
 test "a frame left over from earlier doesn't hold up one that's needed sooner" {
-  try_wild_session(4599)
+  var sizes = List<FrameSize>.filled(481, 500)
+  for (frame, size) in [(104, 27_000), (116, 24_000), (136, 12_000), (152, 29_000)] {
+    sizes[frame] = FrameSize(size)
+  }
+
+  var rig = Rig(Video(sizes), 65_359, 93_174)
+  rig.say("seek 81")
+  rig.say("play 1")
+  rig.run_for(1_094_316us)
+  rig.say("seek 163")
+  rig.expect_smooth_play(-1.7)
+
+  // This shows that the two did compete for the room.
+  moves = rig.loads.filter(load => load is :keep(104 | 136, _) | :drop(104 | 136))
+  expect moves[..3] == [:drop(136), :keep(104, 27_000), :keep(136, 12_000)]
 }
 
 test "stepping never sticks in a wild video, with the least memory" (seed: Int) {
@@ -489,7 +467,7 @@ test "stepping never sticks in a wild video, with the least memory" (seed: Int) 
 }
 
 // Starts a loop, and checks its loading and three laps against what the answer promised.
-fn Rig.expect_loop(edit self, video: Video, speed: Speed, first: Frame, last: Frame) {
+fn Rig.expect_loop(edit self, speed: Speed, first: Frame, last: Frame) {
   before = copy @player
   @say("loop {speed} {first} {last}")
   [:looping(stride, lowest, highest, bytes)] = @events() else panic("the loop was refused")
@@ -497,11 +475,11 @@ fn Rig.expect_loop(edit self, video: Video, speed: Speed, first: Frame, last: Fr
   if speed < 0 { lap.reverse() }
   needed = Set.of(lap.flat_map(frame => frames.needs(frame)))
   expect bytes
-    == needed.keys().sum(frame => video.size_of(frame) - (before.bytes_of(frame)?.size else 0))
+    == needed.keys().sum(frame => @video.size_of(frame) - (before.bytes_of(frame)?.size else 0))
 
   @run_until_shown()
   expect @player.frame_bytes_received - before.frame_bytes_received == bytes
-  expect needed.all(frame => @player.bytes_of(frame)?.size == video.size_of(frame))
+  expect needed.all(frame => @player.bytes_of(frame)?.size == @video.size_of(frame))
   expect not @loads.any(load => load is :drop(frame) and needed.has(frame))
 
   @loads.clear()
@@ -516,8 +494,7 @@ fn Rig.expect_loop(edit self, video: Video, speed: Speed, first: Frame, last: Fr
 test "a loop loads just what's missing after any history, even if it only just fits" (seed: Int) {
   var rng = random.new(seed)
   wild = wild_video(edit rng)
-  speeds: List<Speed> = [0.01, 1, 1.7, 5, 13, -0.3, -1, -4, -24]
-  speed = speeds[rng.below(speeds.size)]
+  speed = draw_speed(edit rng, [0.01, 1, 1.7, 5, 13, -0.3, -1, -4, -24])
   first = rng.below(385)
   last = first + rng.between(48, 96)
   hungriest =
@@ -525,23 +502,21 @@ test "a loop loads just what's missing after any history, even if it only just f
   size = hungriest.keys().sum(frame => wild.size_of(frame))
   rate = size.ceil_div(30) << rng.below(8)
   var rig = Rig(wild, rate, max(size - rng.below(2) * rng.below(size), 2 * wild.min_memory))
+  rig.wander(edit rng, Wandering {
+    most_stops: 5,
+    first: first - 100,
+    last: first + 200,
+    lines: ["step back", "play 1", "play -2", "loop 1 0 480", "loop 1 {first} {last}"],
+    most_bytes: 200_000,
+  })
 
-  // These fill the memory, and leave some frames half sent.
-  for _ in 0..rng.below(6) {
-    rig.say("seek {(first + rng.between(-100, 200)).floor_mod(481)}")
-    rig.say(
-      ["step back", "play 1", "play -2", "loop 1 0 480", "loop 1 {first} {last}"][rng.below(5)]
-    )
-    rig.run_for(rng.below(200_000) * 1s / rate)
-  }
-
-  rig.expect_loop(wild, speed, first, last)
+  rig.expect_loop(speed, first, last)
 }
 
 test "a loop that fills the memory to the byte replaces another" {
   var rig = Rig(minute, 1_000_000, 186_915)
-  rig.expect_loop(minute, 1, 307, 366)
-  rig.expect_loop(minute, each(1, -1), 861, 938)
+  rig.expect_loop(1, 307, 366)
+  rig.expect_loop(each(1, -1), 861, 938)
   expect rig.events()[0] is :looping(1, ..) and rig.player.used == 186_915
 }
 
@@ -661,24 +636,22 @@ fn needed_after(position: Frame, stride: Int, end: Frame) -> Set<Frame> {
   Set.of(ahead.filter(frame => frame % stride == 0).flat_map(frame => frames.needs(frame)))
 }
 
-// Leaves frames from all over the video in memory, some of them half sent.
-fn Rig.wander(edit self, edit rng: random.Rng) {
-  for _ in 0..rng.below(4) {
-    @say("seek {rng.below(1441)}")
-    @say(["step back", "play 1", "play -2", "play 13"][rng.below(4)])
-    @run_for(rng.below(300_000) * 1s / @session.link.rate)
-  }
+const all_over = Wandering {
+  most_stops: 3,
+  first: 0,
+  last: 1440,
+  lines: ["step back", "play 1", "play -2", "play 13"],
+  most_bytes: 300_000,
 }
 
 test "after a lower rate, a frame that the play needs only makes way if no other can" (seed: Int) {
   var rng = random.new(seed)
-  speeds: List<Speed> = [0.3, 1, 2.5, 13, 60, -0.3, -1, -5, -13]
-  speed = speeds[rng.below(speeds.size)]
+  speed = draw_speed(edit rng, [0.3, 1, 2.5, 13, 60, -0.3, -1, -5, -13])
   sign = speed.units.sign()
   (start, end) = (720 - sign * rng.below(300), 720 + sign * rng.between(100, 400))
   rate = 1 << rng.between(14, 20)
   var rig = Rig(minute, rate, minute.min_memory + rng.below(300_000))
-  rig.wander(edit rng)
+  rig.wander(edit rng, all_over)
   rig.say("seek {start}")
   rig.say("play {speed} to {end}")
   rig.run_for(rng.below(400_000) * 1s / rate)
@@ -695,15 +668,10 @@ test "after a lower rate, a frame that the play needs only makes way if no other
 
 // The least memory with which a play from the session's position gets the stride that it has now.
 fn Rig.least_memory_for(self, speed: Speed, end: Frame, stride: Int) -> Int {
-  var low = minute.min_memory, high = @session.memory.capacity
-  while low < high {
-    middle = (low + high) / 2
-    budget = Budget { ..@session.budget(), memory: middle }
-    chosen = planner.plan(minute, budget, @session.position, speed, end)
-    if chosen.course.stride.abs() == stride { high = middle } else { low = middle + 1 }
-  }
-
-  high
+  least_where(@video.min_memory, @session.memory.capacity, memory => {
+    stride_for(@video, Budget { link: @session.link, memory }, @session.position, speed, end)
+      == stride
+  })
 }
 
 fn bytes_in(frames: [Frame]) -> Int { frames.sum(frame => minute.size_of(frame)) }
@@ -724,13 +692,12 @@ test "a play takes half the memory, or what it needs, and leaves the rest to wha
   seed: Int,
 ) {
   var rng = random.new(seed)
-  speeds: List<Speed> = [0.3, 1, 2.5, 13, -0.3, -1, -5, -13]
-  speed = speeds[rng.below(speeds.size)]
+  speed = draw_speed(edit rng, [0.3, 1, 2.5, 13, -0.3, -1, -5, -13])
   sign = speed.units.sign()
   (start, end) = (720 - sign * rng.below(200), 720 + sign * rng.between(50, 200))
   memory = minute.min_memory + rng.below(200_000)
   var rig = Rig(minute, 4000 + rng.below(1 << rng.between(14, 18)), memory)
-  rig.wander(edit rng)
+  rig.wander(edit rng, all_over)
   rig.say("seek {start}")
   rig.say("play {speed} to {end}")
   [:playing(stride)] = rig.events() else panic("play wasn't answered")
@@ -769,15 +736,9 @@ test "a play that's waiting on a very low rate goes on once the rate is raised" 
 
 // Returns the least rate at which a play goes on with the same stride, and the same need to buffer,
 // as at `high`. A slip in a plan would show there.
-fn Rig.tight_new_rate(self, take high: Int) -> Int {
+fn Rig.tight_new_rate(self, high: Int) -> Int {
   outcome = @outcome_at(high)
-  var low = 1
-  while low < high {
-    middle = (low + high) / 2
-    if @outcome_at(middle) == outcome { high = middle } else { low = middle + 1 }
-  }
-
-  high
+  least_where(1, high, rate => @outcome_at(rate) == outcome)
 }
 
 fn Rig.outcome_at(self, rate: StatedRate) -> (Int, Bool)? {
@@ -790,8 +751,7 @@ fn try_new_rate(seed: Int, planning_time: Duration = 0s) {
   var rng = random.new(seed)
   wild = wild_video(edit rng)
   memory = wild.min_memory + rng.below(3) * rng.below(200_000)
-  speeds: List<Speed> = [0.05, 0.3, 1, 1.7, 4, 13, -0.05, -0.3, -1, -1.7, -4, -13]
-  speed = speeds[rng.below(speeds.size)]
+  speed = draw_speed(edit rng, [0.05, 0.3, 1, 1.7, 4, 13, -0.05, -0.3, -1, -1.7, -4, -13])
   sign = speed.units.sign()
   (start, end) = (240 - sign * rng.below(241), 240 + sign * rng.below(241))
   old_rate = tight_rate(wild, memory, start, speed, end, 1 << rng.between(12, 21))
@@ -870,8 +830,7 @@ test "a play stays on time at a higher rate, in the less memory that it then tak
   var rng = random.new(seed)
   wild = wild_video(edit rng)
   memory = wild.min_memory + rng.below(100_000)
-  speeds: List<Speed> = [0.3, 1, 4, -0.3, -1, -4]
-  speed = speeds[rng.below(speeds.size)]
+  speed = draw_speed(edit rng, [0.3, 1, 4, -0.3, -1, -4])
   start = if speed > 0 { 0 } else { 480 }
   rate = tight_rate(wild, memory, start, speed, none, 1 << rng.between(12, 20))
   var rig = Rig(wild, rate, memory)
@@ -893,8 +852,7 @@ test "a play stays on time at a higher rate, in the less memory that it then tak
 
 test "no changes of rate take a play through the match faster than its speed" (seed: Int) {
   var rng = random.new(seed)
-  speeds: List<Speed> = [0.05, 1, 1.7, 13, -0.05, -1, -4]
-  speed = speeds[rng.below(speeds.size)]
+  speed = draw_speed(edit rng, [0.05, 1, 1.7, 13, -0.05, -1, -4])
   sign = speed.units.sign()
   start = 720 - sign * rng.below(721)
   var rig = Rig(minute, 1 << rng.between(12, 21), minute.min_memory + rng.below(plenty))
