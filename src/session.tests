@@ -630,10 +630,15 @@ test "a wider stride isn't sent the frames that the player holds for it again" {
   expect not rig.loads.any(load => load is :keep(frame, _) and held.bytes_of(frame) is not none)
 }
 
-// All that a play has yet to show, and that those frames depend on.
-fn needed_after(position: Frame, stride: Int, end: Frame) -> Set<Frame> {
+// The frames that a play from `position` to `end` shows.
+fn multiples_after(position: Frame, stride: Int, end: Frame) -> List<Int> {
   ahead = List.filled_by((end - position).abs(), i => position + stride.sign() * (i + 1))
-  Set.of(ahead.filter(frame => frame % stride == 0).flat_map(frame => frames.needs(frame)))
+  ahead.filter(frame => frame % stride == 0)
+}
+
+// The same, with all that those frames depend on.
+fn needed_after(position: Frame, stride: Int, end: Frame) -> Set<Frame> {
+  Set.of(multiples_after(position, stride, end).flat_map(frame => frames.needs(frame)))
 }
 
 const all_over = Wandering {
@@ -747,83 +752,109 @@ fn Rig.outcome_at(self, rate: StatedRate) -> (Int, Bool)? {
   (plan.course.stride, plan.head_start > 0)
 }
 
-fn try_new_rate(seed: Int, planning_time: Duration = 0s) {
-  var rng = random.new(seed)
+data Play { speed: Speed, end: Frame, stride: Int }
+
+// Starts a play of a wild video on a link with little to spare, and lets it run for a while.
+fn start_wild_play(edit rng: random.Rng) -> (Rig, Play) {
   wild = wild_video(edit rng)
   memory = wild.min_memory + rng.below(3) * rng.below(200_000)
   speed = draw_speed(edit rng, [0.05, 0.3, 1, 1.7, 4, 13, -0.05, -0.3, -1, -1.7, -4, -13])
   sign = speed.units.sign()
   (start, end) = (240 - sign * rng.below(241), 240 + sign * rng.below(241))
-  old_rate = tight_rate(wild, memory, start, speed, end, 1 << rng.between(12, 21))
-  var rig = Rig(wild, old_rate << rng.below(3), memory)
+  rate = tight_rate(wild, memory, start, speed, end, 1 << rng.between(12, 21))
+  var rig = Rig(wild, rate << rng.below(3), memory)
   rig.say("seek {start}")
   rig.say("play {speed} to {end}")
-  :playing(old_stride) = rig.events()[0] else panic("play wasn't answered")
-  rig.run_for(rng.below(200_000) * 1s / old_rate)
-  if rig.events().last() is some(:ended(_)) { return }
+  :playing(stride) = rig.events()[0] else panic("play wasn't answered")
+  rig.run_for(rng.below(200_000) * 1s / rate)
+  (rig, Play { speed, end, stride })
+}
 
-  old_piece_time = rig.session.link.piece_time()
+fn Rig.has_ended(self) -> Bool { @events().last() is some(:ended(_)) }
+
+// Until the answer, the play has to go on as if nothing had been said.
+fn Rig.prepare_unnoticed(edit self, line: Str) -> Order {
+  var quiet = copy self
+  order = @prepare(line)
+  if @planning_time > 0s { quiet.run_for(@now - quiet.now) }
+  expect @seen == quiet.seen
+  order
+}
+
+// A slowed play's stride never narrows, and is no wider than a new play's would be. `before` is the
+// rig as it was just before the answer.
+fn Rig.expect_fair_stride(self, before: Rig, play: Play, stride: Int) {
+  expect stride >= play.stride
+
+  // A stride is chosen from where the play was when its planning began.
+  if @planning_time > 0s { return }
+  budget = Budget { link: Link(@rate), memory: @session.memory.capacity }
+  afresh = stride_for(@video, budget, before.session.position, play.speed, play.end)
+  if afresh >= play.stride { expect stride <= afresh }
+}
+
+fn Rig.expect_every_multiple(self, before: Rig, play: Play, stride: Int) {
+  position = before.session.position
+  shown = @shows().map(((frame, _)) => frame)
+  expect shown == multiples_after(position, stride * play.speed.units.sign(), play.end)
+  expect @events().last() == :ended(shown.last() else position)
+}
+
+// Every show is on the old schedule, or else on a new one after no more buffering than a play's.
+fn Rig.expect_on_time(self, before: Rig, play: Play, stride: Int, keeps_schedule: Bool) {
+  (first, first_at) = @shows().first() else return
+  piece_time = Link(@rate).piece_time()
+  var origin = first_at, slack = 0s
+  if before.shows().last() is some((last, at)) {
+    due = at + interval_for(max((first - last).abs(), play.stride), play.speed)
+    old_slack = before.session.link.piece_time() + 2us
+    expect first_at >= due - old_slack
+    if keeps_schedule { (origin, slack) = (due, old_slack) }
+  }
+
+  if not keeps_schedule {
+    buffering = max(time_to_load(@video, @rate, first) + 3s, interval_for(stride, play.speed))
+    expect first_at - @seen[0].at <= buffering + 2 * piece_time
+  }
+
+  for count, (_, at) in @shows() {
+    due = origin + count * stride * 1000 * 1s / (24 * play.speed.units.abs())
+    expect due - slack - count * 1us <= at <= due + piece_time + slack
+  }
+}
+
+fn try_lower_rate(seed: Int, planning_time: Duration = 0s) {
+  var rng = random.new(seed)
+  (started, play) = start_wild_play(edit rng)
+  if started.has_ended() { return }
+
+  var rig = copy started
   rig.planning_time = planning_time
   rate = rig.tight_new_rate(1 + rng.below(rig.session.link.rate))
   keeps_schedule = rig.outcome_at(rate) is some((_, false))
-
-  // Until the answer, the play goes on as if nothing had been said.
-  var quiet = copy rig
-  order = rig.prepare("rate {rate}")
-  if planning_time > 0s { quiet.run_for(rig.now - quiet.now) }
-  expect rig.seen == quiet.seen
-  last_show = rig.shows().last()
-  position = rig.session.position
+  order = rig.prepare_unnoticed("rate {rate}")
+  before = copy rig
   rig.obey(order)
-  if quiet.events().last() is some(:ended(_)) {
+  if before.has_ended() {
     expect rig.events() == [:rate(rate, 0)]
     return
   }
 
   rig.finish()
-  :rate(_, stride) = rig.events()[0] else panic("rate wasn't answered")
-  expect stride >= old_stride
-
-  // A stride is proposed from where the play was when its planning began.
-  afresh = planner.plan(wild, Budget { link: Link(rate), memory }, position, speed, end)
-  if planning_time == 0s and afresh.course.stride.abs() >= old_stride {
-    expect stride <= afresh.course.stride.abs()
-  }
-
-  ahead = List.filled_by((end - position).abs(), i => position + sign * (i + 1))
-  shows = rig.shows()
-  expect shows.map(((frame, _)) => frame) == ahead.filter(frame => frame % stride == 0)
-  expect rig.events().last() == :ended(shows.last()?.0 else position)
-
-  // Every show is on the old schedule, or else on a new one after no more buffering than a play's.
-  (first, first_at) = shows.first() else return
-  piece_time = Link(rate).piece_time()
-  var origin = first_at, slack = 0s
-  if last_show is some((_, at)) {
-    distance = max((first - position).abs(), old_stride)
-    due = at + interval_for(distance, speed)
-    expect first_at >= due - old_piece_time - 2us
-    if keeps_schedule { (origin, slack) = (due, old_piece_time + 2us) }
-  }
-
-  if not keeps_schedule {
-    expect first_at - rig.seen[0].at
-      <= max(time_to_load(wild, rate, first) + 3s, interval_for(stride, speed)) + 2 * piece_time
-  }
-
-  for count, (_, at) in shows {
-    due = origin + count * stride * 1000 * 1s / (24 * speed.units.abs())
-    expect due - slack - count * 1us <= at <= due + piece_time + slack
-  }
+  :rate(answered, stride) = rig.events()[0] else panic("rate wasn't answered")
+  expect answered == rate
+  rig.expect_fair_stride(before, play, stride)
+  rig.expect_every_multiple(before, play, stride)
+  rig.expect_on_time(before, play, stride, keeps_schedule)
 }
 
 test "a play is smooth after a lower rate, at the least that its new plan accepts" (seed: Int) {
-  try_new_rate(seed)
+  try_lower_rate(seed)
 }
 
 test "it's just as smooth however far the play moves on while that's planned" (seed: Int) {
   var rng = random.stream(seed, 1)
-  try_new_rate(seed, rng.between(1, 1 << rng.between(4, 12)) * 1ms)
+  try_lower_rate(seed, rng.between(1, 1 << rng.between(4, 12)) * 1ms)
 }
 
 test "a play stays on time at a higher rate, in the less memory that it then takes" (seed: Int) {
