@@ -2,6 +2,8 @@
 // player can't obey a message, if a frame's bytes are wrong, or if the link is overrun.
 import random
 import ./command
+import ./frames { Frame }
+import ./link { Link }
 import ./session { Order, Session }
 import ./video { Video }
 import ./watch/player { Event, Player }
@@ -148,4 +150,23 @@ pub fn Rig.wander(edit self, edit rng: random.Rng, way: Wandering) {
     @say(way.lines[rng.below(way.lines.size)])
     @run_for(rng.below(way.most_bytes) * 1s / @rate)
   }
+}
+
+// The longest that it takes to send a play's answer and all that `shown` needs, with the drops.
+pub fn Rig.time_to_load(self, shown: Frame) -> Duration {
+  link = Link(@rate)
+  var time = link.time_for(11)
+  for frame in frames.needs(shown) {
+    size = @video.size_of(frame)
+    time += link.time_for(23) + size.ceil_div(link.piece_size()) * link.piece_time()
+    time += size.ceil_div(250) * link.time_for(11)
+  }
+
+  time
+}
+
+// The frames that a play from `position` to `end` shows.
+pub fn multiples_after(position: Frame, stride: Int, end: Frame) -> List<Int> {
+  ahead = List.filled_by((end - position).abs(), i => position + stride.sign() * (i + 1))
+  ahead.filter(frame => frame % stride == 0)
 }
