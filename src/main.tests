@@ -1,53 +1,29 @@
 // These tests run the real main on a simulated network and clock.
 import tasks
 import server/scenarios { checkpoint, close, send_sigterm, wait, write_bytes, write_bytes_until }
-import ./watch/player { Event, Player }
+import ./viewer { Server, Viewer, laps, shows_around, shows_from }
+import ./watch/player { Event }
 import ./wire { Answer }
 
 with scenarios
 
-fn with_server(scenario: fn()) {
-  scenarios.run(main, settings: ["--listen", "127.0.0.1:8090", "--minutes", "2"], scenario)
-}
-
-// This match has 14 shots, and its last frame is 4320.
-fn with_three_minutes(scenario: fn()) {
-  scenarios.run(main, settings: ["--listen", "127.0.0.1:8090", "--minutes", "3"], scenario)
-}
-
-// A strict player on a connection of its own.
-type Viewer { name: Text, player: Player, is_closed: Bool = false }
-
-// Connects, and waits for the first frame.
-fn Viewer.new(name: Str, rate: Int = 40_000, memory: Int = 200_000) -> Viewer {
-  var viewer = Viewer { name, player: Player(memory) }
-  expect viewer.say("open {rate} {memory}\n", 3s) == [:opened(2881), :shown(0)]
-  viewer
-}
-
-// The same, for the three-minute match.
-fn Viewer.studying(rate: Int, memory: Int = 300_000) -> Viewer {
-  var viewer = Viewer { name: "ann", player: Player(memory) }
-  expect viewer.say("open {rate} {memory}\n", 6s) == [:opened(4321), :shown(0)]
-  viewer
-}
-
-// Sends text, and returns what happens in the time that follows.
-fn Viewer.say(edit self, text: [u8], time: Duration) -> List<Event> {
-  reply = write_bytes_until(@name, text, time, _ => false)
-  @is_closed = reply.is_closed()
-  @player.receive(reply.bytes())
+// With none for `minutes`, the match has its default length.
+pub fn with_server(minutes: Int? = 2, scene: fn(Server)) {
+  var settings: List<Text> = ["--listen", "127.0.0.1:8090"]
+  if minutes is some(length) { settings.extend(["--minutes", "{length}"]) }
+  server = Server { frame_count: (minutes else 180) * 60 * 24 + 1 }
+  scenarios.run(main, settings: settings.map(setting => setting[..]), () => scene(server))
 }
 
 test "a player that opens the video is told its length" {
-  with_server(() => {
+  with_server(_ => {
     reply = write_bytes("ann", "open 8000 200000\n", 1s)
     expect reply.bytes().starts_with(Answer.opened(2881, 8000, 200_000).encode())
   })
 }
 
 test "a bad or overlong first line is refused, and closes the connection" {
-  with_server(() => {
+  with_server(_ => {
     line = each("", "step back", "rate 8000", "hello", "open 0 200000", "x".repeat(300))
     reply = write_bytes("ann", "{line}\n", 1s)
     expect reply.bytes() == Answer.refused(:bad_command, 0).encode()
@@ -56,18 +32,18 @@ test "a bad or overlong first line is refused, and closes the connection" {
 }
 
 test "a player that's too small for some frame is told how much memory it needs" {
-  with_server(() => {
+  with_server(server => {
     needed = video.make_up(2, 1).min_memory
     reply = write_bytes("ann", "open 8000 {needed - 1}\n", 1s)
     expect reply.bytes() == Answer.refused(:too_little_memory, needed).encode()
     expect reply.is_closed()
-    _ = Viewer("bob", memory: needed)
-    _ = Viewer("cy", memory: Int.max_value())
+    _ = server.join("bob", memory: needed)
+    _ = server.join("cy", memory: Int.max_value())
   })
 }
 
 test "a rate or a memory of any size is used up to the server's quota" {
-  with_server(() => {
+  with_server(_ => {
     huge = each("9223372036854775808", "18446744073709551615", "9".repeat(100))
     reply = write_bytes("ann", "open {huge} {huge}\n", 1s)
     expect reply.bytes().starts_with(Answer.opened(2881, 4_000_000, 2 << 20).encode())
@@ -75,32 +51,32 @@ test "a rate or a memory of any size is used up to the server's quota" {
 }
 
 test "a frame that's any distance past the end is refused, and the connection stays" {
-  with_server(() => {
-    var ann = Viewer("ann")
+  with_server(server => {
+    var ann = server.join("ann")
     huge = each("9223372036854775808", "18446744073709551615", "9".repeat(251))
     expect ann.say("seek {huge}\nstep forward\n", 3s) == [:refused(4, 2880), :seeking(1), :shown(1)]
   })
 }
 
 test "a later line that's overlong closes the connection too" {
-  with_server(() => {
-    var ann = Viewer("ann")
+  with_server(server => {
+    var ann = server.join("ann")
     expect ann.say("x".repeat(300), 1s) == [:refused(1, 0)]
     expect ann.is_closed
   })
 }
 
 test "a mistyped line is refused in its turn, and the member keeps their place" {
-  with_server(() => {
-    var ann = Viewer("ann", memory: 300_000)
+  with_server(server => {
+    var ann = server.join("ann", memory: 300_000)
     expect ann.say("seek 100\nstep bak\nstep back\n", 5s)
       == [:seeking(100), :shown(100), :refused(5, 0), :seeking(99), :shown(99)]
   })
 }
 
 test "every kind of line that isn't a command is refused, and the connection stays" {
-  with_server(() => {
-    var ann = Viewer("ann", memory: 300_000)
+  with_server(server => {
+    var ann = server.join("ann", memory: 300_000)
     text = "\n   \nplay 0\nplay 1000001\nseek -1\nopen 8000 200000\n"
     expect ann.say(concat([text, [0xff, 0xfe], "\n"]), 1s) == List.filled(7, Event.refused(5, 0))
     expect ann.say("step forward\n", 1s) == [:seeking(1), :shown(1)]
@@ -109,19 +85,18 @@ test "every kind of line that isn't a command is refused, and the connection sta
 }
 
 test "a play goes on through a mistyped line, with no frame skipped or repeated" {
-  with_server(() => {
-    var ann = Viewer("ann", rate: 4_000_000, memory: 2_000_000)
+  with_server(server => {
+    var ann = server.join("ann", rate: 4_000_000, memory: 2_000_000)
     events = ann.say("play 1\n", 2s) + ann.say("paws\n", 2s)
     refused_at = events.find(:refused(5, 0)) else panic("the line wasn't refused")
     expect events[0] == :playing(1) and 24 < refused_at < events.size - 24
-    expect events[1..refused_at] + events[refused_at + 1..]
-      == List.filled_by(events.size - 2, i => Event.shown(i + 1))
+    expect events[1..refused_at] + events[refused_at + 1..] == shows_from(1, 1, events.size - 2)
   })
 }
 
 test "a thousand refusals take their time on the link" {
-  with_server(() => {
-    var ann = Viewer("ann", rate: 8000, memory: 300_000)
+  with_server(server => {
+    var ann = server.join("ann", rate: 8000, memory: 300_000)
     start = Clock.monotonic()
     var waited = 0s
     reply = write_bytes_until("ann", "x\n".repeat(1000) + "pause\n", 5s, so_far => {
@@ -136,8 +111,8 @@ test "a thousand refusals take their time on the link" {
 }
 
 test "no bytes in a line end the session, and each line gets one answer" (lines: List<List<u8>>) {
-  with_server(() => {
-    var ann = Viewer("ann", rate: 4_000_000), text = List<u8>()
+  with_server(server => {
+    var ann = server.join("ann", rate: 4_000_000), text = List<u8>()
     for line in lines {
       text += concat([line.filter(byte => byte != '\n').first_items(256), "\n"])
     }
@@ -149,8 +124,8 @@ test "no bytes in a line end the session, and each line gets one answer" (lines:
 }
 
 test "a later line of another protocol is only refused" {
-  with_server(() => {
-    var ann = Viewer { name: "ann", player: Player(200_000) }
+  with_server(_ => {
+    var ann = Viewer("ann")
     events =
       ann.say("open 40000 200000\nGET / HTTP/1.1\r\n", 3s) + ann.say("GET / HTTP/1.1\r\n", 1s)
     expect events == [:opened(2881), :shown(0), :refused(5, 0), :refused(5, 0)]
@@ -159,8 +134,8 @@ test "a later line of another protocol is only refused" {
 }
 
 test "minutes of refusals aren't counted against the part of a line behind them" {
-  with_server(() => {
-    var ann = Viewer { name: "ann", player: Player(200_000) }
+  with_server(_ => {
+    var ann = Viewer("ann")
     expect ann.say("open 200 200000\n", 5m) == [:opened(2881), :shown(0)]
     expect ann.say("x\n".repeat(2000) + "pau", 155s) == List.filled(2000, Event.refused(5, 0))
     expect ann.say("se\n", 1s) == [:paused(0)]
@@ -168,8 +143,8 @@ test "minutes of refusals aren't counted against the part of a line behind them"
 }
 
 test "commands that are sent together are obeyed in turn, and one may arrive in parts" {
-  with_server(() => {
-    var ann = Viewer("ann")
+  with_server(server => {
+    var ann = server.join("ann")
     expect ann.say("seek 1001\r\nseek 9999\nseek 48\nse", 5s)
       == [:seeking(1001), :shown(1001), :refused(4, 2880), :seeking(48), :shown(48)]
     expect ann.say("ek 0\n", 1s) == [:seeking(0), :shown(0)]
@@ -177,8 +152,8 @@ test "commands that are sent together are obeyed in turn, and one may arrive in 
 }
 
 test "steps that are sent faster than the link can serve them are each shown" {
-  with_server(() => {
-    var ann = Viewer("ann", rate: 8000)
+  with_server(server => {
+    var ann = server.join("ann", rate: 8000)
     events = ann.say("seek 50\n" + "step back\n".repeat(5) + "step forward\n", 30s)
     expect events
       == [50, 49, 48, 47, 46, 45, 46].flat_map(frame => [Event.seeking(frame), :shown(frame)])
@@ -186,22 +161,21 @@ test "steps that are sent faster than the link can serve them are each shown" {
 }
 
 test "a member races ahead to a shot, and steps back through it" {
-  with_server(() => {
-    var ann = Viewer("ann", rate: 80_000)
+  with_server(server => {
+    var ann = server.join("ann", rate: 80_000)
     racing = ann.say("play 10\n", 6s) + ann.say("pause\n", 1s)
     [:playing(stride), ..] = racing else panic("play wasn't answered")
     :paused(shot) = racing[racing.size - 1] else panic("pause wasn't answered")
     expect 3 * 240 <= shot <= 6 * 240  // It has 240 frames a second, after up to 3 s of buffering.
-    expect racing[1..racing.size - 1]
-      == List.filled_by(shot / stride, i => Event.shown((i + 1) * stride))
+    expect racing[1..racing.size - 1] == shows_from(stride, stride, shot / stride)
     expect ann.say("step back\nstep back\n", 3s)
       == [:seeking(shot - 1), :shown(shot - 1), :seeking(shot - 2), :shown(shot - 2)]
   })
 }
 
 test "a member goes from shot to shot, and each holds back the lines behind it" {
-  with_three_minutes(() => {
-    var ann = Viewer.studying(1_000_000)
+  with_server(minutes: 3, server => {
+    var ann = server.join("ann", rate: 1_000_000, memory: 300_000)
     events =
       ann.say("shot back\nloop 1\nshot next\nshot next\nstep forward\nshot back\nshot back\n", 2s)
     first: List<Event> = [:shot(1, 14, 307, 366), :shown(307)]
@@ -217,8 +191,8 @@ test "a member goes from shot to shot, and each holds back the lines behind it" 
 }
 
 test "a shot is found by its number, and refused lines leave the member there" {
-  with_three_minutes(() => {
-    var ann = Viewer.studying(1_000_000)
+  with_server(minutes: 3, server => {
+    var ann = server.join("ann", rate: 1_000_000, memory: 300_000)
     expect ann.say("shot 12\n", 1s) == [:shot(12, 14, 3481, 3620), :shown(3481)]
     expect ann.say("shot 14\n", 1s) == [:shot(14, 14, 4102, 4147), :shown(4102)]
     for line in ["shot next", "shot 15", "shot 0", "shot {"9".repeat(251)}"] {
@@ -246,15 +220,13 @@ test "a shot is found by its number, and refused lines leave the member there" {
   })
 }
 
-fn shows_of(frames: [Int]) -> List<Event> { frames.map(frame => Event.shown(frame)) }
-
 test "a play to the end of a shot skips no frame, where one to the end of the match has to" {
-  with_three_minutes(() => {
-    var ann = Viewer.studying(20_000)
+  with_server(minutes: 3, server => {
+    var ann = server.join("ann", rate: 20_000, memory: 300_000)
     expect ann.say("shot 4\n", 10s) == [:shot(4, 14, 1041, 1089), :shown(1041)]
     if each(true, false) {
       expect ann.say("play 1 to 1089\n", 10s)
-        == [Event.playing(1)] + shows_of(List.filled_by(48, i => 1042 + i)) + [Event.ended(1089)]
+        == [Event.playing(1)] + shows_from(1042, 1, 48) + [Event.ended(1089)]
     } else {
       expect ann.say("play 1\n", 1s)[0] == :playing(12)
     }
@@ -262,37 +234,23 @@ test "a play to the end of a shot skips no frame, where one to the end of the ma
 }
 
 test "a play shows the frame that it ends at, and none beyond it" {
-  with_three_minutes(() => {
-    var ann = Viewer.studying(1_000_000)
+  with_server(minutes: 3, server => {
+    var ann = server.join("ann", rate: 1_000_000, memory: 300_000)
     _ = ann.say("seek 100\n", 1s)
     expect ann.say("play -5 to 78\n", 1s)
-      == [Event.playing(6)] + shows_of([96, 90, 84, 78]) + [Event.ended(78)]
+      == [Event.playing(6)] + shows_from(96, -6, 4) + [Event.ended(78)]
     _ = ann.say("seek 100\n", 1s)
     expect ann.say("play -5 to 79\n", 1s)
-      == [Event.playing(6)] + shows_of([96, 90, 84]) + [Event.ended(84)]
+      == [Event.playing(6)] + shows_from(96, -6, 3) + [Event.ended(84)]
     for line in ["play 1 to 84", "play 1 to 10", "play -1 to 85"] {
       expect ann.say("{line}\n", 10ms) == [:playing(1), :ended(84)]
     }
   })
 }
 
-// The first `count` shows of a loop that goes from `start` to `finish`.
-fn laps(start: Int, finish: Int, stride: Int, count: Int) -> List<Event> {
-  lap_size = (finish - start) / stride + 1
-  List.filled_by(count, i => Event.shown(start + i % lap_size * stride))
-}
-
-// Watches for 20 s, and expects nothing but shows, which take 11 bytes each.
-fn Viewer.watch_from_memory(edit self, per_second: Int) -> List<Event> {
-  received = @player.bytes_received
-  shows = @watch(per_second)
-  expect @player.bytes_received - received == 11 * shows.size
-  shows
-}
-
 test "a member loads a shot once, and loops it either way from memory" {
-  with_three_minutes(() => {
-    var ann = Viewer.studying(40_000)
+  with_server(minutes: 3, server => {
+    var ann = server.join("ann", memory: 300_000)
     expect ann.say("shot 3\n", 3s) == [:shot(3, 14, 861, 938), :shown(861)]
     before = ann.player.frame_bytes_received
     expect ann.say("loop 1\n", 3s) == [:looping(1, 861, 938, 127_101)]
@@ -313,14 +271,14 @@ test "a member loads a shot once, and loops it either way from memory" {
 }
 
 test "a loop takes the shortest stride that the memory and the link allow, and runs" {
-  with_three_minutes(() => {
+  with_server(minutes: 3, server => {
     (rate, memory, stride, lowest, highest, bytes) = each(
       (1_000_000, 186_915, 1, 861, 938, 186_915),
       (1_000_000, 186_914, 2, 862, 938, 163_004),
       (4000, 300_000, 4, 864, 936, 104_088),
     )
 
-    var ann = Viewer.studying(rate, memory)
+    var ann = server.join("ann", rate, memory)
     events = ann.say("loop 1 861 938\n", 40s)
     expect events[0] == :looping(stride, lowest, highest, bytes) and events.size > 50
     expect events[1..] == laps(lowest, highest, stride, events.size - 1)
@@ -328,15 +286,15 @@ test "a loop takes the shortest stride that the memory and the link allow, and r
 }
 
 test "a loop that's loading holds back no line" {
-  with_three_minutes(() => {
-    var ann = Viewer.studying(4000)
+  with_server(minutes: 3, server => {
+    var ann = server.join("ann", rate: 4000, memory: 300_000)
     expect ann.say("loop 1 861 938\npause\n", 1m) == [:looping(4, 864, 936, 104_088), :paused(0)]
   })
 }
 
 test "a loop goes on through refusals, and the next command goes on from its last frame" {
-  with_three_minutes(() => {
-    var ann = Viewer.studying(1_000_000)
+  with_server(minutes: 3, server => {
+    var ann = server.join("ann", rate: 1_000_000, memory: 300_000)
     start = checkpoint().at
     events =
       ann.say("loop 5 100 130\n", 1s) + ann.say("shot 99\n", 1s) + ann.say("loop 1 9 9\n", 3s)
@@ -353,8 +311,8 @@ test "a loop goes on through refusals, and the next command goes on from its las
 }
 
 test "a loop of the whole match keeps the frame that the player holds" {
-  with_three_minutes(() => {
-    var ann = Viewer.studying(1_000_000)
+  with_server(minutes: 3, server => {
+    var ann = server.join("ann", rate: 1_000_000, memory: 300_000)
     before = ann.player.frame_bytes_received
     expect ann.say("loop 1 0 4320\n", 30s)
       == [:looping(288, 0, 4320, 248_692), :shown(0), :shown(288), :shown(576)]
@@ -363,16 +321,16 @@ test "a loop of the whole match keeps the frame that the player holds" {
 }
 
 test "a change of rate takes its turn, and the member keeps their place" {
-  with_three_minutes(() => {
-    var ann = Viewer.studying(40_000)
+  with_server(minutes: 3, server => {
+    var ann = server.join("ann", memory: 300_000)
     expect ann.say("seek 100\nrate 8000\nstep back\n", 5s)
       == [:seeking(100), :shown(100), :rate(8000, 0), :seeking(99), :shown(99)]
   })
 }
 
 test "a new rate is written and capped as in `open`" {
-  with_three_minutes(() => {
-    var ann = Viewer.studying(40_000)
+  with_server(minutes: 3, server => {
+    var ann = server.join("ann", memory: 300_000)
     expect ann.say("rate 99999999999999999999999\n", 1s) == [:rate(4_000_000, 0)]
     for line in ["rate", "rate 0", "rate -5", "rate 1.5", "rate 8000 300000"] {
       expect ann.say("{line}\n", 1s) == [:refused(5, 0)]
@@ -383,8 +341,8 @@ test "a new rate is written and capped as in `open`" {
 }
 
 test "a lower rate paces what follows, and decides a later play's stride" {
-  with_three_minutes(() => {
-    var ann = Viewer.studying(1_000_000)
+  with_server(minutes: 3, server => {
+    var ann = server.join("ann", rate: 1_000_000, memory: 300_000)
     expect ann.say("rate 20000\n", 1s) == [:rate(20_000, 0)]
     before = ann.player.frame_bytes_received
     expect ann.say("shot 3\n", 2900ms) == [:shot(3, 14, 861, 938)]
@@ -394,28 +352,14 @@ test "a lower rate paces what follows, and decides a later play's stride" {
   })
 }
 
-// Returns the shows, and expects `answer` to be the only other event.
-fn shows_around(answer: Event, events: [Event]) -> List<Event> {
-  expect events.filter(event => event is not :shown(_)) == [answer]
-  events.filter(event => event is :shown(_))
-}
-
-// Watches for 20 s, and expects this many shows a second.
-fn Viewer.watch(edit self, per_second: Int) -> List<Event> {
-  start = checkpoint().at
-  shows = @say("", 20s)
-  expect (shows.size - (checkpoint().at - start) * per_second / 1000).abs() <= 1
-  shows
-}
-
 test "a higher rate leaves a play's stride alone, until the play is asked for again" {
-  with_three_minutes(() => {
-    var ann = Viewer.studying(20_000)
+  with_server(minutes: 3, server => {
+    var ann = server.join("ann", rate: 20_000, memory: 300_000)
     _ = ann.say("shot 4\n", 10s)
     var shows = shows_around(:playing(12), ann.say("play 1\n", each(100ms, 5s)))
     shows += shows_around(:rate(1_000_000, 12), ann.say("rate 1000000\n", 1s))
     shows += ann.watch(per_second: 2)
-    expect shows == shows_of(List.filled_by(shows.size, i => 1044 + 12 * i))
+    expect shows == shows_from(1044, 12, shows.size)
     expect ann.say("play 1\n", 100ms).has(:playing(1))
   })
 }
@@ -427,52 +371,50 @@ fn Viewer.bytes_ahead_after(edit self, line: Str, time: Duration) -> Int {
 }
 
 test "a play that needed over half the memory gives it back at a higher rate" {
-  with_three_minutes(() => {
-    var ann = Viewer.studying(32_000, memory: 200_000)
+  with_server(minutes: 3, server => {
+    var ann = server.join("ann", rate: 32_000)
     expect ann.bytes_ahead_after("play 1", 95s) > 100_000  // That's at the end of a quiet stretch.
     expect 50_000 < ann.bytes_ahead_after("rate 1000000", 5s) <= 100_000
   })
 }
 
 test "a play goes on to its end at a lower rate that can carry it" {
-  with_three_minutes(() => {
-    var ann = Viewer.studying(1_000_000)
+  with_server(minutes: 3, server => {
+    var ann = server.join("ann", rate: 1_000_000, memory: 300_000)
     _ = ann.say("seek 100\n", 1s)
     start = checkpoint().at
     var shows = shows_around(:playing(1), ann.say("play -1 to 40\n", 280ms))
     expect shows.last() == :shown(90)
     shows += shows_around(:rate(500_000, 1), ann.say("rate 500000\n", 1s))
     expect (shows.size - (checkpoint().at - start) * 24 / 1000).abs() <= 1
-    expect shows + ann.say("", 1200ms)
-      == shows_of(List.filled_by(60, i => 99 - i)) + [Event.ended(40)]
+    expect shows + ann.say("", 1200ms) == shows_from(99, -1, 60) + [Event.ended(40)]
     expect ann.say("rate 40000\n", 1m) == [:rate(40_000, 0)]
   })
 }
 
 test "a play that a lower rate can't carry goes on at its speed, with a wider stride" {
-  with_three_minutes(() => {
-    var ann = Viewer.studying(1_000_000)
+  with_server(minutes: 3, server => {
+    var ann = server.join("ann", rate: 1_000_000, memory: 300_000)
     _ = ann.say("shot 4\n", 1s)
     start = checkpoint().at
     events = ann.say("play 1\n", 2s) + ann.say("rate 20000\n", 1s) + ann.watch(per_second: 3)
 
     // A new play would get 12, but this one has 150,000 bytes in hand.
     at = events.find(:rate(20_000, 8)) else panic("the stride wasn't widened")
-    expect events[..at] == [Event.playing(1)] + shows_of(List.filled_by(at - 1, i => 1042 + i))
-    first = (1041 + at).round_up(8)
-    following = List.filled_by(events.size - at - 1, i => first + 8 * i)
-    expect events[at + 1..] == shows_of(following)
+    expect events[..at] == [Event.playing(1)] + shows_from(1042, 1, at - 1)
+    following = events[at + 1..]
+    expect following == shows_from((1041 + at).round_up(8), 8, following.size)
 
     // It hasn't lost any time, and a higher rate doesn't undo it.
     reached = 1041 + (checkpoint().at - start) * 24 / 1000
-    expect following.last() is some(last) and (reached - last).abs() <= 8
+    expect following.last() is some(:shown(last)) and (reached - last).abs() <= 8
     expect ann.say("rate 1000000\n", 1s).has(:rate(1_000_000, 8))
   })
 }
 
 test "a play that has yet to begin gets the stride of a new one at a lower rate" {
-  with_three_minutes(() => {
-    var ann = Viewer.studying(30_000)
+  with_server(minutes: 3, server => {
+    var ann = server.join("ann", rate: 30_000, memory: 300_000)
     _ = ann.say("shot 4\n", 5s)
     events = ann.say("play 1\nrate 20000\n", 5s)
     expect events[1..4] == [:rate(20_000, 12), :shown(1044), :shown(1056)]
@@ -480,9 +422,9 @@ test "a play that has yet to begin gets the stride of a new one at a lower rate"
 }
 
 test "a rate that's mistyped before a play's first frame, and corrected, keeps the member's place" {
-  scenarios.run(main, settings: ["--listen", "127.0.0.1:8090"], () => {
+  with_server(minutes: none, _ => {
     (slip, meant, stride) = each((800, 40_000, 720), (8, 8000, 53_952))
-    var ann = Viewer { name: "ann", player: Player(300_000) }
+    var ann = Viewer("ann", memory: 300_000)
     expect ann.say("open 40000 300000\nseek 100\n", 3s).last() == :shown(100)
     expect ann.say("play 1\nrate {slip}\n", 2s) + ann.say("rate {meant}\n", 22s)
       == [:playing(1), :rate(slip, stride), :rate(meant, stride)]
@@ -491,8 +433,8 @@ test "a rate that's mistyped before a play's first frame, and corrected, keeps t
 }
 
 test "a higher rate finishes a loop's loading sooner, with the same frames" {
-  with_three_minutes(() => {
-    var ann = Viewer.studying(4000)
+  with_server(minutes: 3, server => {
+    var ann = server.join("ann", rate: 4000, memory: 300_000)
     before = ann.player.frame_bytes_received
     events = ann.say("loop 1 861 938\nrate 1000000\n", 2s)
     expect events[..3] == [:looping(4, 864, 936, 104_088), :rate(1_000_000, 4), :shown(864)]
@@ -504,8 +446,8 @@ test "a higher rate finishes a loop's loading sooner, with the same frames" {
 }
 
 test "a loop goes on from memory at a rate that couldn't have loaded it" {
-  with_three_minutes(() => {
-    var ann = Viewer.studying(40_000)
+  with_server(minutes: 3, server => {
+    var ann = server.join("ann", memory: 300_000)
     _ = ann.say("shot 3\n", 3s)
     var shows = shows_around(:looping(1, 861, 938, 127_101), ann.say("loop 1\n", 5s))
     before = ann.player.bytes_received
@@ -652,8 +594,8 @@ fn expect_answers(requests: [Request], events: [Event]) {
 test "any commands at any moments get their answers, and the frames that those promise" (
   review: Review,
 ) {
-  with_server(() => {
-    var ann = Viewer("ann", memory: video.make_up(2, 1).min_memory), events = List<Event>()
+  with_server(server => {
+    var ann = server.join("ann", memory: video.make_up(2, 1).min_memory), events = List<Event>()
     for (request, tenths) in review {
       events += ann.say("{request.line}\n", Int(tenths) % 40 * 100ms)
     }
@@ -665,8 +607,8 @@ test "any commands at any moments get their answers, and the frames that those p
 }
 
 test "a play keeps its speed on the connection's own clock" {
-  with_server(() => {
-    var ann = Viewer("ann", rate: 4_000_000)
+  with_server(server => {
+    var ann = server.join("ann", rate: 4_000_000)
     (speed, per_second) = each(("1", 24), ("0.25", 6))
     _ = ann.say("play {speed}\n", 1s)
     start = checkpoint().at
@@ -676,8 +618,8 @@ test "a play keeps its speed on the connection's own clock" {
 }
 
 test "the link is kept full, and never overrun" {
-  with_server(() => {
-    var ann = Viewer("ann", rate: 8000)
+  with_server(server => {
+    var ann = server.join("ann", rate: 8000)
     before = ann.player.bytes_received
     start = checkpoint().at
     expect ann.say("seek 1007\n", 3s) == [:seeking(1007)]
@@ -689,11 +631,11 @@ test "the link is kept full, and never overrun" {
 }
 
 test "members who play at the same time each get their own frames" {
-  with_server(() => {
-    var viewers = List.filled_by(3, i => Viewer("member-{i}", rate: 4_000_000))
+  with_server(server => {
+    var viewers = List.filled_by(3, i => server.join("member-{i}", rate: 4_000_000))
     simulate(only: [], () => tasks.each(edit viewers, (i, viewer) => {
       stride = 480 * (i + 1)
-      shows = List.filled_by(2880 / stride, n => Event.shown((n + 1) * stride))
+      shows = shows_from(stride, stride, 2880 / stride)
       expect viewer.say("play {stride}\n", 10s)
         == [Event.playing(stride)] + shows + [Event.ended(2880)]
     }))
@@ -702,9 +644,9 @@ test "members who play at the same time each get their own frames" {
 
 // This one is short, so that it's tried in many more orders.
 test "members who join and seek at the same time each get their own frames" {
-  scenarios.run(main, settings: ["--listen", "127.0.0.1:8090", "--minutes", "1"], () => {
+  with_server(minutes: 1, _ => {
     simulate(only: [], () => _ = tasks.map_index(3, i => {
-      var viewer = Viewer { name: "member-{i}", player: Player(200_000) }
+      var viewer = Viewer("member-{i}")
       expect viewer.say("open 4000000 200000\nseek {i}\n", 1s)
         == [:opened(1441), :shown(0), :seeking(i), :shown(i)]
     }))
@@ -712,11 +654,11 @@ test "members who join and seek at the same time each get their own frames" {
 }
 
 test "members who loop at the same time each get their own shot" {
-  scenarios.run(main, settings: ["--listen", "127.0.0.1:8090", "--minutes", "1"], () => {
+  with_server(minutes: 1, _ => {
     simulate(only: [], () => _ = tasks.map_index(3, i => {
       (first, last) = [(307, 366), (404, 464), (861, 938)][i]
       (lowest, highest) = (first.round_up(24), last - last % 24)
-      var viewer = Viewer { name: "member-{i}", player: Player(200_000) }
+      var viewer = Viewer("member-{i}")
       events = viewer.say("open 4000000 200000\nshot {i + 1}\nloop 24\n", 1s)
       expect events[..4] == [:opened(1441), :shown(0), :shot(i + 1, 6, first, last), :shown(first)]
       expect events.size > 12 and events[5..] == laps(lowest, highest, 24, events.size - 5)
@@ -725,25 +667,21 @@ test "members who loop at the same time each get their own shot" {
 }
 
 test "members who change their rates at the same time each get their own" {
-  scenarios.run(main, settings: ["--listen", "127.0.0.1:8090", "--minutes", "1"], () => {
+  with_server(minutes: 1, _ => {
     simulate(only: [], () => _ = tasks.map_index(3, i => {
       (rate, stride) = [(3_000_000, 48), (2_000_000, 48), (100, 768)][i]
-      var viewer = Viewer { name: "member-{i}", player: Player(200_000) }
+      var viewer = Viewer("member-{i}")
       events = viewer.say("open 4000000 200000\nplay 48\nrate {rate}\n", 2s)
       expect events[..4] == [:opened(1441), :shown(0), :playing(48), :rate(rate, stride)]
       expect events[4..]
-        == if rate == 100 {
-          []
-        } else {
-          shows_of(List.filled_by(30, n => 48 * (n + 1))) + [Event.ended(1440)]
-        }
+        == if rate == 100 { [] } else { shows_from(48, 48, 30) + [Event.ended(1440)] }
     }))
   })
 }
 
 test "the link is never overrun, however often the rate is stated" {
-  with_server(() => {
-    var ann = Viewer("ann", rate: 8000)
+  with_server(server => {
+    var ann = server.join("ann", rate: 8000)
     (before, start) = (ann.player.bytes_received, checkpoint().at)
     _ = ann.say("loop 1 861 938\n" + "rate 7000\nrate 8000\n".repeat(2000), 5s)
     room = (checkpoint().at - start) * 8000 / 1000
@@ -752,41 +690,41 @@ test "the link is never overrun, however often the rate is stated" {
 }
 
 test "a member who stops reading holds up nobody, and misses no frame" {
-  with_server(() => {
-    var ann = Viewer("ann", rate: 100_000)
+  with_server(server => {
+    var ann = server.join("ann", rate: 100_000)
     var events = ann.say("play 1\n", 1s)
     wait(20s)
-    var bob = Viewer("bob")
+    var bob = server.join("bob")
     expect bob.say("step forward\n", 1s) == [:seeking(1), :shown(1)]
 
     events += ann.say("", 2s)
     expect 2 * 24 < events.size < 7 * 24  // It went on for as long as the socket had room.
-    expect events[1..] == List.filled_by(events.size - 1, i => Event.shown(i + 1))
+    expect events[1..] == shows_from(1, 1, events.size - 1)
   })
 }
 
 test "a member who only watches, or waits minutes for a step, isn't taken for idle" {
-  with_server(() => {
-    var ann = Viewer("ann", rate: 8000)
+  with_server(server => {
+    var ann = server.join("ann", rate: 8000)
     expect ann.say("play 1\n", 3m).last() == :ended(2880)
 
-    var bob = Viewer { name: "bob", player: Player(200_000) }
+    var bob = Viewer("bob")
     expect bob.say("open 200 200000\nseek 48\nstep back\nstep back\n", 15m)[1..]
       == [:shown(0), :seeking(48), :shown(48), :seeking(47), :shown(47), :seeking(46), :shown(46)]
   })
 }
 
 test "a member who only watches a loop isn't taken for idle" {
-  with_server(() => {
-    var ann = Viewer("ann")
+  with_server(server => {
+    var ann = server.join("ann")
     events = ann.say("loop 0.001 0 1\n", 2h)
     expect events[1..] == laps(0, 1, 1, 173) and not ann.is_closed
   })
 }
 
 test "a paused player is kept for an hour" {
-  with_server(() => {
-    var ann = Viewer("ann")
+  with_server(server => {
+    var ann = server.join("ann")
     wait(59m)
     expect ann.say("", 1s).is_empty() and not ann.is_closed
     wait(2m)
@@ -795,8 +733,8 @@ test "a paused player is kept for an hour" {
 }
 
 test "a player has a minute for its first line, or for the rest of a line" {
-  with_server(() => {
-    var ann = Viewer { name: "ann", player: Player(200_000) }
+  with_server(_ => {
+    var ann = Viewer("ann")
     _ = ann.say(each("", "open 40", "open 40000 200000\nse", "open 40000 200000\nplay 0.1\nse"), 3s)
     _ = ann.say("", 50s)
     expect not ann.is_closed
@@ -806,8 +744,8 @@ test "a player has a minute for its first line, or for the rest of a line" {
 }
 
 test "a line may have 256 bytes, and no more" {
-  with_server(() => {
-    var ann = Viewer("ann")
+  with_server(server => {
+    var ann = server.join("ann")
     ending = each("\n", "\r\n")
     expect ann.say("pause".pad_end(256) + ending, 1s) == [:paused(0)]
     expect ann.say("x".repeat(256) + ending, 1s) == [:refused(5, 0)] and not ann.is_closed
@@ -832,19 +770,20 @@ fn serve_one_member() -> u8 {
 
 test "a full server says so, and has room again once a member leaves in the middle of a seek" {
   scenarios.run(serve_one_member, () => {
-    var ann = Viewer("ann", rate: 8000)
+    server = Server { frame_count: 2881 }
+    var ann = server.join("ann", rate: 8000)
     expect ann.say("seek 1007\n", 1s) == [:seeking(1007)]
     reply = write_bytes("bob", "open 8000 200000\n", 1s)
     expect reply.bytes() == Answer.refused(:full, 0).encode() and reply.is_closed()
     close("ann")
     wait(1s)
-    _ = Viewer("cy")
+    _ = server.join("cy")
   })
 }
 
 test "a shutdown doesn't wait for a player that's paused or loading" {
-  with_server(() => {
-    _ = Viewer("ann")
+  with_server(server => {
+    _ = server.join("ann")
     _ = write_bytes("bob", "open 1 200000\n", 1s)
     since = checkpoint()
     send_sigterm()
