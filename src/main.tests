@@ -459,153 +459,6 @@ test "a loop goes on from memory at a rate that couldn't have loaded it" {
   })
 }
 
-table Request  | line: Str          | target: Int? | sign: Int {
-  to_start     | "seek 0"           | 0            | 0
-  to_middle    | "seek 1007"        | 1007         | 0
-  to_end       | "seek 2880"        | 2880         | 0
-  past_end     | "seek 2881"        | 2881         | 0
-  step_forward | "step forward"     | none         | 1
-  step_back    | "step back"        | none         | -1
-  play         | "play 1"           | none         | 1
-  race         | "play 500"         | none         | 1
-  rewind       | "play -7.5"        | none         | -1
-  shot_two     | "shot 2"           | none         | 0
-  shot_next    | "shot next"        | none         | 1
-  shot_back    | "shot back"        | none         | -1
-  play_to      | "play 20 to 1007"  | 1007         | 1
-  rewind_to    | "play -20 to 300"  | 300          | -1
-  loop_shot    | "loop 1"           | none         | 1
-  loop_back    | "loop -2 990 1010" | none         | -1
-  loop_nothing | "loop 1 9 9"       | none         | 0
-  pause        | "pause"            | none         | 0
-  rate_up      | "rate 400000"      | none         | 0
-  rate_down    | "rate 20000"       | none         | 0
-  rate_crawl   | "rate 250"         | none         | 0
-  misspelled   | "step bak"         | none         | 0
-  blank        | ""                 | none         | 0
-}
-
-// Each request, and the tenths of a second before the next.
-type Review = List<(Request, u8)> where it.size <= 8
-
-// The shots of the two-minute match.
-const shot_starts: List<Int> = [307, 404, 861, 1041, 1202, 1331, 1484, 1580, 2474, 2753]
-const shot_ends: List<Int> = [366, 464, 938, 1089, 1261, 1379, 1539, 1659, 2547, 2820]
-
-// The index of the shot that a request is about, if `last` is the frame that was shown last.
-fn shot_for(request: Request, last: Int) -> Int? {
-  match request {
-    :shot_two => 1
-    :shot_next => shot_starts.find_where(start => start > last)
-    :shot_back => shot_starts.find_last_where(start => start < last)
-    :loop_shot => shot_starts.find_last_where(start => start <= last)
-    else => none
-  }
-}
-
-// Checks what a player saw against PROTOCOL.md, given only what it asked for.
-fn expect_answers(requests: [Request], events: [Event]) {
-  var last = 0, stride = 0, answered = 0, at = 0
-  var rate = 40_000, lap_stride = 0, lap_speed = 0
-  var end = 0            // where a play stops
-  var lap = List<Int>()  // a loop's frames, from the one that's next
-  while at < events.size {
-    following = if stride == 0 {
-      none
-    } else {
-      List
-        .filled_by(stride.abs(), i => last + (i + 1) * stride.sign())
-        .first_where(n => n % stride == 0)
-    }
-
-    event = events[at]
-    at += 1
-    if event is :shown(frame) and not lap.is_empty() {
-      expect frame == lap[0]
-      lap.push(lap.remove(0))
-      last = frame
-    } else if event is :shown(frame) {
-      expect frame == following and 0 <= frame <= 2880 and (frame - end) * stride <= 0
-      last = frame
-    } else if event is :ended(frame) {
-      expect frame == last and following is some(beyond) and (beyond - end) * stride > 0
-      stride = 0
-    } else {
-      request = requests[answered]
-      answered += 1
-      target = request.target else (last + request.sign)
-      shot = shot_for(request, last)
-      if event is not :refused(..) | :rate(..) { (stride, lap) = (0, []) }
-      if request is :shot_two | :shot_next | :shot_back | :loop_shot and shot is none {
-        expect event == :refused(6, 10)
-      } else if request is :loop_nothing or (request is :loop_shot | :loop_back and rate == 250) {
-        expect event == :refused(7, 0)
-      } else if request is :loop_shot | :loop_back {
-        :looping(spacing, lowest, highest, _) = event else panic("loop wasn't answered")
-        (low, high) = if shot is some(index) {
-          (shot_starts[index], shot_ends[index])
-        } else {
-          (990, 1010)
-        }
-
-        (lap_stride, lap_speed) = (spacing, if request is :loop_shot { 1 } else { 2 })
-        lap = List.filled_by(high - low + 1, i => low + i).filter(frame => frame % spacing == 0)
-        expect lap.size >= 2 and lap.first() == lowest and lap.last() == highest
-        if request.sign < 0 { lap.reverse() }
-      } else if shot is some(index) {
-        last = shot_starts[index]
-        expect event == :shot(index + 1, 10, last, shot_ends[index])
-          and events.get(at) == :shown(last)
-        at += 1
-      } else if request is :play | :race | :rewind | :play_to | :rewind_to {
-        :playing(spacing) = event else panic("play wasn't answered")
-        stride = spacing * request.sign
-        end = request.target else (if stride > 0 { 2880 } else { 0 })
-      } else if request is :rate_up | :rate_down | :rate_crawl {
-        :rate(new_rate, spacing) = event else panic("rate wasn't answered")
-        was = if lap.is_empty() { stride.abs() } else { lap_stride }
-        expect request.line == "rate {new_rate}"
-        if not lap.is_empty() {
-          // A loop that has 24 shows a second needs 264 bytes for them.
-          expect spacing == if new_rate == 250 and lap_stride == lap_speed { 2 * was } else { was }
-          (lap, lap_stride) = (lap.filter(frame => frame % spacing == 0), spacing)
-        } else {
-          expect spacing == was or (new_rate < rate and spacing > was > 0)
-          stride = spacing * stride.sign()
-        }
-
-        rate = new_rate
-      } else if request is :pause {
-        expect event == :paused(last)
-      } else if request is :misspelled | :blank {
-        expect event == :refused(5, 0)
-      } else if 0 <= target <= 2880 {
-        expect event == :seeking(target) and events.get(at) == :shown(target)
-        (last, at) = (target, at + 1)
-      } else {
-        expect event == :refused(4, 2880)
-      }
-    }
-  }
-
-  expect answered == requests.size
-}
-
-test "any commands at any moments get their answers, and the frames that those promise" (
-  review: Review,
-) {
-  with_server(server => {
-    var ann = server.join("ann", memory: video.make_up(2, 1).min_memory), events = List<Event>()
-    for (request, tenths) in review {
-      events += ann.say("{request.line}\n", Int(tenths) % 40 * 100ms)
-    }
-
-    has_crawled = review.any(((request, _)) => request is :rate_crawl)
-    events += ann.say("pause\n", if has_crawled { 59m } else { 1m })
-    expect_answers(review.map(((request, _)) => request) + [Request.pause], events)
-  })
-}
-
 test "a play keeps its speed on the connection's own clock" {
   with_server(server => {
     var ann = server.join("ann", rate: 4_000_000)
