@@ -1,4 +1,4 @@
-// A member in a scene, which runs the real main on a simulated network and clock.
+// A member for the scenes in main.tests and scenes/, and the shows that one may expect.
 import server/scenarios { checkpoint, write_bytes_until }
 import ./watch/player { Event, Player }
 
