@@ -6,7 +6,7 @@ import ./watch/player { Event }
 
 test "opening shows the first frame, as soon as the link has carried it" {
   rig = Rig(minute, 8000, plenty)
-  expect rig.events() == [:opened(1441), :shown(0)]
+  expect rig.events() == [:opened(1441, 8000), :shown(0)]
   bare = minute.size_of(0) * 1s / 8000
   expect bare < rig.now < bare * 11 / 10
 }

@@ -8,7 +8,7 @@ pub data Server { frame_count: Int }
 pub fn Server.join(self, name: Str, rate: Int = 40_000, memory: Int = 200_000) -> Viewer {
   var viewer = Viewer(name, memory)
   time = max(3s, 24_000 * 1s / rate)  // The first frame takes under 24,000 bytes.
-  expect viewer.say("open {rate} {memory}\n", time) == [:opened(@frame_count), :shown(0)]
+  expect viewer.say("open {rate} {memory}\n", time) == [:opened(@frame_count, rate), :shown(0)]
   viewer
 }
 

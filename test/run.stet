@@ -202,7 +202,10 @@ type Viewer { socket: net.Conn, player: Player, shown_at: List<MonotonicTime> = 
 fn Viewer.new(port: net.Port, rate: Int, memory: Int) -> Viewer {
   var viewer = Viewer { socket: net.connect("127.0.0.1", port), player: Player(memory) }
   opened = viewer.ask("open {rate} {memory}", event => event is :shown(_))
-  if opened != [:opened(last_frame + 1), :shown(0)] { panic("the video didn't open") }
+  if opened != [:opened(last_frame + 1, min(rate, 4_000_000)), :shown(0)] {
+    panic("the video didn't open")
+  }
+
   viewer
 }
 

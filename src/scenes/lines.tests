@@ -78,7 +78,7 @@ test "a later line of another protocol is only refused" {
     var ann = Viewer("ann")
     events =
       ann.say("open 40000 200000\nGET / HTTP/1.1\r\n", 3s) + ann.say("GET / HTTP/1.1\r\n", 1s)
-    expect events == [:opened(2881), :shown(0), :refused(5, 0), :refused(5, 0)]
+    expect events == [:opened(2881, 40_000), :shown(0), :refused(5, 0), :refused(5, 0)]
       and not ann.is_closed
   })
 }
@@ -86,7 +86,7 @@ test "a later line of another protocol is only refused" {
 test "minutes of refusals aren't counted against the part of a line behind them" {
   with_server(_ => {
     var ann = Viewer("ann")
-    expect ann.say("open 200 200000\n", 5m) == [:opened(2881), :shown(0)]
+    expect ann.say("open 200 200000\n", 5m) == [:opened(2881, 200), :shown(0)]
     expect ann.say("x\n".repeat(2000) + "pau", 155s) == List.filled(2000, Event.refused(5, 0))
     expect ann.say("se\n", 1s) == [:paused(0)]
   })

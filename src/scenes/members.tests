@@ -25,7 +25,7 @@ test "members who join and seek at the same time each get their own frames" {
     simulate(only: [], () => _ = tasks.map_index(3, i => {
       var viewer = Viewer("member-{i}")
       expect viewer.say("open 4000000 200000\nseek {i}\n", 1s)
-        == [:opened(1441), :shown(0), :seeking(i), :shown(i)]
+        == [:opened(1441, 4_000_000), :shown(0), :seeking(i), :shown(i)]
     }))
   })
 }
@@ -37,7 +37,8 @@ test "members who loop at the same time each get their own shot" {
       (lowest, highest) = (first.round_up(24), last - last % 24)
       var viewer = Viewer("member-{i}")
       events = viewer.say("open 4000000 200000\nshot {i + 1}\nloop 24\n", 1s)
-      expect events[..4] == [:opened(1441), :shown(0), :shot(i + 1, 6, first, last), :shown(first)]
+      expect events[..4]
+        == [:opened(1441, 4_000_000), :shown(0), :shot(i + 1, 6, first, last), :shown(first)]
       expect events.size > 12 and events[5..] == laps(lowest, highest, 24, events.size - 5)
     }))
   })
@@ -49,7 +50,7 @@ test "members who change their rates at the same time each get their own" {
       (rate, stride) = [(3_000_000, 48), (2_000_000, 48), (100, 768)][i]
       var viewer = Viewer("member-{i}")
       events = viewer.say("open 4000000 200000\nplay 48\nrate {rate}\n", 2s)
-      expect events[..4] == [:opened(1441), :shown(0), :playing(48), :rate(rate, stride)]
+      expect events[..4] == [:opened(1441, 4_000_000), :shown(0), :playing(48), :rate(rate, stride)]
       expect events[4..]
         == if rate == 100 { [] } else { shows_from(48, 48, 30) + [Event.ended(1440)] }
     }))

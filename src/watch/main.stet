@@ -36,7 +36,8 @@ fn send_commands(socket: net.Conn) {
 }
 
 fn watch(socket: net.Conn, memory: Int) {
-  var viewer = Player(memory), new_rate: Int? = none
+  var viewer = Player(memory)
+  var rate = 0  // what the server uses, as of the event that's being described
   start = Clock.monotonic()
   loop {
     bytes = socket.next() catch e {
@@ -45,8 +46,8 @@ fn watch(socket: net.Conn, memory: Int) {
     }
 
     for event in viewer.receive(bytes else fail ServerHungUp {}) {
-      if event is :rate(rate, _) { new_rate = rate }
-      said = describe(event, new_rate else viewer.opening_rate)
+      if event is :opened(_, used) | :rate(used, _) { rate = used }
+      said = describe(event, rate)
       seconds = (Clock.monotonic() - start).float_seconds().to_fixed(2)
       totals = "{viewer.bytes_received} bytes received, {viewer.used} in memory"
       Console.print("{seconds.pad_start(7)}s  {said.pad_end(32)}  {totals}")
@@ -56,7 +57,7 @@ fn watch(socket: net.Conn, memory: Int) {
 
 fn describe(event: Event, rate: Int) -> Text {
   match event {
-    :opened(frame_count) => "opened {frame_count} frames"
+    :opened(frame_count, _) => "opened {frame_count} frames"
     :seeking(frame) => "going to frame {frame}"
     :shot(number, count, first, last) => "shot {number} of {count}, frames {first} to {last}"
     :playing(stride) => "playing 1 frame in {stride}"

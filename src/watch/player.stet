@@ -4,7 +4,7 @@ import crc
 
 // What a viewer would notice.
 pub type Event =
-  | opened(frame_count: Int)
+  | opened(frame_count: Int, rate: Int)
   | refused(reason: Int, limit: Int)
   | seeking(frame: Int)
   | shot(number: Int, count: Int, first: Int, last: Int)
@@ -27,7 +27,6 @@ type Kept { size: Int, references: List<Int>, bytes: List<u8> = [] }
 
 pub type Player {
   memory: Int,
-  pub readonly opening_rate: Int = 0,  // what the server uses until a `rate` answer
   pub readonly used: Int = 0,
   pub readonly bytes_received: Int = 0,
   pub readonly frame_bytes_received: Int = 0,  // just those in pieces, without their headers
@@ -73,10 +72,7 @@ fn Player.obey(edit self, kind: u8, body: [u8]) -> Event? fails Violation {
   numbers =
     List.filled_by(number_count, i => Int(body.be32(4 * i) else panic("its length was checked")))
   match (kind, numbers[..]) {
-    ('O', [frame_count, _, rate, _]) => {
-      @opening_rate = rate
-      return :opened(frame_count)
-    }
+    ('O', [frame_count, _, rate, _]) => return :opened(frame_count, rate)
     ('G', [frame]) => return :seeking(frame)
     ('H', [number, count, first, last]) => return :shot(number, count, first, last)
     ('R', [reason, limit]) => return :refused(reason, limit)
