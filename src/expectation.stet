@@ -57,7 +57,7 @@ pub spec fn Expectation.allows(self, message: Message) -> Bool {
   }
 }
 
-pub spec fn Expectation.is_answer_to(self, request: Request, answer: Answer) -> Bool {
+spec fn Expectation.is_answer_to(self, request: Request, answer: Answer) -> Bool {
   match request {
     :open => answer is :opened(count, _, _) and count == @frame_count
     :command(:seek(frame)) => @goes_to(frame, answer)
@@ -202,7 +202,7 @@ pub spec fn Expectation.after(self, message: Message) -> Expectation {
   }
 }
 
-pub spec fn Expectation.promise_after(self, answer: Answer) -> Promise {
+spec fn Expectation.promise_after(self, answer: Answer) -> Promise {
   match answer {
     :opened(..) => :frame(0)
     :seeking(frame) | :shot(_, _, frame, _) => :frame(frame)

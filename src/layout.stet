@@ -41,7 +41,7 @@ pub spec fn fields(message: Message) -> Fields {
 
 spec fn reason_number(reason: Refusal) -> Int {
   match reason {
-    :bad_command => 1
+    :bad_open_or_overlong => 1
     :full => 2
     :too_little_memory => 3
     :no_such_frame => 4
@@ -53,7 +53,7 @@ spec fn reason_number(reason: Refusal) -> Int {
 
 pub spec fn packet(message: Message) -> List<u8> { fields(message).bytes() }
 
-pub spec fn Fields.body_size(self) -> Int { 4 * @numbers.size + @rest.size }
+spec fn Fields.body_size(self) -> Int { 4 * @numbers.size + @rest.size }
 
 // Whether each number fits in its 4 bytes, and the whole packet's size in 2.
 pub spec fn Fields.fit(self) -> Bool {
@@ -67,7 +67,7 @@ pub spec fn Fields.bytes(self) -> List<u8> {
   checked + big_endian_bytes(Int(crc.crc32_of(0, checked)), 4)
 }
 
-pub spec fn numbers_bytes(numbers: [Int]) -> List<u8> {
+spec fn numbers_bytes(numbers: [Int]) -> List<u8> {
   claim result.size == 4 * numbers.size
 
   last = numbers.last() else return []

@@ -39,7 +39,7 @@ test "a bad or overlong first line is refused, and closes the connection" {
   with_server(_ => {
     line = each("", "step back", "rate 8000", "hello", "open 0 200000", "x".repeat(300))
     reply = write_bytes("ann", "{line}\n", 1s)
-    expect reply.bytes() == Answer.refused(:bad_command, 0).encode()
+    expect reply.bytes() == Answer.refused(:bad_open_or_overlong, 0).encode()
     expect reply.is_closed()
   })
 }

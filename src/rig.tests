@@ -9,7 +9,7 @@ import ./video { Video }
 import ./watch/player { Event, Player }
 import ./wire { Message }
 
-pub data Seen { at: Duration, event: Event }
+pub data TimedEvent { at: Duration, event: Event }
 
 pub type Rig {
   pub readonly video: Video,
@@ -18,10 +18,10 @@ pub type Rig {
   pub player: Player,
   pub now: Duration = 0s,
   pub planning_time: Duration = 0s,
-  crossed_at: Duration = 0s,      // when a link of the stated rate would be empty
-  catch_up: Duration = 0s,        // how much of the link's idle time the server may make up for
+  crossed_at: Duration = 0s,  // when a link of the stated rate would be empty
+  catch_up: Duration = 0s,  // how much of the link's idle time the server may make up for
   pub loads: List<Message> = [],  // the keeps, pieces and drops since the last command
-  pub seen: List<Seen> = [],      // since the last command
+  pub timeline: List<TimedEvent> = [],  // the events since the last command
 }
 
 // Opens the video, and waits for its first frame.
@@ -50,7 +50,7 @@ pub fn Rig.prepare(edit self, line: Str) -> Order {
 }
 
 pub fn Rig.obey(edit self, order: Order) {
-  @seen.clear()
+  @timeline.clear()
   @loads.clear()
   @session.obey(@video, order, @now)
   @run_until_ready()
@@ -95,7 +95,7 @@ fn Rig.advance(edit self, end: Duration) -> Bool {
 fn Rig.deliver(edit self, packet: [u8]) {
   expect @now >= @crossed_at
   for event in @player.receive(packet) {
-    @seen.push(Seen { at: @now, event })
+    @timeline.push(TimedEvent { at: @now, event })
     if event is :rate(rate, _) { @rate = rate }
     if event is :shown(frame) {
       expect @player.bytes_of(frame) == @video.bytes_of(frame, 0, @video.size_of(frame))
@@ -105,16 +105,16 @@ fn Rig.deliver(edit self, packet: [u8]) {
   @crossed_at = max(@crossed_at, @now - @catch_up) + (packet.size * 1_000_000).ceil_div(@rate) * 1us
 }
 
-pub fn Rig.events(self) -> List<Event> { @seen.map(seen => seen.event) }
+pub fn Rig.events(self) -> List<Event> { @timeline.map(entry => entry.event) }
 
 pub fn Rig.run_until_shown(edit self) {
-  while @seen.last()?.event is not some(:shown(_)) {
+  while @timeline.last()?.event is not some(:shown(_)) {
     if not @advance(forever) { panic("nothing was shown") }
   }
 }
 
 pub fn Rig.run_to(edit self, frame: Int) {
-  while @seen.last()?.event != :shown(frame) {
+  while @timeline.last()?.event != :shown(frame) {
     if not @advance(forever) { panic("frame {frame} wasn't shown") }
   }
 }
@@ -136,7 +136,7 @@ pub fn Rig.finish(edit self) {
 
 // The frames shown since the last command, with their times.
 pub fn Rig.shows(self) -> List<(Int, Duration)> {
-  @seen.filter_map(seen => if seen.event is :shown(frame) { (frame, seen.at) } else { none })
+  @timeline.filter_map(entry => if entry.event is :shown(frame) { (frame, entry.at) } else { none })
 }
 
 // Where a member wanders: up to `most_stops` frames from `first` to `last`, which wrap around the

@@ -29,7 +29,7 @@ import ./wire { Answer, Message, rate_size }
 
 // The most of a player's memory that the server uses, since it has to track each frame there. It
 // holds nearly a minute of video.
-pub const max_memory = 2 << 20
+const max_memory = 2 << 20
 
 type Mode =
   | paused

@@ -45,7 +45,7 @@ test "a refused line changes neither which frames a play shows, nor when" {
   quiet.say("play 2")
   quiet.run_for(each(0s, 5s))
   var refused = copy quiet
-  quiet.seen.clear()
+  quiet.timeline.clear()
   refused.say(line)
   quiet.finish()
   refused.finish()
@@ -63,7 +63,7 @@ test "any number of mistyped lines changes no frame of a play, and keeps to the 
   var quiet = Rig(wild, 1 << rng.between(8, 21), wild.min_memory + rng.below(2) * plenty)
   quiet.say("seek {rng.below(481)}")
   quiet.say("play {["1", "-1", "0.3", "13", "-60"][rng.below(5)]}")
-  quiet.seen.clear()
+  quiet.timeline.clear()
   var noisy = copy quiet, events = List<Event>()
   quiet.finish()
 
@@ -74,7 +74,7 @@ test "any number of mistyped lines changes no frame of a play, and keeps to the 
     events += noisy.events()
   }
 
-  noisy.seen.clear()
+  noisy.timeline.clear()
   noisy.finish()
   events += noisy.events()
   expect events.count(event => event == :refused(5, 0)) == slip_count
@@ -95,7 +95,7 @@ test "a refused line changes nothing that a loop loads or shows" {
   quiet.say("loop -1 50 70")
   quiet.run_for(each(0s, 1s, 10s))
   var refused = copy quiet
-  quiet.seen.clear()
+  quiet.timeline.clear()
   quiet.loads.clear()
   refused.say(line)
   quiet.run_for(20s)

@@ -36,7 +36,7 @@ pub fn handle_connection(edit connection: Connection, video: Video) fails EndRea
       limit == video.min_memory
         and any command.parse_open(_) returned some(stated) { stated.memory < limit }
     } else {
-      reason is :bad_command and command.parse_open returned none
+      reason is :bad_open_or_overlong and command.parse_open returned none
     }
   }
 
@@ -78,7 +78,7 @@ pub fn handle_connection(edit connection: Connection, video: Video) fails EndRea
   line = connection.read_line(max_line_size)
 
   // A bad first line closes the connection, since the client may be speaking some other protocol.
-  open = command.parse_open(line) else return refuse(edit connection, :bad_command)
+  open = command.parse_open(line) else return refuse(edit connection, :bad_open_or_overlong)
   if open.memory < video.min_memory {
     return refuse(edit connection, :too_little_memory, video.min_memory)
   }
@@ -146,7 +146,7 @@ fn refuse(edit connection: Connection, reason: Refusal, limit: Int = 0) fails En
 pub fn send_goodbye(socket: net.Conn, reason: EndReason) {
   match reason {
     :full => _ = Net.write(socket, Answer.refused(:full, 0).encode())
-    :too_long => _ = Net.write(socket, Answer.refused(:bad_command, 0).encode())
+    :too_long => _ = Net.write(socket, Answer.refused(:bad_open_or_overlong, 0).encode())
     :draining | :idle | :stopped(_) | :closed | :aborted => {}
   }
 }

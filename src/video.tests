@@ -23,8 +23,9 @@ test "a frame's bytes don't depend on how it's cut, and aren't another frame's" 
   expect video.bytes_of(96, 0, 1000) != whole
 }
 
-// These sums were taken before a video listed its shots.
-test "a seed's frames stay as they were" {
+// Members know a match by its seed, and many tests name its frames, so the generator mustn't drift.
+// The last sum weighs each size by its frame's number, to catch sizes that change places.
+test "a seed always makes the same frames" {
   totals = [1, 2, -7].map(seed => make_up(3, seed).sizes.sum(size => Int(size)))
   expect totals == [5_017_405, 4_772_199, 4_652_325]
   video = make_up(3, 1)

@@ -3,14 +3,14 @@ import crc
 import ./frames { Frame, frames_per_second, references }
 import ./layout
 
-pub table Refusal   | code: u8 {
-  bad_command       | 1
-  full              | 2
-  too_little_memory | 3
-  no_such_frame     | 4
-  mistyped          | 5
-  no_such_shot      | 6
-  cannot_loop       | 7
+pub table Refusal      | code: u8 {
+  bad_open_or_overlong | 1
+  full                 | 2
+  too_little_memory    | 3
+  no_such_frame        | 4
+  mistyped             | 5
+  no_such_shot         | 6
+  cannot_loop          | 7
 }
 
 pub type Answer =

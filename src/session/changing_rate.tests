@@ -1,6 +1,6 @@
 // Changes of rate: with a still picture, during a play, and during a loop.
 import random
-import ../rig { Rig, Seen, multiples_after }
+import ../rig { Rig, TimedEvent, multiples_after }
 import ../samples { draw_speed, least_where, minute, plenty, stride_for, tight_rate, wild_video }
 import ../watch/player { Event }
 
@@ -42,7 +42,7 @@ fn Rig.prepare_unnoticed(edit self, line: Str) -> Order {
   var quiet = copy self
   order = @prepare(line)
   if @planning_time > 0s { quiet.run_for(@now - quiet.now) }
-  expect @seen == quiet.seen
+  expect @timeline == quiet.timeline
   order
 }
 
@@ -79,7 +79,7 @@ fn Rig.expect_on_time(self, before: Rig, play: Play, stride: Int, keeps_schedule
 
   if not keeps_schedule {
     buffering = max(@time_to_load(first) + 3s, interval_for(stride, play.speed))
-    expect first_at - @seen[0].at <= buffering + 2 * piece_time
+    expect first_at - @timeline[0].at <= buffering + 2 * piece_time
   }
 
   for count, (_, at) in @shows() {
@@ -132,14 +132,14 @@ test "a play whose frames are all held keeps its stride and its times at a far l
   rig.say("play 1 to 200")
   rig.run_for(1s)
   var quiet = copy rig
-  quiet.seen.clear()
+  quiet.timeline.clear()
   rig.say("rate 2000")
   quiet.finish()
   rig.finish()
   expect rig.events()[0] == :rate(2000, 1) and rig.shows()[1..] == quiet.shows()[1..]
 
   // The first show waits for the answer's 15 bytes.
-  expect rig.shows()[0] == (quiet.shows()[0].0, rig.seen[0].at + 7500us)
+  expect rig.shows()[0] == (quiet.shows()[0].0, rig.timeline[0].at + 7500us)
 }
 
 test "a wider stride shows each of its frames when the old one would have" {
@@ -148,7 +148,7 @@ test "a wider stride shows each of its frames when the old one would have" {
   rig.say(if rig.session.position == 0 { "play 1" } else { "play -1" })
   rig.run_for(1s)
   var quiet = copy rig
-  quiet.seen.clear()
+  quiet.timeline.clear()
   rig.say("rate 12000")
   quiet.finish()
   rig.finish()
@@ -215,7 +215,8 @@ test "no changes of rate take a play through the match faster than its speed" (s
   var rig = Rig(minute, 1 << rng.between(12, 21), minute.min_memory + rng.below(plenty))
   rig.say("seek {start}")
   rig.say("play {speed}")
-  [Seen { at: answered_at, event: :playing(stride) }] = rig.seen else panic("play wasn't answered")
+  [TimedEvent { at: answered_at, event: :playing(stride) }] =
+    rig.timeline else panic("play wasn't answered")
   promised = course_after(start, stride * sign).next
 
   var shows = List<(Int, Duration)>()

@@ -87,7 +87,7 @@ test "a stall puts a loop's schedule back, and no frame is skipped or rushed" {
   rig.say("loop 1 0 9")
   rig.run_for(5s)
   position = rig.session.position
-  rig.seen.clear()
+  rig.timeline.clear()
   rig.now += 10s
   rig.run_for(1s)
   expect rig.events() == List.filled_by(25, i => Event.shown((position + 1 + i) % 10))

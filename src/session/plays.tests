@@ -25,7 +25,7 @@ fn Rig.expect_smooth_play(edit self, speed: Speed, end: Frame? = none) {
   expect (last - limit) * stride <= 0
   expect 0 < (first - start) * stride.sign() <= spacing
   piece_time = (Link(@rate).piece_size() + 15) * 1s / @rate + 1us
-  expect first_at - @seen[0].at <= @time_to_load(first) + 3s + piece_time
+  expect first_at - @timeline[0].at <= @time_to_load(first) + 3s + piece_time
   for count, (frame, at) in shows {
     expect frame == first + count * stride
     due = first_at + count * spacing * 1000 * 1s / (24 * speed.units.abs())

@@ -6,7 +6,7 @@ pub const refresh = 1s / frames_per_second
 
 // The connection may run this late and then catch up. If it's later, as when the player has stopped
 // reading, the schedule is put back instead, so that the link doesn't get a burst.
-pub const max_lag = 50ms
+const max_lag = 50ms
 
 pub type Next = send(Message) | wait_until(Duration) | idle
 

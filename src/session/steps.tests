@@ -56,7 +56,7 @@ test "a step waits for as long as the link takes, and can turn around" {
   rig.say("seek 48")
   rig.say("step back")
   expect rig.events() == [:seeking(47), :shown(47)]
-  expect rig.seen[1].at - rig.seen[0].at > 4h
+  expect rig.timeline[1].at - rig.timeline[0].at > 4h
   rig.say("step forward")
   expect rig.events() == [:seeking(48), :shown(48)]
 }

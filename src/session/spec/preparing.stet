@@ -67,7 +67,7 @@ pub spec fn Session.can_obey(self, video: Video, order: Order) -> Bool {
 
 // Whether a `rate` line comes with a plan just when it slows a play, and that's for the rest of the
 // same play, with frames that are no closer together.
-pub spec fn Session.is_planned_for(self, stated: Int, rest_of_play: Plan?) -> Bool {
+spec fn Session.is_planned_for(self, stated: Int, rest_of_play: Plan?) -> Bool {
   slows_play = stated < @link.rate and @is_under_way() and not @is_looping()
   plan = rest_of_play else return not slows_play
   slows_play
