@@ -12,11 +12,7 @@ import ./video { Video }
 // On a fast link, packets go out in batches rather than with a wakeup for each.
 const min_wait = 1ms
 
-pub type Playback {
-  pub readonly session: Session,
-  pub readonly video: read Video,
-  start: MonotonicTime,
-}
+pub type Playback { pub readonly session: Session, video: read Video, start: MonotonicTime }
   claim @session.is_sound(@video)
 
   // Only obeying a line changes the rate, or gives the session something to owe.
@@ -42,6 +38,7 @@ pub fn Playback.obey(edit self, edit connection: Connection, line: Command?) fai
   @session.obey(@video, order, @now())
 }
 
+// Does the waiting for `Session.prepare`, until that has an order for the line.
 fn Playback.prepare(edit self, edit connection: Connection, line: Command?) -> Order
     fails EndReason {
   proved require @session.is_ready()
@@ -78,15 +75,17 @@ fn Playback.prepare(edit self, edit connection: Connection, line: Command?) -> O
   }
 }
 
+// Nothing is sent meanwhile, so the picture stays at the frame that the plan starts from.
 fn plan_elsewhere(request: PlayRequest, video: Video) -> Plan fails EndReason {
   claim if succeeds { request.is_met_by(result) }
 
   cores.compute(() => request.plan(video)) else fail :draining  // Only a shutdown cancels it.
 }
 
+// Runs the search on another thread, and until it's done, sends the messages as they come due.
 fn Playback.search_while_playing(edit self, edit connection: Connection, search: Search) -> Finding
     fails EndReason {
-  video = @video
+  video = @video  // The search can't reach it through self, which the other task edits.
   done = tasks.Notify.new()
   (_, finding) = done.watch(
     watch => tasks.all(
