@@ -116,7 +116,6 @@ proof fn has_room_if_none_is_spare(course: Course, memory: Memory, video: Video,
   if course.extent is :around(lap) {
     if course.keeps_to_its_lap() and lap.size_in(video) <= memory.capacity {
       is_in_lap(course, lap, course.loaded)
-      prove every one in needs(target) { lap.needs(one) }
       has_room_for_lap(lap, memory, video, needs(target)[missing])
     }
   } else if course.loaded == 0 and memory.capacity >= video.min_memory {

@@ -37,7 +37,6 @@ pub proof fn has_room_among(memory: Memory, video: Video, all: [Frame], frame: F
   claim memory.has_room_for(video.size_of(frame))
 
   sum_of_some(memory.slots.keys() + [frame], all, video)
-  prove memory.used == memory.slots.keys().sum(held => video.bytes_in(held))
 }
 
 // Some of the frames, each taken once, are no larger than all of them.
